@@ -1,0 +1,59 @@
+// The people who finished the race.
+import time { Date }
+import ./race_time { RaceTime }
+
+pub type Gender = woman | man | nonbinary
+pub type RaceClock = gun | chip
+
+pub data Finisher {
+  bib: Text,
+  name: Text,
+  gender: Gender?,
+  born: Date?,
+  gun: RaceTime,
+  chip: RaceTime?,
+}
+
+// A runner whom the start mat missed is timed from the gun, which can't give them an advantage.
+pub fn Finisher.time_on(self, clock: RaceClock) -> RaceTime {
+  claim if clock is :chip and @chip is some(chip) { result == chip } else { result == @gun }
+
+  match clock {
+    :gun => @gun
+    :chip => @chip else @gun
+  }
+}
+
+pub fn age_on(day: Date, born: Date) -> Int {
+  // Someone's age is the number of the last birthday that has come, even if it came on this day.
+  claim (born.year + result, born.month, born.day) <= (day.year, day.month, day.day)
+  claim (born.year + result + 1, born.month, born.day) > (day.year, day.month, day.day)
+
+  has_had_birthday = (day.month, day.day) >= (born.month, born.day)
+  day.year - born.year - if has_had_birthday { 0 } else { 1 }
+}
+
+// Everyone who finished, in an order that owes nothing to the order of the results file. Code that
+// picks or prints winners only ever sees the finishers in this form.
+pub type Field { pub readonly finishers: List<Finisher> }
+  claim every i in 0..@finishers.size {
+    every j in 0..i { @finishers[j].bib != @finishers[i].bib }
+  }
+
+// Returns none if two finishers have the same bib.
+pub fn Field.of(rows: [Finisher]) -> Field? {
+  claim if result is some(field) { is_permutation(field.finishers, rows) }
+
+  finishers = rows.sorted_by(finisher => finisher.bib[..])
+  for i in 1..finishers.size {
+    if finishers[i - 1].bib == finishers[i].bib { return none }
+  }
+
+  Field { finishers }
+}
+
+pub proof fn row_order_is_ignored(rows: [Finisher], shuffled: [Finisher]) {
+  require is_permutation(rows, shuffled)
+
+  claim identical(Field.of(rows), Field.of(shuffled))
+}
