@@ -1,0 +1,71 @@
+const header = "bib,name,gender,born,gun,chip,status\n"
+
+fn race_day() -> Date { Date.of(2027, 5, 16) else panic("that's a date") }
+
+fn bibs(text: Str) -> List<Text> { read(text, race_day()).finishers.map(each => each.bib) }
+
+fn complaints(text: Str) -> List<Text> {
+  _ = read(text, race_day()) catch e { return e.list.map(each => "{each.line}: {each.message}") }
+  []
+}
+
+test "columns are found by their headings, however the file is laid out" {
+  text = each(
+    "bib,name,gender,born,gun,chip\n7,Ann Lee,F,1985-03-27,38:10,38:05.5",
+    "\u{feff}Chip; Gun ;Club;Born;Gender;Name;BIB\r\n38:05.5;38:10;;1985-03-27;female; Ann Lee;7\r\n",
+  )
+  ann = Finisher {
+    bib: "7",
+    name: "Ann Lee",
+    gender: :woman,
+    born: Date.of(1985, 3, 27),
+    gun: 2_290_000,
+    chip: 2_285_500,
+  }
+
+  expect read(text, race_day()).finishers == [ann]
+}
+
+test "a gender, a birth date and a chip time may be blank" {
+  expect read(header + "7,Ann,,,0:01,,", race_day()).finishers
+    == [Finisher { bib: "7", name: "Ann", gender: none, born: none, gun: 1000, chip: none }]
+}
+
+test "runners who didn't finish are left out, and so are empty rows" {
+  row = each("1,A,F,,30:00,30:00,DQ", "1,A,F,,dnf,,", "1,A,F,,0:00,0:00,DNS", "1,A,F,,,,", ",,,,,,")
+  expect bibs("{header}{row}\n2,B,M,,40:00,,OK") == ["2"]
+}
+
+test "every bad row is reported" {
+  rows = """
+    1,A,Q,,30:00,,
+    2,A,F,27/3/85,30:00,,
+    3,A,F,2027-05-17,30:00,,
+    4,A,F,,0:00,,
+    5,A,F,,,30:00,
+    6,A,F,,30:00,30:01,
+    7,A,F,,30:00,,protest
+    8,A,F,,,,finished
+    ,A,F,,30:00,,
+    9,A,F,,DQ,,
+    9,A,F,,30:00,,
+    """
+  expect complaints(header + rows) == [
+    `2: the gender is "Q", but should be F, M, X or blank`,
+    `3: the birth date is "27/3/85", but should be a date such as 1985-03-27`,
+    `4: the birth date 2027-05-17 is after race day`,
+    `5: the gun time is "0:00", but should be a time such as 38:10 or 1:02:03.4`,
+    `6: the gun time is "", but should be a time such as 38:10 or 1:02:03.4`,
+    `7: the chip time 30:01 is longer than the gun time 30:00`,
+    `8: the status is "protest", but should be blank, OK, finished, DNF, DNS, DQ or DSQ`,
+    `9: the gun time is "", but should be a time such as 38:10 or 1:02:03.4`,
+    `10: the bib is blank`,
+    `12: bib 9 is also on line 11`,
+  ]
+}
+
+test "missing headings and broken CSV are reported" {
+  expect complaints("bib,name,gender,gun\n")
+    == [`1: the first row has no heading for "born", "chip"`]
+  expect complaints(header + "1,\"A,F,,30:00,,\n") == ["2: a quote isn't closed"]
+}
