@@ -1,0 +1,63 @@
+// An award category: who is eligible for it, and how they're compared.
+import time { Date }
+import ./finishers { Finisher, Gender, RaceClock, age_on }
+
+pub type Places = Int where it >= 1
+
+// Both ends are included. A range such as 40+ has no oldest age.
+pub data Ages { youngest: Int, oldest: Int? }
+
+// A runner has to meet every condition that's given.
+pub data Eligibility { gender: Gender? = none, ages: Ages? = none }
+
+pub data Category {
+  name: Text,
+  line: Int,
+  eligibility: Eligibility,
+  places: Places,
+  clock: RaceClock,
+  tie_clock: RaceClock? = none,
+}
+
+// What runners are ranked by: the time that counts, and then the time that breaks a tie, if the
+// category has one. Runners with equal marks tie.
+pub type Mark = (Int, Int)
+
+pub fn Category.mark(self, runner: Finisher) -> Mark {
+  claim result.0 == runner.time_on(@clock)
+  claim result.1 == if @tie_clock is some(clock) { runner.time_on(clock) } else { 0 }
+
+  (runner.time_on(@clock), if @tie_clock is some(clock) { runner.time_on(clock) } else { 0 })
+}
+
+pub fn Ages.has(self, age: Int) -> Bool {
+  @youngest <= age and (@oldest is not some(oldest) or age <= oldest)
+}
+
+pub fn Eligibility.admits(self, runner: Finisher, race_day: Date) -> Bool {
+  claim result == (has_gender(runner, @gender) and has_age(runner, @ages, race_day))
+
+  if @gender is some(gender) and runner.gender != gender { return false }
+  if @ages is some(ages) {
+    born = runner.born else return false
+    if not ages.has(age_on(race_day, born)) { return false }
+  }
+
+  true
+}
+
+spec fn has_gender(runner: Finisher, wanted: Gender?) -> Bool {
+  wanted is none or runner.gender == wanted
+}
+
+// This is put in terms of birthdays, so that it shares no arithmetic with the code.
+spec fn has_age(runner: Finisher, wanted: Ages?, race_day: Date) -> Bool {
+  ages = wanted else return true
+  born = runner.born else return false
+  has_turned(ages.youngest, born, race_day)
+    and not (ages.oldest is some(oldest) and has_turned(oldest + 1, born, race_day))
+}
+
+spec fn has_turned(age: Int, born: Date, day: Date) -> Bool {
+  (born.year + age, born.month, born.day) <= (day.year, day.month, day.day)
+}

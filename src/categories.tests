@@ -1,0 +1,17 @@
+fn admits(eligibility: Eligibility, gender: Gender?, born: Str) -> Bool {
+  runner = Finisher { bib: "1", name: "Ann", gender, born: Date.parse(born), gun: 1, chip: none }
+  eligibility.admits(runner, Date.of(2027, 5, 16) else panic("that's a date"))
+}
+
+test "women in their forties on race day" {
+  forties = Eligibility { gender: :woman, ages: Ages { youngest: 40, oldest: 49 } }
+  expect admits(forties, :woman, each("1987-05-16", "1977-05-17"))
+  expect not admits(forties, :woman, each("1987-05-17", "1977-05-16"))
+  expect not admits(forties, each(:man, :nonbinary), "1980-01-01")
+}
+
+test "a blank gender or birth date only matters to a category that asks for it" {
+  expect admits(Eligibility {}, none, "")
+  expect not admits(Eligibility { gender: :man }, none, "1980-01-01")
+  expect not admits(Eligibility { ages: Ages { youngest: 0, oldest: none } }, :man, "")
+}
