@@ -1,0 +1,127 @@
+// Parses a rules file. README.md describes the language.
+import time { Date }
+import unicode
+import ./categories { Ages, Category, Eligibility, Places }
+import ./finishers { Gender, RaceClock }
+import ./mistakes
+import ./tokens { Tokens }
+
+pub data Rules { race: Text, race_day: Date, categories: List<Category> }
+
+// Fails with the first mistake.
+pub fn parse(source: Str) -> Rules {
+  var tokens = Tokens(source)
+  tokens.expect_words("race")
+  race = tokens.quoted("the race's name")
+  tokens.expect_words("on")
+  race_day = tokens.date()
+
+  var categories = List<Category>(), names = Set<Text>()
+  while not tokens.is_at_end() {
+    line = tokens.line()
+    if not tokens.eat("category") { fail tokens.expected("`category`") }
+    category = parse_category(edit tokens, line)
+    if not names.add(unicode.name_key(category.name)) {
+      fail mistakes.at(line, "there's already a category named \"{category.name}\"")
+    }
+
+    categories.push(category)
+  }
+
+  if categories.is_empty() { fail tokens.expected("`category`") }
+  Rules { race, race_day, categories }
+}
+
+// A category's clauses may come in any order.
+data Clauses {
+  eligibility: Eligibility? = none,
+  places: Places? = none,
+  clock: RaceClock? = none,
+  tie_clock: RaceClock? = none,
+}
+
+fn parse_category(edit tokens: Tokens, line: Int) -> Category {
+  name = tokens.quoted("a category's name")
+  clauses = parse_clauses(edit tokens)
+  if not is_at_statement(edit tokens) {
+    fail tokens.expected("`for`, `places`, `clock`, `break ties by` or the next rule")
+  }
+
+  eligibility = clauses.eligibility else fail lacks(name, line, "for everyone")
+  places = clauses.places else fail lacks(name, line, "places 3")
+  clock = clauses.clock else fail lacks(name, line, "clock gun")
+  if clauses.tie_clock == clock {
+    fail mistakes.at(line, "\"{name}\" can't break ties by the clock that they're tied on")
+  }
+
+  Category { name, line, eligibility, places, clock, tie_clock: clauses.tie_clock }
+}
+
+fn is_at_statement(edit tokens: Tokens) -> Bool { tokens.is_at_end() or tokens.is_at("category") }
+
+fn lacks(name: Str, line: Int, example: Str) -> mistakes.Mistakes {
+  mistakes.at(line, "\"{name}\" needs a line such as `{example}`")
+}
+
+fn parse_clauses(edit tokens: Tokens) -> Clauses {
+  var clauses = Clauses {}
+  loop {
+    line = tokens.line()
+    if tokens.eat("for") {
+      set_once(edit clauses.eligibility, parse_eligibility(edit tokens), "for", line)
+    } else if tokens.eat("places") {
+      places = Places.of(tokens.number("a number of places"))
+        else fail mistakes.at(line, "a category needs at least 1 place")
+      set_once(edit clauses.places, places, "places", line)
+    } else if tokens.eat("clock") {
+      set_once(edit clauses.clock, parse_clock(edit tokens), "clock", line)
+    } else if tokens.eat("break") {
+      tokens.expect_words("ties by")
+      set_once(edit clauses.tie_clock, parse_clock(edit tokens), "break ties by", line)
+    } else {
+      return clauses
+    }
+  }
+}
+
+fn set_once<T>(edit clause: T?, take value: T, keyword: Str, line: Int) {
+  if clause is not none {
+    fail mistakes.at(line, "this category already has `{keyword}`")
+  }
+
+  clause = value
+}
+
+fn parse_eligibility(edit tokens: Tokens) -> Eligibility {
+  gender = parse_gender(edit tokens)
+  Eligibility { gender, ages: if tokens.eat("aged") { parse_ages(edit tokens) } else { none } }
+}
+
+fn parse_gender(edit tokens: Tokens) -> Gender? {
+  if tokens.eat("everyone") { return none }
+  if tokens.eat("women") { return :woman }
+  if tokens.eat("men") { return :man }
+  if tokens.eat("nonbinary") { return :nonbinary }
+  fail tokens.expected("`everyone`, `women`, `men` or `nonbinary`")
+}
+
+fn parse_ages(edit tokens: Tokens) -> Ages {
+  line = tokens.line()
+  youngest = tokens.number("ages such as 40-49 or 60+")
+  if tokens.eat_symbol("+") { return Ages { youngest, oldest: none } }
+  if not tokens.eat_symbol("-") { fail tokens.expected("`-` or `+`, as in 40-49 or 60+") }
+  oldest = tokens.number("the oldest age")
+  if oldest < youngest {
+    fail mistakes.at(line, "the ages {youngest}-{oldest} run backward")
+  }
+
+  Ages { youngest, oldest }
+}
+
+fn parse_clock(edit tokens: Tokens) -> RaceClock {
+  for clock in RaceClock.all {
+    if tokens.eat(clock.name) { return clock }
+  }
+
+  fail tokens.expected("`gun` or `chip`")
+}

@@ -1,0 +1,80 @@
+const race = "race \"10K\" on 2027-05-16\n"
+const open = "category \"Open\" for everyone places 1 clock gun\n"
+
+fn complaint(source: Str) -> Text {
+  _ = parse(source) catch e { return "{e.list[0].line}: {e.list[0].message}" }
+  "accepted"
+}
+
+test "a category's clauses come in any order, with comments between" {
+  rules = parse("""
+    # Our awards
+    race "Riverside 10K" on 2027-05-16
+    category "Forties"
+      clock chip  # not the gun
+      for women aged 40-49
+      break ties by gun
+      places 3
+    category "Seniors #1" for everyone aged 60+ places 1 clock gun
+    """)
+  expect rules.race == "Riverside 10K" and "{rules.race_day}" == "2027-05-16"
+  expect rules.categories == [
+    Category {
+      name: "Forties",
+      line: 3,
+      eligibility: Eligibility { gender: :woman, ages: Ages { youngest: 40, oldest: 49 } },
+      places: 3,
+      clock: :chip,
+      tie_clock: :gun,
+    },
+    Category {
+      name: "Seniors #1",
+      line: 8,
+      eligibility: Eligibility { ages: Ages { youngest: 60, oldest: none } },
+      places: 1,
+      clock: :gun,
+    },
+  ]
+}
+
+test "a byte-order mark and Windows line endings are accepted" {
+  expect complaint("\u{feff}" + (race + open).replace("\n", "\r\n")) == "accepted"
+}
+
+test "a file needs a race and a category" {
+  expect complaint("") == "1: expected `race`, but found the end of the file"
+  expect complaint(race) == "2: expected `category`, but found the end of the file"
+  expect complaint("race \"10K\non") == "1: a quote isn't closed"
+  expect complaint("race \" \"") == "1: the race's name can't be blank"
+  expect complaint("race \"10K\" on 2027-02-30")
+    == "1: expected a date such as 2027-05-16, but found `2027-02-30`"
+}
+
+test "a mistake in a category is named, with its line" {
+  (clauses, expected) = each(
+    ("places 1 clock gun", "2: \"A\" needs a line such as `for everyone`"),
+    ("for men clock gun", "2: \"A\" needs a line such as `places 3`"),
+    ("for men places 1", "2: \"A\" needs a line such as `clock gun`"),
+    ("places 0", "3: a category needs at least 1 place"),
+    ("places three", "3: expected a number of places, but found `three`"),
+    ("places 1\nplaces 2", "4: this category already has `places`"),
+    ("clock watch", "3: expected `gun` or `chip`, but found `watch`"),
+    ("for ladies", "3: expected `everyone`, `women`, `men` or `nonbinary`, but found `ladies`"),
+    ("for men aged 49-40", "3: the ages 49-40 run backward"),
+    ("for men aged 40 to 49", "3: expected `-` or `+`, as in 40-49 or 60+, but found `to`"),
+    (
+      "for men places 1 clock gun break ties by gun",
+      "2: \"A\" can't break ties by the clock that they're tied on",
+    ),
+  )
+  expect complaint("{race}category \"A\"\n{clauses}") == expected
+}
+
+test "a misspelled clause is reported, and not the clause that it leaves missing" {
+  expect complaint("{race}category \"A\"\nplases 3").ends_with("but found `plases`")
+}
+
+test "two categories can't have the same name, in any case" {
+  expect complaint(race + open + open.replace("Open", "OPEN"))
+    == "3: there's already a category named \"OPEN\""
+}
