@@ -1,0 +1,50 @@
+// Hands out the places of one category.
+import ./categories { Category, Mark }
+import ./finishers { Finisher }
+
+// The winners' places, by bib.
+pub type Podium = Map<Text, Int>
+
+// A runner's place is one more than the number of runners who beat them. So runners who tie share a
+// place, and the places after it are skipped, as in 1st, 1st, 3rd.
+pub spec fn place_among(runners: [Finisher], runner: Finisher, category: Category) -> Int {
+  1 + runners.count(other => category.mark(other) < category.mark(runner))
+}
+
+// Ranks runners against a group, which they needn't belong to.
+pub type Ranking { pub readonly marks: List<Mark> }
+  claim every i in 0..@marks.size {
+    every j in 0..i { @marks[j] <= @marks[i] }
+  }
+
+pub fn Ranking.new(runners: [Finisher], category: Category) -> Ranking {
+  Ranking { marks: runners.map(runner => category.mark(runner)).sorted() }
+}
+
+pub fn Ranking.place(self, mark: Mark) -> Int {
+  claim result == 1 + @marks.count(other => other < mark)
+
+  1 + @marks.partition_point(other => other < mark)
+}
+
+// Returns the contenders whose place is one that the category gives a prize for.
+pub fn podium(contenders: [Finisher], category: Category) -> Podium {
+  claim every bib, place in result {
+    place <= category.places and any runner in contenders {
+      runner.bib == bib and place == place_among(contenders, runner, category)
+    }
+  }
+
+  claim every runner in contenders {
+    if place_among(contenders, runner, category) <= category.places { result.has(runner.bib) }
+  }
+
+  ranking = Ranking(contenders, category)
+  var winners = Podium()
+  for runner in contenders {
+    place = ranking.place(category.mark(runner))
+    if place <= category.places { winners[runner.bib] = place }
+  }
+
+  winners
+}
