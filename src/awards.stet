@@ -1,16 +1,17 @@
 // Decides who wins each category.
 import ./finishers { Field }
-import ./language { Rules }
+import ./plan { Plan }
 import ./ranking { Podium }
 
 // `category` is a position in the rules' list of categories.
 pub data Outcome { category: Int, winners: Podium }
 
-pub fn decide(rules: Rules, field: Field) -> List<Outcome> {
+pub fn decide(plan: Plan, field: Field) -> List<Outcome> {
   var outcomes = List<Outcome>()
-  for index, category in rules.categories {
+  for index in plan.order {
+    category = plan.rules.categories[index]
     contenders =
-      field.finishers.filter(runner => category.eligibility.admits(runner, rules.race_day))
+      field.finishers.filter(runner => category.eligibility.admits(runner, plan.rules.race_day))
     outcomes.push(Outcome { category: index, winners: ranking.podium(contenders, category) })
   }
 

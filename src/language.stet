@@ -1,12 +1,20 @@
 // Parses a rules file. README.md describes the language.
-import time { Date }
 import unicode
 import ./categories { Ages, Category, Eligibility, Places }
 import ./finishers { Gender, RaceClock }
 import ./mistakes
+import ./rules { Precedence, Rules }
 import ./tokens { Tokens }
 
-pub data Rules { race: Text, race_day: Date, categories: List<Category> }
+// A category's name, where a rule mentions it.
+data Mention { name: Text, line: Int }
+
+// The rules so far. A rule may mention a category that comes later, so names are looked up last.
+type Draft {
+  categories: List<Category> = [],
+  positions: Map<Text, Int> = Map(),
+  chains: List<List<Mention>> = [],
+}
 
 // Fails with the first mistake.
 pub fn parse(source: Str) -> Rules {
@@ -16,20 +24,65 @@ pub fn parse(source: Str) -> Rules {
   tokens.expect_words("on")
   race_day = tokens.date()
 
-  var categories = List<Category>(), names = Set<Text>()
+  var draft = Draft {}
   while not tokens.is_at_end() {
     line = tokens.line()
-    if not tokens.eat("category") { fail tokens.expected("`category`") }
-    category = parse_category(edit tokens, line)
-    if not names.add(unicode.name_key(category.name)) {
-      fail mistakes.at(line, "there's already a category named \"{category.name}\"")
+    if tokens.eat("category") {
+      draft.add_category(parse_category(edit tokens, line))
+    } else if tokens.eat("precedence") {
+      draft.chains.push(parse_chain(edit tokens))
+    } else {
+      fail tokens.expected("`category` or `precedence`")
     }
-
-    categories.push(category)
   }
 
-  if categories.is_empty() { fail tokens.expected("`category`") }
-  Rules { race, race_day, categories }
+  if draft.categories.is_empty() { fail tokens.expected("`category`") }
+  precedences = draft.precedences()
+  Rules { race, race_day, categories: draft.categories, precedences }
+}
+
+fn is_at_statement(edit tokens: Tokens) -> Bool {
+  tokens.is_at_end() or ["category", "precedence"].any(word => tokens.is_at(word))
+}
+
+fn Draft.add_category(edit self, take category: Category) {
+  key = unicode.name_key(category.name)
+  if @positions.has(key) {
+    fail mistakes.at(category.line, "there's already a category named \"{category.name}\"")
+  }
+
+  @positions[key] = @categories.size
+  @categories.push(category)
+}
+
+fn Draft.look_up(self, mention: Mention) -> Int {
+  @positions.get(unicode.name_key(mention.name))
+    else fail mistakes.at(mention.line, "there's no category named \"{mention.name}\"")
+}
+
+fn Draft.precedences(self) -> List<Precedence> {
+  var precedences = List<Precedence>()
+  for chain in @chains {
+    for i in 1..chain.size {
+      (higher, lower) = (@look_up(chain[i - 1]), @look_up(chain[i]))
+      precedences.push(Precedence { higher, lower, line: chain[i].line })
+    }
+  }
+
+  precedences
+}
+
+fn parse_mention(edit tokens: Tokens) -> Mention {
+  line = tokens.line()
+  Mention { name: tokens.quoted("a category's name"), line }
+}
+
+// "A" over "B" over "C"
+fn parse_chain(edit tokens: Tokens) -> List<Mention> {
+  var chain: List<Mention> = [parse_mention(edit tokens)]
+  while tokens.eat("over") { chain.push(parse_mention(edit tokens)) }
+  if chain.size < 2 { fail tokens.expected("`over`") }
+  chain
 }
 
 // A category's clauses may come in any order.
@@ -56,8 +109,6 @@ fn parse_category(edit tokens: Tokens, line: Int) -> Category {
 
   Category { name, line, eligibility, places, clock, tie_clock: clauses.tie_clock }
 }
-
-fn is_at_statement(edit tokens: Tokens) -> Bool { tokens.is_at_end() or tokens.is_at("category") }
 
 fn lacks(name: Str, line: Int, example: Str) -> mistakes.Mistakes {
   mistakes.at(line, "\"{name}\" needs a line such as `{example}`")

@@ -78,3 +78,16 @@ test "two categories can't have the same name, in any case" {
   expect complaint(race + open + open.replace("Open", "OPEN"))
     == "3: there's already a category named \"OPEN\""
 }
+
+test "a precedence may mention a later category, in any case" {
+  rules =
+    parse(race + "precedence \"masters\" over \"Open\"\n" + open + open.replace("Open", "Masters"))
+  expect rules.precedences == [Precedence { higher: 1, lower: 0, line: 2 }]
+}
+
+test "a precedence needs two categories that exist" {
+  expect complaint(race + open + `precedence "Open"`)
+    == "3: expected `over`, but found the end of the file"
+  expect complaint(race + open + `precedence "Open" over "Opne"`)
+    == "3: there's no category named \"Opne\""
+}

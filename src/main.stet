@@ -7,6 +7,7 @@ import printf
 import ./awards
 import ./language
 import ./mistakes { Mistakes }
+import ./plan { Plan }
 import ./report
 import ./results
 
@@ -22,18 +23,18 @@ const exit_output_lost: u8 = 3
 type Rejected { file: Text, mistakes: Mistakes }
 
 fn run(options: Options) -> Text {
-  rules = language.parse(io.read_text(options.rules.path())) catch Mistakes(mistakes) {
+  plan = Plan(language.parse(io.read_text(options.rules.path()))) catch Mistakes(mistakes) {
     fail Rejected { file: "{options.rules.path()}", mistakes }
   }
 
   field = results.read(
     io.read_text(options.results.path()),
-    rules.race_day,
+    plan.rules.race_day,
   ) catch Mistakes(mistakes) {
     fail Rejected { file: "{options.results.path()}", mistakes }
   }
 
-  report.show_awards(rules, field, awards.decide(rules, field))
+  report.show_awards(plan.rules, field, awards.decide(plan, field))
 }
 
 fn report_rejection(rejected: Rejected) -> u8 {

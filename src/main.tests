@@ -66,6 +66,18 @@ test "a mistake in either file stops all awards" with scenarios {
   })
 }
 
+test "a circle is named before the results are even read" with scenarios {
+  with_tool(() => {
+    write_file(
+      "rules",
+      race + open + open.replace("Open", "B") + `precedence "Open" over "B" over "Open"`,
+    )
+    expect run_command("rules missing") == rejected(
+      `rules:4: precedence goes in a circle: "Open" over "B" (line 4), "B" over "Open" (line 4)`
+    )
+  })
+}
+
 test "text from the files can't drive the terminal or forge a line" with scenarios {
   with_tool(() => {
     shown = awards_for(open.replace("Open", "\u{1b}[2J"), "1,\"A\u{1b}[2J\n1st\",,,40:00,").stdout

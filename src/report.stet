@@ -4,8 +4,8 @@ import unicode
 import ./awards { Outcome }
 import ./categories { Category }
 import ./finishers { Field, Finisher }
-import ./language { Rules }
 import ./race_time
+import ./rules { Rules }
 
 // Categories are shown in the order that the rules list them.
 pub fn show_awards(rules: Rules, field: Field, outcomes: [Outcome]) -> Text {

@@ -1,0 +1,48 @@
+// Checks that the rules make sense together, and orders the categories by precedence.
+import graph { Graph }
+import ./mistakes { Mistakes }
+import ./rules { Precedence, Rules }
+
+// Awards can only be decided from a Plan, so none is made under rules that have a circle.
+pub type Plan { pub readonly rules: Rules, pub readonly order: List<Int> }
+  // The order has every category, and nothing else.
+  claim @order.size == @rules.categories.size
+  claim every category in @order { 0 <= category < @rules.categories.size }
+  claim every category in 0..@rules.categories.size { @order.has(category) }
+  // No category is decided before one that takes precedence over it.
+  claim every rule in @rules.precedences {
+    every i, category in @order {
+      if category == rule.lower { @order[..i].has(rule.higher) }
+    }
+  }
+
+pub fn Plan.new(take rules: Rules) -> Plan {
+  claim if succeeds { identical(result.rules, old rules) }
+
+  edges = rules.precedences.map(rule => (rule.lower, rule.higher))
+  yields_to = Graph.from_edges(rules.categories.size, edges)
+    else panic("a precedence only names categories that exist")
+  order = yields_to.reverse_toposort() catch cycle {
+    fail name_circle(rules, cycle.nodes.map(node => Int(node)).reversed())
+  }
+
+  Plan { rules, order: order.map(node => Int(node)) }
+}
+
+// Each category in `circle` takes precedence over the next, and the last over the first.
+fn name_circle(rules: Rules, circle: [Int]) -> Mistakes {
+  steps = List.filled_by(circle.size, i => {
+    (higher, lower) = (circle[i], circle[(i + 1) % circle.size])
+    rules.precedences.first_where(rule => rule.higher == higher and rule.lower == lower)
+      else panic("each step of a circle comes from a rule")
+  })
+
+  start = steps.find_min_by(step => (step.line, step.higher)) else panic("a circle isn't empty")
+  named = (steps[start..] + steps[..start]).map(step => describe(rules, step)).join(", ")
+  mistakes.at(steps[start].line, "precedence goes in a circle: {named}")
+}
+
+fn describe(rules: Rules, step: Precedence) -> Text {
+  (higher, lower) = (rules.categories[step.higher], rules.categories[step.lower])
+  "\"{higher.name}\" over \"{lower.name}\" (line {step.line})"
+}

@@ -1,0 +1,73 @@
+import ./language
+
+// The categories A to D are on line 1, so `statements` begins on line 2.
+fn four_categories(statements: Str) -> Rules {
+  var source = `race "10K" on 2027-05-16`
+  for name in ["A", "B", "C", "D"] {
+    source += " category \"{name}\" for everyone places 1 clock gun"
+  }
+
+  language.parse("{source}\n{statements}")
+}
+
+fn complaint(rules: Rules) -> Text {
+  _ = Plan(rules) catch e { return "{e.list[0].line}: {e.list[0].message}" }
+  "accepted"
+}
+
+test "precedence sets the order, whatever order the categories are written in" {
+  rules = four_categories(`precedence "D" over "B" over "C" precedence "C" over "A"`)
+  expect Plan(rules).order == [3, 1, 2, 0]
+}
+
+test "a circle is named without the categories that only lead to it" {
+  rules = four_categories("""
+    precedence "A" over "C"
+    precedence "C" over "D" over "B"
+    precedence "B" over "C"
+    """)
+  expect complaint(rules)
+    == "3: precedence goes in a circle: "
+      + `"C" over "D" (line 3), "D" over "B" (line 3), "B" over "C" (line 4)`
+}
+
+test "a category over itself is a circle" {
+  expect complaint(four_categories(`precedence "A" over "A"`))
+    == `2: precedence goes in a circle: "A" over "A" (line 2)`
+}
+
+// A set of categories holds a circle if each of its members is over one of them.
+fn has_circle(precedences: [Precedence]) -> Bool {
+  var left: List<Int> = [0, 1, 2, 3]
+  for _ in 0..4 {
+    left =
+      left.filter(each => precedences.any(rule => rule.higher == each and left.has(rule.lower)))
+  }
+
+  not left.is_empty()
+}
+
+test "among four categories, every circle is named truly, and nothing else is rejected" {
+  var pairs = List<Precedence>()
+  for higher in 0..4 {
+    for lower in 0..4 {
+      if higher != lower { pairs.push(Precedence { higher, lower, line: pairs.size }) }
+    }
+  }
+
+  base = four_categories("")
+  for chosen in 0..(1 << pairs.size) {
+    precedences = pairs.filter(rule => ((chosen >> rule.line) & 1) == 1)
+    rules = Rules { ..base, precedences }
+    message = complaint(rules)
+    expect (message != "accepted") == has_circle(precedences)
+    (_, some(named)) = message.cut_text("circle: ") else continue
+
+    steps = named.split(',').map(text => {
+      precedences.first_where(rule => describe(rules, rule) == text.trim())
+        else panic("the circle has a step that isn't in the rules")
+    })
+
+    for i, step in steps { expect step.lower == steps[(i + 1) % steps.size].higher }
+  }
+}
