@@ -34,6 +34,8 @@ pub fn Ages.has(self, age: Int) -> Bool {
   @youngest <= age and (@oldest is not some(oldest) or age <= oldest)
 }
 
+pub fn Ages.overlaps(self, other: Ages) -> Bool { @has(other.youngest) or other.has(@youngest) }
+
 pub fn Eligibility.admits(self, runner: Finisher, race_day: Date) -> Bool {
   claim result == (has_gender(runner, @gender) and has_age(runner, @ages, race_day))
 
@@ -41,6 +43,22 @@ pub fn Eligibility.admits(self, runner: Finisher, race_day: Date) -> Bool {
   if @ages is some(ages) {
     born = runner.born else return false
     if not ages.has(age_on(race_day, born)) { return false }
+  }
+
+  true
+}
+
+// Whether one runner could be eligible for both.
+pub fn Eligibility.overlaps(self, other: Eligibility) -> Bool {
+  claim every runner: Finisher {
+    every day: Date {
+      if @admits(runner, day) and other.admits(runner, day) { result }
+    }
+  }
+
+  if @gender is some(mine) and other.gender is some(theirs) and mine != theirs { return false }
+  if @ages is some(mine) and other.ages is some(theirs) and not mine.overlaps(theirs) {
+    return false
   }
 
   true

@@ -15,3 +15,12 @@ test "a blank gender or birth date only matters to a category that asks for it" 
   expect not admits(Eligibility { gender: :man }, none, "1980-01-01")
   expect not admits(Eligibility { ages: Ages { youngest: 0, oldest: none } }, :man, "")
 }
+
+test "categories overlap unless their genders or ages keep them apart" {
+  forties = Eligibility { gender: :woman, ages: Ages { youngest: 40, oldest: 49 } }
+  expect forties.overlaps(
+    each(Eligibility {}, Eligibility { ages: Ages { youngest: 49, oldest: none } })
+  )
+  expect not forties.overlaps(Eligibility { ages: Ages { youngest: 50, oldest: none } })
+  expect not forties.overlaps(Eligibility { gender: :man })
+}

@@ -3,17 +3,20 @@ import unicode
 import ./categories { Ages, Category, Eligibility, Places }
 import ./finishers { Gender, RaceClock }
 import ./mistakes
-import ./rules { Precedence, Rules }
+import ./rules { OneAward, Precedence, Rules }
 import ./tokens { Tokens }
 
 // A category's name, where a rule mentions it.
 data Mention { name: Text, line: Int }
+
+data OneAwardDraft { mentions: List<Mention>, line: Int }
 
 // The rules so far. A rule may mention a category that comes later, so names are looked up last.
 type Draft {
   categories: List<Category> = [],
   positions: Map<Text, Int> = Map(),
   chains: List<List<Mention>> = [],
+  one_awards: List<OneAwardDraft> = [],
 }
 
 // Fails with the first mistake.
@@ -31,18 +34,21 @@ pub fn parse(source: Str) -> Rules {
       draft.add_category(parse_category(edit tokens, line))
     } else if tokens.eat("precedence") {
       draft.chains.push(parse_chain(edit tokens))
+    } else if tokens.eat("one") {
+      draft.one_awards.push(parse_one_award(edit tokens, line))
     } else {
-      fail tokens.expected("`category` or `precedence`")
+      fail tokens.expected("`category`, `precedence` or `one award among`")
     }
   }
 
   if draft.categories.is_empty() { fail tokens.expected("`category`") }
   precedences = draft.precedences()
-  Rules { race, race_day, categories: draft.categories, precedences }
+  one_awards = draft.one_awards.map(rule => draft.resolve_one_award(rule))
+  Rules { race, race_day, categories: draft.categories, precedences, one_awards }
 }
 
 fn is_at_statement(edit tokens: Tokens) -> Bool {
-  tokens.is_at_end() or ["category", "precedence"].any(word => tokens.is_at(word))
+  tokens.is_at_end() or ["category", "precedence", "one"].any(word => tokens.is_at(word))
 }
 
 fn Draft.add_category(edit self, take category: Category) {
@@ -72,6 +78,17 @@ fn Draft.precedences(self) -> List<Precedence> {
   precedences
 }
 
+fn Draft.resolve_one_award(self, rule: OneAwardDraft) -> OneAward {
+  var members = Set<Int>()
+  for mention in rule.mentions {
+    if not members.add(@look_up(mention)) {
+      fail mistakes.at(mention.line, "\"{mention.name}\" is already in this rule")
+    }
+  }
+
+  OneAward { members, line: rule.line }
+}
+
 fn parse_mention(edit tokens: Tokens) -> Mention {
   line = tokens.line()
   Mention { name: tokens.quoted("a category's name"), line }
@@ -83,6 +100,15 @@ fn parse_chain(edit tokens: Tokens) -> List<Mention> {
   while tokens.eat("over") { chain.push(parse_mention(edit tokens)) }
   if chain.size < 2 { fail tokens.expected("`over`") }
   chain
+}
+
+// award among "A", "B", "C"
+fn parse_one_award(edit tokens: Tokens, line: Int) -> OneAwardDraft {
+  tokens.expect_words("award among")
+  var mentions: List<Mention> = [parse_mention(edit tokens)]
+  while tokens.eat_symbol(",") { mentions.push(parse_mention(edit tokens)) }
+  if mentions.size < 2 { fail tokens.expected("a comma and another category") }
+  OneAwardDraft { mentions, line }
 }
 
 // A category's clauses may come in any order.

@@ -91,3 +91,12 @@ test "a precedence needs two categories that exist" {
   expect complaint(race + open + `precedence "Open" over "Opne"`)
     == "3: there's no category named \"Opne\""
 }
+
+test "a one-award rule needs two different categories" {
+  both = race + open + open.replace("Open", "Masters")
+  expect parse(both + `one award among "Masters", "Open"`).one_awards
+    == [OneAward { members: Set.of([0, 1]), line: 4 }]
+  expect complaint(both + `one award among "Masters" "Open"`)
+    == "4: expected a comma and another category, but found `\"Open\"`"
+  expect complaint(both + `one award among "Open", "Open"`) == `4: "Open" is already in this rule`
+}

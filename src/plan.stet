@@ -26,7 +26,28 @@ pub fn Plan.new(take rules: Rules) -> Plan {
     fail name_circle(rules, cycle.nodes.map(node => Int(node)).reversed())
   }
 
-  Plan { rules, order: order.map(node => Int(node)) }
+  plan = Plan { rules, order: order.map(node => Int(node)) }
+  check_rivals_are_ranked(plan, yields_to)
+  plan
+}
+
+// Without this, the prize that a runner keeps would depend on how unrelated categories happened to
+// be ordered.
+fn check_rivals_are_ranked(plan: Plan, yields_to: Graph) {
+  for i, later in plan.order {
+    is_higher = yields_to.reached([later])
+    for earlier in plan.order[..i] {
+      if is_higher[earlier] { continue }
+      (a, b) = (plan.rules.categories[earlier], plan.rules.categories[later])
+      if a.eligibility.overlaps(b.eligibility)
+          and plan.rules.one_award_line(earlier, later) is some(line) {
+        fail mistakes.at(
+          line,
+          "a runner could win both \"{a.name}\" and \"{b.name}\", so say which takes precedence",
+        )
+      }
+    }
+  }
 }
 
 // Each category in `circle` takes precedence over the next, and the last over the first.

@@ -36,6 +36,22 @@ test "a category over itself is a circle" {
     == `2: precedence goes in a circle: "A" over "A" (line 2)`
 }
 
+test "rivals need a precedence between them, which may pass through other categories" {
+  rivals = `one award among "A", "B" `
+  expect complaint(four_categories(rivals + `precedence "A" over "C" precedence "B" over "C"`))
+    == `2: a runner could win both "A" and "B", so say which takes precedence`
+  expect complaint(four_categories(rivals + `precedence "B" over "C" over "A"`)) == "accepted"
+}
+
+test "rivals that nobody could win both of need no precedence" {
+  rules = four_categories("""
+    category "Women" for women places 1 clock gun
+    category "Men" for men places 1 clock gun
+    one award among "Women", "Men"
+    """)
+  expect complaint(rules) == "accepted"
+}
+
 // A set of categories holds a circle if each of its members is over one of them.
 fn has_circle(precedences: [Precedence]) -> Bool {
   var left: List<Int> = [0, 1, 2, 3]

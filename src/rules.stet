@@ -4,9 +4,24 @@ import ./categories { Category }
 
 pub data Precedence { higher: Int, lower: Int, line: Int }
 
+// A runner may take only one award among these categories.
+pub data OneAward { members: Set<Int>, line: Int }
+
 pub data Rules {
   race: Text,
   race_day: Date,
   categories: List<Category>,
   precedences: List<Precedence> = [],
+  one_awards: List<OneAward> = [],
+}
+
+// Returns the line of a rule that stops a runner from winning both categories, if there is one.
+pub fn Rules.one_award_line(self, a: Int, b: Int) -> Int? {
+  claim (result is not none) == @are_rivals(a, b)
+
+  @one_awards.first_where(rule => rule.members.has(a) and rule.members.has(b))?.line
+}
+
+pub spec fn Rules.are_rivals(self, a: Int, b: Int) -> Bool {
+  any rule in @one_awards { rule.members.has(a) and rule.members.has(b) }
 }
