@@ -1,19 +1,91 @@
 // Decides who wins each category.
-import ./finishers { Field }
+import ./finishers { Field, Finisher }
 import ./plan { Plan }
-import ./ranking { Podium }
+import ./ranking { Podium, place_among }
+import ./rules { Rules }
 
 // `category` is a position in the rules' list of categories.
 pub data Outcome { category: Int, winners: Podium }
 
+// Categories are decided from the highest precedence down, so an award is never taken back. The
+// outcomes are in that order.
 pub fn decide(plan: Plan, field: Field) -> List<Outcome> {
+  claim result.map(outcome => outcome.category) == plan.order
+  claim every i, outcome in result { is_fair(plan.rules, field, result[..i], outcome) }
+
   var outcomes = List<Outcome>()
-  for index in plan.order {
-    category = plan.rules.categories[index]
-    contenders =
-      field.finishers.filter(runner => category.eligibility.admits(runner, plan.rules.race_day))
-    outcomes.push(Outcome { category: index, winners: ranking.podium(contenders, category) })
+  for category in plan.order {
+    outcomes.push(decide_category(plan.rules, field, outcomes, category))
   }
 
   outcomes
+}
+
+fn decide_category(rules: Rules, field: Field, earlier: [Outcome], index: Int) -> Outcome {
+  require 0 <= index < rules.categories.size
+  claim result.category == index
+  claim is_fair(rules, field, earlier, result)
+
+  category = rules.categories[index]
+  rivals = rivals_among(rules, earlier, index)
+  contenders = field.finishers.filter(runner => {
+    category.eligibility.admits(runner, rules.race_day)
+      and not rivals.any(i => earlier[i].winners.has(runner.bib))
+  })
+
+  prove every runner in field.finishers {
+    rivals.any(i => earlier[i].winners.has(runner.bib))
+      == holds_rival_award(rules, earlier, index, runner.bib)
+  }
+
+  prove identical(contenders[..], contenders_for(rules, field, earlier, index))
+  Outcome { category: index, winners: ranking.podium(contenders, category) }
+}
+
+// Returns the positions of the outcomes whose categories share a one-award rule with this one.
+pub fn rivals_among(rules: Rules, outcomes: [Outcome], category: Int) -> List<Int> {
+  claim every i in result {
+    0 <= i < outcomes.size and rules.are_rivals(outcomes[i].category, category)
+  }
+
+  claim every i, outcome in outcomes {
+    if rules.are_rivals(outcome.category, category) { result.has(i) }
+  }
+
+  var rivals = List<Int>()
+  for i, outcome in outcomes {
+    if rules.one_award_line(outcome.category, category) is not none { rivals.push(i) }
+  }
+
+  rivals
+}
+
+spec fn holds_rival_award(rules: Rules, earlier: [Outcome], category: Int, bib: Text) -> Bool {
+  any outcome in earlier {
+    rules.are_rivals(outcome.category, category) and outcome.winners.has(bib)
+  }
+}
+
+// The eligible finishers who are still free to take this category's prize.
+spec fn contenders_for(
+  rules: Rules,
+  field: Field,
+  earlier: [Outcome],
+  category: Int,
+) -> [Finisher] {
+  if not (0 <= category < rules.categories.size) { return [] }
+  field.finishers.filter(runner => {
+    rules.categories[category].eligibility.admits(runner, rules.race_day)
+      and not holds_rival_award(rules, earlier, category, runner.bib)
+  })
+}
+
+// The winners are exactly the contenders who place high enough, and each has the right place.
+spec fn is_fair(rules: Rules, field: Field, earlier: [Outcome], outcome: Outcome) -> Bool {
+  category = rules.categories.get(outcome.category) else return false
+  ranking.is_podium(
+    outcome.winners,
+    contenders_for(rules, field, earlier, outcome.category),
+    category,
+  )
 }

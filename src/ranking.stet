@@ -27,22 +27,36 @@ pub fn Ranking.place(self, mark: Mark) -> Int {
   1 + @marks.partition_point(other => other < mark)
 }
 
-// Returns the contenders whose place is one that the category gives a prize for.
-pub fn podium(contenders: [Finisher], category: Category) -> Podium {
-  claim every bib, place in result {
+// The winners are exactly the contenders whose place the category gives a prize for.
+pub spec fn is_podium(winners: Podium, contenders: [Finisher], category: Category) -> Bool {
+  (every bib, place in winners {
     place <= category.places and any runner in contenders {
       runner.bib == bib and place == place_among(contenders, runner, category)
     }
-  }
+  })
+    and every runner in contenders {
+      if place_among(contenders, runner, category) <= category.places { winners.has(runner.bib) }
+    }
+}
 
-  claim every runner in contenders {
-    if place_among(contenders, runner, category) <= category.places { result.has(runner.bib) }
-  }
+pub fn podium(contenders: [Finisher], category: Category) -> Podium {
+  claim is_podium(result, contenders, category)
 
   ranking = Ranking(contenders, category)
   var winners = Podium()
-  for runner in contenders {
+  for i, runner in contenders {
+    invariant every bib, place in winners {
+      place <= category.places and any each in contenders {
+        each.bib == bib and place == place_among(contenders, each, category)
+      }
+    }
+
+    invariant every each in contenders[..i] {
+      if place_among(contenders, each, category) <= category.places { winners.has(each.bib) }
+    }
+
     place = ranking.place(category.mark(runner))
+    prove place == place_among(contenders, runner, category)
     if place <= category.places { winners[runner.bib] = place }
   }
 
