@@ -3,38 +3,62 @@ import printf
 import unicode
 import ./awards { Outcome }
 import ./categories { Category }
-import ./finishers { Field, Finisher }
+import ./finishers { Field }
 import ./race_time
 import ./rules { Rules }
+import ./standings { Standing }
 
 // Categories are shown in the order that the rules list them.
 pub fn show_awards(rules: Rules, field: Field, outcomes: [Outcome]) -> Text {
   finishers = field.finishers.size.with_noun("finisher", "finishers")
-  var text = line("{rules.race}, {rules.race_day}: {finishers}")
-  for outcome in outcomes.sorted_by(outcome => outcome.category) {
-    text += "\n" + show_category(rules.categories[outcome.category], field, outcome)
+  title = line("{rules.race}, {rules.race_day}: {finishers}")
+  var sections: List<Text> = List.filled(rules.categories.size, "")
+  for i, outcome in outcomes {
+    rows = standings.of(rules, field, outcomes[..i], outcome)
+    sections[outcome.category] = show_category(rules, rules.categories[outcome.category], rows)
   }
 
-  text
+  title + "\n" + sections.join("\n")
 }
 
-fn show_category(category: Category, field: Field, outcome: Outcome) -> Text {
-  var rows = List<List<Text>>()
-  winners = field.finishers.filter(runner => outcome.winners.has(runner.bib))
-  for runner in winners.sorted_by(runner => (category.mark(runner), runner.bib.size)) {
-    place = outcome.winners.get(runner.bib) else panic("a winner has a place")
-    rows.push([
-      "",
-      ordinal(place),
-      race_time.format(runner.time_on(category.clock)),
-      "#{runner.bib}",
-      runner.name,
-    ])
+fn show_category(rules: Rules, category: Category, rows: [Standing]) -> Text {
+  cells = rows.map(row => show_standing(rules, category, row))
+  prizes = rows.count(row => row.verdict is :won(_))
+  line(heading(category)) + unicode.format_table(cells, [:left, :right]) + footer(category, prizes)
+}
+
+// The first cell is empty, to indent the table.
+fn show_standing(rules: Rules, category: Category, row: Standing) -> List<Text> {
+  [
+    "",
+    if row.verdict is :won(_) { ordinal(row.place) } else { "-" },
+    race_time.format(row.runner.time_on(category.clock)),
+    "#{row.runner.bib}",
+    row.runner.name,
+    remarks(rules, category, row).join("; "),
+  ]
+}
+
+fn remarks(rules: Rules, category: Category, row: Standing) -> List<Text> {
+  var said = List<Text>()
+  match row.verdict {
+    :won(was) => if was != row.place { said.push("passed down: moves up from {ordinal(was)}") }
+    :gave_up(kept) => {
+      award = "{ordinal(kept.place)} in {rules.categories[kept.category].name}"
+      said.push("gives up {ordinal(row.place)} to keep {award} (one award, line {kept.line})")
+    }
   }
 
-  line(heading(category))
-    + unicode.format_table(rows, [:left, :right])
-    + footer(category, rows.size)
+  tie_clock = if row.had_tie_broken { category.tie_clock } else { none }
+  if tie_clock is some(clock) {
+    said.push("tie broken by {clock.name} time {race_time.format(row.runner.time_on(clock))}")
+  }
+
+  if row.runner.chip is none and (category.clock == :chip or tie_clock == :chip) {
+    said.push("no chip time, so timed from the gun")
+  }
+
+  said
 }
 
 fn heading(category: Category) -> Text {
