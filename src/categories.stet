@@ -7,6 +7,12 @@ pub type Places = Int where it >= 1
 // Both ends are included. A range such as 40+ has no oldest age.
 pub data Ages { youngest: Int, oldest: Int? }
 
+pub Ages is Shown {
+  fn text(self) -> Text {
+    if @oldest is some(oldest) { "{@youngest}-{oldest}" } else { "{@youngest}+" }
+  }
+}
+
 // A runner has to meet every condition that's given.
 pub data Eligibility { gender: Gender? = none, ages: Ages? = none }
 

@@ -14,7 +14,7 @@ data OneAwardDraft { mentions: List<Mention>, line: Int }
 // The rules so far. A rule may mention a category that comes later, so names are looked up last.
 type Draft {
   categories: List<Category> = [],
-  positions: Map<Text, Int> = Map(),
+  positions: Map<Text, List<Int>> = Map(),  // A name stands for all of its age groups.
   chains: List<List<Mention>> = [],
   one_awards: List<OneAwardDraft> = [],
 }
@@ -31,7 +31,12 @@ pub fn parse(source: Str) -> Rules {
   while not tokens.is_at_end() {
     line = tokens.line()
     if tokens.eat("category") {
-      draft.add_category(parse_category(edit tokens, line))
+      (category, age_groups) = parse_category(edit tokens, line)
+      if age_groups is some(groups) {
+        draft.add_age_groups(category, groups)
+      } else {
+        draft.add_category(category)
+      }
     } else if tokens.eat("precedence") {
       draft.chains.push(parse_chain(edit tokens))
     } else if tokens.eat("one") {
@@ -52,16 +57,30 @@ fn is_at_statement(edit tokens: Tokens) -> Bool {
 }
 
 fn Draft.add_category(edit self, take category: Category) {
-  key = unicode.name_key(category.name)
-  if @positions.has(key) {
-    fail mistakes.at(category.line, "there's already a category named \"{category.name}\"")
-  }
-
-  @positions[key] = @categories.size
+  @add_name(category.name, category.line, [@categories.size])
   @categories.push(category)
 }
 
-fn Draft.look_up(self, mention: Mention) -> Int {
+// Each group becomes a category of its own, with a name such as "Women 40-49".
+fn Draft.add_age_groups(edit self, whole: Category, groups: [Ages]) {
+  first = @categories.size
+  @add_name(whole.name, whole.line, List.filled_by(groups.size, i => first + i))
+  for ages in groups {
+    eligibility = Eligibility { ..whole.eligibility, ages }
+    @add_category(Category { ..whole, name: "{whole.name} {ages}", eligibility })
+  }
+}
+
+fn Draft.add_name(edit self, name: Str, line: Int, take positions: List<Int>) {
+  key = unicode.name_key(name)
+  if @positions.has(key) {
+    fail mistakes.at(line, "there's already a category named \"{name}\"")
+  }
+
+  @positions[key] = positions
+}
+
+fn Draft.look_up(self, mention: Mention) -> [Int] {
   @positions.get(unicode.name_key(mention.name))
     else fail mistakes.at(mention.line, "there's no category named \"{mention.name}\"")
 }
@@ -70,8 +89,11 @@ fn Draft.precedences(self) -> List<Precedence> {
   var precedences = List<Precedence>()
   for chain in @chains {
     for i in 1..chain.size {
-      (higher, lower) = (@look_up(chain[i - 1]), @look_up(chain[i]))
-      precedences.push(Precedence { higher, lower, line: chain[i].line })
+      for higher in @look_up(chain[i - 1]) {
+        for lower in @look_up(chain[i]) {
+          precedences.push(Precedence { higher, lower, line: chain[i].line })
+        }
+      }
     }
   }
 
@@ -81,8 +103,10 @@ fn Draft.precedences(self) -> List<Precedence> {
 fn Draft.resolve_one_award(self, rule: OneAwardDraft) -> OneAward {
   var members = Set<Int>()
   for mention in rule.mentions {
-    if not members.add(@look_up(mention)) {
-      fail mistakes.at(mention.line, "\"{mention.name}\" is already in this rule")
+    for category in @look_up(mention) {
+      if not members.add(category) {
+        fail mistakes.at(mention.line, "\"{@categories[category].name}\" is already in this rule")
+      }
     }
   }
 
@@ -114,16 +138,17 @@ fn parse_one_award(edit tokens: Tokens, line: Int) -> OneAwardDraft {
 // A category's clauses may come in any order.
 data Clauses {
   eligibility: Eligibility? = none,
+  age_groups: List<Ages>? = none,
   places: Places? = none,
   clock: RaceClock? = none,
   tie_clock: RaceClock? = none,
 }
 
-fn parse_category(edit tokens: Tokens, line: Int) -> Category {
+fn parse_category(edit tokens: Tokens, line: Int) -> (Category, List<Ages>?) {
   name = tokens.quoted("a category's name")
   clauses = parse_clauses(edit tokens)
   if not is_at_statement(edit tokens) {
-    fail tokens.expected("`for`, `places`, `clock`, `break ties by` or the next rule")
+    fail tokens.expected("`for`, `age groups`, `places`, `clock`, `break ties by` or the next rule")
   }
 
   eligibility = clauses.eligibility else fail lacks(name, line, "for everyone")
@@ -133,7 +158,14 @@ fn parse_category(edit tokens: Tokens, line: Int) -> Category {
     fail mistakes.at(line, "\"{name}\" can't break ties by the clock that they're tied on")
   }
 
-  Category { name, line, eligibility, places, clock, tie_clock: clauses.tie_clock }
+  if eligibility.ages is not none and clauses.age_groups is not none {
+    fail mistakes.at(line, "\"{name}\" can't have both `aged` and `age groups`")
+  }
+
+  (
+    Category { name, line, eligibility, places, clock, tie_clock: clauses.tie_clock },
+    clauses.age_groups,
+  )
 }
 
 fn lacks(name: Str, line: Int, example: Str) -> mistakes.Mistakes {
@@ -146,6 +178,8 @@ fn parse_clauses(edit tokens: Tokens) -> Clauses {
     line = tokens.line()
     if tokens.eat("for") {
       set_once(edit clauses.eligibility, parse_eligibility(edit tokens), "for", line)
+    } else if tokens.eat("age") {
+      set_once(edit clauses.age_groups, parse_age_groups(edit tokens), "age groups", line)
     } else if tokens.eat("places") {
       places = Places.of(tokens.number("a number of places"))
         else fail mistakes.at(line, "a category needs at least 1 place")
@@ -193,6 +227,22 @@ fn parse_ages(edit tokens: Tokens) -> Ages {
   }
 
   Ages { youngest, oldest }
+}
+
+// groups 0-19, 20-39, 40+
+fn parse_age_groups(edit tokens: Tokens) -> List<Ages> {
+  tokens.expect_words("groups")
+  var groups = List<Ages>()
+  loop {
+    line = tokens.line()
+    ages = parse_ages(edit tokens)
+    if groups.first_where(group => group.overlaps(ages)) is some(group) {
+      fail mistakes.at(line, "the age groups {group} and {ages} overlap")
+    }
+
+    groups.push(ages)
+    if not tokens.eat_symbol(",") { return groups }
+  }
 }
 
 fn parse_clock(edit tokens: Tokens) -> RaceClock {

@@ -60,6 +60,11 @@ test "a mistake in a category is named, with its line" {
     ("places 1\nplaces 2", "4: this category already has `places`"),
     ("clock watch", "3: expected `gun` or `chip`, but found `watch`"),
     ("for ladies", "3: expected `everyone`, `women`, `men` or `nonbinary`, but found `ladies`"),
+    ("age groups 30-40, 40-49", "3: the age groups 30-40 and 40-49 overlap"),
+    (
+      "for men aged 40+ age groups 0-9 places 1 clock gun",
+      "2: \"A\" can't have both `aged` and `age groups`",
+    ),
     ("for men aged 49-40", "3: the ages 49-40 run backward"),
     ("for men aged 40 to 49", "3: expected `-` or `+`, as in 40-49 or 60+, but found `to`"),
     (
@@ -99,4 +104,27 @@ test "a one-award rule needs two different categories" {
   expect complaint(both + `one award among "Masters" "Open"`)
     == "4: expected a comma and another category, but found `\"Open\"`"
   expect complaint(both + `one award among "Open", "Open"`) == `4: "Open" is already in this rule`
+}
+
+const women = "category \"Women\" for women age groups 0-39, 40+ places 3 clock chip\n"
+
+test "age groups are the same as categories that are written out" {
+  expect parse(race + women) == parse(
+    race
+      + `category "Women 0-39" for women aged 0-39 places 3 clock chip `
+      + `category "Women 40+" for women aged 40+ places 3 clock chip`
+  )
+}
+
+test "a rule can mention all of the age groups, or just one" {
+  rules = parse(
+    race + open + women + `precedence "Open" over "Women" one award among "Open", "Women 40+"`
+  )
+  expect rules.precedences.map(rule => (rule.higher, rule.lower)) == [(0, 1), (0, 2)]
+  expect rules.one_awards[0].members == Set.of([0, 2])
+}
+
+test "an age group can't take another category's name" {
+  expect complaint(race + open.replace("Open", "Women 40+") + women)
+    == `3: there's already a category named "Women 40+"`
 }
