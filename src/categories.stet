@@ -13,8 +13,15 @@ pub Ages is Shown {
   }
 }
 
-// A runner has to meet every condition that's given.
-pub data Eligibility { gender: Gender? = none, ages: Ages? = none }
+// A test of one column of the results file. The column and values are `unicode.name_key`s.
+pub data Condition { column: Text, values: List<Text>, is_negated: Bool = false }
+
+// A runner has to meet everything that's given.
+pub data Eligibility {
+  gender: Gender? = none,
+  ages: Ages? = none,
+  conditions: List<Condition> = [],
+}
 
 pub data Category {
   name: Text,
@@ -42,8 +49,23 @@ pub fn Ages.has(self, age: Int) -> Bool {
 
 pub fn Ages.overlaps(self, other: Ages) -> Bool { @has(other.youngest) or other.has(@youngest) }
 
+fn Condition.admits(self, runner: Finisher) -> Bool {
+  is_listed = runner.details.get(@column) is some(cell) and @values.has(cell)
+  is_listed != @is_negated
+}
+
+// Whether every runner who meets this condition fails the other.
+fn Condition.excludes(self, other: Condition) -> Bool {
+  @column == other.column
+    and not @is_negated
+    and @values.all(value => other.values.has(value) == other.is_negated)
+}
+
 pub fn Eligibility.admits(self, runner: Finisher, race_day: Date) -> Bool {
-  claim result == (has_gender(runner, @gender) and has_age(runner, @ages, race_day))
+  claim result
+    == (has_gender(runner, @gender)
+      and has_age(runner, @ages, race_day)
+      and has_details(runner, @conditions))
 
   if @gender is some(gender) and runner.gender != gender { return false }
   if @ages is some(ages) {
@@ -51,7 +73,7 @@ pub fn Eligibility.admits(self, runner: Finisher, race_day: Date) -> Bool {
     if not ages.has(age_on(race_day, born)) { return false }
   }
 
-  true
+  @conditions.all(condition => condition.admits(runner))
 }
 
 // Whether one runner could be eligible for both.
@@ -67,7 +89,19 @@ pub fn Eligibility.overlaps(self, other: Eligibility) -> Bool {
     return false
   }
 
-  true
+  not @conditions.any(
+    mine => other.conditions.any(theirs => mine.excludes(theirs) or theirs.excludes(mine))
+  )
+}
+
+spec fn has_details(runner: Finisher, wanted: [Condition]) -> Bool {
+  every condition in wanted {
+    if condition.is_negated {
+      every value in condition.values { runner.details.get(condition.column) != value }
+    } else {
+      any value in condition.values { runner.details.get(condition.column) == value }
+    }
+  }
 }
 
 spec fn has_gender(runner: Finisher, wanted: Gender?) -> Bool {

@@ -24,3 +24,14 @@ test "categories overlap unless their genders or ages keep them apart" {
   expect not forties.overlaps(Eligibility { ages: Ages { youngest: 50, oldest: none } })
   expect not forties.overlaps(Eligibility { gender: :man })
 }
+
+fn from(cities: [Text], is_negated: Bool = false) -> Eligibility {
+  Eligibility { conditions: [Condition { column: "city", values: cities, is_negated }] }
+}
+
+test "conditions on one column can keep categories apart" {
+  expect not from(["a", "b"]).overlaps(each(from(["c"]), from(["a", "b", "c"], true)))
+  expect from(["a", "b"]).overlaps(each(from(["b", "c"]), from(["a"], true)))
+  expect not from(["a"], true).overlaps(from(["a"]))
+  expect from(["a"], true).overlaps(from(["b"], true))
+}

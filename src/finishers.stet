@@ -12,6 +12,8 @@ pub data Finisher {
   born: Date?,
   gun: RaceTime,
   chip: RaceTime?,
+  // The cells of the columns that the rules test, with headings and cells as `unicode.name_key`s.
+  details: Map<Text, Text> = Map(),
 }
 
 // A runner whom the start mat missed is timed from the gun, which can't give them an advantage.

@@ -1,6 +1,6 @@
 // Parses a rules file. README.md describes the language.
 import unicode
-import ./categories { Ages, Category, Eligibility, Places }
+import ./categories { Ages, Category, Condition, Eligibility, Places }
 import ./finishers { Gender, RaceClock }
 import ./mistakes
 import ./rules { OneAward, Precedence, Rules }
@@ -137,7 +137,8 @@ fn parse_one_award(edit tokens: Tokens, line: Int) -> OneAwardDraft {
 
 // A category's clauses may come in any order.
 data Clauses {
-  eligibility: Eligibility? = none,
+  people: Eligibility? = none,
+  conditions: List<Condition> = [],
   age_groups: List<Ages>? = none,
   places: Places? = none,
   clock: RaceClock? = none,
@@ -148,10 +149,13 @@ fn parse_category(edit tokens: Tokens, line: Int) -> (Category, List<Ages>?) {
   name = tokens.quoted("a category's name")
   clauses = parse_clauses(edit tokens)
   if not is_at_statement(edit tokens) {
-    fail tokens.expected("`for`, `age groups`, `places`, `clock`, `break ties by` or the next rule")
+    fail tokens.expected(
+      "`for`, `where`, `age groups`, `places`, `clock`, `break ties by` or the next rule"
+    )
   }
 
-  eligibility = clauses.eligibility else fail lacks(name, line, "for everyone")
+  people = clauses.people else fail lacks(name, line, "for everyone")
+  eligibility = Eligibility { ..people, conditions: clauses.conditions }
   places = clauses.places else fail lacks(name, line, "places 3")
   clock = clauses.clock else fail lacks(name, line, "clock gun")
   if clauses.tie_clock == clock {
@@ -177,7 +181,9 @@ fn parse_clauses(edit tokens: Tokens) -> Clauses {
   loop {
     line = tokens.line()
     if tokens.eat("for") {
-      set_once(edit clauses.eligibility, parse_eligibility(edit tokens), "for", line)
+      set_once(edit clauses.people, parse_people(edit tokens), "for", line)
+    } else if tokens.eat("where") {
+      clauses.conditions.push(parse_condition(edit tokens))
     } else if tokens.eat("age") {
       set_once(edit clauses.age_groups, parse_age_groups(edit tokens), "age groups", line)
     } else if tokens.eat("places") {
@@ -203,7 +209,7 @@ fn set_once<T>(edit clause: T?, take value: T, keyword: Str, line: Int) {
   clause = value
 }
 
-fn parse_eligibility(edit tokens: Tokens) -> Eligibility {
+fn parse_people(edit tokens: Tokens) -> Eligibility {
   gender = parse_gender(edit tokens)
   Eligibility { gender, ages: if tokens.eat("aged") { parse_ages(edit tokens) } else { none } }
 }
@@ -227,6 +233,18 @@ fn parse_ages(edit tokens: Tokens) -> Ages {
   }
 
   Ages { youngest, oldest }
+}
+
+// "club" is not "Harriers" or "Striders"
+fn parse_condition(edit tokens: Tokens) -> Condition {
+  column = unicode.name_key(tokens.quoted("a column's heading"))
+  tokens.expect_words("is")
+  is_negated = tokens.eat("not")
+  var values = List<Text>()
+  loop {
+    values.push(unicode.name_key(tokens.quoted("a value")))
+    if not tokens.eat("or") { return Condition { column, values, is_negated } }
+  }
 }
 
 // groups 0-19, 20-39, 40+

@@ -30,6 +30,7 @@ fn run(options: Options) -> Text {
   field = results.read(
     io.read_text(options.results.path()),
     plan.rules.race_day,
+    plan.rules.tested_columns(),
   ) catch Mistakes(mistakes) {
     fail Rejected { file: "{options.results.path()}", mistakes }
   }

@@ -99,6 +99,37 @@ test "a broken tie and a missing chip time are pointed out" with scenarios {
   })
 }
 
+test "a category can test other columns, which the file then has to have" with scenarios {
+  rules = """
+    category "Local" for everyone places 3 clock gun
+      where "City" is "Évry" or "Massy"
+      where "Division" is not "wheelchair"
+    """
+  with_tool(() => {
+    expect awards_for(rules, "")
+      == rejected(`results:1: the first row has no heading for "city", "division"`)
+    write_file(
+      "results",
+      """
+        bib,name,gender,born,gun,chip,city,division
+        1,Ann,,,25:00,,Massy,Wheelchair
+        2,Bea,,,35:00,,Paris,
+        3,Cat,,,36:00,, ÉVRY ,
+        4,Dee,,,37:00,,Massy,run
+        5,Eve,,,38:00,,,
+        """,
+    )
+    expect run_command("rules results") == printed("""
+      10K, 2027-05-16: 5 finishers
+
+      Local: 3 places by gun time
+        1st  36:00  #3  Cat
+        2nd  37:00  #4  Dee
+        No eligible finisher is left for 1 place.
+      """)
+  })
+}
+
 test "a mistake in either file stops all awards" with scenarios {
   with_tool(() => {
     expect awards_for("category", "") == rejected(

@@ -11,17 +11,17 @@ const required_columns: List<Text> = ["bib", "name", "gender", "born", "gun", "c
 type BadRow { message: Text }
 
 // Fails with every row that's wrong, since any of them might have been a winner's.
-pub fn read(text: Str, race_day: Date) -> Field {
+pub fn read(text: Str, race_day: Date, detail_columns: [Text] = []) -> Field {
   var found = List<Mistake>(), rows = List<Finisher>(), bib_lines = Map<Text, Int>()
   {
     var reader = csv.named_reader(text, csv.guess_separator(text))
     reader.rename_columns(heading => unicode.name_key(heading))
-    check_columns(reader.names)
+    check_columns(reader.names, detail_columns)
     while reader.next() {
       if reader.row.all(each => each.is_blank()) { continue }
       {
         record_bib(edit bib_lines, cell(reader, "bib"), reader.line)
-        if read_finisher(reader, race_day) is some(finisher) { rows.push(finisher) }
+        if read_finisher(reader, race_day, detail_columns) is some(finisher) { rows.push(finisher) }
       } catch BadRow { message } {
         found.push(Mistake { line: reader.line, message })
       }
@@ -34,8 +34,9 @@ pub fn read(text: Str, race_day: Date) -> Field {
   Field.of(rows) else panic("a repeated bib has been reported")
 }
 
-fn check_columns(headings: [Text]) {
-  missing = required_columns.filter(column => not headings.has(column))
+fn check_columns(headings: [Text], detail_columns: [Text]) {
+  missing =
+    Set.of(required_columns + detail_columns).keys().filter(column => not headings.has(column))
   if missing.is_empty() { return }
   fail mistakes.at(1, "the first row has no heading for {mistakes.quoted_list(missing)}")
 }
@@ -54,7 +55,7 @@ fn record_bib(edit bib_lines: Map<Text, Int>, bib: Str, line: Int) {
 }
 
 // Returns none for a runner who didn't finish.
-fn read_finisher(row: csv.Reader, race_day: Date) -> Finisher? {
+fn read_finisher(row: csv.Reader, race_day: Date, detail_columns: [Text]) -> Finisher? {
   (gun_text, chip_text) = (cell(row, "gun"), cell(row, "chip"))
   status = cell(row, "status")
   if [status, gun_text, chip_text].any(text => means_no_finish(text)) { return none }
@@ -76,6 +77,7 @@ fn read_finisher(row: csv.Reader, race_day: Date) -> Finisher? {
     born: read_birth_date(cell(row, "born"), race_day),
     gun,
     chip,
+    details: Map.of(detail_columns, column => (column, unicode.name_key(cell(row, column)))),
   }
 }
 

@@ -15,6 +15,12 @@ pub data Rules {
   one_awards: List<OneAward> = [],
 }
 
+// The columns of the results file that `where` clauses test.
+pub fn Rules.tested_columns(self) -> List<Text> {
+  conditions = @categories.flat_map(category => category.eligibility.conditions)
+  Set.of(conditions.map(condition => condition.column)).keys()
+}
+
 // Returns the line of a rule that stops a runner from winning both categories, if there is one.
 pub fn Rules.one_award_line(self, a: Int, b: Int) -> Int? {
   claim (result is not none) == @are_rivals(a, b)
