@@ -76,6 +76,18 @@ pub fn Eligibility.admits(self, runner: Finisher, race_day: Date) -> Bool {
   @conditions.all(condition => condition.admits(runner))
 }
 
+// Whether all that keeps this runner out is a gender or a birth date that was left blank.
+pub fn Eligibility.refuses_for_a_blank(self, runner: Finisher, race_day: Date) -> Bool {
+  if runner.gender is not none and runner.born is not none { return false }
+  answerable = Eligibility {
+    ..self,
+    gender: if runner.gender is none { none } else { @gender },
+    ages: if runner.born is none { none } else { @ages },
+  }
+
+  answerable.admits(runner, race_day) and not @admits(runner, race_day)
+}
+
 // Whether one runner could be eligible for both.
 pub fn Eligibility.overlaps(self, other: Eligibility) -> Bool {
   claim every runner: Finisher {

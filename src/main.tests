@@ -130,6 +130,31 @@ test "a category can test other columns, which the file then has to have" with s
   })
 }
 
+test "finishers whom a blank cell may have cost a prize are listed" with scenarios {
+  rules = `category "Forties" for women aged 40-49 places 1 clock gun`
+  rows = """
+    1,Ann,F,,35:00,
+    2,Bob,M,,34:00,
+    3,Cam,,1980-01-01,33:00,
+    4,Dee,,2000-01-01,32:00,
+    5,Eli,,,31:00,
+    6,Fay,F,1980-01-01,40:00,
+    """
+  with_tool(() => {
+    expect awards_for(rules, rows) == printed("""
+      10K, 2027-05-16: 6 finishers
+
+      Forties: 1 place by gun time
+        1st  40:00  #6  Fay
+
+      Left out of some categories by a blank cell, with gun times
+        31:00  #5  Eli  no gender or birth date
+        33:00  #3  Cam  no gender
+        35:00  #1  Ann  no birth date
+      """)
+  })
+}
+
 test "a mistake in either file stops all awards" with scenarios {
   with_tool(() => {
     expect awards_for("category", "") == rejected(

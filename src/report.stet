@@ -18,7 +18,32 @@ pub fn show_awards(rules: Rules, field: Field, outcomes: [Outcome]) -> Text {
     sections[outcome.category] = show_category(rules, rules.categories[outcome.category], rows)
   }
 
-  title + "\n" + sections.join("\n")
+  title + "\n" + sections.join("\n") + show_left_out(rules, field)
+}
+
+// A blank cell may have cost someone a prize, so the director is told before the ceremony.
+fn show_left_out(rules: Rules, field: Field) -> Text {
+  left_out = field.finishers.filter(runner => {
+    rules.categories.any(
+      category => category.eligibility.refuses_for_a_blank(runner, rules.race_day)
+    )
+  })
+
+  if left_out.is_empty() { return "" }
+
+  var cells = List<List<Text>>()
+  for runner in left_out.sorted_by(runner => (runner.gun, runner.bib.size)) {
+    blank = match (runner.gender, runner.born) {
+      (none, none) => "no gender or birth date"
+      (none, _) => "no gender"
+      else => "no birth date"
+    }
+
+    cells.push(["", race_time.format(runner.gun), "#{runner.bib}", runner.name, blank])
+  }
+
+  "\nLeft out of some categories by a blank cell, with gun times\n"
+    + unicode.format_table(cells, [])
 }
 
 fn show_category(rules: Rules, category: Category, rows: [Standing]) -> Text {
