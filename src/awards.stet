@@ -21,6 +21,67 @@ pub fn decide(plan: Plan, field: Field) -> List<Outcome> {
   outcomes
 }
 
+// What a runner would complain of, said without the rule for placing them.
+
+pub proof fn only_the_eligible_win(plan: Plan, field: Field) {
+  claim every outcome in decide(plan, field) {
+    every bib, _ in outcome.winners {
+      any runner in field.finishers {
+        runner.bib == bib and is_eligible(plan.rules, outcome.category, runner)
+      }
+    }
+  }
+}
+
+pub proof fn nobody_wins_two_rivals(plan: Plan, field: Field) {
+  claim every i, outcome in decide(plan, field) {
+    every bib, _ in outcome.winners {
+      not holds_rival_award(plan.rules, decide(plan, field)[..i], outcome.category, bib)
+    }
+  }
+}
+
+// This covers ties too, since `runner` needn't be strictly faster.
+pub proof fn nobody_loses_to_a_slower_runner(
+  plan: Plan,
+  field: Field,
+  i: Int,
+  runner: Finisher,
+  winner: Finisher,
+) {
+  spec outcomes = decide(plan, field)
+
+  require 0 <= i < outcomes.size
+  require field.finishers.has(runner), field.finishers.has(winner)
+  require is_eligible(plan.rules, outcomes[i].category, runner), outcomes[i].winners.has(winner.bib)
+  require plan.rules.categories[outcomes[i].category].mark(runner)
+    <= plan.rules.categories[outcomes[i].category].mark(winner)
+
+  claim outcomes[i].winners.has(runner.bib)
+    or holds_rival_award(plan.rules, outcomes[..i], outcomes[i].category, runner.bib)
+
+  spec index = outcomes[i].category
+  spec category = plan.rules.categories[index]
+  spec contenders = contenders_for(plan.rules, field, outcomes[..i], index)
+  if not holds_rival_award(plan.rules, outcomes[..i], index, runner.bib) {
+    prove is_fair(plan.rules, field, outcomes[..i], outcomes[i])
+    prove contenders.has(runner)
+    prove every each in field.finishers {
+      if each.bib == winner.bib { each.gun == winner.gun and each.chip == winner.chip }
+    }
+
+    prove every each in contenders {
+      if each.bib == winner.bib { category.mark(each) == category.mark(winner) }
+    }
+
+    ranking.podium_has_no_gaps(outcomes[i].winners, contenders, category, runner, winner)
+  }
+}
+
+spec fn is_eligible(rules: Rules, category: Int, runner: Finisher) -> Bool {
+  rules.categories.get(category) is some(found) and found.eligibility.admits(runner, rules.race_day)
+}
+
 fn decide_category(rules: Rules, field: Field, earlier: [Outcome], index: Int) -> Outcome {
   require 0 <= index < rules.categories.size
   claim result.category == index

@@ -10,11 +10,41 @@ pub type Plan { pub readonly rules: Rules, pub readonly order: List<Int> }
   claim every category in @order { 0 <= category < @rules.categories.size }
   claim every category in 0..@rules.categories.size { @order.has(category) }
   // No category is decided before one that takes precedence over it.
+  claim every rule in @rules.precedences { @order.has(rule.lower) }
   claim every rule in @rules.precedences {
     every i, category in @order {
       if category == rule.lower { @order[..i].has(rule.higher) }
     }
   }
+
+pub proof fn no_plan_has_a_circle(plan: Plan, steps: [Precedence]) {
+  require steps.size > 0, every step in steps { plan.rules.precedences.has(step) }
+  require every i in 1..steps.size { steps[i - 1].lower == steps[i].higher }
+
+  claim steps[steps.size - 1].lower != steps[0].higher
+
+  chain_moves_forward(plan, steps, steps.size - 1)
+}
+
+spec fn Plan.turn_of(self, category: Int) -> Int {
+  @order.find_where(each => each == category) else @order.size
+}
+
+proof fn step_moves_forward(plan: Plan, step: Precedence) {
+  require plan.rules.precedences.has(step)
+  claim plan.turn_of(step.higher) < plan.turn_of(step.lower)
+
+  prove plan.order[..plan.turn_of(step.lower)].has(step.higher)
+}
+
+proof fn chain_moves_forward(plan: Plan, steps: [Precedence], last: Int) {
+  require 0 <= last < steps.size, every step in steps { plan.rules.precedences.has(step) }
+  require every i in 1..steps.size { steps[i - 1].lower == steps[i].higher }
+  claim plan.turn_of(steps[0].higher) < plan.turn_of(steps[last].lower)
+
+  step_moves_forward(plan, steps[last])
+  if last > 0 { chain_moves_forward(plan, steps, last - 1) }
+}
 
 pub fn Plan.new(take rules: Rules) -> Plan {
   claim if succeeds { identical(result.rules, old rules) }

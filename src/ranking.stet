@@ -39,6 +39,29 @@ pub spec fn is_podium(winners: Podium, contenders: [Finisher], category: Categor
     }
 }
 
+// Whoever is as fast as a winner is a winner too.
+pub proof fn podium_has_no_gaps(
+  winners: Podium,
+  contenders: [Finisher],
+  category: Category,
+  runner: Finisher,
+  winner: Finisher,
+) {
+  require is_podium(winners, contenders, category)
+  require contenders.has(runner), winners.has(winner.bib)
+  require every each in contenders {
+    if each.bib == winner.bib { category.mark(runner) <= category.mark(each) }
+  }
+
+  claim winners.has(runner.bib)
+
+  prove every each in contenders {
+    if each.bib == winner.bib {
+      place_among(contenders, runner, category) <= place_among(contenders, each, category)
+    }
+  }
+}
+
 pub fn podium(contenders: [Finisher], category: Category) -> Podium {
   claim is_podium(result, contenders, category)
 
