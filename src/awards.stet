@@ -1,6 +1,6 @@
 // Decides who wins each category.
 import ./finishers { Field, Finisher }
-import ./plan { Plan }
+import ./plan { Plan, is_ranked }
 import ./ranking { Podium, place_among }
 import ./rules { Rules }
 
@@ -76,6 +76,29 @@ pub proof fn nobody_loses_to_a_slower_runner(
 
     ranking.podium_has_no_gaps(outcomes[i].winners, contenders, category, runner, winner)
   }
+}
+
+// The award that a runner holds in place of one that they're eligible for takes precedence over it.
+pub proof fn the_kept_prize_takes_precedence(
+  plan: Plan,
+  field: Field,
+  kept: Int,
+  lost: Int,
+  runner: Finisher,
+) {
+  spec outcomes = decide(plan, field)
+
+  require 0 <= kept < lost < outcomes.size
+  require plan.rules.are_rivals(outcomes[kept].category, outcomes[lost].category)
+  require field.finishers.has(runner), outcomes[kept].winners.has(runner.bib)
+  require is_eligible(plan.rules, outcomes[lost].category, runner)
+
+  claim plan.rules.takes_precedence(outcomes[kept].category, outcomes[lost].category)
+
+  only_the_eligible_win(plan, field)
+  prove is_eligible(plan.rules, outcomes[kept].category, runner)
+  prove outcomes[kept].category == plan.order[kept] and outcomes[lost].category == plan.order[lost]
+  prove is_ranked(plan.rules, plan.order[kept], plan.order[lost])
 }
 
 spec fn is_eligible(rules: Rules, category: Int, runner: Finisher) -> Bool {

@@ -1,4 +1,6 @@
 // Checks that the rules make sense together, and orders the categories by precedence.
+part proofs/plan
+
 import graph { Graph }
 import ./mistakes { Mistakes }
 import ./rules { Precedence, Rules }
@@ -16,6 +18,18 @@ pub type Plan { pub readonly rules: Rules, pub readonly order: List<Int> }
       if category == rule.lower { @order[..i].has(rule.higher) }
     }
   }
+  // If a runner might have to choose between two categories, the earlier one takes precedence.
+  claim every i, later in @order {
+    every earlier in @order[..i] { is_ranked(@rules, earlier, later) }
+  }
+
+pub spec fn is_ranked(rules: Rules, earlier: Int, later: Int) -> Bool {
+  a = rules.categories.get(earlier) else return false
+  b = rules.categories.get(later) else return false
+  not rules.are_rivals(earlier, later)
+    or not a.eligibility.overlaps(b.eligibility)
+    or rules.takes_precedence(earlier, later)
+}
 
 pub proof fn no_plan_has_a_circle(plan: Plan, steps: [Precedence]) {
   require steps.size > 0, every step in steps { plan.rules.precedences.has(step) }
@@ -26,57 +40,47 @@ pub proof fn no_plan_has_a_circle(plan: Plan, steps: [Precedence]) {
   chain_moves_forward(plan, steps, steps.size - 1)
 }
 
-spec fn Plan.turn_of(self, category: Int) -> Int {
-  @order.find_where(each => each == category) else @order.size
-}
-
-proof fn step_moves_forward(plan: Plan, step: Precedence) {
-  require plan.rules.precedences.has(step)
-  claim plan.turn_of(step.higher) < plan.turn_of(step.lower)
-
-  prove plan.order[..plan.turn_of(step.lower)].has(step.higher)
-}
-
-proof fn chain_moves_forward(plan: Plan, steps: [Precedence], last: Int) {
-  require 0 <= last < steps.size, every step in steps { plan.rules.precedences.has(step) }
-  require every i in 1..steps.size { steps[i - 1].lower == steps[i].higher }
-  claim plan.turn_of(steps[0].higher) < plan.turn_of(steps[last].lower)
-
-  step_moves_forward(plan, steps[last])
-  if last > 0 { chain_moves_forward(plan, steps, last - 1) }
-}
-
 pub fn Plan.new(take rules: Rules) -> Plan {
   claim if succeeds { identical(result.rules, old rules) }
 
   edges = rules.precedences.map(rule => (rule.lower, rule.higher))
   yields_to = Graph.from_edges(rules.categories.size, edges)
     else panic("a precedence only names categories that exist")
-  order = yields_to.reverse_toposort() catch cycle {
+  sorted = yields_to.reverse_toposort() catch cycle {
     fail name_circle(rules, cycle.nodes.map(node => Int(node)).reversed())
   }
 
-  plan = Plan { rules, order: order.map(node => Int(node)) }
-  check_rivals_are_ranked(plan, yields_to)
-  plan
+  order = sorted.map(node => Int(node))
+  for i, later in order {
+    invariant every j in 0..i {
+      every earlier in order[..j] { is_ranked(rules, earlier, order[j]) }
+    }
+
+    reached = yields_to.reachable([later]).map(node => Int(node))
+    prove is_climb(rules, later, reached)
+    proof climb_takes_precedence(rules, later, reached)
+    check_rivals_are_ranked(rules, order[..i], later, Set.of(reached))
+  }
+
+  Plan { rules, order }
 }
 
 // Without this, the prize that a runner keeps would depend on how unrelated categories happened to
 // be ordered.
-fn check_rivals_are_ranked(plan: Plan, yields_to: Graph) {
-  for i, later in plan.order {
-    is_higher = yields_to.reached([later])
-    for earlier in plan.order[..i] {
-      if is_higher[earlier] { continue }
-      (a, b) = (plan.rules.categories[earlier], plan.rules.categories[later])
-      if a.eligibility.overlaps(b.eligibility)
-          and plan.rules.one_award_line(earlier, later) is some(line) {
-        fail mistakes.at(
-          line,
-          "a runner could win both \"{a.name}\" and \"{b.name}\", so say which takes precedence",
-        )
-      }
-    }
+fn check_rivals_are_ranked(rules: Rules, decided: [Int], later: Int, higher: Set<Int>) {
+  proved require every category in higher { rules.takes_precedence(category, later) }
+  claim if succeeds {
+    every earlier in decided { is_ranked(rules, earlier, later) }
+  }
+
+  for earlier in decided {
+    (a, b) = (rules.categories[earlier], rules.categories[later])
+    if higher.has(earlier) or not a.eligibility.overlaps(b.eligibility) { continue }
+    line = rules.one_award_line(earlier, later) else continue
+    fail mistakes.at(
+      line,
+      "a runner could win both \"{a.name}\" and \"{b.name}\", so say which takes precedence",
+    )
   }
 }
 

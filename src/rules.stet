@@ -31,3 +31,15 @@ pub fn Rules.one_award_line(self, a: Int, b: Int) -> Int? {
 pub spec fn Rules.are_rivals(self, a: Int, b: Int) -> Bool {
   any rule in @one_awards { rule.members.has(a) and rule.members.has(b) }
 }
+
+// Whether a chain of precedences leads down from `higher` to `lower`.
+pub spec fn Rules.takes_precedence(self, higher: Int, lower: Int) -> Bool {
+  any steps: Int { @leads_down(higher, lower, steps) }
+}
+
+pub spec fn Rules.leads_down(self, higher: Int, lower: Int, steps: Int) -> Bool {
+  higher == lower
+    or (steps > 0 and any rule in @precedences {
+      rule.higher == higher and @leads_down(rule.lower, lower, steps - 1)
+    })
+}
