@@ -1,18 +1,21 @@
-// awards RULES RESULTS
+// awards RULES [RESULTS]
 //
 // This is the only module that reads files or prints.
 import cli
 import io
 import printf
 import ./awards
+import ./finishers { Field }
 import ./language
 import ./mistakes { Mistakes }
 import ./plan { Plan }
 import ./report
 import ./results
+import ./rules { Rules }
 
-// Picks a road race's award winners, by the rules in RULES, from the CSV file RESULTS.
-data Options { rules: cli.File, results: cli.File }
+// Picks a road race's award winners, by the rules in RULES, from the CSV file RESULTS. Without
+// RESULTS, it checks the rules and lists the categories.
+data Options { rules: cli.File, results: cli.File? }
 
 Options is cli.Cli { rules as "RULES", results as "RESULTS" }
 
@@ -22,19 +25,23 @@ const exit_output_lost: u8 = 3
 
 type Rejected { file: Text, mistakes: Mistakes }
 
+fn read_plan(path: Path) -> Plan {
+  Plan(language.parse(io.read_text(path))) catch Mistakes(mistakes) {
+    fail Rejected { file: "{path}", mistakes }
+  }
+}
+
+fn read_field(path: Path, rules: Rules) -> Field {
+  text = io.read_text(path)
+  results.read(text, rules.race_day, rules.tested_columns()) catch Mistakes(mistakes) {
+    fail Rejected { file: "{path}", mistakes }
+  }
+}
+
 fn run(options: Options) -> Text {
-  plan = Plan(language.parse(io.read_text(options.rules.path()))) catch Mistakes(mistakes) {
-    fail Rejected { file: "{options.rules.path()}", mistakes }
-  }
-
-  field = results.read(
-    io.read_text(options.results.path()),
-    plan.rules.race_day,
-    plan.rules.tested_columns(),
-  ) catch Mistakes(mistakes) {
-    fail Rejected { file: "{options.results.path()}", mistakes }
-  }
-
+  plan = read_plan(options.rules.path())
+  results_file = options.results else return report.show_plan(plan)
+  field = read_field(results_file.path(), plan.rules)
   report.show_awards(plan.rules, field, awards.decide(plan, field))
 }
 

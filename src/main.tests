@@ -165,6 +165,21 @@ test "a mistake in either file stops all awards" with scenarios {
   })
 }
 
+test "rules can be checked before there are any results" with scenarios {
+  women = `category "Women" for women age groups 0-39, 40+ places 1 clock chip `
+  with_tool(() => {
+    write_file("rules", race + women + open + `precedence "Open" over "Women"`)
+    expect run_command("rules") == printed("""
+      10K, 2027-05-16: the rules are valid
+
+      Categories, in the order that they're decided
+        Open: 2 places by gun time
+        Women 0-39: 1 place by chip time
+        Women 40+: 1 place by chip time
+      """)
+  })
+}
+
 test "a circle is named before the results are even read" with scenarios {
   with_tool(() => {
     write_file(

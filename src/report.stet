@@ -4,9 +4,17 @@ import unicode
 import ./awards { Outcome }
 import ./categories { Category }
 import ./finishers { Field }
+import ./plan { Plan }
 import ./race_time
 import ./rules { Rules }
 import ./standings { Standing }
+
+pub fn show_plan(plan: Plan) -> Text {
+  var text = line("{plan.rules.race}, {plan.rules.race_day}: the rules are valid")
+  text += "\nCategories, in the order that they're decided\n"
+  for index in plan.order { text += line("  {heading(plan.rules.categories[index])}") }
+  text
+}
 
 // Categories are shown in the order that the rules list them.
 pub fn show_awards(rules: Rules, field: Field, outcomes: [Outcome]) -> Text {
