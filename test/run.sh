@@ -38,3 +38,7 @@ expect_text err 'no such file or folder'
 
 expect_exit 0 "$PROGRAM" --help
 expect_text out usage
+
+example=$(dirname "$0")/../example/riverside
+expect_exit 0 "$PROGRAM" "$example.rules" "$example.csv"
+diff "$example.out" out

@@ -1,0 +1,31 @@
+#!/bin/sh
+# Runs a race of 200,000, several times the largest marathon, with its rows in two orders.
+set -eu
+
+groups='0-19, 20-29, 30-39, 40-49, 50-59, 60-69, 70+'
+cat > rules <<END
+race "Marathon" on 2027-05-16
+category "Overall" for everyone places 10 clock gun
+category "Women" for women age groups $groups places 5 clock chip
+category "Men" for men age groups $groups places 5 clock chip
+category "Finisher" for everyone places 200000 clock chip
+precedence "Overall" over "Women"
+precedence "Overall" over "Men"
+one award among "Overall", "Women", "Men"
+END
+
+awk 'BEGIN {
+  for (bib = 1; bib <= 200000; bib++) {
+    gun = 7800 + (bib * 7919) % 17001
+    chip = gun - bib % 601
+    printf "%d,Runner %d,%s,%d-03-04,%d:%02d,%d:%02d\n", bib, bib, bib % 2 ? "F" : "M",
+      1945 + bib % 67, gun / 60, gun % 60, chip / 60, chip % 60
+  }
+}' > rows
+{ echo bib,name,gender,born,gun,chip; cat rows; } > results
+{ echo bib,name,gender,born,gun,chip; sort -r -t, -k4 rows; } > shuffled
+
+"$PROGRAM" rules results > out
+"$PROGRAM" rules shuffled | cmp - out
+grep -q 'passed down' out
+test "$(sed -n '/^Finisher:/,$p' out | grep -c '#')" = 200000
