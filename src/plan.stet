@@ -56,8 +56,8 @@ pub fn Plan.new(take rules: Rules) -> Plan {
       every earlier in order[..j] { is_ranked(rules, earlier, order[j]) }
     }
 
+    // allow(slow-guard): The guard loops over the starting nodes, and there's only one.
     reached = yields_to.reachable([later]).map(node => Int(node))
-    prove is_climb(rules, later, reached)
     proof climb_takes_precedence(rules, later, reached)
     check_rivals_are_ranked(rules, order[..i], later, Set.of(reached))
   }

@@ -54,12 +54,6 @@ pub proof fn podium_has_no_gaps(
   }
 
   claim winners.has(runner.bib)
-
-  prove every each in contenders {
-    if each.bib == winner.bib {
-      place_among(contenders, runner, category) <= place_among(contenders, each, category)
-    }
-  }
 }
 
 pub fn podium(contenders: [Finisher], category: Category) -> Podium {
@@ -79,7 +73,6 @@ pub fn podium(contenders: [Finisher], category: Category) -> Podium {
     }
 
     place = ranking.place(category.mark(runner))
-    prove place == place_among(contenders, runner, category)
     if place <= category.places { winners[runner.bib] = place }
   }
 

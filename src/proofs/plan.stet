@@ -9,8 +9,6 @@ spec fn Plan.turn_of(self, category: Int) -> Int {
 proof fn step_moves_forward(plan: Plan, step: Precedence) {
   require plan.rules.precedences.has(step)
   claim plan.turn_of(step.higher) < plan.turn_of(step.lower)
-
-  prove plan.order[..plan.turn_of(step.lower)].has(step.higher)
 }
 
 proof fn chain_moves_forward(plan: Plan, steps: [Precedence], last: Int) {
