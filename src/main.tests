@@ -217,3 +217,38 @@ test "a reader that goes away ends the tool with 141" with scenarios {
     expect process.wait_for_exit(1m) == 141
   })
 }
+
+// Changes one byte of a file, or cuts the file off there.
+fn damage(intact: [u8], position: u16, new_byte: u8?) -> List<u8> {
+  var bytes = copy intact
+  index = Int(position) % bytes.size
+  if new_byte is some(byte) { bytes[index] = byte } else { bytes.truncate(index) }
+  bytes
+}
+
+const example_rules: [u8] = embed "../example/riverside.rules"
+const example_results: [u8] = embed "../example/riverside.csv"
+
+test "a damaged file gets a report or a message, and never both" (
+  is_in_rules: Bool,
+  position: u16,
+  new_byte: u8?,
+) with scenarios {
+  with_tool(() => {
+    write_file("rules", example_rules)
+    write_file("results", example_results)
+    (name, intact) = if is_in_rules {
+      ("rules", example_rules)
+    } else {
+      ("results", example_results)
+    }
+
+    damaged = damage(intact, position, new_byte)
+    write_file(name, damaged)
+
+    run = run_command("rules results")
+    if damaged.utf8() is none { expect run.exit_code == 2 } else { expect run.exit_code is 0 | 1 }
+    expect run.stdout.is_empty() == (run.exit_code != 0)
+    expect run.stderr.is_empty() == (run.exit_code == 0)
+  })
+}
