@@ -8,7 +8,7 @@ SPEC.md leaves these open. Each has the answer that the program gives today.
 - **Who gets the last place when it's tied?** Everyone in the tie, so a category can give more
   prizes than it has places. The report says when it does.
 - **What if the start mat missed a runner?** Their gun time stands in for their chip time, since it
-  can't be the faster of the two. The report says when it does.
+  can't be the faster of the two. The report says so on that runner's line, if they have one.
 - **When does someone born on February 29 turn a year older?** On March 1, in a year without one.
 
 ## Rules that must always hold
@@ -21,3 +21,22 @@ SPEC.md leaves these open. Each has the answer that the program gives today.
 5. If categories take precedence over each other in a circle, the circle is named and nothing is
    awarded.
 6. Shuffling the rows of the results file never changes who wins.
+
+## Other rules that a user would notice
+- Times are compared exactly as they're given, and aren't rounded up to whole seconds.
+- A time with one colon is minutes and seconds, so 75:00 is an hour and a quarter.
+- A finisher's row is rejected for a time of zero, a chip time that's longer than the gun time, a chip
+  time with no gun time, or a birth date after race day.
+- A runner is known by their bib, which is compared as text, so 7 and 007 are two runners. A blank or
+  repeated bib is rejected even on the row of someone who didn't finish.
+- A gender may also be W, female, woman, male, man, NB, nonbinary or non-binary, in any case.
+- Cells may be separated by commas, semicolons, tabs or bars. Spaces around a cell and empty rows are
+  ignored.
+- Every bad row of the results is reported, up to any place where the CSV itself is broken. Only the
+  first mistake in the rules is reported.
+- The age groups of one category can't overlap, but may leave gaps. A category can't have both `aged`
+  and `age groups`.
+- Without a one-award rule, precedence changes no winner, though a circle is still rejected.
+- The report has the categories in the order that they're written, and tied runners by bib.
+- A runner who gives up a prize and holds several rival awards is shown with the one decided first.
+- Control characters in either file are printed as U+FFFD.
