@@ -30,8 +30,8 @@ SPEC.md leaves these open. Each has the answer that the program gives today.
 - A runner is known by their bib, which is compared as text, so 7 and 007 are two runners. A blank or
   repeated bib is rejected even on the row of someone who didn't finish.
 - A gender may also be W, female, woman, male, man, NB, nonbinary or non-binary, in any case.
-- Cells may be separated by commas, semicolons, tabs or bars. Spaces around a cell and empty rows are
-  ignored.
+- Cells may be separated by commas, semicolons, tabs or bars. The row of headings alone decides which.
+- Spaces around a cell and empty rows are ignored.
 - Every bad row of the results is reported, up to any place where the CSV itself is broken. Only the
   first mistake in the rules is reported.
 - The age groups of one category can't overlap, but may leave gaps. A category can't have both `aged`

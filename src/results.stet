@@ -7,6 +7,7 @@ import ./mistakes { Mistake, Mistakes }
 import ./race_time { RaceTime }
 
 const required_columns: List<Text> = ["bib", "name", "gender", "born", "gun", "chip"]
+const separators: List<csv.Separator> = [',', ';', '\t', '|']
 
 type BadRow { message: Text }
 
@@ -14,7 +15,7 @@ type BadRow { message: Text }
 pub fn read(text: Str, race_day: Date, detail_columns: [Text] = []) -> Field {
   var found = List<Mistake>(), rows = List<Finisher>(), bib_lines = Map<Text, Int>()
   {
-    var reader = csv.named_reader(text, csv.guess_separator(text))
+    var reader = csv.named_reader(text, find_separator(text))
     reader.rename_columns(heading => unicode.name_key(heading))
     check_columns(reader.names, detail_columns)
     while reader.next() {
@@ -32,6 +33,21 @@ pub fn read(text: Str, race_day: Date, detail_columns: [Text] = []) -> Field {
 
   if not found.is_empty() { fail Mistakes { list: found } }
   Field.of(rows) else panic("a repeated bib has been reported")
+}
+
+// Only the headings have a say, because a guess from the rows would depend on their order.
+fn find_separator(text: Str) -> csv.Separator {
+  separators.max_by(separator => {
+    headings = first_row(text, separator).map(heading => unicode.name_key(heading))
+    required_columns.count(column => headings.has(column))
+  }) else panic("there are separators to choose from")
+}
+
+// This is empty if the row isn't valid CSV with this separator.
+fn first_row(text: Str, separator: csv.Separator) -> List<Text> {
+  var reader = csv.reader(text, separator)
+  _ = reader.next() catch _ { return [] }
+  reader.row
 }
 
 fn check_columns(headings: [Text], detail_columns: [Text]) {

@@ -26,6 +26,25 @@ test "columns are found by their headings, however the file is laid out" {
   expect read(text, race_day()).finishers == [ann]
 }
 
+// A guess from the first 20 rows took the wrong separator unless Ann's row was among them.
+test "the separator doesn't depend on which rows come first" {
+  (separator, other) = each((";", ","), (",", "|"), ("\t", ";"), ("|", "\t"))
+  weekdays = "Mon,Tue,Wed,Thu,Fri,Sat,Sun".replace(",", other)
+  headings = "bib,name,gender,born,gun,chip,".replace(",", separator) + weekdays
+  ann = "Ann,,,,30:00,,".replace(",", separator)
+  others =
+    List.filled_by(25, bib => "{bib},,,,40:00,,".replace(",", separator) + "y{other}n").join("\n")
+
+  field = read("{headings}\n{ann}\n{others}", race_day())
+  expect field.finishers.size == 26
+  expect read("{headings}\n{others}\n{ann}", race_day()) == field
+}
+
+test "the separator is found past a heading of two lines, or when a heading is missing" {
+  expect bibs("\"Place,\noverall\";bib;name;gender;born;gun;chip\n1;7;Ann;;;30:00;") == ["7"]
+  expect complaints("bib|name|gender|born|gun\n") == [`1: the first row has no heading for "chip"`]
+}
+
 test "a gender, a birth date and a chip time may be blank" {
   expect read(header + "7,Ann,,,0:01,,", race_day()).finishers
     == [Finisher { bib: "7", name: "Ann", gender: none, born: none, gun: 1000, chip: none }]
