@@ -31,9 +31,11 @@ SPEC.md leaves these open. Each has the answer that the program gives today.
   repeated bib is rejected even on the row of someone who didn't finish.
 - A gender may also be W, female, woman, male, man, NB, nonbinary or non-binary, in any case.
 - Cells may be separated by commas, semicolons, tabs or bars. The row of headings alone decides which.
-- Spaces around a cell and empty rows are ignored.
-- Every bad row of the results is reported, up to any place where the CSV itself is broken. Only the
-  first mistake in the rules is reported.
+- Spaces around a cell are ignored, inside or outside its quotes, though outside them only plain
+  spaces and tabs count. A row with nothing but spaces and separators is ignored, even above the
+  headings. Any other row needs a cell for each heading.
+- Every bad row of the results is reported, up to any place where the CSV itself is broken, as by a
+  stray quote. Only the first mistake in the rules is reported.
 - The age groups of one category can't overlap, but may leave gaps. A category can't have both `aged`
   and `age groups`.
 - Without a one-award rule, precedence changes no winner, though a circle is still rejected.

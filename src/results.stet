@@ -5,24 +5,30 @@ import unicode
 import ./finishers { Field, Finisher, Gender }
 import ./mistakes { Mistake, Mistakes }
 import ./race_time { RaceTime }
+import ./sheet
 
 const required_columns: List<Text> = ["bib", "name", "gender", "born", "gun", "chip"]
-const separators: List<csv.Separator> = [',', ';', '\t', '|']
 
+data Row { headings: [Text], cells: [Text] }
 type BadRow { message: Text }
 
 // Fails with every row that's wrong, since any of them might have been a winner's.
 pub fn read(text: Str, race_day: Date, detail_columns: [Text] = []) -> Field {
   var found = List<Mistake>(), rows = List<Finisher>(), bib_lines = Map<Text, Int>()
+  (strict, separator) = sheet.tidy(text, required_columns)
+  var reader = csv.reader(strict, separator)
   {
-    var reader = csv.named_reader(text, find_separator(text))
-    reader.rename_columns(heading => unicode.name_key(heading))
-    check_columns(reader.names, detail_columns)
-    while reader.next() {
-      if reader.row.all(each => each.is_blank()) { continue }
+    headings = sheet.read_headings(edit reader)
+    check_columns(headings, reader.line, detail_columns)
+    while sheet.next_row(edit reader) {
+      row = Row { headings, cells: reader.row }
       {
-        record_bib(edit bib_lines, cell(reader, "bib"), reader.line)
-        if read_finisher(reader, race_day, detail_columns) is some(finisher) { rows.push(finisher) }
+        if row.cells.size != headings.size {
+          fail BadRow { message: "{csv.ErrorKind.wrong_cell_count.message()}" }
+        }
+
+        record_bib(edit bib_lines, cell(row, "bib"), reader.line)
+        if read_finisher(row, race_day, detail_columns) is some(finisher) { rows.push(finisher) }
       } catch BadRow { message } {
         found.push(Mistake { line: reader.line, message })
       }
@@ -35,30 +41,18 @@ pub fn read(text: Str, race_day: Date, detail_columns: [Text] = []) -> Field {
   Field.of(rows) else panic("a repeated bib has been reported")
 }
 
-// Only the headings have a say, because a guess from the rows would depend on their order.
-fn find_separator(text: Str) -> csv.Separator {
-  separators.max_by(separator => {
-    headings = first_row(text, separator).map(heading => unicode.name_key(heading))
-    required_columns.count(column => headings.has(column))
-  }) else panic("there are separators to choose from")
-}
-
-// This is empty if the row isn't valid CSV with this separator.
-fn first_row(text: Str, separator: csv.Separator) -> List<Text> {
-  var reader = csv.reader(text, separator)
-  _ = reader.next() catch _ { return [] }
-  reader.row
-}
-
-fn check_columns(headings: [Text], detail_columns: [Text]) {
+fn check_columns(headings: [Text], line: Int, detail_columns: [Text]) {
   missing =
     Set.of(required_columns + detail_columns).keys().filter(column => not headings.has(column))
   if missing.is_empty() { return }
-  fail mistakes.at(1, "the first row has no heading for {mistakes.quoted_list(missing)}")
+  fail mistakes.at(line, "the first row has no heading for {mistakes.quoted_list(missing)}")
 }
 
 // A column that the file may leave out reads as blank.
-fn cell(row: csv.Reader, column: Str) -> Str { unicode.trim(row.get(column) else "") }
+fn cell(row: Row, column: Str) -> Str {
+  position = row.headings.find_where(heading => heading == column) else return ""
+  unicode.trim(row.cells[position])
+}
 
 // Runners who didn't finish count here too, or a disqualified runner's other row could win.
 fn record_bib(edit bib_lines: Map<Text, Int>, bib: Str, line: Int) {
@@ -71,7 +65,7 @@ fn record_bib(edit bib_lines: Map<Text, Int>, bib: Str, line: Int) {
 }
 
 // Returns none for a runner who didn't finish.
-fn read_finisher(row: csv.Reader, race_day: Date, detail_columns: [Text]) -> Finisher? {
+fn read_finisher(row: Row, race_day: Date, detail_columns: [Text]) -> Finisher? {
   (gun_text, chip_text) = (cell(row, "gun"), cell(row, "chip"))
   status = cell(row, "status")
   if [status, gun_text, chip_text].any(text => means_no_finish(text)) { return none }

@@ -55,6 +55,45 @@ test "runners who didn't finish are left out, and so are empty rows" {
   expect bibs("{header}{row}\n2,B,M,,40:00,,OK") == ["2"]
 }
 
+test "spaces around a cell are ignored, even outside its quotes" {
+  separator = each(",", ";", "\t", "|")
+  (before, after) = (each("", "  "), each("", " "))
+  quote = each("", "\"")
+  rows = ["bib,name,gender,born,gun,chip,status", "7,Ann Lee,F,1985-03-27,38:10,,OK"]
+  spaced = rows.map(row => {
+    row.split(',').map(text => "{before}{quote}{text}{quote}{after}").join(separator)
+  })
+
+  expect read(each("", "\u{feff}") + spaced.join("\r\n"), race_day())
+    == read(rows.join("\n"), race_day())
+}
+
+test "a quoted name keeps its separators, quotes and inner spaces" {
+  name = each(` "Lee,  ""Ann"""`, "\t\"Lee,  \"\"Ann\"\"\"\t", `" Lee,  ""Ann"" " `)
+  expect read("{header}7,{name},,,30:00,,", race_day()).finishers[0].name == `Lee,  "Ann"`
+}
+
+test "an empty row is ignored wherever it is, however many cells it has" {
+  separator = each(",", ";", "\t", "|")
+  empty = each("", "   ", "\t", "\u{a0}", ",,", " , ,,,,, ", ",,,,,,,,,", ` "" ," "`)
+  lines = [empty, header.trim(), empty, "1,A,,,30:00,,", empty, "2,B,,,40:00,,", empty]
+  expect bibs(lines.join("\n").replace(",", separator)) == ["1", "2"]
+}
+
+test "empty rows still count toward a mistake's line" {
+  expect complaints(" \n,,\nbib,name,gender,born,gun")
+    == [`3: the first row has no heading for "chip"`]
+  expect complaints(" \n{header} \n1, \"A\nB\" ,,,30:00,,\n,,,,40:00,,") == ["6: the bib is blank"]
+}
+
+test "a row with too few or too many cells is reported, and so are the bad rows after it" {
+  expect complaints(header + "1,A,,,30:00,\n2,Lee, Ann,,,30:00,,\n,A,,,30:00,,") == [
+    "2: a row has a different number of cells than the header",
+    "3: a row has a different number of cells than the header",
+    "4: the bib is blank",
+  ]
+}
+
 test "every bad row is reported" {
   rows = """
     1,A,Q,,30:00,,
@@ -87,4 +126,9 @@ test "missing headings and broken CSV are reported" {
   expect complaints("bib,name,gender,gun\n")
     == [`1: the first row has no heading for "born", "chip"`]
   expect complaints(header + "1,\"A,F,,30:00,,\n") == ["2: a quote isn't closed"]
+}
+
+test "a heading can't be repeated, unless it's blank" {
+  expect complaints("bib,name,gender,born,gun,chip, GUN") == ["1: two columns have the same name"]
+  expect bibs("bib,,name,gender,born,gun,chip, \n7,x,Ann,,,30:00,,y") == ["7"]
 }
