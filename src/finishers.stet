@@ -39,12 +39,13 @@ pub fn age_on(day: Date, born: Date) -> Int {
 // picks or prints winners only ever sees the finishers in this form.
 pub type Field { pub readonly finishers: List<Finisher> }
   claim every i in 0..@finishers.size {
-    every j in 0..i { @finishers[j].bib != @finishers[i].bib }
+    every j in 0..i { @finishers[j].bib < @finishers[i].bib }
   }
 
 // Returns none if two finishers have the same bib.
-pub fn Field.of(rows: [Finisher]) -> Field? {
-  claim if result is some(field) { is_permutation(field.finishers, rows) }
+pub fn Field.of(take rows: List<Finisher>) -> Field? {
+  claim (result is not none) == (old rows).all_distinct(finisher => finisher.bib)
+  claim if result is some(field) { is_permutation(field.finishers, old rows) }
 
   finishers = rows.sorted_by(finisher => finisher.bib[..])
   for i in 1..finishers.size {
@@ -58,4 +59,10 @@ pub proof fn row_order_is_ignored(rows: [Finisher], shuffled: [Finisher]) {
   require is_permutation(rows, shuffled)
 
   claim identical(Field.of(rows), Field.of(shuffled))
+
+  permutation_distinct(rows, shuffled, finisher => finisher.bib)
+  if Field.of(rows) is some(a) and Field.of(shuffled) is some(b) {
+    prove is_permutation(a.finishers, b.finishers)
+    prove identical(a.finishers, b.finishers)
+  }
 }

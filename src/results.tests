@@ -1,3 +1,5 @@
+import ./finishers { Finisher }
+
 const header = "bib,name,gender,born,gun,chip,status\n"
 
 fn race_day() -> Date { Date.of(2027, 5, 16) else panic("that's a date") }

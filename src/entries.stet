@@ -1,0 +1,103 @@
+// Reads one row of a results file. No other row has any bearing on what it says.
+import time { Date }
+import unicode
+import ./finishers { Finisher, Gender }
+import ./race_time { RaceTime }
+
+// What it takes to read a row. The headings and columns are `unicode.name_key`s.
+pub data Layout { headings: List<Text>, race_day: Date, detail_columns: List<Text> }
+
+pub type Entry =
+  | finished(Finisher)
+  | did_not_finish(bib: Text)
+  | bad(bib: Text?, message: Text)  // It has no bib if that's blank, or its cells are out of place.
+
+data Row { headings: [Text], cells: [Text] }
+type BadRow { message: Text }
+
+pub fn Entry.bib(self) -> Text? {
+  match self {
+    :finished(finisher) => finisher.bib
+    :did_not_finish(bib) => bib
+    :bad(bib, _) => bib
+  }
+}
+
+pub fn Layout.entry(self, cells: [Text]) -> Entry {
+  if cells.size != @headings.size {
+    return :bad(none, "a row has a different number of cells than the header")
+  }
+
+  row = Row { headings: @headings, cells }
+  bib = cell(row, "bib")
+  if bib.is_empty() { return :bad(none, "the bib is blank") }
+  read_runner(row, bib, @race_day, @detail_columns) catch BadRow { message } { :bad(bib, message) }
+}
+
+// A column that the file may leave out reads as blank.
+fn cell(row: Row, column: Str) -> Str {
+  position = row.headings.find_where(heading => heading == column) else return ""
+  unicode.trim(row.cells[position])
+}
+
+fn read_runner(row: Row, bib: Str, race_day: Date, detail_columns: [Text]) -> Entry {
+  (gun_text, chip_text) = (cell(row, "gun"), cell(row, "chip"))
+  status = cell(row, "status")
+  if [status, gun_text, chip_text].any(text => means_no_finish(text)) {
+    return :did_not_finish(bib)
+  }
+
+  if status.lower_ascii() is not "" | "ok" | "finished" {
+    fail bad_cell("status", status, "blank, OK, finished, DNF, DNS, DQ or DSQ")
+  }
+
+  if status.is_empty() and gun_text.is_empty() and chip_text.is_empty() {
+    return :did_not_finish(bib)
+  }
+
+  gun = read_time("gun time", gun_text)
+  chip: RaceTime? = if chip_text.is_empty() { none } else { read_time("chip time", chip_text) }
+  if chip is some(net) and net > gun {
+    fail BadRow { message: "the chip time {chip_text} is longer than the gun time {gun_text}" }
+  }
+
+  :finished(Finisher {
+    bib,
+    name: cell(row, "name"),
+    gender: read_gender(cell(row, "gender")),
+    born: read_birth_date(cell(row, "born"), race_day),
+    gun,
+    chip,
+    details: Map.of(detail_columns, column => (column, unicode.name_key(cell(row, column)))),
+  })
+}
+
+fn means_no_finish(text: Str) -> Bool { text.lower_ascii() is "dnf" | "dns" | "dq" | "dsq" }
+
+fn read_time(what: Str, text: Str) -> RaceTime {
+  race_time.parse(text) else fail bad_cell(what, text, "a time such as 38:10 or 1:02:03.4")
+}
+
+fn read_gender(text: Str) -> Gender? {
+  match text.lower_ascii() {
+    "" => none
+    "f" | "w" | "female" | "woman" => :woman
+    "m" | "male" | "man" => :man
+    "x" | "nb" | "nonbinary" | "non-binary" => :nonbinary
+    else => fail bad_cell("gender", text, "F, M, X or blank")
+  }
+}
+
+fn read_birth_date(text: Str, race_day: Date) -> Date? {
+  if text.is_empty() { return none }
+  born = Date.parse(text) else fail bad_cell("birth date", text, "a date such as 1985-03-27")
+  if born > race_day {
+    fail BadRow { message: "the birth date {born} is after race day" }
+  }
+
+  born
+}
+
+fn bad_cell(what: Str, text: Str, expected: Str) -> BadRow {
+  BadRow { message: "the {what} is \"{text}\", but should be {expected}" }
+}

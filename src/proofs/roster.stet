@@ -1,0 +1,27 @@
+// Lemmas for the claims in roster.stet.
+part of roster
+
+proof fn same_finishers(a: [Entry], b: [Entry]) {
+  require is_permutation(a, b)
+  claim is_permutation(finishers_in(a), finishers_in(b))
+
+  prove every finisher in finishers_in(a) + finishers_in(b) {
+    finishers_in(a).count_of(finisher) == finishers_in(b).count_of(finisher)
+  } by {
+    count_finisher(a, finisher)
+    count_finisher(b, finisher)
+    permutation_count_of(a, b, Entry.finished(finisher))
+  }
+}
+
+proof fn count_finisher(entries: [Entry], finisher: Finisher) {
+  claim finishers_in(entries).count_of(finisher) == entries.count_of(Entry.finished(finisher))
+
+  if entries.size > 0 { count_finisher(entries[..entries.size - 1], finisher) }
+}
+
+proof fn finishers_have_distinct_bibs(entries: [Entry]) {
+  claim if are_acceptable(entries) { finishers_in(entries).all_distinct(finisher => finisher.bib) }
+
+  if entries.size > 0 { finishers_have_distinct_bibs(entries[..entries.size - 1]) }
+}
