@@ -24,6 +24,18 @@ pub fn Entry.bib(self) -> Text? {
 }
 
 pub fn Layout.entry(self, cells: [Text]) -> Entry {
+  // One of these words is enough to keep a runner from winning, whatever else the row says.
+  claim if result is :finished(_) {
+    every column in ["status", "gun", "chip"] {
+      not ["dnf", "dns", "dq", "dsq"].has(
+        cell(Row { headings: @headings, cells }, column).lower_ascii()
+      )
+    }
+  }
+
+  claim if result is :finished(runner) { runner.time_on(:chip) <= runner.gun }
+  claim if result is :finished(runner) and runner.born is some(born) { born <= @race_day }
+
   if cells.size != @headings.size {
     return :bad(none, "a row has a different number of cells than the header")
   }

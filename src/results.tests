@@ -1,4 +1,4 @@
-import ./finishers { Finisher }
+import ./finishers { Finisher, Gender }
 
 const header = "bib,name,gender,born,gun,chip,status\n"
 
@@ -50,6 +50,41 @@ test "the separator is found past a heading of two lines, or when a heading is m
 test "a gender, a birth date and a chip time may be blank" {
   expect read(header + "7,Ann,,,0:01,,", race_day()).finishers
     == [Finisher { bib: "7", name: "Ann", gender: none, born: none, gun: 1000, chip: none }]
+}
+
+test "a gender has several spellings, in any case" {
+  (spellings, gender) = each(
+    ("F f W w Female WOMAN", Gender.woman),
+    ("M m Male MAN", Gender.man),
+    ("X x NB Nonbinary NON-BINARY", Gender.nonbinary),
+  )
+  for spelling in spellings.words() {
+    expect read("{header}7,Ann,{spelling},,30:00,,", race_day()).finishers[0].gender == gender
+  }
+}
+
+test "a runner can be born on race day, cross the start at the gun, and have any finisher's status" {
+  expect bibs("{header}7,Ann,F,2027-05-16,30:00,30:00,{each("", "ok", "OK", "Finished")}") == ["7"]
+}
+
+test "bibs are compared as text, without the spaces around them" {
+  expect bibs(header + "7,A,,,30:00,,\n007,B,,,30:00,,") == ["007", "7"]
+  expect complaints(header + "7,A,,,30:00,,\n 7 ,B,,,30:00,,") == ["3: bib 7 is also on line 2"]
+}
+
+test "a blank or repeated bib is rejected for a runner who didn't finish, and after a bad row" {
+  expect complaints(header + ",A,,,DNF,,\n7,B,,,30:00,,\n7,B,,,,,DQ\n8,C,,,0:00,,\n8,D,,,,,") == [
+    "2: the bib is blank",
+    "4: bib 7 is also on line 3",
+    `5: the gun time is "0:00", but should be a time such as 38:10 or 1:02:03.4`,
+    "6: bib 8 is also on line 5",
+  ]
+}
+
+test "any of the words for no finish will do, in any of three columns" {
+  word = each("DNF", "dns", "Dq", "DSQ")
+  expect bibs(header + "7,A,,," + each("{word},30:00,OK", "30:00,{word},OK", "30:00,30:00,{word}"))
+    == []
 }
 
 test "runners who didn't finish are left out, and so are empty rows" {
@@ -128,6 +163,11 @@ test "missing headings and broken CSV are reported" {
   expect complaints("bib,name,gender,gun\n")
     == [`1: the first row has no heading for "born", "chip"`]
   expect complaints(header + "1,\"A,F,,30:00,,\n") == ["2: a quote isn't closed"]
+}
+
+test "the bad rows above broken CSV are reported with it" {
+  expect complaints(header + ",A,,,30:00,,\n2,B \"Bo\",,,30:00,,\n,C,,,30:00,,")
+    == ["2: the bib is blank", "3: an unquoted cell contains a quote"]
 }
 
 test "a heading can't be repeated, unless it's blank" {
