@@ -3,164 +3,215 @@
 import random
 import server/scenarios { run_command, write_file }
 import ./main
+import ./races { Band, Entrant, Person, Prize, Race, Time }
 
-// These are the days on each side of a birthday that matters, for a race on 2027-05-16.
-table Birth         | date: Str    | age: Int {
-  turns_40_tomorrow | "1987-05-17" | 39
-  turns_40_today    | "1987-05-16" | 40
-  turns_50_tomorrow | "1977-05-17" | 49
-  turns_50_today    | "1977-05-16" | 50
-}
+// A prize, or one of its age groups.
+data Contest { name: Text, prize: Prize, band: Band? }
 
-table Who  | words: Str          | genders: Str | youngest: Int | oldest: Int {
-  everyone | "everyone"          | "FM"         | 0             | 99
-  women    | "women"             | "F"          | 0             | 99
-  men      | "men"               | "M"          | 0             | 99
-  masters  | "everyone aged 40+" | "FM"         | 40            | 99
-  forties  | "women aged 40-49"  | "F"          | 40            | 49
-}
+// These are in the order that they're written.
+fn contests_of(race: Race) -> List<Contest> {
+  var contests = List<Contest>()
+  for statement in race.statements {
+    :category(prize) = statement else continue
+    if prize.groups.is_empty() {
+      contests.push(Contest { name: prize.name, prize, band: prize.aged })
+    }
 
-data Entrant { bib: Int, gender: Text, birth: Birth, gun: Int, chip: Int?, is_disqualified: Bool }
-data Prize { name: Text, who: Who, places: Int, is_by_chip: Bool, breaks_ties: Bool }
-
-// `prizes` is in order of precedence, and each of `limits` is a one-award rule's names.
-data Race { prizes: List<Prize>, limits: List<List<Text>>, entrants: List<Entrant> }
-
-fn make_race(edit rng: random.Rng) -> Race {
-  prizes = List.filled_by(4, i => Prize {
-    name: "P{i}",
-    who: Who.all[rng.below(5)],
-    places: 1 + rng.below(3),
-    is_by_chip: rng.below(2) == 0,
-    breaks_ties: rng.below(2) == 0,
-  })
-
-  limits = List.filled_by(3, _ => prizes.map(prize => prize.name).filter(_ => rng.below(3) > 0))
-  entrants = List.filled_by(rng.below(14), bib => Entrant {
-    bib,
-    gender: if rng.below(3) == 0 { "M" } else { "F" },
-    birth: Birth.all[rng.below(4)],
-    gun: 34 + rng.below(5),
-    chip: if rng.below(6) == 0 { none } else { 30 + rng.below(5) },
-    is_disqualified: rng.below(8) == 0,
-  })
-
-  Race { prizes, limits: limits.filter(names => names.size > 1), entrants }
-}
-
-fn shuffled_lines(take lines: List<Text>, edit rng: random.Rng) -> Text {
-  rng.shuffle(edit lines)
-  lines.join("\n")
-}
-
-fn rules_file(race: Race, edit rng: random.Rng) -> Text {
-  var lines = List<Text>()
-  for i, prize in race.prizes {
-    (clock, other) = if prize.is_by_chip { ("chip", "gun") } else { ("gun", "chip") }
-    ties = if prize.breaks_ties { "break ties by {other}" } else { "" }
-    lines.push(
-      "category \"{prize.name}\" for {prize.who.words} places {prize.places} clock {clock} {ties}"
-    )
-    if i > 0 {
-      lines.push("precedence \"{race.prizes[i - 1].name}\" over \"{prize.name}\"")
+    for band in prize.groups {
+      contests.push(Contest { name: "{prize.name} {band.words}", prize, band })
     }
   }
 
-  for names in race.limits { lines.push("one award among \"{names.join("\", \"")}\"") }
-  "race \"10K\" on 2027-05-16\n" + shuffled_lines(lines, edit rng)
+  contests
 }
 
-fn results_file(race: Race, edit rng: random.Rng) -> Text {
-  rows = race.entrants.map(entrant => {
-    chip = if entrant.chip is some(minutes) { "{minutes}:00" } else { "" }
-    status = if entrant.is_disqualified { "DQ" } else { "" }
-    "{entrant.bib},R,{entrant.gender},{entrant.birth.date},{entrant.gun}:00,{chip},{status}"
-  })
+fn Contest.is_among(self, names: [Text]) -> Bool { names.has(@name) or names.has(@prize.name) }
 
-  "bib,name,gender,born,gun,chip,status\n" + shuffled_lines(rows, edit rng)
-}
-
-fn score(entrant: Entrant, prize: Prize) -> Int {
-  chip = entrant.chip else entrant.gun
-  (first, second) = if prize.is_by_chip { (chip, entrant.gun) } else { (entrant.gun, chip) }
-  100 * first + if prize.breaks_ties { second } else { 0 }
-}
-
-// `kept` names the award that a runner keeps in place of this one, as in "2nd in P0".
-data Line { prize: Text, bib: Int, place: Int, kept: Text?, moves_up_from: Int? }
-
-// Calls the runners up in order of time, as an announcer would, until each prize's places are gone.
-fn announce(race: Race) -> List<Line> {
-  var lines = List<Line>()
-  for prize in race.prizes {
-    eligible = race.entrants.filter(entrant => {
-      not entrant.is_disqualified
-        and prize.who.genders.contains(entrant.gender)
-        and prize.who.youngest <= entrant.birth.age <= prize.who.oldest
+fn Contest.is_open_to(self, person: Person) -> Bool {
+  is_of_age = @band is not some(band)
+    or (person.birth is some(birth) and band.youngest <= birth.age <= band.oldest)
+  is_of_age
+    and (@prize.gender == "" or @prize.gender == person.gender)
+    and @prize.wheres.all(each => {
+      cell = if each.column == "city" { person.city } else { person.club }
+      each.values.any(value => value.lower_ascii() == cell.lower_ascii()) != each.is_negated
     })
+}
 
+// The line of the first one-award rule that names both.
+fn one_award_line(race: Race, a: Contest, b: Contest) -> Int? {
+  2 + try race.statements.find_where(statement => {
+    statement is :one_award(names) and a.is_among(names) and b.is_among(names)
+  })
+}
+
+fn finishers_of(race: Race) -> List<Entrant> {
+  race.entrants.filter(entrant => entrant.status == "")
+}
+
+// The time that counts, and then the time on the other clock.
+fn times(entrant: Entrant, prize: Prize) -> (Time, Time) {
+  chip = entrant.chip else entrant.gun
+  if prize.is_by_chip { (chip, entrant.gun) } else { (entrant.gun, chip) }
+}
+
+fn score(entrant: Entrant, prize: Prize) -> (Int, Int) {
+  (time, other) = times(entrant, prize)
+  (time.millis, if prize.breaks_ties { other.millis } else { 0 })
+}
+
+// `rank` is the place that the runner would have had if nobody had given up a prize.
+data Call { contest: Contest, entrant: Entrant, place: Int, rank: Int, is_won: Bool }
+
+// Calls the runners up in order of time, as an announcer would, until each contest's places are
+// gone.
+fn announce(race: Race, contests: [Contest]) -> List<Call> {
+  var calls = List<Call>()
+  for contest in contests {
+    var waiting = finishers_of(race).filter(entrant => contest.is_open_to(entrant.person))
     var given = 0, called = 0
-    for time in 0..4000 {
-      if given >= prize.places { break }
+    while given < contest.prize.places {
+      best = waiting.map(entrant => score(entrant, contest.prize)).min() else break
       (place, rank) = (given + 1, called + 1)
-      for entrant in eligible {
-        if score(entrant, prize) != time { continue }
+      for entrant in waiting.filter(each => score(each, contest.prize) == best) {
+        is_won = rival_awards(race, calls, contest, entrant).is_empty()
         called += 1
-        kept = rival_award(race, lines, prize, entrant.bib)
-        if kept is none { given += 1 }
-        moves_up_from: Int? = if kept is none and rank != place { rank } else { none }
-        lines.push(Line { prize: prize.name, bib: entrant.bib, place, kept, moves_up_from })
+        if is_won { given += 1 }
+        calls.push(Call { contest, entrant, place, rank, is_won })
       }
+
+      waiting.retain(entrant => score(entrant, contest.prize) != best)
     }
   }
 
+  calls
+}
+
+fn rival_awards(race: Race, calls: [Call], contest: Contest, entrant: Entrant) -> List<Call> {
+  calls.filter(call => {
+    call.is_won
+      and call.entrant.bib == entrant.bib
+      and one_award_line(race, call.contest, contest) is not none
+  })
+}
+
+// No race has more than 30 runners.
+fn ordinal(place: Int) -> Text {
+  match place {
+    1 | 21 => "{place}st"
+    2 | 22 => "{place}nd"
+    3 | 23 => "{place}rd"
+    else => "{place}th"
+  }
+}
+
+fn counted(n: Int, noun: Str) -> Text {
+  if n == 1 { "1 {noun}" } else { "{n} {noun}s" }
+}
+
+fn clocks(prize: Prize) -> (Text, Text) {
+  if prize.is_by_chip { ("chip", "gun") } else { ("gun", "chip") }
+}
+
+fn call_line(race: Race, calls: [Call], call: Call) -> Text {
+  (contest, prize, entrant) = (call.contest, call.contest.prize, call.entrant)
+  (time, other_time) = times(entrant, prize)
+  var remarks = List<Text>()
+  if not call.is_won {
+    kept = rival_awards(race, calls, contest, entrant)[0]
+    line = one_award_line(race, kept.contest, contest) else panic("rivals share a rule")
+    award = "{ordinal(kept.place)} in {kept.contest.name}"
+    remarks.push("gives up {ordinal(call.place)} to keep {award} (one award, line {line})")
+  } else if call.rank != call.place {
+    remarks.push("passed down: moves up from {ordinal(call.rank)}")
+  }
+
+  had_tie_broken = finishers_of(race).any(other => {
+    contest.is_open_to(other.person)
+      and times(other, prize).0.millis == time.millis
+      and score(other, prize) != score(entrant, prize)
+  })
+
+  if had_tie_broken {
+    remarks.push("tie broken by {clocks(prize).1} time {other_time.shown}")
+  }
+
+  if entrant.chip is none and (prize.is_by_chip or had_tie_broken) {
+    remarks.push("no chip time, so timed from the gun")
+  }
+
+  place = if call.is_won { ordinal(call.place) } else { "-" }
+  "{place} {time.shown} #{entrant.bib} {entrant.name} {remarks.join("; ")}"
+}
+
+fn contest_lines(race: Race, calls: [Call], contest: Contest) -> List<Text> {
+  (places, (clock, other)) = (contest.prize.places, clocks(contest.prize))
+  ties = if contest.prize.breaks_ties { ", ties broken by {other} time" } else { "" }
+  var lines: List<Text> = ["", "{contest.name}: {counted(places, "place")} by {clock} time{ties}"]
+  own = calls.filter(call => call.contest == contest)
+  for call in own { lines.push(call_line(race, calls, call)) }
+
+  extra = own.count(call => call.is_won) - places
+  if extra < 0 {
+    lines.push("No eligible finisher is left for {counted(-extra, "place")}.")
+  }
+
+  if extra > 0 { lines.push("The tie takes {counted(extra, "extra prize")}.") }
   lines
 }
 
-fn rival_award(race: Race, lines: [Line], prize: Prize, bib: Int) -> Text? {
-  held = try lines.first_where(line => {
-    line.bib == bib
-      and line.kept is none
-      and race.limits.any(names => names.has(line.prize) and names.has(prize.name))
-  })
-
-  "{["1st", "2nd", "3rd"][held.place - 1]} in {held.prize}"
-}
-
-fn leading_number(text: Str) -> Int {
-  text[..text.skip(0, ascii_set("0123456789"))].to_int() else panic("expected a number")
-}
-
-fn read_report(report: Str) -> List<Line> {
-  var lines = List<Line>(), prize = ""
-  for text in report.lines() {
-    if text.starts_with("P") { prize = text[..2] }
-    (_, some(from_bib)) = text.cut('#') else continue
-    given_up = text.cut_text("gives up ").1
-    lines.push(Line {
-      prize,
-      bib: leading_number(from_bib),
-      place: leading_number(given_up else text.trim()),
-      kept: text.cut_text("to keep ").1.map(rest => copy rest.cut_text(" (").0),
-      moves_up_from: text.cut_text("moves up from ").1.map(rest => leading_number(rest)),
+// Whether some way of filling in the blanks would let this person in.
+fn is_kept_out_by_a_blank(person: Person, contest: Contest) -> Bool {
+  not contest.is_open_to(person) and races.genders.any(gender => races.Birth.all.any(birth => {
+    contest.is_open_to(Person {
+      ..person,
+      gender: if person.gender == "" { gender } else { person.gender },
+      birth: person.birth else birth,
     })
+  }))
+}
+
+fn left_out_lines(race: Race) -> List<Text> {
+  var lines: List<Text> = ["", "Left out of some categories by a blank cell, with gun times"]
+  for entrant in finishers_of(race).sorted_by(each => each.gun.millis) {
+    if not contests_of(race).any(contest => is_kept_out_by_a_blank(entrant.person, contest)) {
+      continue
+    }
+
+    var blanks = List<Text>()
+    if entrant.person.gender == "" { blanks.push("gender") }
+    if entrant.person.birth is none { blanks.push("birth date") }
+    lines.push("{entrant.gun.shown} #{entrant.bib} {entrant.name} no {blanks.join(" or ")}")
   }
 
-  lines.sorted_by(line => line.prize[..])
+  if lines.size > 2 { lines } else { [] }
+}
+
+fn expected_report(race: Race) -> Text {
+  calls = announce(race, contests_of(race).sorted_by(contest => contest.name[..]))
+  var lines: List<Text> = ["10K, 2027-05-16: {counted(finishers_of(race).size, "finisher")}"]
+  for contest in contests_of(race) { lines += contest_lines(race, calls, contest) }
+  (lines + left_out_lines(race)).join("\n")
+}
+
+// The model doesn't line up columns, which main.tests checks.
+fn without_padding(report: Str) -> List<Text> {
+  report.lines().map(line => line.words().list().join(" "))
 }
 
 test "the report matches the model, however the rows are shuffled" (seed: u64) with scenarios {
   var rng = random.new(seed)
-  race = make_race(edit rng)
+  race = races.make_race(edit rng)
   files = [
-    ("rules", rules_file(race, edit rng)),
-    ("results", results_file(race, edit rng)),
-    ("shuffled", results_file(race, edit rng)),
+    ("rules", races.rules_file(race)),
+    ("results", races.results_file(race, edit rng)),
+    ("shuffled", races.results_file(race, edit rng)),
   ]
   scenarios.run(main.main, autostart: false, () => {
     for (name, text) in files { write_file(name, text) }
     run = run_command("rules results")
-    expect run.exit_code == 0 and read_report(run.stdout) == announce(race)
+    expect run.exit_code == 0 and run.stderr == ""
+    expect without_padding(run.stdout) == without_padding(expected_report(race))
     expect run_command("rules shuffled") == run
   })
 }

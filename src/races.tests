@@ -1,0 +1,177 @@
+// Makes up small races for model.tests, and writes their two files. Everything is drawn from a few
+// values, so that ties and overlaps are common. This calls none of the program's code.
+import random { Rng }
+
+// These are the days on each side of a birthday that matters, for a race on 2027-05-16.
+pub table Birth     | date: Str    | age: Int {
+  turns_40_tomorrow | "1987-05-17" | 39
+  turns_40_today    | "1987-05-16" | 40
+  turns_50_tomorrow | "1977-05-17" | 49
+  turns_50_today    | "1977-05-16" | 50
+}
+
+pub table Band | words: Str | youngest: Int | oldest: Int {
+  young        | "0-39"     | 0             | 39
+  forties      | "40-49"    | 40            | 49
+  senior       | "50+"      | 50            | 99
+  masters      | "40+"      | 40            | 99
+}
+
+// Some of these are the same time written in two ways, and others differ by less than a second.
+pub table Time | written: Str  | shown: Str  | millis: Int {
+  first        | "59:58.9"     | "59:58.9"   | 3_598_900
+  whole        | "59:59"       | "59:59"     | 3_599_000
+  whole_padded | "0:59:59.000" | "59:59"     | 3_599_000
+  thousandth   | "59:59.001"   | "59:59.001" | 3_599_001
+  hundredths   | "59:59.09"    | "59:59.09"  | 3_599_090
+  tenth        | "59:59.10"    | "59:59.1"   | 3_599_100
+  hour         | "1:00:00"     | "1:00:00"   | 3_600_000
+  sixty        | "60:00"       | "1:00:00"   | 3_600_000
+}
+
+pub const genders: List<Text> = ["F", "M", "X", ""]
+pub const cities: List<Text> = ["Easton", "EASTON", "Massy", "Paris", ""]
+pub const clubs: List<Text> = ["Harriers", "Striders", ""]
+
+pub data Person { gender: Text, birth: Birth?, city: Text, club: Text }
+pub data Entrant { bib: Int, name: Text, person: Person, gun: Time, chip: Time?, status: Text }
+
+pub data Where { column: Text, values: List<Text>, is_negated: Bool }
+
+// `gender` is blank if the prize is for everyone.
+pub data Prize {
+  name: Text,
+  gender: Text,
+  aged: Band?,
+  groups: List<Band>,
+  wheres: List<Where>,
+  places: Int,
+  is_by_chip: Bool,
+  breaks_ties: Bool,
+}
+
+pub type Statement = category(Prize) | precedence(List<Text>) | one_award(List<Text>)
+
+// Each statement has a line of its own, and the first is on line 2.
+pub data Race { statements: List<Statement>, entrants: List<Entrant> }
+
+fn pick<T: Copy>(edit rng: Rng, choices: [T]) -> T { choices[rng.below(choices.size)] }
+
+fn one_in(edit rng: Rng, n: Int) -> Bool { rng.below(n) == 0 }
+
+fn make_entrant(edit rng: Rng, bib: Int) -> Entrant {
+  gun = pick(edit rng, Time.all)
+  chip = pick(edit rng, Time.all.filter(time => time.millis <= gun.millis))
+  Entrant {
+    bib,
+    name: "Runner {rng.below(5)}",
+    person: Person {
+      gender: if one_in(edit rng, 2) { "F" } else { pick(edit rng, genders) },
+      birth: if one_in(edit rng, 8) { none } else { pick(edit rng, Birth.all) },
+      city: pick(edit rng, cities),
+      club: pick(edit rng, clubs),
+    },
+    gun,
+    chip: if one_in(edit rng, 6) { none } else { chip },
+    status: if one_in(edit rng, 8) { "DQ" } else { "" },
+  }
+}
+
+fn make_where(edit rng: Rng) -> Where {
+  (column, cells) = if one_in(edit rng, 3) { ("club", clubs) } else { ("city", cities) }
+  values = List.filled_by(1 + rng.below(2), _ => pick(edit rng, cells[..cells.size - 1]))
+  Where { column, values, is_negated: one_in(edit rng, 2) }
+}
+
+fn make_prize(edit rng: Rng, name: Str) -> Prize {
+  groupings: List<List<Band>> = [[:young, :forties, :senior], [:masters, :young], [:young, :senior]]
+  groups: List<Band> = if one_in(edit rng, 3) { pick(edit rng, groupings) } else { [] }
+  Prize {
+    name,
+    gender: if one_in(edit rng, 2) { "" } else { pick(edit rng, genders) },
+    aged: if groups.is_empty() and one_in(edit rng, 3) { pick(edit rng, Band.all) } else { none },
+    groups,
+    wheres: List.filled_by(pick(edit rng, [0, 0, 0, 1, 2]), _ => make_where(edit rng)),
+    places: 1 + rng.below(3),
+    is_by_chip: one_in(edit rng, 2),
+    breaks_ties: one_in(edit rng, 2),
+  }
+}
+
+// A rule may name all of a prize's age groups, or just one.
+fn mention(edit rng: Rng, prize: Prize) -> Text {
+  if prize.groups.is_empty() or one_in(edit rng, 2) { return prize.name }
+  "{prize.name} {pick(edit rng, prize.groups).words}"
+}
+
+pub fn make_race(edit rng: Rng) -> Race {
+  prizes = List.filled_by(4, i => make_prize(edit rng, "P{i}"))
+  var statements = prizes.map(prize => Statement.category(prize))
+  statements.push(:precedence(prizes.map(prize => prize.name)))
+  for _ in 0..3 {
+    names = prizes.filter(_ => not one_in(edit rng, 3)).map(prize => mention(edit rng, prize))
+    if names.size > 1 { statements.push(:one_award(names)) }
+  }
+
+  rng.shuffle(edit statements)
+  Race { statements, entrants: List.filled_by(rng.below(30), bib => make_entrant(edit rng, bib)) }
+}
+
+fn quoted(names: [Text], between: Str) -> Text { names.map(name => "\"{name}\"").join(between) }
+
+table people(gender: Str) -> Str {
+  "F"  => "women"
+  "M"  => "men"
+  "X"  => "nonbinary"
+  else => "everyone"
+}
+
+fn category_line(prize: Prize) -> Text {
+  var line = "category \"{prize.name}\" for {people(prize.gender)}"
+  if prize.aged is some(band) { line += " aged {band.words}" }
+  if not prize.groups.is_empty() {
+    line += " age groups " + prize.groups.map(band => "{band.words}").join(", ")
+  }
+
+  for each in prize.wheres {
+    verb = if each.is_negated { "is not" } else { "is" }
+    line += " where \"{each.column}\" {verb} {quoted(each.values, " or ")}"
+  }
+
+  (clock, other) = if prize.is_by_chip { ("chip", "gun") } else { ("gun", "chip") }
+  line += " places {prize.places} clock {clock}"
+  if prize.breaks_ties { line += " break ties by {other}" }
+  line
+}
+
+pub fn rules_file(race: Race) -> Text {
+  lines = race.statements.map(statement => match statement {
+    :category(prize) => category_line(prize)
+    :precedence(names) => "precedence " + quoted(names, " over ")
+    :one_award(names) => "one award among " + quoted(names, ", ")
+  })
+
+  "race \"10K\" on 2027-05-16\n" + lines.join("\n")
+}
+
+fn cells_of(entrant: Entrant) -> List<Text> {
+  person = entrant.person
+  [
+    "{entrant.bib}",
+    entrant.name,
+    person.gender,
+    if person.birth is some(birth) { birth.date } else { "" },
+    entrant.gun.written,
+    if entrant.chip is some(chip) { chip.written } else { "" },
+    entrant.status,
+    person.city,
+    person.club,
+  ]
+}
+
+// Each call puts the rows in another order.
+pub fn results_file(race: Race, edit rng: Rng) -> Text {
+  var rows = race.entrants.map(entrant => cells_of(entrant).join(","))
+  rng.shuffle(edit rows)
+  "bib,name,gender,born,gun,chip,status,city,club\n" + rows.join("\n")
+}
