@@ -54,11 +54,17 @@ fn Condition.admits(self, runner: Finisher) -> Bool {
   is_listed != @is_negated
 }
 
-// Whether every runner who meets this condition fails the other.
-fn Condition.excludes(self, other: Condition) -> Bool {
-  @column == other.column
-    and not @is_negated
-    and @values.all(value => other.values.has(value) == other.is_negated)
+fn Eligibility.allows(self, column: Str, value: Text) -> Bool {
+  @conditions.all(each => each.column != column or each.values.has(value) != each.is_negated)
+}
+
+// Whether each of this one's `is` conditions lists a value that passes every condition of both. An
+// `is not` needs no such value, since a blank cell passes it.
+fn Eligibility.leaves_a_value(self, other: Eligibility) -> Bool {
+  @conditions.all(each => {
+    each.is_negated
+      or each.values.any(value => @allows(each.column, value) and other.allows(each.column, value))
+  })
 }
 
 pub fn Eligibility.admits(self, runner: Finisher, race_day: Date) -> Bool {
@@ -101,9 +107,7 @@ pub fn Eligibility.overlaps(self, other: Eligibility) -> Bool {
     return false
   }
 
-  not @conditions.any(
-    mine => other.conditions.any(theirs => mine.excludes(theirs) or theirs.excludes(mine))
-  )
+  @leaves_a_value(other) and other.leaves_a_value(self)
 }
 
 spec fn has_details(runner: Finisher, wanted: [Condition]) -> Bool {

@@ -35,3 +35,17 @@ test "conditions on one column can keep categories apart" {
   expect not from(["a"], true).overlaps(from(["a"]))
   expect from(["a"], true).overlaps(from(["b"], true))
 }
+
+fn both(a: Eligibility, b: Eligibility) -> Eligibility {
+  Eligibility { conditions: a.conditions + b.conditions }
+}
+
+test "it can take several conditions together to keep categories apart" {
+  neither = both(from(["a"], true), from(["b"], true))
+  expect not from(["a", "b"]).overlaps(neither) and not neither.overlaps(from(["a", "b"]))
+  expect from(["a", "b", "c"]).overlaps(neither)
+}
+
+test "a category that contradicts itself overlaps nothing" {
+  expect not both(from(["a"]), each(from(["b"]), from(["a"], true))).overlaps(Eligibility {})
+}

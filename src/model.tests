@@ -1,7 +1,7 @@
 // Compares the whole program with a plain reading of SPEC.md, on small races that are full of ties.
 // The model calls none of the program's code.
 import random
-import server/scenarios { run_command, write_file }
+import server/scenarios { CommandResult, run_command, write_file }
 import ./main
 import ./races { Band, Entrant, Person, Prize, Race, Time }
 
@@ -43,6 +43,71 @@ fn one_award_line(race: Race, a: Contest, b: Contest) -> Int? {
   2 + try race.statements.find_where(statement => {
     statement is :one_award(names) and a.is_among(names) and b.is_among(names)
   })
+}
+
+data Step { higher: Text, lower: Text, line: Int }
+
+// Each pair of contests that a precedence names directly.
+fn steps_of(race: Race) -> List<Step> {
+  contests = contests_of(race)
+  var steps = List<Step>()
+  for i, statement in race.statements {
+    :precedence(names) = statement else continue
+    for k in 1..names.size {
+      for higher in contests.filter(each => each.is_among([names[k - 1]])) {
+        for lower in contests.filter(each => each.is_among([names[k]])) {
+          steps.push(Step { higher: higher.name, lower: lower.name, line: i + 2 })
+        }
+      }
+    }
+  }
+
+  steps
+}
+
+// Each pair of names whose first takes precedence, directly or through others.
+fn ranked_pairs(race: Race) -> Set<(Text, Text)> {
+  var pairs = Set.of(steps_of(race).map(step => (step.higher, step.lower)))
+  names = contests_of(race).map(contest => contest.name)
+  for middle in names {
+    for higher in names.filter(name => pairs.has((name, middle))) {
+      for lower in names.filter(name => pairs.has((middle, name))) { pairs.add((higher, lower)) }
+    }
+  }
+
+  pairs
+}
+
+fn has_circle(race: Race) -> Bool { ranked_pairs(race).any(((higher, lower)) => higher == lower) }
+
+// The rivals that one person could win both of, with no precedence between them, each way around.
+fn unranked_rivals(race: Race) -> List<(Contest, Contest)> {
+  (contests, ranked, people) = (contests_of(race), ranked_pairs(race), races.every_person())
+  var pairs = List<(Contest, Contest)>()
+  for a in contests {
+    for b in contests {
+      if a == b or ranked.has((a.name, b.name)) or ranked.has((b.name, a.name)) { continue }
+      if one_award_line(race, a, b) is none { continue }
+      if people.any(person => a.is_open_to(person) and b.is_open_to(person)) { pairs.push((a, b)) }
+    }
+  }
+
+  pairs
+}
+
+// Any order that respects precedence has to give the same winners. This takes the last one written
+// that it can, so that it isn't the program's.
+fn in_order_of_precedence(race: Race) -> List<Contest> {
+  ranked = ranked_pairs(race)
+  var waiting = contests_of(race), ordered = List<Contest>()
+  while not waiting.is_empty() {
+    next = waiting.find_last_where(
+      each => waiting.all(other => not ranked.has((other.name, each.name)))
+    ) else panic("there's no circle")
+    ordered.push(waiting.remove(next))
+  }
+
+  ordered
 }
 
 fn finishers_of(race: Race) -> List<Entrant> {
@@ -187,8 +252,11 @@ fn left_out_lines(race: Race) -> List<Text> {
   if lines.size > 2 { lines } else { [] }
 }
 
-fn expected_report(race: Race) -> Text {
-  calls = announce(race, contests_of(race).sorted_by(contest => contest.name[..]))
+// `decided` is the order that the program lists. It only settles which of several kept awards is
+// shown.
+fn expected_report(race: Race, decided: [Text]) -> Text {
+  calls = announce(race, in_order_of_precedence(race))
+    .sorted_by(call => decided.find(call.contest.name) else panic("every category is listed"))
   var lines: List<Text> = ["10K, 2027-05-16: {counted(finishers_of(race).size, "finisher")}"]
   for contest in contests_of(race) { lines += contest_lines(race, calls, contest) }
   (lines + left_out_lines(race)).join("\n")
@@ -199,9 +267,55 @@ fn without_padding(report: Str) -> List<Text> {
   report.lines().map(line => line.words().list().join(" "))
 }
 
-test "the report matches the model, however the rows are shuffled" (seed: u64) with scenarios {
+fn expect_report(race: Race, run: CommandResult, listing: Str) {
+  expect run.stderr == "" and run.exit_code == 0
+  decided = listing.lines()[3..].map(line => copy line.cut(':').0.trim())
+  expect decided.sorted() == contests_of(race).map(contest => contest.name).sorted()
+  for step in steps_of(race) {
+    expect decided[..decided.find(step.lower) else 0].has(step.higher)
+  }
+
+  expect without_padding(run.stdout) == without_padding(expected_report(race, decided))
+}
+
+// There may be several circles, and any will do if each step is true and no category comes twice.
+fn expect_circle(race: Race, run: CommandResult) {
+  (start, named) = run.stderr.trim().cut_text(": precedence goes in a circle: ")
+  expect run.exit_code == 1 and run.stdout == "" and named is not none
+  circle = (named else "").split(',').map(text => {
+    steps_of(race).first_where(step => {
+      text.trim() == "\"{step.higher}\" over \"{step.lower}\" (line {step.line})"
+    }) else panic("the circle has a step that isn't in the rules")
+  })
+
+  for i, step in circle { expect step.lower == circle[(i + 1) % circle.size].higher }
+  expect Set.of(circle.map(step => step.higher)).size == circle.size
+  expect start == "rules:{circle[0].line}" and circle.all(step => step.line >= circle[0].line)
+}
+
+fn expect_unranked(race: Race, run: CommandResult) {
+  messages = unranked_rivals(race).map(((a, b)) => {
+    line = one_award_line(race, a, b) else panic("rivals share a rule")
+    "rules:{line}: a runner could win both \"{a.name}\" and \"{b.name}\", so say which takes precedence\n"
+  })
+
+  expect run.exit_code == 1 and run.stdout == "" and messages.has(run.stderr)
+}
+
+// Usually adds just the precedences that the rivals lack, as a director would after a rejection.
+fn draw_race(edit rng: random.Rng) -> Race {
+  var race = races.make_race(edit rng)
+  if rng.below(5) == 0 { return race }
+  loop {
+    pairs = unranked_rivals(race)
+    (a, b) = rng.choice(pairs) else return race
+    race.statements.push(:precedence([a.name, b.name]))
+  }
+}
+
+test "the command agrees with the model, however the rows are shuffled" (seed: u64) with scenarios {
   var rng = random.new(seed)
-  race = races.make_race(edit rng)
+  race = draw_race(edit rng)
   files = [
     ("rules", races.rules_file(race)),
     ("results", races.results_file(race, edit rng)),
@@ -210,8 +324,37 @@ test "the report matches the model, however the rows are shuffled" (seed: u64) w
   scenarios.run(main.main, autostart: false, () => {
     for (name, text) in files { write_file(name, text) }
     run = run_command("rules results")
-    expect run.exit_code == 0 and run.stderr == ""
-    expect without_padding(run.stdout) == without_padding(expected_report(race))
     expect run_command("rules shuffled") == run
+    if has_circle(race) {
+      expect_circle(race, run)
+    } else if not unranked_rivals(race).is_empty() {
+      expect_unranked(race, run)
+    } else {
+      expect_report(race, run, run_command("rules").stdout)
+    }
   })
+}
+
+// Without this, a change to the generator could leave the test above with nothing hard to try.
+test "the races that are drawn include each hard case" {
+  var rng = random.new(1), reports = "", has_circle_through_a_group = false, has_unranked = false
+  for _ in 0..60 {
+    race = draw_race(edit rng)
+    if has_circle(race) {
+      if ranked_pairs(race).any(((a, b)) => a == b and a.has(' ')) {
+        has_circle_through_a_group = true
+      }
+    } else if not unranked_rivals(race).is_empty() {
+      has_unranked = true
+    } else {
+      reports += expected_report(race, contests_of(race).map(contest => contest.name))
+    }
+  }
+
+  expect has_circle_through_a_group and has_unranked
+  for words in [
+    "gives up", "passed down", "tie broken", "no chip time", "extra prize", "no gender",
+  ] {
+    expect reports.count(words) >= 10
+  }
 }

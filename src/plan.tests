@@ -36,6 +36,21 @@ test "a category over itself is a circle" {
     == `2: precedence goes in a circle: "A" over "A" (line 2)`
 }
 
+const women = "category \"W\" for women age groups 0-39, 40+ places 1 clock gun\n"
+
+test "a circle through an age group names just that group" {
+  expect complaint(
+    four_categories(women + "precedence \"A\" over \"W\"\nprecedence \"W 40+\" over \"A\"")
+  ) == `3: precedence goes in a circle: "A" over "W 40+" (line 3), "W 40+" over "A" (line 4)`
+  expect complaint(four_categories(women + `precedence "W" over "W 0-39"`))
+    == `3: precedence goes in a circle: "W 0-39" over "W 0-39" (line 3)`
+}
+
+test "one age group can be over a category that's over another" {
+  rules = four_categories(women + `precedence "W 40+" over "A" over "W 0-39"`)
+  expect Plan(rules).order.filter(category => category is 0 | 4 | 5) == [5, 0, 4]
+}
+
 test "rivals need a precedence between them, which may pass through other categories" {
   rivals = `one award among "A", "B" `
   expect complaint(four_categories(rivals + `precedence "A" over "C" precedence "B" over "C"`))

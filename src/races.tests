@@ -55,6 +55,19 @@ pub type Statement = category(Prize) | precedence(List<Text>) | one_award(List<T
 // Each statement has a line of its own, and the first is on line 2.
 pub data Race { statements: List<Statement>, entrants: List<Entrant> }
 
+pub fn every_person() -> List<Person> {
+  var people = List<Person>()
+  for gender in genders {
+    for birth in Birth.all {
+      for city in cities {
+        for club in clubs { people.push(Person { gender, birth, city, club }) }
+      }
+    }
+  }
+
+  people
+}
+
 fn pick<T: Copy>(edit rng: Rng, choices: [T]) -> T { choices[rng.below(choices.size)] }
 
 fn one_in(edit rng: Rng, n: Int) -> Bool { rng.below(n) == 0 }
@@ -104,13 +117,21 @@ fn mention(edit rng: Rng, prize: Prize) -> Text {
   "{prize.name} {pick(edit rng, prize.groups).words}"
 }
 
+// The precedences follow the prizes' numbers, so they branch and join. Only the occasional stray
+// one can close a circle.
 pub fn make_race(edit rng: Rng) -> Race {
   prizes = List.filled_by(4, i => make_prize(edit rng, "P{i}"))
   var statements = prizes.map(prize => Statement.category(prize))
-  statements.push(:precedence(prizes.map(prize => prize.name)))
   for _ in 0..3 {
-    names = prizes.filter(_ => not one_in(edit rng, 3)).map(prize => mention(edit rng, prize))
-    if names.size > 1 { statements.push(:one_award(names)) }
+    chain = prizes.filter(_ => one_in(edit rng, 2)).map(prize => mention(edit rng, prize))
+    if chain.size > 1 { statements.push(:precedence(chain)) }
+    rivals = prizes.filter(_ => not one_in(edit rng, 3)).map(prize => mention(edit rng, prize))
+    if rivals.size > 1 { statements.push(:one_award(rivals)) }
+  }
+
+  if one_in(edit rng, 3) {
+    stray = List.filled_by(2, _ => pick(edit rng, prizes))
+    statements.push(:precedence(stray.map(prize => mention(edit rng, prize))))
   }
 
   rng.shuffle(edit statements)
@@ -119,7 +140,7 @@ pub fn make_race(edit rng: Rng) -> Race {
 
 fn quoted(names: [Text], between: Str) -> Text { names.map(name => "\"{name}\"").join(between) }
 
-table people(gender: Str) -> Str {
+table who(gender: Str) -> Str {
   "F"  => "women"
   "M"  => "men"
   "X"  => "nonbinary"
@@ -127,7 +148,7 @@ table people(gender: Str) -> Str {
 }
 
 fn category_line(prize: Prize) -> Text {
-  var line = "category \"{prize.name}\" for {people(prize.gender)}"
+  var line = "category \"{prize.name}\" for {who(prize.gender)}"
   if prize.aged is some(band) { line += " aged {band.words}" }
   if not prize.groups.is_empty() {
     line += " age groups " + prize.groups.map(band => "{band.words}").join(", ")
