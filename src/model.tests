@@ -313,7 +313,7 @@ fn draw_race(edit rng: random.Rng) -> Race {
   }
 }
 
-test "the command agrees with the model, however the rows are shuffled" (seed: u64) with scenarios {
+test "the command agrees with the model, however the rows are laid out" (seed: u64) with scenarios {
   var rng = random.new(seed)
   race = draw_race(edit rng)
   files = [

@@ -77,7 +77,7 @@ fn make_entrant(edit rng: Rng, bib: Int) -> Entrant {
   chip = pick(edit rng, Time.all.filter(time => time.millis <= gun.millis))
   Entrant {
     bib,
-    name: "Runner {rng.below(5)}",
+    name: pick(edit rng, ["Ann", "Zoë Lee", "Lee, Ann", "Bo; Jr", "Cy \"Ace\" Fox", "A|B"]),
     person: Person {
       gender: if one_in(edit rng, 2) { "F" } else { pick(edit rng, genders) },
       birth: if one_in(edit rng, 8) { none } else { pick(edit rng, Birth.all) },
@@ -190,9 +190,39 @@ fn cells_of(entrant: Entrant) -> List<Text> {
   ]
 }
 
-// Each call puts the rows in another order.
+const separators: List<Text> = [",", ";", "\t", "|"]
+
+const headings: List<Text> = [
+  "bib", "Name", "GENDER", "born", "gun", "chip", "status", "City", "club",
+]
+
+fn write_cell(text: Str, separator: Str, edit rng: Rng) -> Text {
+  needs_quotes = text.contains(separator) or text.has('"') or text.has('\n')
+  cell = if needs_quotes or one_in(edit rng, 8) { "\"{text.replace("\"", "\"\"")}\"" } else { text }
+  if one_in(edit rng, 8) { " {cell}  " } else { cell }
+}
+
+// Each call puts the rows and columns in another order, and picks its own separator, line ending,
+// quotes, spaces and empty rows.
 pub fn results_file(race: Race, edit rng: Rng) -> Text {
-  var rows = race.entrants.map(entrant => cells_of(entrant).join(","))
+  separator = pick(edit rng, separators)
+
+  // An extra column is full of another separator, to mislead a guess.
+  decoy = pick(edit rng, separators.filter(each => each != separator))
+  var rows = race.entrants.map(entrant => {
+    cells_of(entrant) + [pick(edit rng, ["y{decoy}n", "y{decoy}n", "y{decoy}n", "two\nlines"])]
+  })
+
   rng.shuffle(edit rows)
-  "bib,name,gender,born,gun,chip,status,city,club\n" + rows.join("\n")
+  rows.insert(0, headings + ["notes{decoy}".repeat(12)])
+
+  var columns = List.filled_by(headings.size + 1, i => i), lines = List<Text>()
+  rng.shuffle(edit columns)
+  for row in rows {
+    if one_in(edit rng, 10) { lines.push(" {separator}".repeat(rng.below(12)) + " ") }
+    lines.push(columns.map(i => write_cell(row[i], separator, edit rng)).join(separator))
+  }
+
+  ending = pick(edit rng, ["\n", "\r\n"])
+  lines.join(ending) + pick(edit rng, ["", ending])
 }
