@@ -12,6 +12,7 @@ pub data Outcome { category: Int, winners: Podium }
 pub fn decide(plan: Plan, field: Field) -> List<Outcome> {
   claim result.map(outcome => outcome.category) == plan.order
   claim every i, outcome in result { is_fair(plan.rules, field, result[..i], outcome) }
+  claim never panics
 
   var outcomes = List<Outcome>()
   for category in plan.order {

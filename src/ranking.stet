@@ -1,4 +1,6 @@
 // Hands out the places of one category.
+part proofs/ranking
+
 import ./categories { Category, Mark }
 import ./finishers { Finisher }
 
@@ -37,6 +39,8 @@ pub spec fn is_podium(winners: Podium, contenders: [Finisher], category: Categor
     and every runner in contenders {
       if place_among(contenders, runner, category) <= category.places { winners.has(runner.bib) }
     }
+    and winners.size == prize_count(contenders, category)
+    and contenders.all_distinct(runner => runner.bib)
 }
 
 // Whoever is as fast as a winner is a winner too.
@@ -56,7 +60,46 @@ pub proof fn podium_has_no_gaps(
   claim winners.has(runner.bib)
 }
 
+// The number of prizes that the category gives.
+pub spec fn prize_count(contenders: [Finisher], category: Category) -> Int {
+  contenders.count(runner => place_among(contenders, runner, category) <= category.places)
+}
+
+// A place only goes unfilled if every contender has won.
+pub proof fn no_place_is_wasted(winners: Podium, contenders: [Finisher], category: Category) {
+  require is_podium(winners, contenders, category)
+
+  claim winners.size >= category.places or every runner in contenders { winners.has(runner.bib) }
+
+  if contenders.first_where(runner => not wins(contenders, runner, category)) is some(loser) {
+    losers_trail_a_full_podium(contenders, category, loser)
+    fewer(
+      contenders,
+      each => wins(contenders, each, category) and category.mark(each) < category.mark(loser),
+      each => place_among(contenders, each, category) <= category.places,
+    )
+  }
+}
+
+// `last` is the slowest winner. If nobody ties with them, there are no more prizes than places.
+pub proof fn only_a_tie_takes_an_extra_prize(
+  winners: Podium,
+  contenders: [Finisher],
+  category: Category,
+  last: Finisher,
+) {
+  require is_podium(winners, contenders, category)
+  require contenders.has(last), winners.has(last.bib)
+  require every runner in contenders {
+    if winners.has(runner.bib) { category.mark(runner) <= category.mark(last) }
+  }
+
+  claim winners.size
+    < category.places + contenders.count(runner => category.mark(runner) == category.mark(last))
+}
+
 pub fn podium(contenders: [Finisher], category: Category) -> Podium {
+  proved require contenders.all_distinct(runner => runner.bib)
   claim is_podium(result, contenders, category)
 
   ranking = Ranking(contenders, category)
@@ -71,6 +114,13 @@ pub fn podium(contenders: [Finisher], category: Category) -> Podium {
     invariant every each in contenders[..i] {
       if place_among(contenders, each, category) <= category.places { winners.has(each.bib) }
     }
+
+    invariant every bib, _ in winners {
+      any each in contenders[..i] { each.bib == bib }
+    }
+
+    invariant winners.size
+      == contenders[..i].count(each => place_among(contenders, each, category) <= category.places)
 
     place = ranking.place(category.mark(runner))
     if place <= category.places { winners[runner.bib] = place }
