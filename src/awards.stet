@@ -102,7 +102,7 @@ pub proof fn the_kept_prize_takes_precedence(
   prove is_ranked(plan.rules, plan.order[kept], plan.order[lost])
 }
 
-spec fn is_eligible(rules: Rules, category: Int, runner: Finisher) -> Bool {
+pub spec fn is_eligible(rules: Rules, category: Int, runner: Finisher) -> Bool {
   rules.categories.get(category) is some(found) and found.eligibility.admits(runner, rules.race_day)
 }
 
@@ -145,14 +145,14 @@ pub fn rivals_among(rules: Rules, outcomes: [Outcome], category: Int) -> List<In
   rivals
 }
 
-spec fn holds_rival_award(rules: Rules, earlier: [Outcome], category: Int, bib: Text) -> Bool {
+pub spec fn holds_rival_award(rules: Rules, earlier: [Outcome], category: Int, bib: Text) -> Bool {
   any outcome in earlier {
     rules.are_rivals(outcome.category, category) and outcome.winners.has(bib)
   }
 }
 
 // The eligible finishers who are still free to take this category's prize.
-spec fn contenders_for(
+pub spec fn contenders_for(
   rules: Rules,
   field: Field,
   earlier: [Outcome],
@@ -166,7 +166,7 @@ spec fn contenders_for(
 }
 
 // The winners are exactly the contenders who place high enough, and each has the right place.
-spec fn is_fair(rules: Rules, field: Field, earlier: [Outcome], outcome: Outcome) -> Bool {
+pub spec fn is_fair(rules: Rules, field: Field, earlier: [Outcome], outcome: Outcome) -> Bool {
   category = rules.categories.get(outcome.category) else return false
   ranking.is_podium(
     outcome.winners,

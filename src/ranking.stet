@@ -20,13 +20,28 @@ pub type Ranking { pub readonly marks: List<Mark> }
   }
 
 pub fn Ranking.new(runners: [Finisher], category: Category) -> Ranking {
+  claim result.is_of(runners, category)
+
   Ranking { marks: runners.map(runner => category.mark(runner)).sorted() }
+}
+
+pub spec fn Ranking.is_of(self, runners: [Finisher], category: Category) -> Bool {
+  is_permutation(@marks, runners.map(runner => category.mark(runner)))
 }
 
 pub fn Ranking.place(self, mark: Mark) -> Int {
   claim result == 1 + @marks.count(other => other < mark)
 
   1 + @marks.partition_point(other => other < mark)
+}
+
+// Whether another runner has this mark's time, but not its tie-breaking time.
+pub fn Ranking.has_broken_tie(self, mark: Mark) -> Bool {
+  claim result == any other in @marks { other.0 == mark.0 and other.1 != mark.1 }
+
+  start = @marks.partition_point(other => other.0 < mark.0)
+  end = @marks.partition_point(other => other.0 <= mark.0)
+  start < end and (@marks[start] != mark or @marks[end - 1] != mark)
 }
 
 // The winners are exactly the contenders whose place the category gives a prize for.
@@ -96,6 +111,47 @@ pub proof fn only_a_tie_takes_an_extra_prize(
 
   claim winners.size
     < category.places + contenders.count(runner => category.mark(runner) == category.mark(last))
+}
+
+// Up to the last place, a runner has the same place among the winners as among all the contenders.
+pub proof fn winners_give_the_same_place(
+  winners: Podium,
+  contenders: [Finisher],
+  category: Category,
+  runner: Finisher,
+) {
+  require is_podium(winners, contenders, category)
+
+  spec among_winners = 1 + contenders.count(
+    each => winners.has(each.bib) and category.mark(each) < category.mark(runner)
+  )
+  claim if place_among(contenders, runner, category) <= category.places {
+    among_winners == place_among(contenders, runner, category)
+  } else {
+    among_winners > category.places
+  }
+
+  prove every each in contenders { winners.has(each.bib) == wins(contenders, each, category) }
+  count_same(
+    contenders,
+    each => winners.has(each.bib) and category.mark(each) < category.mark(runner),
+    each => wins(contenders, each, category) and category.mark(each) < category.mark(runner),
+  )
+  if wins(contenders, runner, category) {
+    prove every each in contenders {
+      if category.mark(each) < category.mark(runner) { wins(contenders, each, category) }
+    } by {
+      faster_places_higher(contenders, category, each, runner)
+    }
+
+    count_same(
+      contenders,
+      each => winners.has(each.bib) and category.mark(each) < category.mark(runner),
+      each => category.mark(each) < category.mark(runner),
+    )
+  } else {
+    losers_trail_a_full_podium(contenders, category, runner)
+  }
 }
 
 pub fn podium(contenders: [Finisher], category: Category) -> Podium {

@@ -1,7 +1,7 @@
 // Lays out the awards for the director to read.
 import printf
 import unicode
-import ./awards { Outcome }
+import ./awards { Outcome, is_fair }
 import ./categories { Category }
 import ./finishers { Field }
 import ./plan { Plan }
@@ -18,6 +18,8 @@ pub fn show_plan(plan: Plan) -> Text {
 
 // Categories are shown in the order that the rules list them.
 pub fn show_awards(rules: Rules, field: Field, outcomes: [Outcome]) -> Text {
+  proved require every i, outcome in outcomes { is_fair(rules, field, outcomes[..i], outcome) }
+
   finishers = field.finishers.size.with_noun("finisher", "finishers")
   title = line("{rules.race}, {rules.race_day}: {finishers}")
   var sections: List<Text> = List.filled(rules.categories.size, "")

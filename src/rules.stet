@@ -24,12 +24,19 @@ pub fn Rules.tested_columns(self) -> List<Text> {
 // Returns the line of a rule that stops a runner from winning both categories, if there is one.
 pub fn Rules.one_award_line(self, a: Int, b: Int) -> Int? {
   claim (result is not none) == @are_rivals(a, b)
+  claim if result is some(line) { @has_one_award_rule(a, b, line) }
 
   @one_awards.first_where(rule => rule.members.has(a) and rule.members.has(b))?.line
 }
 
 pub spec fn Rules.are_rivals(self, a: Int, b: Int) -> Bool {
   any rule in @one_awards { rule.members.has(a) and rule.members.has(b) }
+}
+
+pub spec fn Rules.has_one_award_rule(self, a: Int, b: Int, line: Int) -> Bool {
+  any rule in @one_awards {
+    rule.line == line and rule.members.has(a) and rule.members.has(b)
+  }
 }
 
 // Whether a chain of precedences leads down from `higher` to `lower`.

@@ -22,7 +22,7 @@ proof fn fewer(runners: [Finisher], f: fn(Finisher) -> Bool, g: fn(Finisher) -> 
   }
 }
 
-proof fn faster_places_higher(
+pub proof fn faster_places_higher(
   contenders: [Finisher],
   category: Category,
   a: Finisher,
