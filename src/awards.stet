@@ -1,6 +1,6 @@
 // Decides who wins each category.
 import ./finishers { Field, Finisher }
-import ./plan { Plan, is_ranked }
+import ./plan { Plan, is_ranked, no_category_comes_twice }
 import ./ranking { Podium, place_among }
 import ./rules { Rules }
 
@@ -12,8 +12,10 @@ pub data Outcome { category: Int, winners: Podium }
 pub fn decide(plan: Plan, field: Field) -> List<Outcome> {
   claim result.map(outcome => outcome.category) == plan.order
   claim every i, outcome in result { is_fair(plan.rules, field, result[..i], outcome) }
+  claim are_fair(plan.rules, field, result)
   claim never panics
 
+  proof no_category_comes_twice(plan)
   var outcomes = List<Outcome>()
   for category in plan.order {
     outcomes.push(decide_category(plan.rules, field, outcomes, category))
@@ -173,4 +175,11 @@ pub spec fn is_fair(rules: Rules, field: Field, earlier: [Outcome], outcome: Out
     contenders_for(rules, field, earlier, outcome.category),
     category,
   )
+}
+
+// Each category is decided once, and fairly.
+pub spec fn are_fair(rules: Rules, field: Field, outcomes: [Outcome]) -> Bool {
+  outcomes.size == rules.categories.size
+    and outcomes.all_distinct(outcome => outcome.category)
+    and every i, outcome in outcomes { is_fair(rules, field, outcomes[..i], outcome) }
 }

@@ -40,6 +40,12 @@ pub proof fn no_plan_has_a_circle(plan: Plan, steps: [Precedence]) {
   chain_moves_forward(plan, steps, steps.size - 1)
 }
 
+pub proof fn no_category_comes_twice(plan: Plan) {
+  claim plan.order.all_distinct(category => category)
+
+  pigeonhole(range_list(0, plan.order.size), category => category, plan.order)
+}
+
 pub fn Plan.new(take rules: Rules) -> Plan {
   claim if succeeds { identical(result.rules, old rules) }
 

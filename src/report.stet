@@ -1,11 +1,12 @@
 // Lays out the awards for the director to read.
 import printf
 import unicode
-import ./awards { Outcome, is_fair }
+import ./awards { Outcome, are_fair, is_fair }
 import ./categories { Category }
 import ./finishers { Field }
 import ./plan { Plan }
 import ./race_time
+import ./ranking { Podium }
 import ./rules { Rules }
 import ./standings { Standing }
 
@@ -16,19 +17,116 @@ pub fn show_plan(plan: Plan) -> Text {
   text
 }
 
-// Categories are shown in the order that the rules list them.
+// One category's part of the report, before its columns are lined up.
+data Section { heading: Text = "", rows: List<List<Text>> = [], footer: Text = "" }
+
 pub fn show_awards(rules: Rules, field: Field, outcomes: [Outcome]) -> Text {
-  proved require every i, outcome in outcomes { is_fair(rules, field, outcomes[..i], outcome) }
+  proved require are_fair(rules, field, outcomes)
+  claim never panics
 
   finishers = field.finishers.size.with_noun("finisher", "finishers")
   title = line("{rules.race}, {rules.race_day}: {finishers}")
-  var sections: List<Text> = List.filled(rules.categories.size, "")
+  shown = sections(rules, field, outcomes).map(section => {
+    line(section.heading) + unicode.format_table(section.rows, [:left, :right]) + section.footer
+  })
+
+  title + "\n" + shown.join("\n") + show_left_out(rules, field)
+}
+
+// Categories are shown in the order that the rules list them.
+fn sections(rules: Rules, field: Field, outcomes: [Outcome]) -> List<Section> {
+  proved require are_fair(rules, field, outcomes)
+  claim result.size == rules.categories.size
+  claim every outcome in outcomes { shows(result[outcome.category], rules, field, outcome) }
+  claim never panics
+
+  var all = List.filled(rules.categories.size, Section {})
   for i, outcome in outcomes {
-    rows = standings.of(rules, field, outcomes[..i], outcome)
-    sections[outcome.category] = show_category(rules, rules.categories[outcome.category], rows)
+    invariant all.size == rules.categories.size
+    invariant every each in outcomes[..i] {
+      0 <= each.category < all.size and shows(all[each.category], rules, field, each)
+    }
+
+    all[outcome.category] = section_for(rules, field, outcomes[..i], outcome)
   }
 
-  title + "\n" + sections.join("\n") + show_left_out(rules, field)
+  all
+}
+
+fn section_for(rules: Rules, field: Field, earlier: [Outcome], outcome: Outcome) -> Section {
+  proved require is_fair(rules, field, earlier, outcome)
+  proved require every each in earlier { 0 <= each.category < rules.categories.size }
+  claim shows(result, rules, field, outcome)
+  claim never panics
+
+  category = rules.categories[outcome.category]
+  listed = standings.of(rules, field, earlier, outcome)
+  prove every row in listed {
+    if row.verdict is :gave_up(kept) { 0 <= kept.category < rules.categories.size }
+  }
+
+  rows = listed.map(row => show_standing(rules, category, row))
+  prove rows.size == listed.size
+  prove every i, row in listed { shows_standing(rows[i], row) }
+  proof rows_show_the_winners(rows, listed, field, outcome.winners)
+  Section { heading: heading(category), rows, footer: footer(category, outcome.winners.size) }
+}
+
+// The section has the category's name, and a row for each winner with their place. No other row has
+// a place, and nobody has two rows.
+spec fn shows(section: Section, rules: Rules, field: Field, outcome: Outcome) -> Bool {
+  category = rules.categories.get(outcome.category) else return false
+  (category.name.bytes + ": ".bytes).is_prefix_of(section.heading.bytes)
+    and shows_winners(section.rows, field, outcome.winners)
+}
+
+spec fn shows_winners(rows: [List<Text>], field: Field, winners: Podium) -> Bool {
+  (every bib, place in winners {
+    any cells in rows { has_bib(cells, bib) and has_place(cells, place) }
+  })
+    and (every cells in rows {
+      any runner in field.finishers {
+        has_bib(cells, runner.bib)
+          and cells[4] == runner.name
+          and if winners.get(runner.bib) is some(place) {
+            has_place(cells, place)
+          } else {
+            cells[1] == "-"
+          }
+      }
+    })
+    and rows.all_distinct(cells => cells.get(3))
+}
+
+spec fn has_bib(cells: [Text], bib: Text) -> Bool {
+  cells.size == 6 and cells[3].bytes == ['#'] + bib.bytes
+}
+
+spec fn has_place(cells: [Text], place: Int) -> Bool {
+  cells.size == 6 and is_ordinal(cells[1], place)
+}
+
+spec fn is_ordinal(text: Text, place: Int) -> Bool {
+  any suffix in ["st", "nd", "rd", "th"] { text.bytes == signed_decimal(place) + suffix.bytes }
+}
+
+spec fn shows_standing(cells: [Text], row: Standing) -> Bool {
+  has_bib(cells, row.runner.bib)
+    and cells[4] == row.runner.name
+    and if row.verdict is :won(_) { has_place(cells, row.place) } else { cells[1] == "-" }
+}
+
+proof fn rows_show_the_winners(
+  rows: [List<Text>],
+  listed: [Standing],
+  field: Field,
+  winners: Podium,
+) {
+  require rows.size == listed.size, every i, row in listed { shows_standing(rows[i], row) }
+  require standings.lists_the_winners(listed, winners), listed.all_distinct(row => row.runner.bib)
+  require every row in listed { field.finishers.has(row.runner) }
+
+  claim shows_winners(rows, field, winners)
 }
 
 // A blank cell may have cost someone a prize, so the director is told before the ceremony.
@@ -56,14 +154,11 @@ fn show_left_out(rules: Rules, field: Field) -> Text {
     + unicode.format_table(cells, [])
 }
 
-fn show_category(rules: Rules, category: Category, rows: [Standing]) -> Text {
-  cells = rows.map(row => show_standing(rules, category, row))
-  prizes = rows.count(row => row.verdict is :won(_))
-  line(heading(category)) + unicode.format_table(cells, [:left, :right]) + footer(category, prizes)
-}
-
 // The first cell is empty, to indent the table.
 fn show_standing(rules: Rules, category: Category, row: Standing) -> List<Text> {
+  claim shows_standing(result, row)
+  claim result[2] == race_time.format(row.runner.time_on(category.clock))
+
   [
     "",
     if row.verdict is :won(_) { ordinal(row.place) } else { "-" },
@@ -118,6 +213,8 @@ fn footer(category: Category, prizes: Int) -> Text {
 fn line(text: Str) -> Text { printf.replace_control_chars(text) + "\n" }
 
 fn ordinal(place: Int) -> Text {
+  claim is_ordinal(result, place)
+
   if place % 100 is 11..=13 { return "{place}th" }
   match place % 10 {
     1 => "{place}st"
