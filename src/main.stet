@@ -39,6 +39,10 @@ fn read_field(path: Path, rules: Rules) -> Field {
 }
 
 fn run(options: Options) -> Text {
+  claim if succeeds and options.results is not none {
+    any report.show_awards(_, _, _) returned text { text == result }
+  }
+
   plan = read_plan(options.rules.path())
   results_file = options.results else return report.show_plan(plan)
   field = read_field(results_file.path(), plan.rules)
@@ -56,6 +60,10 @@ fn report_rejection(rejected: Rejected) -> u8 {
 }
 
 fn main() -> u8 {
+  // The report is printed whole and alone, and nothing is printed if a file is rejected.
+  claim every run(_) returned output { result != 0 or io.printed() == output.bytes }
+  claim if run failed _ { result != 0 and io.printed() == [] }
+
   options = cli.read<Options>("awards") catch e { return cli.report(e) }
   output = run(options) catch failure {
     return match failure {

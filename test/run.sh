@@ -36,6 +36,11 @@ expect_text err 'results:1: expected `race`'
 expect_exit 2 "$PROGRAM" rules missing
 expect_text err 'no such file or folder'
 
+if [ -w /dev/full ]; then
+  expect_exit 3 sh -c '"$PROGRAM" rules results > /dev/full'
+  expect_text err 'the output is incomplete'
+fi
+
 expect_exit 0 "$PROGRAM" --help
 expect_text out usage
 
