@@ -110,6 +110,11 @@ test "a quoted name keeps its separators, quotes and inner spaces" {
   expect read("{header}7,{name},,,30:00,,", race_day()).finishers[0].name == `Lee,  "Ann"`
 }
 
+test "a lone space or tab is ignored on either side of the quotes" {
+  name = each(` "Ann"`, `"Ann" `, "\t\"Ann\"", "\"Ann\"\t")
+  expect read("{header}7,{name},,,30:00,,", race_day()).finishers[0].name == "Ann"
+}
+
 test "an empty row is ignored wherever it is, however many cells it has" {
   separator = each(",", ";", "\t", "|")
   empty = each("", "   ", "\t", "\u{a0}", ",,", " , ,,,,, ", ",,,,,,,,,", ` "" ," "`)

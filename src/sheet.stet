@@ -10,7 +10,10 @@ const leniency = csv.Leniency { trim_around_quotes: true }
 pub fn tidy(text: Str, wanted: [Text]) -> (Text, csv.Separator) {
   separator = separators.max_by(each => count_headings(text, each, wanted))
     else panic("there are separators to choose from")
-  (csv.repair(text, separator, leniency), separator)
+
+  // Repairing is slow, and most files have no need of it.
+  has_spaced_quote = [" \"", "\" ", "\t\"", "\"\t"].any(pair => text.contains(pair))
+  (if has_spaced_quote { csv.repair(text, separator, leniency) } else { text }, separator)
 }
 
 // This goes a line at a time, so that it needn't repair the whole text for each separator.

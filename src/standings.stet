@@ -66,7 +66,7 @@ pub fn of(rules: Rules, field: Field, earlier: [Outcome], outcome: Outcome) -> L
       :gave_up(kept)
     }
 
-    had_tie_broken = among_eligible.has_broken_tie(mark)
+    had_tie_broken = category.tie_clock is not none and among_eligible.has_broken_tie(mark)
     row = Standing { runner, place, verdict, had_tie_broken }
     prove is_true(row, rules, field, earlier, outcome)
     standings.push(row)
