@@ -14,6 +14,7 @@ pub fn decide(plan: Plan, field: Field) -> List<Outcome> {
   claim every i, outcome in result { is_fair(plan.rules, field, result[..i], outcome) }
   claim are_fair(plan.rules, field, result)
   claim never panics
+  claim terminates
 
   proof no_category_comes_twice(plan)
   var outcomes = List<Outcome>()

@@ -60,7 +60,6 @@ pub proof fn row_order_is_ignored(rows: [Finisher], shuffled: [Finisher]) {
 
   claim identical(Field.of(rows), Field.of(shuffled))
 
-  permutation_distinct(rows, shuffled, finisher => finisher.bib)
   if Field.of(rows) is some(a) and Field.of(shuffled) is some(b) {
     prove is_permutation(a.finishers, b.finishers)
     prove identical(a.finishers, b.finishers)

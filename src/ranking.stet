@@ -88,11 +88,6 @@ pub proof fn no_place_is_wasted(winners: Podium, contenders: [Finisher], categor
 
   if contenders.first_where(runner => not wins(contenders, runner, category)) is some(loser) {
     losers_trail_a_full_podium(contenders, category, loser)
-    fewer(
-      contenders,
-      each => wins(contenders, each, category) and category.mark(each) < category.mark(loser),
-      each => place_among(contenders, each, category) <= category.places,
-    )
   }
 }
 
@@ -131,25 +126,7 @@ pub proof fn winners_give_the_same_place(
     among_winners > category.places
   }
 
-  prove every each in contenders { winners.has(each.bib) == wins(contenders, each, category) }
-  count_same(
-    contenders,
-    each => winners.has(each.bib) and category.mark(each) < category.mark(runner),
-    each => wins(contenders, each, category) and category.mark(each) < category.mark(runner),
-  )
-  if wins(contenders, runner, category) {
-    prove every each in contenders {
-      if category.mark(each) < category.mark(runner) { wins(contenders, each, category) }
-    } by {
-      faster_places_higher(contenders, category, each, runner)
-    }
-
-    count_same(
-      contenders,
-      each => winners.has(each.bib) and category.mark(each) < category.mark(runner),
-      each => category.mark(each) < category.mark(runner),
-    )
-  } else {
+  if not wins(contenders, runner, category) {
     losers_trail_a_full_podium(contenders, category, runner)
   }
 }

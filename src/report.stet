@@ -42,7 +42,6 @@ fn sections(rules: Rules, field: Field, outcomes: [Outcome]) -> List<Section> {
 
   var all = List.filled(rules.categories.size, Section {})
   for i, outcome in outcomes {
-    invariant all.size == rules.categories.size
     invariant every each in outcomes[..i] {
       0 <= each.category < all.size and shows(all[each.category], rules, field, each)
     }

@@ -70,8 +70,6 @@ pub proof fn row_order_is_ignored(
   claim identical(roster.field(), shuffled.field())
 
   permutation_map(rows, shuffled_rows, row => layout.entry(row))
-  prove is_permutation(roster.entries, shuffled.entries)
-  permutation_distinct(roster.entries, shuffled.entries, entry => entry.bib())
   prove are_acceptable(roster.entries) == are_acceptable(shuffled.entries)
   if are_acceptable(roster.entries) {
     same_finishers(roster.entries, shuffled.entries)

@@ -11,17 +11,6 @@ spec fn winners_ahead(contenders: [Finisher], runner: Finisher, category: Catego
   )
 }
 
-proof fn fewer(runners: [Finisher], f: fn(Finisher) -> Bool, g: fn(Finisher) -> Bool) {
-  require every runner in runners {
-    if f(runner) { g(runner) }
-  }
-
-  claim runners.count(f) <= runners.count(g)
-  claim if (any runner in runners { g(runner) and not f(runner) }) {
-    runners.count(f) < runners.count(g)
-  }
-}
-
 pub proof fn faster_places_higher(
   contenders: [Finisher],
   category: Category,
@@ -33,12 +22,6 @@ pub proof fn faster_places_higher(
   claim if contenders.has(a) and category.mark(a) < category.mark(b) {
     place_among(contenders, a, category) < place_among(contenders, b, category)
   }
-
-  fewer(
-    contenders,
-    each => category.mark(each) < category.mark(a),
-    each => category.mark(each) < category.mark(b),
-  )
 }
 
 // If someone ahead of this runner lost too, the same goes for them, and they have a higher place.
@@ -50,18 +33,6 @@ proof fn losers_trail_a_full_podium(contenders: [Finisher], category: Category, 
   if contenders.first_where(
     each => category.mark(each) < category.mark(loser) and not wins(contenders, each, category)
   ) is some(ahead) {
-    faster_places_higher(contenders, category, ahead, loser)
     losers_trail_a_full_podium(contenders, category, ahead)
-    fewer(
-      contenders,
-      each => wins(contenders, each, category) and category.mark(each) < category.mark(ahead),
-      each => wins(contenders, each, category) and category.mark(each) < category.mark(loser),
-    )
-  } else {
-    fewer(
-      contenders,
-      each => category.mark(each) < category.mark(loser),
-      each => wins(contenders, each, category) and category.mark(each) < category.mark(loser),
-    )
   }
 }

@@ -8,9 +8,9 @@ proof fn same_finishers(a: [Entry], b: [Entry]) {
   prove every finisher in finishers_in(a) + finishers_in(b) {
     finishers_in(a).count_of(finisher) == finishers_in(b).count_of(finisher)
   } by {
+    // Each list has a finisher as many times as it has their entry.
     count_finisher(a, finisher)
     count_finisher(b, finisher)
-    permutation_count_of(a, b, Entry.finished(finisher))
   }
 }
 

@@ -109,21 +109,11 @@ proof fn true_rows_list_the_winners(
 
   claim lists_the_winners(rows, outcome.winners)
 
-  prove every row in rows {
-    if outcome.winners.has(row.runner.bib) {
-      row.verdict is :won(_) and outcome.winners.get(row.runner.bib) == row.place
-    }
-  }
-
   prove every bib, _ in outcome.winners {
     any runner in field.finishers {
       runner.bib == bib
         and is_eligible(rules, outcome.category, runner)
         and is_in_reach(runner, rules, field, earlier, outcome)
     }
-  }
-
-  prove every bib, _ in outcome.winners {
-    any row in rows { row.runner.bib == bib }
   }
 }
