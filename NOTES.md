@@ -38,6 +38,8 @@ SPEC.md leaves these open. Each has the answer that the program gives today.
   stray quote. Only the first mistake in the rules is reported.
 - The age groups of one category can't overlap, but may leave gaps. A category can't have both `aged`
   and `age groups`.
+- Rivals need no precedence if their genders, ages or `where` clauses, taken together, leave nobody
+  eligible for both.
 - Without a one-award rule, precedence changes no winner, though a circle is still rejected.
 - The report has the categories in the order that they're written, and tied runners by bib.
 - A runner who gives up a prize and holds several rival awards is shown with the one decided first.
