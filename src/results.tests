@@ -179,3 +179,12 @@ test "a heading can't be repeated, unless it's blank" {
   expect complaints("bib,name,gender,born,gun,chip, GUN") == ["1: two columns have the same name"]
   expect bibs("bib,,name,gender,born,gun,chip, \n7,x,Ann,,,30:00,,y") == ["7"]
 }
+
+const swallows = "a quote isn't closed until a later line, and takes in a whole row's separators"
+
+test "two ditto marks don't turn the row between them into a cell" {
+  (bea, cat) = (`2,Bea,F,,31:00,,"`, `3,Cat,F,,30:00,,"`)
+  rows = each("{bea}\n{cat}", "{cat}\n{bea}")
+  expect complaints("bib,name,gender,born,gun,chip,city\n1,Ann,F,,32:00,,Easton\n{rows}")
+    == ["3: {swallows}"]
+}
