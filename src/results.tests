@@ -1,3 +1,4 @@
+import random
 import ./finishers { Finisher, Gender }
 
 const header = "bib,name,gender,born,gun,chip,status\n"
@@ -187,4 +188,27 @@ test "two ditto marks don't turn the row between them into a cell" {
   rows = each("{bea}\n{cat}", "{cat}\n{bea}")
   expect complaints("bib,name,gender,born,gun,chip,city\n1,Ann,F,,32:00,,Easton\n{rows}")
     == ["3: {swallows}"]
+}
+
+// Every line here is a runner, or the headings, so however its quotes pair up, none may go missing.
+test "stray quotes never hide a runner, in any order of the rows" (seed: u64) {
+  var rng = random.new(seed)
+  separator = [",", ";", "\t", "|"][rng.below(4)]
+  var rows = List.filled_by(1 + rng.below(5), bib => "{bib},Ann,F,,30:00,,Easton")
+  rows.insert(0, "bib,name,gender,born,gun,chip,city")
+  columns = [rng.below(7), 1, 6]
+  var lines = rows.map(row => {
+    var cells = row.split(',').map(text => copy text)
+    for _ in 0..rng.below(3) {
+      edit text = cells[columns[rng.below(3)]]
+      text = ["\"", "\"{text}", "{text}\"", " \"{text}"][rng.below(4)]
+    }
+
+    cells.join(separator)
+  })
+
+  before = read(lines.join("\n"), race_day()) catch _ { none }
+  if before is some(field) { expect field.finishers.size == lines.size - 1 }
+  rng.shuffle(edit lines[1..])
+  expect (read(lines.join("\n"), race_day()) catch _ { none }) == before
 }
