@@ -34,6 +34,8 @@ SPEC.md leaves these open. Each has the answer that the program gives today.
 - Spaces around a cell are ignored, inside or outside its quotes, though outside them only plain
   spaces and tabs count. A row with nothing but spaces and separators is ignored, even above the
   headings. Any other row needs a cell for each heading.
+- A quoted cell may have several lines. But if it also has as many separators as a whole row, it's
+  taken for stray quotes that have joined two rows, and the file is rejected.
 - Every bad row of the results is reported, up to any place where the CSV itself is broken, as by a
   stray quote. Only the first mistake in the rules is reported.
 - The age groups of one category can't overlap, but may leave gaps. A category can't have both `aged`

@@ -3,7 +3,7 @@ import csv
 import time { Date }
 import ./entries { Layout }
 import ./finishers { Field }
-import ./mistakes { Mistake, Mistakes }
+import ./mistakes { Mistakes }
 import ./roster { Roster }
 import ./sheet
 
@@ -13,23 +13,21 @@ const required_columns: List<Text> = ["bib", "name", "gender", "born", "gun", "c
 pub fn read(text: Str, race_day: Date, detail_columns: [Text] = []) -> Field {
   (strict, separator) = sheet.tidy(text, required_columns)
   var reader = csv.reader(strict, separator)
-  headings = sheet.read_headings(edit reader) catch e { fail Mistakes { list: [broken_csv(e)] } }
+  headings = sheet.read_headings(edit reader, separator)
   check_columns(headings, reader.line, detail_columns)
 
   layout = Layout { headings, race_day, detail_columns }
   var roster = Roster()
   {
-    while sheet.next_row(edit reader) { roster.add(layout.entry(reader.row), reader.line) }
-  } catch e {
-    fail Mistakes { list: roster.mistakes + [broken_csv(e)] }
+    while sheet.next_row(edit reader, separator) {
+      roster.add(layout.entry(reader.row), reader.line)
+    }
+  } catch broken {
+    fail Mistakes { list: roster.mistakes + broken.list }
   }
 
   found = roster.mistakes
   roster.field() else fail Mistakes { list: found }
-}
-
-fn broken_csv(error: csv.ParseError) -> Mistake {
-  Mistake { line: error.line, message: "{error.kind.message()}" }
 }
 
 fn check_columns(headings: [Text], line: Int, detail_columns: [Text]) {

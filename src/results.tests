@@ -212,3 +212,8 @@ test "stray quotes never hide a runner, in any order of the rows" (seed: u64) {
   rng.shuffle(edit lines[1..])
   expect (read(lines.join("\n"), race_day()) catch _ { none }) == before
 }
+
+test "a cell may have several lines, or a whole row's separators, but not both" {
+  expect bibs("{header}7,\"{each("a,b,c\nd,e,f,g", "a,b,c,d,e,f,g,h")}\",,,30:00,,") == ["7"]
+  expect complaints("{header}7,\"a,b,c,d\ne,f,g,h\",,,30:00,,") == ["2: {swallows}"]
+}

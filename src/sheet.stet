@@ -1,6 +1,7 @@
 // Splits CSV into rows of cells, forgiving the spaces and empty rows that people leave in it.
 import csv
 import unicode
+import ./mistakes
 
 const separators: List<csv.Separator> = [',', ';', '\t', '|']
 const leniency = csv.Leniency { trim_around_quotes: true }
@@ -33,24 +34,38 @@ fn count_headings(text: Str, separator: csv.Separator, wanted: [Text]) -> Int {
 }
 
 // Reads the first row that isn't empty, as `unicode.name_key`s.
-pub fn read_headings(edit reader: csv.Reader) -> List<Text> {
-  if not next_row(edit reader) { return [] }
+pub fn read_headings(edit reader: csv.Reader, separator: csv.Separator) -> List<Text> {
+  if not next_row(edit reader, separator) { return [] }
   headings = reader.row.map(heading => unicode.name_key(heading))
   named = headings.filter(heading => not heading.is_empty())
   if Set.of(named).size < named.size {
-    fail csv.ParseError { line: reader.line, kind: :duplicate_column }
+    fail mistakes.at(reader.line, "two columns have the same name")
   }
 
   headings
 }
 
-// Moves to the next row that isn't empty.
-pub fn next_row(edit reader: csv.Reader) -> Bool {
-  while reader.next() {
-    if not is_empty_row(reader.row) { return true }
-  }
+// Moves to the next row that isn't empty. Fails where the CSV is broken.
+pub fn next_row(edit reader: csv.Reader, separator: csv.Separator) -> Bool {
+  loop {
+    has_row = reader.next() catch e { fail mistakes.at(e.line, "{e.kind.message()}") }
+    if not has_row { return false }
+    if is_empty_row(reader.row) { continue }
+    if has_swallowed_a_row(reader.row, separator) {
+      fail mistakes.at(
+        reader.line,
+        "a quote isn't closed until a later line, and takes in a whole row's separators",
+      )
+    }
 
-  false
+    return true
+  }
+}
+
+// Stray quotes in two rows make valid CSV, with one cell that holds everything between them. If the
+// joined row is as wide as the others, that cell has all the separators of the row that's lost.
+fn has_swallowed_a_row(cells: [Text], separator: csv.Separator) -> Bool {
+  cells.any(cell => cell.has('\n') and cell.split(separator).count() >= cells.size)
 }
 
 fn is_empty_row(cells: [Text]) -> Bool { cells.all(cell => unicode.trim(cell).is_empty()) }
