@@ -128,3 +128,9 @@ test "an age group can't take another category's name" {
   expect complaint(race + open.replace("Open", "Women 40+") + women)
     == `3: there's already a category named "Women 40+"`
 }
+
+test "a comment ends with its line, even if that's a lone CR" {
+  source = race + open + open.replace("Open", "B") + "# One each\none award among \"Open\", \"B\""
+  expect parse(source.replace("\n", "\r")).one_awards
+    == [OneAward { members: Set.of([0, 1]), line: 5 }]
+}
