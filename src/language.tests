@@ -1,3 +1,5 @@
+import random
+
 const race = "race \"10K\" on 2027-05-16\n"
 const open = "category \"Open\" for everyone places 1 clock gun\n"
 
@@ -133,4 +135,34 @@ test "a comment ends with its line, even if that's a lone CR" {
   source = race + open + open.replace("Open", "B") + "# One each\none award among \"Open\", \"B\""
   expect parse(source.replace("\n", "\r")).one_awards
     == [OneAward { members: Set.of([0, 1]), line: 5 }]
+}
+
+const example: [u8] = embed "../example/riverside.rules"
+
+// These are the line breaks of Unicode's line breaking algorithm.
+const line_endings: List<Text> = [
+  "\n",
+  "\r\n",
+  "\r",
+  "\u{b}",
+  "\u{c}",
+  "\u{85}",
+  "\u{2028}",
+  "\u{2029}",
+]
+
+test "rules and their lines are the same, however each line ends" (seed: u64) {
+  var rng = random.new(seed), source = ""
+  plain = example.utf8() else panic("the example is text")
+  for line in plain.lines() {
+    // The space keeps one line's CR apart from the next one's LF.
+    comment = ["", "#", "# category \"Old"][rng.below(3)]
+    source += " {line}{comment}{line_endings[rng.below(line_endings.size)]}"
+  }
+
+  expect parse(source) == parse(plain)
+  expect complaint(source + "oops") == complaint(plain + "oops")
+  for ending in line_endings {
+    expect complaint(source + "category \"A{ending}\"") == complaint(plain + "category \"A\n\"")
+  }
 }
