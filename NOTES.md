@@ -38,6 +38,8 @@ SPEC.md leaves these open. Each has the answer that the program gives today.
   taken for stray quotes that have joined two rows, and the file is rejected.
 - Every bad row of the results is reported, up to any place where the CSV itself is broken, as by a
   stray quote. Only the first mistake in the rules is reported.
+- A line of the rules, and so a comment, ends at any of Unicode's line breaks, including a lone CR.
+  The rows of the results have to end in LF or CR LF.
 - The age groups of one category can't overlap, but may leave gaps. A category can't have both `aged`
   and `age groups`.
 - Rivals need no precedence if their genders, ages or `where` clauses, taken together, leave nobody

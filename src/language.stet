@@ -29,7 +29,7 @@ pub fn parse(source: Str) -> Rules {
 
   var draft = Draft {}
   while not tokens.is_at_end() {
-    line = tokens.line()
+    line = tokens.line
     if tokens.eat("category") {
       (category, age_groups) = parse_category(edit tokens, line)
       if age_groups is some(groups) {
@@ -52,7 +52,7 @@ pub fn parse(source: Str) -> Rules {
   Rules { race, race_day, categories: draft.categories, precedences, one_awards }
 }
 
-fn is_at_statement(edit tokens: Tokens) -> Bool {
+fn is_at_statement(tokens: Tokens) -> Bool {
   tokens.is_at_end() or ["category", "precedence", "one"].any(word => tokens.is_at(word))
 }
 
@@ -114,7 +114,7 @@ fn Draft.resolve_one_award(self, rule: OneAwardDraft) -> OneAward {
 }
 
 fn parse_mention(edit tokens: Tokens) -> Mention {
-  line = tokens.line()
+  line = tokens.line
   Mention { name: tokens.quoted("a category's name"), line }
 }
 
@@ -148,7 +148,7 @@ data Clauses {
 fn parse_category(edit tokens: Tokens, line: Int) -> (Category, List<Ages>?) {
   name = tokens.quoted("a category's name")
   clauses = parse_clauses(edit tokens)
-  if not is_at_statement(edit tokens) {
+  if not is_at_statement(tokens) {
     fail tokens.expected(
       "`for`, `where`, `age groups`, `places`, `clock`, `break ties by` or the next rule"
     )
@@ -179,7 +179,7 @@ fn lacks(name: Str, line: Int, example: Str) -> mistakes.Mistakes {
 fn parse_clauses(edit tokens: Tokens) -> Clauses {
   var clauses = Clauses {}
   loop {
-    line = tokens.line()
+    line = tokens.line
     if tokens.eat("for") {
       set_once(edit clauses.people, parse_people(edit tokens), "for", line)
     } else if tokens.eat("where") {
@@ -223,7 +223,7 @@ fn parse_gender(edit tokens: Tokens) -> Gender? {
 }
 
 fn parse_ages(edit tokens: Tokens) -> Ages {
-  line = tokens.line()
+  line = tokens.line
   youngest = tokens.number("ages such as 40-49 or 60+")
   if tokens.eat_symbol("+") { return Ages { youngest, oldest: none } }
   if not tokens.eat_symbol("-") { fail tokens.expected("`-` or `+`, as in 40-49 or 60+") }
@@ -252,7 +252,7 @@ fn parse_age_groups(edit tokens: Tokens) -> List<Ages> {
   tokens.expect_words("groups")
   var groups = List<Ages>()
   loop {
-    line = tokens.line()
+    line = tokens.line
     ages = parse_ages(edit tokens)
     if groups.first_where(group => group.overlaps(ages)) is some(group) {
       fail mistakes.at(line, "the age groups {group} and {ages} overlap")

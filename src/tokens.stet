@@ -7,31 +7,42 @@ import ./mistakes { Mistakes }
 
 const word_bytes = ascii_set_where(c => c is 'a'..='z' | 'A'..='Z' | '0'..='9')
 const date_bytes = ascii_set("0123456789-")
-const name_enders = ascii_set("\"\r\n")
 
-pub type Tokens { scanner: scan.Scanner, lines: scan.LineIndex }
+// The scanner is always at the next token, and `line` is the line that it's on.
+pub type Tokens { scanner: scan.Scanner, pub readonly line: Int = 1 }
 
 pub fn Tokens.new(source: Str) -> Tokens {
-  text = source.trim_prefix("\u{feff}")
-  Tokens { scanner: scan.new(text, scan.Comments { line: "#" }), lines: scan.LineIndex.new(text) }
+  var tokens = Tokens { scanner: scan.new(source.trim_prefix("\u{feff}")) }
+  tokens.skip_to_token()
+  tokens
 }
 
-pub fn Tokens.is_at_end(edit self) -> Bool { @scanner.skip_to_token() is none }
+// A comment has to end wherever an editor may show a new line, or it would hide the rules below it.
+fn is_line_break(c: Char) -> Bool { c is '\n'..='\r' | '\u{85}' | '\u{2028}' | '\u{2029}' }
 
-// The line of the next token.
-pub fn Tokens.line(edit self) -> Int {
-  _ = @scanner.skip_to_token()
-  @lines.line_at(@scanner.offset())
+fn Tokens.skip_to_token(edit self) {
+  loop {
+    gap = @scanner.eat_chars_while(c => is_line_break(c) or c is ' ' | '\t')
+    @line += gap.char_list().count(c => is_line_break(c)) - gap.count("\r\n")
+    if not @scanner.eat("#") { return }
+    _ = @scanner.eat_chars_while(c => not is_line_break(c))
+  }
 }
+
+pub fn Tokens.is_at_end(self) -> Bool { @scanner.is_at_end() }
 
 pub fn Tokens.is_at(self, word: Str) -> Bool {
   var ahead = copy @scanner
   ahead.eat_keyword(word, word_bytes)
 }
 
-pub fn Tokens.eat(edit self, word: Str) -> Bool { @scanner.eat_keyword(word, word_bytes) }
+pub fn Tokens.eat(edit self, word: Str) -> Bool { @is_at(word) and @eat_symbol(word) }
 
-pub fn Tokens.eat_symbol(edit self, symbol: Str) -> Bool { @scanner.eat_token(symbol) }
+pub fn Tokens.eat_symbol(edit self, symbol: Str) -> Bool {
+  if not @scanner.eat(symbol) { return false }
+  @skip_to_token()
+  true
+}
 
 pub fn Tokens.expect_words(edit self, phrase: Str) {
   for word in phrase.words() {
@@ -43,6 +54,7 @@ pub fn Tokens.number(edit self, what: Str) -> Int {
   var ahead = copy @scanner
   number = ahead.eat_word(word_bytes).parse_digits(10) else fail @expected(what)
   @scanner = ahead
+  @skip_to_token()
   number
 }
 
@@ -51,23 +63,23 @@ pub fn Tokens.date(edit self) -> time.Date {
   date =
     time.Date.parse(ahead.eat_word(date_bytes)) else fail @expected("a date such as 2027-05-16")
   @scanner = ahead
+  @skip_to_token()
   date
 }
 
 pub fn Tokens.quoted(edit self, what: Str) -> Text {
-  line = @line()
-  if not @eat_symbol("\"") { fail @expected("{what} in double quotes") }
-  text = unicode.trim(@scanner.eat_until_one_of(name_enders))
-  if not @scanner.eat("\"") { fail mistakes.at(line, "a quote isn't closed") }
+  line = @line
+  if not @scanner.eat("\"") { fail @expected("{what} in double quotes") }
+  text: Text = unicode.trim(@scanner.eat_chars_while(c => c != '"' and not is_line_break(c)))
+  if not @eat_symbol("\"") { fail mistakes.at(line, "a quote isn't closed") }
   if text.is_empty() { fail mistakes.at(line, "{what} can't be blank") }
   text
 }
 
 // The mistake of finding the next token in place of `what`.
-pub fn Tokens.expected(edit self, what: Str) -> Mistakes {
-  line = @line()
+pub fn Tokens.expected(self, what: Str) -> Mistakes {
   var ahead = copy @scanner
   next = ahead.eat_chars_while(c => not c.is_space())
-  found = if ahead.is_at_end() and next.is_empty() { "the end of the file" } else { "`{next}`" }
-  mistakes.at(line, "expected {what}, but found {found}")
+  found = if @is_at_end() { "the end of the file" } else { "`{next}`" }
+  mistakes.at(@line, "expected {what}, but found {found}")
 }
