@@ -166,3 +166,8 @@ test "rules and their lines are the same, however each line ends" (seed: u64) {
     expect complaint(source + "category \"A{ending}\"") == complaint(plain + "category \"A\n\"")
   }
 }
+
+test "rules that were pasted from a web page may be indented with no-break spaces" {
+  expect complaint("{race}category \"A\"\n\u{a0}\u{a0}for everyone places 1 clock gun")
+    == "accepted"
+}
