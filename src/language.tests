@@ -171,3 +171,12 @@ test "rules that were pasted from a web page may be indented with no-break space
   expect complaint("{race}category \"A\"\n\u{a0}\u{a0}for everyone places 1 clock gun")
     == "accepted"
 }
+
+test "anything that shows as blank or not at all may come between words" {
+  plain = race + open.replace("everyone", "women aged 40 - 49") + "# The end"
+  for code in 0..=0xffff {
+    c = Char.of(u32(code)) else continue
+    if line_endings.has("{c}") or not (c.is_space() or unicode.is_default_ignorable(c)) { continue }
+    expect parse(plain.replace(" ", " {c}").replace("\n", "{c}\n{c}")) == parse(plain)
+  }
+}
