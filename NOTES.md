@@ -40,6 +40,7 @@ SPEC.md leaves these open. Each has the answer that the program gives today.
   stray quote. Only the first mistake in the rules is reported.
 - A line of the rules, and so a comment, ends at any of Unicode's line breaks, including a lone CR.
   The rows of the results have to end in LF or CR LF.
+- Any kind of space or invisible character may come between the words of the rules.
 - The age groups of one category can't overlap, but may leave gaps. A category can't have both `aged`
   and `age groups`.
 - Rivals need no precedence if their genders, ages or `where` clauses, taken together, leave nobody

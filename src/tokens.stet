@@ -4,6 +4,7 @@ import scan
 import time
 import unicode
 import ./mistakes { Mistakes }
+import ./visible
 
 const word_bytes = ascii_set_where(c => c is 'a'..='z' | 'A'..='Z' | '0'..='9')
 const date_bytes = ascii_set("0123456789-")
@@ -12,7 +13,7 @@ const date_bytes = ascii_set("0123456789-")
 pub type Tokens { scanner: scan.Scanner, pub readonly line: Int = 1 }
 
 pub fn Tokens.new(source: Str) -> Tokens {
-  var tokens = Tokens { scanner: scan.new(source.trim_prefix("\u{feff}")) }
+  var tokens = Tokens { scanner: scan.new(source) }
   tokens.skip_to_token()
   tokens
 }
@@ -22,7 +23,7 @@ fn is_line_break(c: Char) -> Bool { c is '\n'..='\r' | '\u{85}' | '\u{2028}' | '
 
 fn Tokens.skip_to_token(edit self) {
   loop {
-    gap = @scanner.eat_chars_while(c => is_line_break(c) or c is ' ' | '\t')
+    gap = @scanner.eat_chars_while(c => visible.is_blank(c))
     @line += gap.char_list().count(c => is_line_break(c)) - gap.count("\r\n")
     if not @scanner.eat("#") { return }
     _ = @scanner.eat_chars_while(c => not is_line_break(c))
