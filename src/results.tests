@@ -217,3 +217,7 @@ test "a cell may have several lines, or a whole row's separators, but not both" 
   expect bibs("{header}7,\"{each("a,b,c\nd,e,f,g", "a,b,c,d,e,f,g,h")}\",,,30:00,,") == ["7"]
   expect complaints("{header}7,\"a,b,c,d\ne,f,g,h\",,,30:00,,") == ["2: {swallows}"]
 }
+
+test "a disqualified runner doesn't win because of a second byte-order mark" {
+  expect bibs("\u{feff}\u{feff}status,bib,name,gender,born,gun,chip\nDQ,7,Ann,,,30:00,") == []
+}
