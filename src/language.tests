@@ -180,3 +180,14 @@ test "anything that shows as blank or not at all may come between words" {
     expect parse(plain.replace(" ", " {c}").replace("\n", "{c}\n{c}")) == parse(plain)
   }
 }
+
+test "names and values that look the same are the same" {
+  source = race
+    + `category "Best Local" for everyone where "home town" is "St Ives" places 1 clock gun `
+    + open
+  rules = parse(source + `precedence "Best Local" over "Open"`)
+  gap = each("\u{a0}", "  ", "\u{200b} ")
+  disguised = source.replace("home ", "home{gap}").replace("St ", "\u{feff}St{gap}")
+  expect parse(disguised + "precedence \"Best{gap}Local\" over \"Op\u{ad}en\"") == rules
+  expect complaint(source.replace("St Ives", gap)) == "2: a value can't be blank"
+}

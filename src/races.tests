@@ -30,7 +30,7 @@ pub table Time | written: Str  | shown: Str  | millis: Int {
 }
 
 pub const genders: List<Text> = ["F", "M", "X", ""]
-pub const cities: List<Text> = ["Easton", "EASTON", "Massy", "Paris", ""]
+pub const cities: List<Text> = ["Easton", "EASTON", "Massy", "St Ives", ""]
 pub const clubs: List<Text> = ["Harriers", "Striders", ""]
 
 pub data Person { gender: Text, birth: Birth?, city: Text, club: Text }
@@ -175,19 +175,19 @@ pub fn rules_file(race: Race) -> Text {
   "race \"10K\" on 2027-05-16\n" + lines.join("\n")
 }
 
-fn cells_of(entrant: Entrant) -> List<Text> {
+fn cells_of(entrant: Entrant, edit rng: Rng) -> List<Text> {
   person = entrant.person
-  [
-    "{entrant.bib}",
-    entrant.name,
+  values: List<Text> = [
     person.gender,
     if person.birth is some(birth) { birth.date } else { "" },
     entrant.gun.written,
     if entrant.chip is some(chip) { chip.written } else { "" },
     entrant.status,
-    person.city,
-    person.club,
   ]
+
+  [disguise("{entrant.bib}", false, edit rng), entrant.name]
+    + values.map(text => disguise(text, false, edit rng))
+    + [person.city, person.club].map(text => disguise(text, true, edit rng))
 }
 
 const separators: List<Text> = [",", ";", "\t", "|"]
@@ -202,24 +202,43 @@ fn write_cell(text: Str, separator: Str, edit rng: Rng) -> Text {
   if one_in(edit rng, 8) { " {cell}  " } else { cell }
 }
 
+const invisibles: List<Text> = ["\u{feff}", "\u{200b}", "\u{200e}", "\u{ad}", "\u{2060}"]
+
+// Sometimes returns another text that looks the same. Only words are changed in the middle.
+fn disguise(text: Str, is_words: Bool, edit rng: Rng) -> Text {
+  if not one_in(edit rng, 6) { return text }
+  unseen = pick(edit rng, invisibles)
+  middle: Text = if is_words {
+    text.replace("t", "t{unseen}").replace(" ", pick(edit rng, ["\u{a0}", "  ", " {unseen} "]))
+  } else {
+    text
+  }
+
+  pick(edit rng, ["{unseen}{middle}", "{middle} {unseen}", "{unseen}\u{a0}{middle}{unseen}"])
+}
+
 // Each call puts the rows and columns in another order, and picks its own separator, line ending,
-// quotes, spaces and empty rows.
+// quotes, spaces, invisible characters and empty rows.
 pub fn results_file(race: Race, edit rng: Rng) -> Text {
   separator = pick(edit rng, separators)
 
   // An extra column is full of another separator, to mislead a guess.
   decoy = pick(edit rng, separators.filter(each => each != separator))
   var rows = race.entrants.map(entrant => {
-    cells_of(entrant) + [pick(edit rng, ["y{decoy}n", "y{decoy}n", "y{decoy}n", "two\nlines"])]
+    cells_of(entrant, edit rng)
+      + [pick(edit rng, ["y{decoy}n", "y{decoy}n", "y{decoy}n", "two\nlines"])]
   })
 
   rng.shuffle(edit rows)
-  rows.insert(0, headings + ["notes{decoy}".repeat(12)])
+  rows.insert(0, headings.map(text => disguise(text, true, edit rng)) + ["notes{decoy}".repeat(12)])
 
   var columns = List.filled_by(headings.size + 1, i => i), lines = List<Text>()
   rng.shuffle(edit columns)
   for row in rows {
-    if one_in(edit rng, 10) { lines.push(" {separator}".repeat(rng.below(12)) + " ") }
+    if one_in(edit rng, 10) {
+      lines.push(" {separator}".repeat(rng.below(12)) + disguise(" ", false, edit rng))
+    }
+
     lines.push(columns.map(i => write_cell(row[i], separator, edit rng)).join(separator))
   }
 
