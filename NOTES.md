@@ -34,6 +34,9 @@ SPEC.md leaves these open. Each has the answer that the program gives today.
 - Spaces around a cell are ignored, inside or outside its quotes, though outside them only plain
   spaces and tabs count. A row with nothing but spaces and separators is ignored, even above the
   headings. Any other row needs a cell for each heading.
+- Invisible characters, such as a zero-width space or a stray byte-order mark, count as spaces around
+  any cell but a name. In headings, categories' names and what `where` compares, they're ignored
+  anywhere, and any run of spaces is the same as one.
 - A quoted cell may have several lines. But if it also has as many separators as a whole row, it's
   taken for stray quotes that have joined two rows, and the file is rejected.
 - Every bad row of the results is reported, up to any place where the CSV itself is broken, as by a

@@ -3,8 +3,9 @@ import time { Date }
 import unicode
 import ./finishers { Finisher, Gender }
 import ./race_time { RaceTime }
+import ./visible
 
-// What it takes to read a row. The headings and columns are `unicode.name_key`s.
+// What it takes to read a row. The headings and columns are `visible.key`s.
 pub data Layout { headings: List<Text>, race_day: Date, detail_columns: List<Text> }
 
 pub type Entry =
@@ -46,10 +47,12 @@ pub fn Layout.entry(self, cells: [Text]) -> Entry {
   read_runner(row, bib, @race_day, @detail_columns) catch BadRow { message } { :bad(bib, message) }
 }
 
+fn cell(row: Row, column: Str) -> Str { visible.trim(untrimmed_cell(row, column)) }
+
 // A column that the file may leave out reads as blank.
-fn cell(row: Row, column: Str) -> Str {
+fn untrimmed_cell(row: Row, column: Str) -> Str {
   position = row.headings.find_where(heading => heading == column) else return ""
-  unicode.trim(row.cells[position])
+  row.cells[position]
 }
 
 fn read_runner(row: Row, bib: Str, race_day: Date, detail_columns: [Text]) -> Entry {
@@ -75,12 +78,13 @@ fn read_runner(row: Row, bib: Str, race_day: Date, detail_columns: [Text]) -> En
 
   :finished(Finisher {
     bib,
-    name: cell(row, "name"),
+    // An invisible character, such as a joiner, can change how the end of a name is drawn.
+    name: unicode.trim(untrimmed_cell(row, "name")),
     gender: read_gender(cell(row, "gender")),
     born: read_birth_date(cell(row, "born"), race_day),
     gun,
     chip,
-    details: Map.of(detail_columns, column => (column, unicode.name_key(cell(row, column)))),
+    details: Map.of(detail_columns, column => (column, visible.key(cell(row, column)))),
   })
 }
 

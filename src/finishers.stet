@@ -12,7 +12,7 @@ pub data Finisher {
   born: Date?,
   gun: RaceTime,
   chip: RaceTime?,
-  // The cells of the columns that the rules test, with headings and cells as `unicode.name_key`s.
+  // The cells of the columns that the rules test, with headings and cells as `visible.key`s.
   details: Map<Text, Text> = Map(),
 }
 

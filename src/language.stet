@@ -1,10 +1,10 @@
 // Parses a rules file. README.md describes the language.
-import unicode
 import ./categories { Ages, Category, Condition, Eligibility, Places }
 import ./finishers { Gender, RaceClock }
 import ./mistakes
 import ./rules { OneAward, Precedence, Rules }
 import ./tokens { Tokens }
+import ./visible
 
 // A category's name, where a rule mentions it.
 data Mention { name: Text, line: Int }
@@ -72,7 +72,7 @@ fn Draft.add_age_groups(edit self, whole: Category, groups: [Ages]) {
 }
 
 fn Draft.add_name(edit self, name: Str, line: Int, take positions: List<Int>) {
-  key = unicode.name_key(name)
+  key = visible.key(name)
   if @positions.has(key) {
     fail mistakes.at(line, "there's already a category named \"{name}\"")
   }
@@ -81,7 +81,7 @@ fn Draft.add_name(edit self, name: Str, line: Int, take positions: List<Int>) {
 }
 
 fn Draft.look_up(self, mention: Mention) -> [Int] {
-  @positions.get(unicode.name_key(mention.name))
+  @positions.get(visible.key(mention.name))
     else fail mistakes.at(mention.line, "there's no category named \"{mention.name}\"")
 }
 
@@ -237,12 +237,12 @@ fn parse_ages(edit tokens: Tokens) -> Ages {
 
 // "club" is not "Harriers" or "Striders"
 fn parse_condition(edit tokens: Tokens) -> Condition {
-  column = unicode.name_key(tokens.quoted("a column's heading"))
+  column = visible.key(tokens.quoted("a column's heading"))
   tokens.expect_words("is")
   is_negated = tokens.eat("not")
   var values = List<Text>()
   loop {
-    values.push(unicode.name_key(tokens.quoted("a value")))
+    values.push(visible.key(tokens.quoted("a value")))
     if not tokens.eat("or") { return Condition { column, values, is_negated } }
   }
 }

@@ -1,4 +1,5 @@
 import random
+import unicode
 
 const race = "race \"10K\" on 2027-05-16\n"
 const open = "category \"Open\" for everyone places 1 clock gun\n"

@@ -1,7 +1,7 @@
 // Splits CSV into rows of cells, forgiving the spaces and empty rows that people leave in it.
 import csv
-import unicode
 import ./mistakes
+import ./visible
 
 const separators: List<csv.Separator> = [',', ';', '\t', '|']
 const leniency = csv.Leniency { trim_around_quotes: true }
@@ -23,7 +23,7 @@ fn count_headings(text: Str, separator: csv.Separator, wanted: [Text]) -> Int {
   for line in text.split('\n') {
     match reader.add_line(line.trim_suffix("\r")) {
       :row if not is_empty_row(reader.row) => {
-        return reader.row.count(heading => wanted.has(unicode.name_key(heading)))
+        return reader.row.count(heading => wanted.has(visible.key(heading)))
       }
       :row | :need_input => {}
       :invalid(_) => return 0
@@ -33,10 +33,10 @@ fn count_headings(text: Str, separator: csv.Separator, wanted: [Text]) -> Int {
   0
 }
 
-// Reads the first row that isn't empty, as `unicode.name_key`s.
+// Reads the first row that isn't empty, as `visible.key`s.
 pub fn read_headings(edit reader: csv.Reader, separator: csv.Separator) -> List<Text> {
   if not next_row(edit reader, separator) { return [] }
-  headings = reader.row.map(heading => unicode.name_key(heading))
+  headings = reader.row.map(heading => visible.key(heading))
   named = headings.filter(heading => not heading.is_empty())
   if Set.of(named).size < named.size {
     fail mistakes.at(reader.line, "two columns have the same name")
@@ -68,4 +68,4 @@ fn has_swallowed_a_row(cells: [Text], separator: csv.Separator) -> Bool {
   cells.any(cell => cell.has('\n') and cell.split(separator).count() >= cells.size)
 }
 
-fn is_empty_row(cells: [Text]) -> Bool { cells.all(cell => unicode.trim(cell).is_empty()) }
+fn is_empty_row(cells: [Text]) -> Bool { cells.all(cell => visible.trim(cell).is_empty()) }

@@ -73,7 +73,7 @@ pub fn Tokens.quoted(edit self, what: Str) -> Text {
   if not @scanner.eat("\"") { fail @expected("{what} in double quotes") }
   text: Text = unicode.trim(@scanner.eat_chars_while(c => c != '"' and not is_line_break(c)))
   if not @eat_symbol("\"") { fail mistakes.at(line, "a quote isn't closed") }
-  if text.is_empty() { fail mistakes.at(line, "{what} can't be blank") }
+  if visible.trim(text).is_empty() { fail mistakes.at(line, "{what} can't be blank") }
   text
 }
 

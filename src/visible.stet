@@ -4,3 +4,12 @@ import unicode
 
 // Whether this shows as a gap, or not at all.
 pub fn is_blank(c: Char) -> Bool { c.is_space() or unicode.is_default_ignorable(c) }
+
+pub fn trim(text: Str) -> Str { unicode.trim_where(text, c => is_blank(c)) }
+
+// What headings, `where` values and categories' names are compared by. It ignores case, invisible
+// characters, and how many spaces of what kind there are between words.
+pub fn key(text: Str) -> Text {
+  shown = unicode.split_where(text, c => unicode.is_default_ignorable(c)).join("")
+  unicode.name_key(unicode.words(shown).join(" "))
+}
