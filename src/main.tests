@@ -252,3 +252,15 @@ test "a damaged file gets a report or a message, and never both" (
     expect run.stderr.is_empty() == (run.exit_code == 0)
   })
 }
+
+test "a man can't win a category that excludes M by being written as male" with scenarios {
+  rules = `category "Women+" for everyone where "gender" is not "M" places 1 clock gun`
+  with_tool(() => {
+    expect awards_for(rules, "1,Bob,male,,30:00,\n2,Ann,F,,35:00,") == printed("""
+      10K, 2027-05-16: 2 finishers
+
+      Women+: 1 place by gun time
+        1st  35:00  #2  Ann
+      """)
+  })
+}
