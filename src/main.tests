@@ -264,3 +264,23 @@ test "a man can't win a category that excludes M by being written as male" with 
       """)
   })
 }
+
+const spellings: List<(Text, Text)> = [
+  ("women", "F w Female WOMAN"),
+  ("men", "M male Man"),
+  ("nonbinary", "X nb Nonbinary NON-BINARY"),
+]
+
+test "a `where` on the gender agrees with `for`, however each file spells it" with scenarios {
+  (who, own) = each(spellings)
+  rows = spellings.flat_map(((_, words)) => words.words().map(word => "{word},,{word},,30:00,"))
+  with_tool(() => {
+    by_for = awards_for("category \"A\" for {who} places 20 clock gun", rows.join("\n"))
+    for word in own.words() {
+      rules = "category \"A\" for everyone where \"Gender\" is \"{word}\" places 20 clock gun"
+      expect awards_for(rules, rows.join("\n")) == by_for
+    }
+
+    expect by_for.stdout.count("1st") == own.words().count()
+  })
+}
