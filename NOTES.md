@@ -29,7 +29,9 @@ SPEC.md leaves these open. Each has the answer that the program gives today.
   time with no gun time, or a birth date after race day.
 - A runner is known by their bib, which is compared as text, so 7 and 007 are two runners. A blank or
   repeated bib is rejected even on the row of someone who didn't finish.
-- A gender may also be W, female, woman, male, man, NB, nonbinary or non-binary, in any case.
+- A gender may also be W, female, woman, male, man, NB, nonbinary or non-binary, in any case. A
+  `where` on that column takes each of a gender's spellings for all of them. Any other column is
+  compared as text, even a time or a status.
 - Cells may be separated by commas, semicolons, tabs or bars. The row of headings alone decides which.
 - Spaces around a cell are ignored, inside or outside its quotes, though outside them only plain
   spaces and tabs count. A row with nothing but spaces and separators is ignored, even above the

@@ -13,7 +13,8 @@ pub Ages is Shown {
   }
 }
 
-// A test of one column of the results file. The column and values are `visible.key`s.
+// A test of one column of the results file. The column is a `visible.key`, and the values are
+// `detail_key`s.
 pub data Condition { column: Text, values: List<Text>, is_negated: Bool = false }
 
 // A runner has to meet everything that's given.

@@ -1,7 +1,7 @@
 // Reads one row of a results file. No other row has any bearing on what it says.
 import time { Date }
 import unicode
-import ./finishers { Finisher, Gender }
+import ./finishers { Finisher, Gender, detail_key, parse_gender }
 import ./race_time { RaceTime }
 import ./visible
 
@@ -84,7 +84,7 @@ fn read_runner(row: Row, bib: Str, race_day: Date, detail_columns: [Text]) -> En
     born: read_birth_date(cell(row, "born"), race_day),
     gun,
     chip,
-    details: Map.of(detail_columns, column => (column, visible.key(cell(row, column)))),
+    details: Map.of(detail_columns, column => (column, detail_key(column, cell(row, column)))),
   })
 }
 
@@ -95,13 +95,9 @@ fn read_time(what: Str, text: Str) -> RaceTime {
 }
 
 fn read_gender(text: Str) -> Gender? {
-  match text.lower_ascii() {
-    "" => none
-    "f" | "w" | "female" | "woman" => :woman
-    "m" | "male" | "man" => :man
-    "x" | "nb" | "nonbinary" | "non-binary" => :nonbinary
-    else => fail bad_cell("gender", text, "F, M, X or blank")
-  }
+  if text.is_empty() { return none }
+  gender = parse_gender(text) else fail bad_cell("gender", text, "F, M, X or blank")
+  gender
 }
 
 fn read_birth_date(text: Str, race_day: Date) -> Date? {

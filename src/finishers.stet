@@ -1,6 +1,7 @@
 // The people who finished the race.
 import time { Date }
 import ./race_time { RaceTime }
+import ./visible
 
 pub type Gender = woman | man | nonbinary
 pub type RaceClock = gun | chip
@@ -12,8 +13,23 @@ pub data Finisher {
   born: Date?,
   gun: RaceTime,
   chip: RaceTime?,
-  // The cells of the columns that the rules test, with headings and cells as `visible.key`s.
+  // The cells of the columns that the rules test, as `detail_key`s, by heading.
   details: Map<Text, Text> = Map(),
+}
+
+pub fn parse_gender(text: Str) -> Gender? {
+  match text.lower_ascii() {
+    "f" | "w" | "female" | "woman" => :woman
+    "m" | "male" | "man" => :man
+    "x" | "nb" | "nonbinary" | "non-binary" => :nonbinary
+    else => none
+  }
+}
+
+// What a cell and a `where` clause's value are compared by. A gender's spellings all have one key.
+pub fn detail_key(column: Str, text: Str) -> Text {
+  key = visible.key(text)
+  if column == "gender" and parse_gender(key) is some(gender) { gender.name } else { key }
 }
 
 // A runner whom the start mat missed is timed from the gun, which can't give them an advantage.

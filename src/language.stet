@@ -1,6 +1,6 @@
 // Parses a rules file. README.md describes the language.
 import ./categories { Ages, Category, Condition, Eligibility, Places }
-import ./finishers { Gender, RaceClock }
+import ./finishers { Gender, RaceClock, detail_key }
 import ./mistakes
 import ./rules { OneAward, Precedence, Rules }
 import ./tokens { Tokens }
@@ -242,7 +242,7 @@ fn parse_condition(edit tokens: Tokens) -> Condition {
   is_negated = tokens.eat("not")
   var values = List<Text>()
   loop {
-    values.push(visible.key(tokens.quoted("a value")))
+    values.push(detail_key(column, tokens.quoted("a value")))
     if not tokens.eat("or") { return Condition { column, values, is_negated } }
   }
 }
