@@ -25,13 +25,26 @@ pub fn Entry.bib(self) -> Text? {
 }
 
 pub fn Layout.entry(self, cells: [Text]) -> Entry {
+  spec written = Row { headings: @headings, cells }
+
   // One of these words is enough to keep a runner from winning, whatever else the row says.
-  claim if result is :finished(_) {
-    every column in ["status", "gun", "chip"] {
-      not ["dnf", "dns", "dq", "dsq"].has(
-        cell(Row { headings: @headings, cells }, column).lower_ascii()
-      )
-    }
+  claim if result is :finished(_) { not says_no_finish(written) }
+
+  // Nobody else is quietly left out, unless they have no status and no time.
+  claim if result is :did_not_finish(_) {
+    says_no_finish(written)
+      or every column in ["status", "gun", "chip"] { cell(written, column).is_empty() }
+  }
+
+  // A runner has their own row's bib, and a finisher has its times, each on the right clock.
+  claim if result is not :bad(_, _) { result.bib() is some(own) and own == cell(written, "bib") }
+  claim if result is :finished(runner) {
+    race_time.parse(cell(written, "gun")) == runner.gun
+      and if runner.chip is some(chip) {
+        race_time.parse(cell(written, "chip")) == chip
+      } else {
+        cell(written, "chip").is_empty()
+      }
   }
 
   claim if result is :finished(runner) { runner.time_on(:chip) <= runner.gun }
@@ -45,6 +58,12 @@ pub fn Layout.entry(self, cells: [Text]) -> Entry {
   bib = cell(row, "bib")
   if bib.is_empty() { return :bad(none, "the bib is blank") }
   read_runner(row, bib, @race_day, @detail_columns) catch BadRow { message } { :bad(bib, message) }
+}
+
+spec fn says_no_finish(row: Row) -> Bool {
+  any column in ["status", "gun", "chip"] {
+    ["dnf", "dns", "dq", "dsq"].has(cell(row, column).lower_ascii())
+  }
 }
 
 fn cell(row: Row, column: Str) -> Str { visible.trim(untrimmed_cell(row, column)) }
