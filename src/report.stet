@@ -1,14 +1,14 @@
 // Lays out the awards for the director to read.
 import printf
 import unicode
-import ./awards { Outcome, are_fair, is_fair }
+import ./awards { Outcome, are_fair, is_eligible, is_fair }
 import ./categories { Category }
-import ./finishers { Field }
+import ./finishers { Field, Finisher }
 import ./plan { Plan }
 import ./race_time
 import ./ranking { Podium }
 import ./rules { Rules }
-import ./standings { Standing }
+import ./standings { Standing, is_complete, is_in_reach }
 
 pub fn show_plan(plan: Plan) -> Text {
   var text = line("{plan.rules.race}, {plan.rules.race_day}: the rules are valid")
@@ -38,12 +38,20 @@ fn sections(rules: Rules, field: Field, outcomes: [Outcome]) -> List<Section> {
   proved require are_fair(rules, field, outcomes)
   claim result.size == rules.categories.size
   claim every outcome in outcomes { shows(result[outcome.category], rules, field, outcome) }
+  claim every i, outcome in outcomes {
+    shows_all_in_reach(result[outcome.category].rows, rules, field, outcomes[..i], outcome)
+  }
+
   claim never panics
 
   var all = List.filled(rules.categories.size, Section {})
   for i, outcome in outcomes {
     invariant every each in outcomes[..i] {
       0 <= each.category < all.size and shows(all[each.category], rules, field, each)
+    }
+
+    invariant every j in 0..i {
+      shows_all_in_reach(all[outcomes[j].category].rows, rules, field, outcomes[..j], outcomes[j])
     }
 
     all[outcome.category] = section_for(rules, field, outcomes[..i], outcome)
@@ -56,6 +64,7 @@ fn section_for(rules: Rules, field: Field, earlier: [Outcome], outcome: Outcome)
   proved require is_fair(rules, field, earlier, outcome)
   proved require every each in earlier { 0 <= each.category < rules.categories.size }
   claim shows(result, rules, field, outcome)
+  claim shows_all_in_reach(result.rows, rules, field, earlier, outcome)
   claim never panics
 
   category = rules.categories[outcome.category]
@@ -68,6 +77,7 @@ fn section_for(rules: Rules, field: Field, earlier: [Outcome], outcome: Outcome)
   prove rows.size == listed.size
   prove every i, row in listed { shows_standing(rows[i], row) }
   proof rows_show_the_winners(rows, listed, field, outcome.winners)
+  proof rows_show_all_in_reach(rows, listed, rules, field, earlier, outcome)
   Section { heading: heading(category), rows, footer: footer(category, outcome.winners.size) }
 }
 
@@ -95,6 +105,29 @@ spec fn shows_winners(rows: [List<Text>], field: Field, winners: Podium) -> Bool
       }
     })
     and rows.all_distinct(cells => cells.get(3))
+}
+
+// Everyone who won, or would have but for a rival award, has a row with the time that counted.
+spec fn shows_all_in_reach(
+  rows: [List<Text>],
+  rules: Rules,
+  field: Field,
+  earlier: [Outcome],
+  outcome: Outcome,
+) -> Bool {
+  category = rules.categories.get(outcome.category) else return false
+  every runner in field.finishers {
+    if is_eligible(rules, outcome.category, runner)
+        and is_in_reach(runner, rules, field, earlier, outcome) {
+      any cells in rows {
+        has_bib(cells, runner.bib) and has_time(cells, runner, category)
+      }
+    }
+  }
+}
+
+spec fn has_time(cells: [Text], runner: Finisher, category: Category) -> Bool {
+  cells.size == 6 and cells[2] == race_time.format(runner.time_on(category.clock))
 }
 
 spec fn has_bib(cells: [Text], bib: Text) -> Bool {
@@ -128,6 +161,35 @@ proof fn rows_show_the_winners(
   claim shows_winners(rows, field, winners)
 }
 
+proof fn rows_show_all_in_reach(
+  rows: [List<Text>],
+  listed: [Standing],
+  rules: Rules,
+  field: Field,
+  earlier: [Outcome],
+  outcome: Outcome,
+) {
+  require 0 <= outcome.category < rules.categories.size
+
+  spec category = rules.categories[outcome.category]
+
+  require rows.size == listed.size, is_complete(listed, rules, field, earlier, outcome)
+  require every row in listed { field.finishers.has(row.runner) }
+  require every i, row in listed {
+    has_bib(rows[i], row.runner.bib) and has_time(rows[i], row.runner, category)
+  }
+
+  claim shows_all_in_reach(rows, rules, field, earlier, outcome)
+
+  prove every row in listed {
+    every runner in field.finishers {
+      if row.runner.bib == runner.bib {
+        row.runner.time_on(category.clock) == runner.time_on(category.clock)
+      }
+    }
+  }
+}
+
 // A blank cell may have cost someone a prize, so the director is told before the ceremony.
 fn show_left_out(rules: Rules, field: Field) -> Text {
   left_out = field.finishers.filter(runner => {
@@ -156,7 +218,7 @@ fn show_left_out(rules: Rules, field: Field) -> Text {
 // The first cell is empty, to indent the table.
 fn show_standing(rules: Rules, category: Category, row: Standing) -> List<Text> {
   claim shows_standing(result, row)
-  claim result[2] == race_time.format(row.runner.time_on(category.clock))
+  claim has_time(result, row.runner, category)
 
   [
     "",

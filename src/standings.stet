@@ -135,7 +135,7 @@ pub spec fn lists_the_winners(rows: [Standing], winners: Podium) -> Bool {
 }
 
 // Nobody is left out who won, or who would have but for another award.
-spec fn is_complete(
+pub spec fn is_complete(
   rows: [Standing],
   rules: Rules,
   field: Field,
