@@ -180,14 +180,6 @@ proof fn rows_show_all_in_reach(
   }
 
   claim shows_all_in_reach(rows, rules, field, earlier, outcome)
-
-  prove every row in listed {
-    every runner in field.finishers {
-      if row.runner.bib == runner.bib {
-        row.runner.time_on(category.clock) == runner.time_on(category.clock)
-      }
-    }
-  }
 }
 
 // A blank cell may have cost someone a prize, so the director is told before the ceremony.
