@@ -8,8 +8,19 @@ SPEC.md leaves these open. Each has the answer that the program gives today.
 - **Who gets the last place when it's tied?** Everyone in the tie, so a category can give more
   prizes than it has places. The report says when it does.
 - **What if the start mat missed a runner?** Their gun time stands in for their chip time, since it
-  can't be the faster of the two. The report says so on that runner's line, if they have one.
+  can't be the faster of the two. The report says so on that runner's line, if they have one, so
+  nothing is said if it cost them a prize. The report could list those runners too.
 - **When does someone born on February 29 turn a year older?** On March 1, in a year without one.
+- **What if a `where` value matches no runner, as when it's misspelled?** Nothing is said, so
+  `is not "wheelchiar"` lets a wheelchair racer win. The report could list such values. Rejecting them
+  would also stop a race that just has nobody in that division.
+- **What if disqualifications are under another heading, such as `result`?** The column is ignored, and
+  those runners can win. `status` could be required, or a `DQ` in any other column rejected.
+- **Should an impossible time or age be refused?** It isn't. `1:02`, meant as an hour and two minutes,
+  wins in 62 seconds, and a placeholder birth date such as 1900-01-01 competes among the oldest. The
+  rules could state a fastest time and an oldest age.
+- **Should more kinds of results file be read?** One that isn't UTF-8, ends its rows with a lone CR, or
+  has a no-break space outside a cell's quotes is refused with a message, and has to be saved again.
 
 ## Rules that must always hold
 1. Only a finisher who is eligible on race day wins a category.
@@ -48,8 +59,8 @@ SPEC.md leaves these open. Each has the answer that the program gives today.
 - Any kind of space or invisible character may come between the words of the rules.
 - The age groups of one category can't overlap, but may leave gaps. A category can't have both `aged`
   and `age groups`.
-- Rivals need no precedence if their genders, ages or `where` clauses, taken together, leave nobody
-  eligible for both.
+- Rivals need no precedence if their genders, their ages or their `where` clauses leave nobody
+  eligible for both. A `where` is only weighed against other `where`s, even if it tests the gender.
 - Without a one-award rule, precedence changes no winner, though a circle is still rejected.
 - The report has the categories in the order that they're written, and tied runners by bib.
 - A runner who gives up a prize and holds several rival awards is shown with the one decided first.
