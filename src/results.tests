@@ -221,3 +221,9 @@ test "a cell may have several lines, or a whole row's separators, but not both" 
 test "a disqualified runner doesn't win because of a second byte-order mark" {
   expect bibs("\u{feff}\u{feff}status,bib,name,gender,born,gun,chip\nDQ,7,Ann,,,30:00,") == []
 }
+
+test "a stray quote in the headings can't make a runner's row into more headings" {
+  start = "bib,name,gender,born,gun,chip,\"city\n1,Ann\",F,,30:00,,Easton\n"
+  expect complaints(start + each("", "2,Bea,F,,31:00,,\"Easton\n3,Cat\",F,,29:00,,Easton"))
+    == ["1: a quote in the headings isn't closed until a line that looks like a runner's row"]
+}
