@@ -13,7 +13,7 @@ const required_columns: List<Text> = ["bib", "name", "gender", "born", "gun", "c
 pub fn read(text: Str, race_day: Date, detail_columns: [Text] = []) -> Field {
   (strict, separator) = sheet.tidy(text, required_columns)
   var reader = csv.reader(strict, separator)
-  headings = sheet.read_headings(edit reader, separator)
+  headings = sheet.read_headings(edit reader, separator, required_columns)
   check_columns(headings, reader.line, detail_columns)
 
   layout = Layout { headings, race_day, detail_columns }

@@ -227,3 +227,12 @@ test "a stray quote in the headings can't make a runner's row into more headings
   expect complaints(start + each("", "2,Bea,F,,31:00,,\"Easton\n3,Cat\",F,,29:00,,Easton"))
     == ["1: a quote in the headings isn't closed until a line that looks like a runner's row"]
 }
+
+test "a heading of two lines may be in any column" {
+  var headings: List<Text> = ["bib", "name", "gender", "born", "gun", "chip"]
+  var cells: List<Text> = ["7", "Ann", "", "", "30:00", ""]
+  column = each(0..=6)
+  headings.insert(column, "\"5K\nsplit\"")
+  cells.insert(column, "15:00")
+  expect bibs("{headings.join(",")}\n{cells.join(",")}") == ["7"]
+}

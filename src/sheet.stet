@@ -34,8 +34,19 @@ fn count_headings(text: Str, separator: csv.Separator, wanted: [Text]) -> Int {
 }
 
 // Reads the first row that isn't empty, as `visible.key`s.
-pub fn read_headings(edit reader: csv.Reader, separator: csv.Separator) -> List<Text> {
+pub fn read_headings(
+  edit reader: csv.Reader,
+  separator: csv.Separator,
+  wanted: [Text],
+) -> List<Text> {
   if not next_row(edit reader, separator) { return [] }
+  if runs_into_a_row(reader.row, separator, wanted) {
+    fail mistakes.at(
+      reader.line,
+      "a quote in the headings isn't closed until a line that looks like a runner's row",
+    )
+  }
+
   headings = reader.row.map(heading => visible.key(heading))
   named = headings.filter(heading => not heading.is_empty())
   if Set.of(named).size < named.size {
@@ -66,6 +77,16 @@ pub fn next_row(edit reader: csv.Reader, separator: csv.Separator) -> Bool {
 // joined row is as wide as the others, that cell has all the separators of the row that's lost.
 fn has_swallowed_a_row(cells: [Text], separator: csv.Separator) -> Bool {
   cells.any(cell => cell.has('\n') and cell.split(separator).count() >= cells.size)
+}
+
+// The headings set the width, so there a join may have any. What gives it away is that their first
+// line would do by itself, and a later one is just as wide.
+fn runs_into_a_row(headings: [Text], separator: csv.Separator, wanted: [Text]) -> Bool {
+  text = headings.join("{Char(separator)}")
+  (line, some(rest)) = text.cut('\n') else return false
+  first = line.split(separator).map(heading => visible.key(heading))
+  wanted.all(heading => first.has(heading))
+    and rest.split('\n').any(later => later.split(separator).count() == first.size)
 }
 
 fn is_empty_row(cells: [Text]) -> Bool { cells.all(cell => visible.trim(cell).is_empty()) }
