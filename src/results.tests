@@ -208,7 +208,12 @@ test "stray quotes never hide a runner, in any order of the rows" (seed: u64) {
   })
 
   before = read(lines.join("\n"), race_day()) catch _ { none }
-  if before is some(field) { expect field.finishers.size == lines.size - 1 }
+  if before is some(field) {
+    // Two quotes by themselves are a blank cell, and a runner with no time didn't finish.
+    timed = lines[1..].count(line => line.split_text(separator).list()[4].trim() != `""`)
+    expect field.finishers.size == timed
+  }
+
   rng.shuffle(edit lines[1..])
   expect (read(lines.join("\n"), race_day()) catch _ { none }) == before
 }
