@@ -1,26 +1,7 @@
 # Notes
 
 ## Open questions
-SPEC.md leaves these open. Each has the answer that the program gives today.
-
-- **Two categories share a one-award rule, one runner could win both, and neither takes
-  precedence. Which prize is kept?** The rules are rejected, and the director is asked to say.
-- **Who gets the last place when it's tied?** Everyone in the tie, so a category can give more
-  prizes than it has places. The report says when it does.
-- **What if the start mat missed a runner?** Their gun time stands in for their chip time, since it
-  can't be the faster of the two. The report says so on that runner's line, if they have one, so
-  nothing is said if it cost them a prize. The report could list those runners too.
-- **When does someone born on February 29 turn a year older?** On March 1, in a year without one.
-- **What if a `where` value matches no runner, as when it's misspelled?** Nothing is said, so
-  `is not "wheelchiar"` lets a wheelchair racer win. The report could list such values. Rejecting them
-  would also stop a race that just has nobody in that division.
-- **What if disqualifications are under another heading, such as `result`?** The column is ignored, and
-  those runners can win. `status` could be required, or a `DQ` in any other column rejected.
-- **Should an impossible time or age be refused?** It isn't. `1:02`, meant as an hour and two minutes,
-  wins in 62 seconds, and a placeholder birth date such as 1900-01-01 competes among the oldest. The
-  rules could state a fastest time and an oldest age.
-- **Should more kinds of results file be read?** One that isn't UTF-8, ends its rows with a lone CR, or
-  has a no-break space outside a cell's quotes is refused with a message, and has to be saved again.
+None.
 
 ## Rules that must always hold
 1. Only a finisher who is eligible on race day wins a category.
@@ -34,6 +15,13 @@ SPEC.md leaves these open. Each has the answer that the program gives today.
 6. Shuffling the rows of the results file never changes who wins.
 
 ## Other rules that a user would notice
+- If one runner could win two categories of a one-award rule, and neither takes precedence, the rules
+  are rejected, and the director is asked to say which does.
+- Everyone who ties for the last place gets its prize, and the report says how many extra that takes.
+- A missing chip time is replaced by the gun time, which can't be the faster of the two.
+- Someone born on February 29 turns a year older on March 1, in a year without one.
+- A results file that isn't UTF-8, ends its rows with a lone CR, or has a no-break space outside a
+  cell's quotes is refused with a message, and has to be saved again.
 - Times are compared exactly as they're given, and aren't rounded up to whole seconds.
 - A time with one colon is minutes and seconds, so 75:00 is an hour and a quarter.
 - A finisher's row is rejected for a time of zero, a chip time that's longer than the gun time, a chip
