@@ -2,14 +2,14 @@
 import server/scenarios { CommandResult, run_command, start_command, write_file }
 
 const race = "race \"10K\" on 2027-05-16\n"
-const header = "bib,name,gender,born,gun,chip\n"
+const header = "bib,name,gender,born,gun,chip"
 const open = "category \"Open\" for everyone places 2 clock gun\n"
 
 fn with_tool(scene: fn()) { scenarios.run(main, autostart: false, scene) }
 
-fn awards_for(rules: Str, rows: Str) -> CommandResult {
+fn awards_for(rules: Str, rows: Str, more_headings: Str = "") -> CommandResult {
   write_file("rules", race + rules)
-  write_file("results", header + rows)
+  write_file("results", "{header}{more_headings}\n{rows}")
   run_command("rules results")
 }
 
@@ -282,5 +282,16 @@ test "a `where` on the gender agrees with `for`, however each file spells it" wi
     }
 
     expect by_for.stdout.count("1st") == own.words().count()
+  })
+}
+
+const open_by_chip = "category \"Open\" for everyone places 1 clock chip\n"
+
+test "a runner who is disqualified under another heading doesn't win" with scenarios {
+  rows = "1,Al,M,1990-01-01,30:00,30:00,DQ\n2,Bo,M,1990-01-01,35:00,35:00,\n"
+  with_tool(() => {
+    expect awards_for(open_by_chip, rows, more_headings: ",result") == rejected(
+      `results:2: the column "result" says "DQ", so head it "status", or add a "status" column`
+    )
   })
 }
