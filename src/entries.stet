@@ -30,6 +30,13 @@ pub fn Layout.entry(self, cells: [Text]) -> Entry {
   // One of these words is enough to keep a runner from winning, whatever else the row says.
   claim if result is :finished(_) { not says_no_finish(written) }
 
+  // If no column is headed as the status, it could be any but the bib and the name.
+  claim if result is :finished(_) and not @headings.has("status") {
+    every i, heading in @headings {
+      heading is "bib" | "name" or not is_no_finish_word(visible.trim(cells[i]))
+    }
+  }
+
   // Nobody else is quietly left out, unless they have no status and no time.
   claim if result is :did_not_finish(_) {
     says_no_finish(written)
@@ -61,10 +68,10 @@ pub fn Layout.entry(self, cells: [Text]) -> Entry {
 }
 
 spec fn says_no_finish(row: Row) -> Bool {
-  any column in ["status", "gun", "chip"] {
-    ["dnf", "dns", "dq", "dsq"].has(cell(row, column).lower_ascii())
-  }
+  any column in ["status", "gun", "chip"] { is_no_finish_word(cell(row, column)) }
 }
+
+spec fn is_no_finish_word(text: Str) -> Bool { ["dnf", "dns", "dq", "dsq"].has(text.lower_ascii()) }
 
 fn cell(row: Row, column: Str) -> Str { visible.trim(untrimmed_cell(row, column)) }
 
