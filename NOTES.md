@@ -13,6 +13,8 @@ None.
 5. If categories take precedence over each other in a circle, the circle is named and nothing is
    awarded.
 6. Shuffling the rows of the results file never changes who wins.
+7. In a file with no `status` column, nobody is a finisher if a whole cell of their row, other than the
+   bib and the name, is DNF, DNS, DQ or DSQ.
 
 ## Other rules that a user would notice
 - If one runner could win two categories of a one-award rule, and neither takes precedence, the rules
@@ -26,6 +28,8 @@ None.
 - A time with one colon is minutes and seconds, so 75:00 is an hour and a quarter.
 - A finisher's row is rejected for a time of zero, a chip time that's longer than the gun time, a chip
   time with no gun time, or a birth date after race day.
+- The message for a status under another heading names the row's first such column, by its number if
+  its heading is blank.
 - A runner is known by their bib, which is compared as text, so 7 and 007 are two runners. A blank or
   repeated bib is rejected even on the row of someone who didn't finish.
 - A gender may also be W, female, woman, male, man, NB, nonbinary or non-binary, in any case. A

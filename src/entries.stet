@@ -29,13 +29,7 @@ pub fn Layout.entry(self, cells: [Text]) -> Entry {
 
   // One of these words is enough to keep a runner from winning, whatever else the row says.
   claim if result is :finished(_) { not says_no_finish(written) }
-
-  // If no column is headed as the status, it could be any but the bib and the name.
-  claim if result is :finished(_) and not @headings.has("status") {
-    every i, heading in @headings {
-      heading is "bib" | "name" or not is_no_finish_word(visible.trim(cells[i]))
-    }
-  }
+  claim if result is :finished(_) { not has_misplaced_status(written) }
 
   // Nobody else is quietly left out, unless they have no status and no time.
   claim if result is :did_not_finish(_) {
@@ -71,6 +65,15 @@ spec fn says_no_finish(row: Row) -> Bool {
   any column in ["status", "gun", "chip"] { is_no_finish_word(cell(row, column)) }
 }
 
+// If no column is headed as the status, it could be any but the bib and the name.
+spec fn has_misplaced_status(row: Row) -> Bool {
+  not row.headings.has("status") and any i, heading in row.headings {
+    heading is not "bib" | "name"
+      and row.cells.get(i) is some(text)
+      and is_no_finish_word(visible.trim(text))
+  }
+}
+
 spec fn is_no_finish_word(text: Str) -> Bool { ["dnf", "dns", "dq", "dsq"].has(text.lower_ascii()) }
 
 fn cell(row: Row, column: Str) -> Str { visible.trim(untrimmed_cell(row, column)) }
@@ -96,6 +99,7 @@ fn read_runner(row: Row, bib: Str, race_day: Date, detail_columns: [Text]) -> En
     return :did_not_finish(bib)
   }
 
+  check_for_misplaced_status(row)
   gun = read_time("gun time", gun_text)
   chip: RaceTime? = if chip_text.is_empty() { none } else { read_time("chip time", chip_text) }
   if chip is some(net) and net > gun {
@@ -114,7 +118,26 @@ fn read_runner(row: Row, bib: Str, race_day: Date, detail_columns: [Text]) -> En
   })
 }
 
-fn means_no_finish(text: Str) -> Bool { text.lower_ascii() is "dnf" | "dns" | "dq" | "dsq" }
+// A DQ under another heading may be a status or a team's initials, and only the director knows.
+fn check_for_misplaced_status(row: Row) {
+  claim fails == has_misplaced_status(row)
+
+  if row.headings.has("status") { return }
+  for i, heading in row.headings {
+    if heading is "bib" | "name" { continue }
+    text = visible.trim(row.cells[i])
+    if not means_no_finish(text) { continue }
+    column = if heading.is_empty() { "column {i + 1}" } else { "the column \"{heading}\"" }
+    fail BadRow {
+      message: "{column} says \"{text}\", so head it \"status\", or add a \"status\" column",
+    }
+  }
+}
+
+// This is asked of nearly every cell, and the size spares most of them a copy.
+fn means_no_finish(text: Str) -> Bool {
+  text.size <= 3 and text.lower_ascii() is "dnf" | "dns" | "dq" | "dsq"
+}
 
 fn read_time(what: Str, text: Str) -> RaceTime {
   race_time.parse(text) else fail bad_cell(what, text, "a time such as 38:10 or 1:02:03.4")

@@ -241,3 +241,25 @@ test "a heading of two lines may be in any column" {
   cells.insert(column, "15:00")
   expect bibs("{headings.join(",")}\n{cells.join(",")}") == ["7"]
 }
+
+const no_status = "bib,name,gender,born,gun,chip,Result,,\n"
+
+test "with no status column, a word for no finish is rejected, and its column is named" {
+  word = each("DNF", "dns", "Dq", "DSQ")
+  (row, column) = each(
+    ("7,A,,,30:00,,?,,", `the column "result"`),
+    ("7,A,?,,30:00,,,,", `the column "gender"`),
+    ("7,A,,?,30:00,,,,", `the column "born"`),
+    ("7,A,,,30:00,,,,\" ?\u{200b}\"", "column 9"),
+  )
+  expect complaints(no_status + row.replace("?", word))
+    == ["2: {column} says \"{word}\", so head it \"status\", or add a \"status\" column"]
+}
+
+test "DQ may be a bib, a name, part of a cell, or on the row of someone who didn't finish" {
+  expect bibs(no_status + "DQ,DQ,,,30:00,,DQ Racing,,\n2,B,,,DNF,,DQ,,\n3,C,,,,,DNS,,") == ["DQ"]
+}
+
+test "with a status column, DQ means nothing in another" {
+  expect bibs("bib,name,gender,born,gun,chip,team,Status\n7,A,,,30:00,,DQ,") == ["7"]
+}
