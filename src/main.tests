@@ -295,3 +295,12 @@ test "a runner who is disqualified under another heading doesn't win" with scena
     )
   })
 }
+
+test "a stray quote in the headings doesn't leave a race with no finishers" with scenarios {
+  row = "1,Al\",M,1990-01-01,35:05,35:00,\"a, b\"\n"
+  with_tool(() => {
+    expect awards_for(open_by_chip, row, more_headings: ",\"note") == rejected(
+      "results:1: the headings take several lines and no row follows, so look for a stray quote"
+    )
+  })
+}
