@@ -263,3 +263,32 @@ test "DQ may be a bib, a name, part of a cell, or on the row of someone who didn
 test "with a status column, DQ means nothing in another" {
   expect bibs("bib,name,gender,born,gun,chip,team,Status\n7,A,,,30:00,,DQ,") == ["7"]
 }
+
+test "one pair of stray quotes never hides a runner, whatever else is quoted" {
+  separator = each(",", ";", "\t", "|")
+  (heading, note) = (each("note", `"a, b"`), each("", `"a, b"`, `"a, b, c"`, "\"a\nb\""))
+  (runners, ending) = (each(1, 2), each("", "\r\n ,,\n\n"))
+  var rows: List<List<Text>> = [["bib", "name", "gender", "born", "gun", "chip", heading, "city"]]
+  for bib in 0..runners {
+    rows.push(["{bib}", "Al", "M", "", "35:05", "35:00", note, "Easton"])
+  }
+
+  width = rows[0].size
+  for closing in 0..rows.size * width {
+    for opening in 0..closing {
+      var cells = copy rows
+      cells[opening / width][opening % width].insert(0, "\"")
+      cells[closing / width][closing % width].add("\"")
+      text = cells.map(row => row.join(",")).join("\n") + ending
+      found = bibs(text.replace(",", separator)) catch _ { continue }
+      expect found.size == runners
+    }
+  }
+}
+
+test "a runner isn't taken for headings, whatever ends the line above" {
+  line_break = each("\n", "\r\n", "\r", "\u{b}", "\u{c}", "\u{85}", "\u{2028}", "\u{2029}")
+  quote = each("", "\"")
+  text = "bib,name,gender,born,gun,chip,{quote}city{line_break}7,Al{quote},M,,35:05,,Easton"
+  if complaints(text).is_empty() { expect bibs(text) == ["7"] }
+}
