@@ -44,7 +44,8 @@ None.
   anywhere, and any run of spaces is the same as one.
 - A quoted cell may have several lines. But if it also has as many separators as a whole row, it's
   taken for stray quotes that have joined two rows, and the file is rejected. So are headings of
-  several lines, if the first has all that are needed and a later one has just as many cells.
+  several lines, if the first has all that are needed and a later one has just as many cells, or if
+  no row follows them. For that last check, any of Unicode's line breaks starts a line.
 - Every bad row of the results is reported, up to any place where the CSV itself is broken, as by a
   stray quote. Only the first mistake in the rules is reported.
 - A line of the rules, and so a comment, ends at any of Unicode's line breaks, including a lone CR.

@@ -264,6 +264,10 @@ test "with a status column, DQ means nothing in another" {
   expect bibs("bib,name,gender,born,gun,chip,team,Status\n7,A,,,30:00,,DQ,") == ["7"]
 }
 
+fn file_of(rows: [List<Text>], separator: Str, ending: Str) -> Text {
+  (rows.map(row => row.join(",")).join("\n") + ending).replace(",", separator)
+}
+
 test "one pair of stray quotes never hides a runner, whatever else is quoted" {
   separator = each(",", ";", "\t", "|")
   (heading, note) = (each("note", `"a, b"`), each("", `"a, b"`, `"a, b, c"`, "\"a\nb\""))
@@ -273,15 +277,16 @@ test "one pair of stray quotes never hides a runner, whatever else is quoted" {
     rows.push(["{bib}", "Al", "M", "", "35:05", "35:00", note, "Easton"])
   }
 
+  expect bibs(file_of(rows, separator, ending)).size == runners
+
   width = rows[0].size
   for closing in 0..rows.size * width {
     for opening in 0..closing {
       var cells = copy rows
       cells[opening / width][opening % width].insert(0, "\"")
       cells[closing / width][closing % width].add("\"")
-      text = cells.map(row => row.join(",")).join("\n") + ending
-      found = bibs(text.replace(",", separator)) catch _ { continue }
-      expect found.size == runners
+      text = file_of(cells, separator, ending)
+      expect not complaints(text).is_empty() or bibs(text).size == runners
     }
   }
 }
@@ -291,4 +296,23 @@ test "a runner isn't taken for headings, whatever ends the line above" {
   quote = each("", "\"")
   text = "bib,name,gender,born,gun,chip,{quote}city{line_break}7,Al{quote},M,,35:05,,Easton"
   if complaints(text).is_empty() { expect bibs(text) == ["7"] }
+}
+
+test "headings of several lines need a row after them, whatever else is wrong with them" {
+  headings = each(
+    "bib,name,gender,born,gun,chip,\"5K\nsplit\"",
+    "bib,name,gender,born,\"gun\n7,Al\",M,,35:05",
+    "bib,name,gender,born,gun,chip,\"note\n7,Al\",M,,35:00,35:00,\"a, b\"",
+  )
+  expect complaints(headings + each("", "\n", "\r\n , ,\n\n"))
+    == ["1: the headings take several lines and no row follows, so look for a stray quote"]
+}
+
+test "a race may have no finishers" {
+  expect bibs(each(header, "bib,name,gender,born,gun,chip,\"5K\nsplit\"\n,,\n7,Al,,,DNF,,")) == []
+}
+
+test "broken CSV after headings of several lines is reported where it is" {
+  expect complaints("bib,name,gender,born,gun,chip,\"5K\nsplit\"\n7,\"Al,,,30:00,,")
+    == ["3: a quote isn't closed"]
 }

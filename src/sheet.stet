@@ -47,6 +47,14 @@ pub fn read_headings(
     )
   }
 
+  // Nothing tells these from headings that have taken in every runner.
+  if has_several_lines(reader.row) and is_at_last_row(reader) {
+    fail mistakes.at(
+      reader.line,
+      "the headings take several lines and no row follows, so look for a stray quote",
+    )
+  }
+
   headings = reader.row.map(heading => visible.key(heading))
   named = headings.filter(heading => not heading.is_empty())
   if Set.of(named).size < named.size {
@@ -87,6 +95,20 @@ fn runs_into_a_row(headings: [Text], separator: csv.Separator, wanted: [Text]) -
   first = line.split(separator).map(heading => visible.key(heading))
   wanted.all(heading => first.has(heading))
     and rest.split('\n').any(later => later.split(separator).count() == first.size)
+}
+
+fn has_several_lines(cells: [Text]) -> Bool {
+  cells.any(cell => cell.chars.any(c => visible.is_line_break(c)))
+}
+
+// Broken CSV counts as another row, and is reported when that's read.
+fn is_at_last_row(reader: csv.Reader) -> Bool {
+  var ahead = copy reader
+  loop {
+    has_row = ahead.next() catch _ { return false }
+    if not has_row { return true }
+    if not is_empty_row(ahead.row) { return false }
+  }
 }
 
 fn is_empty_row(cells: [Text]) -> Bool { cells.all(cell => visible.trim(cell).is_empty()) }

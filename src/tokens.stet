@@ -4,7 +4,7 @@ import scan
 import time
 import unicode
 import ./mistakes { Mistakes }
-import ./visible
+import ./visible { is_line_break }
 
 const word_bytes = ascii_set_where(c => c is 'a'..='z' | 'A'..='Z' | '0'..='9')
 const date_bytes = ascii_set("0123456789-")
@@ -18,9 +18,7 @@ pub fn Tokens.new(source: Str) -> Tokens {
   tokens
 }
 
-// A comment has to end wherever an editor may show a new line, or it would hide the rules below it.
-fn is_line_break(c: Char) -> Bool { c is '\n'..='\r' | '\u{85}' | '\u{2028}' | '\u{2029}' }
-
+// A comment has to end at any kind of line break, or it would hide the rules below it.
 fn Tokens.skip_to_token(edit self) {
   loop {
     gap = @scanner.eat_chars_while(c => visible.is_blank(c))

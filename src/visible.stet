@@ -5,6 +5,9 @@ import unicode
 // Whether this shows as a gap, or not at all.
 pub fn is_blank(c: Char) -> Bool { c.is_space() or unicode.is_default_ignorable(c) }
 
+// Whether an editor may show a new line here.
+pub fn is_line_break(c: Char) -> Bool { c is '\n'..='\r' | '\u{85}' | '\u{2028}' | '\u{2029}' }
+
 pub fn trim(text: Str) -> Str { unicode.trim_where(text, c => is_blank(c)) }
 
 // What headings, `where` values and categories' names are compared by. It ignores case, invisible
