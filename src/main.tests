@@ -304,3 +304,37 @@ test "a stray quote in the headings doesn't leave a race with no finishers" with
     )
   })
 }
+
+test "an hour and two minutes that's written as 1:02 doesn't win" with scenarios {
+  rows = "1,Al,M,1990-01-01,1:02:10,1:02\n2,Bo,M,1990-01-01,35:00,35:00\n"
+  with_tool(() => {
+    expect awards_for("fastest time 26:00\n" + open_by_chip, rows)
+      == rejected("results:2: the chip time 1:02 is below the rules' fastest time, 26:00")
+  })
+}
+
+test "a runner who is older than the oldest age doesn't compete" with scenarios {
+  rows = "1,Al,M,1926-05-16,50:00,50:00\n2,Bo,M,1990-01-01,35:00,35:00\n"
+  with_tool(() => {
+    expect awards_for(open_by_chip + "oldest age 100\n", rows) == rejected(
+      "results:2: the birth date 1926-05-16 gives an age of 101, above the rules' oldest age, 100"
+    )
+  })
+}
+
+test "the limits themselves pass, as do blank cells and those who didn't finish" with scenarios {
+  rules = "oldest age 100\n{open_by_chip}fastest time 26:00\n"
+  rows = """
+    1,Al,M,1926-05-17,26:00,26:00,,DQ
+    2,Bo,M,1900-01-01,1:02,1:02,DQ,
+    3,Cy,M,,35:00,34:50,OK,
+    """
+  with_tool(() => {
+    expect awards_for(rules, rows, more_headings: ",status,team") == printed("""
+      10K, 2027-05-16: 2 finishers
+
+      Open: 1 place by chip time
+        1st  26:00  #1  Al
+      """)
+  })
+}
