@@ -133,6 +133,6 @@ spec fn has_age(runner: Finisher, wanted: Ages?, race_day: Date) -> Bool {
     and not (ages.oldest is some(oldest) and has_turned(oldest + 1, born, race_day))
 }
 
-spec fn has_turned(age: Int, born: Date, day: Date) -> Bool {
+pub spec fn has_turned(age: Int, born: Date, day: Date) -> Bool {
   (born.year + age, born.month, born.day) <= (day.year, day.month, day.day)
 }

@@ -1,12 +1,13 @@
 // Reads one row of a results file. No other row has any bearing on what it says.
 import time { Date }
 import unicode
+import ./bounds { Bounds }
 import ./finishers { Finisher, Gender, detail_key, parse_gender }
 import ./race_time { RaceTime }
 import ./visible
 
 // What it takes to read a row. The headings and columns are `visible.key`s.
-pub data Layout { headings: List<Text>, race_day: Date, detail_columns: List<Text> }
+pub data Layout { headings: List<Text>, race_day: Date, detail_columns: List<Text>, bounds: Bounds }
 
 pub type Entry =
   | finished(Finisher)
@@ -50,6 +51,7 @@ pub fn Layout.entry(self, cells: [Text]) -> Entry {
 
   claim if result is :finished(runner) { runner.time_on(:chip) <= runner.gun }
   claim if result is :finished(runner) and runner.born is some(born) { born <= @race_day }
+  claim if result is :finished(runner) { @bounds.allow(runner, @race_day) }
 
   if cells.size != @headings.size {
     return :bad(none, "a row has a different number of cells than the header")

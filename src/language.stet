@@ -1,4 +1,5 @@
 // Parses a rules file. README.md describes the language.
+import ./bounds { Bounds }
 import ./categories { Ages, Category, Condition, Eligibility, Places }
 import ./finishers { Gender, RaceClock, detail_key }
 import ./mistakes
@@ -27,7 +28,7 @@ pub fn parse(source: Str) -> Rules {
   tokens.expect_words("on")
   race_day = tokens.date()
 
-  var draft = Draft {}
+  var draft = Draft {}, bounds = Bounds {}
   while not tokens.is_at_end() {
     line = tokens.line
     if tokens.eat("category") {
@@ -41,19 +42,34 @@ pub fn parse(source: Str) -> Rules {
       draft.chains.push(parse_chain(edit tokens))
     } else if tokens.eat("one") {
       draft.one_awards.push(parse_one_award(edit tokens, line))
+    } else if tokens.eat("fastest") {
+      tokens.expect_words("time")
+      if bounds.fastest_time is not none { fail given_twice("fastest time", line) }
+      bounds.fastest_time = tokens.race_time()
+    } else if tokens.eat("oldest") {
+      tokens.expect_words("age")
+      if bounds.oldest_age is not none { fail given_twice("oldest age", line) }
+      bounds.oldest_age = tokens.number("an age such as 100")
     } else {
-      fail tokens.expected("`category`, `precedence` or `one award among`")
+      fail tokens.expected(
+        "`category`, `precedence`, `one award among`, `fastest time` or `oldest age`"
+      )
     }
   }
 
   if draft.categories.is_empty() { fail tokens.expected("`category`") }
   precedences = draft.precedences()
   one_awards = draft.one_awards.map(rule => draft.resolve_one_award(rule))
-  Rules { race, race_day, categories: draft.categories, precedences, one_awards }
+  Rules { race, race_day, categories: draft.categories, precedences, one_awards, bounds }
+}
+
+fn given_twice(keywords: Str, line: Int) -> mistakes.Mistakes {
+  mistakes.at(line, "the rules already have `{keywords}`")
 }
 
 fn is_at_statement(tokens: Tokens) -> Bool {
-  tokens.is_at_end() or ["category", "precedence", "one"].any(word => tokens.is_at(word))
+  tokens.is_at_end()
+    or ["category", "precedence", "one", "fastest", "oldest"].any(word => tokens.is_at(word))
 }
 
 fn Draft.add_category(edit self, take category: Category) {

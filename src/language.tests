@@ -192,3 +192,36 @@ test "names and values that look the same are the same" {
   expect parse(disguised + "precedence \"Best{gap}Local\" over \"Op\u{ad}en\"") == rules
   expect complaint(source.replace("St Ives", gap)) == "2: a value can't be blank"
 }
+
+test "a fastest time and an oldest age may stand wherever a precedence may" {
+  var statements: List<Text> = [
+    open,
+    women,
+    `precedence "Open" over "Women"`,
+    `one award among "Open", "Women"`,
+  ]
+  expect parse(race + statements.join(" ")).bounds
+    == Bounds { fastest_time: none, oldest_age: none }
+  statements.insert(each(0..=4), "fastest time 1:02:03.4# A comment\n")
+  statements.insert(each(0..=5), "oldest age 100")
+  expect parse(race + statements.join(" ")).bounds
+    == Bounds { fastest_time: 3_723_400, oldest_age: 100 }
+}
+
+test "a fastest time or an oldest age can't be given twice, even if it's the same" {
+  (keywords, value) = each(("fastest time", "26:00"), ("oldest age", "0"))
+  expect complaint("{race}{keywords} {value}\n{open}{keywords} {value}")
+    == "4: the rules already have `{keywords}`"
+}
+
+test "a fastest time is written as in the results" {
+  time = each("26", "26:0", "26:60", "0:00", "-26:00", "26:00.1234", "26:00min", `"26:00"`)
+  expect complaint("{race}fastest time {time}\n{open}")
+    == "2: expected a time such as 38:10 or 1:02:03.4, but found `{time}`"
+}
+
+test "an oldest age is a whole number" {
+  expect complaint("{race}oldest age -1\n{open}")
+    == "2: expected an age such as 100, but found `-1`"
+  expect complaint("{race}oldest age 99.5\n{open}").ends_with("or `oldest age`, but found `.5`")
+}

@@ -32,8 +32,17 @@ fn read_plan(path: Path) -> Plan {
 }
 
 fn read_field(path: Path, rules: Rules) -> Field {
+  claim if succeeds {
+    every runner in result.finishers { rules.bounds.allow(runner, rules.race_day) }
+  }
+
   text = io.read_text(path)
-  results.read(text, rules.race_day, rules.tested_columns()) catch Mistakes(mistakes) {
+  results.read(
+    text,
+    rules.race_day,
+    rules.tested_columns(),
+    rules.bounds,
+  ) catch Mistakes(mistakes) {
     fail Rejected { file: "{path}", mistakes }
   }
 }

@@ -1,6 +1,7 @@
 // Reads a results file, which is CSV with a row for each runner.
 import csv
 import time { Date }
+import ./bounds { Bounds }
 import ./entries { Layout }
 import ./finishers { Field }
 import ./mistakes { Mistakes }
@@ -10,13 +11,22 @@ import ./sheet
 const required_columns: List<Text> = ["bib", "name", "gender", "born", "gun", "chip"]
 
 // Fails with every row that's wrong, since any of them might have been a winner's.
-pub fn read(text: Str, race_day: Date, detail_columns: [Text] = []) -> Field {
+pub fn read(
+  text: Str,
+  race_day: Date,
+  detail_columns: [Text] = [],
+  bounds: Bounds = Bounds {},
+) -> Field {
+  claim if succeeds {
+    every runner in result.finishers { bounds.allow(runner, race_day) }
+  }
+
   (strict, separator) = sheet.tidy(text, required_columns)
   var reader = csv.reader(strict, separator)
   headings = sheet.read_headings(edit reader, separator, required_columns)
   check_columns(headings, reader.line, detail_columns)
 
-  layout = Layout { headings, race_day, detail_columns }
+  layout = Layout { headings, race_day, detail_columns, bounds }
   var roster = Roster()
   {
     while sheet.next_row(edit reader, separator) {

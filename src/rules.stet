@@ -1,5 +1,6 @@
 // What a rules file says. A category is referred to by its position in `categories`.
 import time { Date }
+import ./bounds { Bounds }
 import ./categories { Category }
 
 pub data Precedence { higher: Int, lower: Int, line: Int }
@@ -13,6 +14,7 @@ pub data Rules {
   categories: List<Category>,
   precedences: List<Precedence> = [],
   one_awards: List<OneAward> = [],
+  bounds: Bounds = Bounds {},
 }
 
 // The columns of the results file that `where` clauses test.

@@ -4,10 +4,12 @@ import scan
 import time
 import unicode
 import ./mistakes { Mistakes }
+import ./race_time { RaceTime }
 import ./visible { is_line_break }
 
 const word_bytes = ascii_set_where(c => c is 'a'..='z' | 'A'..='Z' | '0'..='9')
 const date_bytes = ascii_set("0123456789-")
+const time_bytes = ascii_set_where(c => word_bytes.has(c) or c is ':' | '.')
 
 // The scanner is always at the next token, and `line` is the line that it's on.
 pub type Tokens { scanner: scan.Scanner, pub readonly line: Int = 1 }
@@ -64,6 +66,15 @@ pub fn Tokens.date(edit self) -> time.Date {
   @scanner = ahead
   @skip_to_token()
   date
+}
+
+pub fn Tokens.race_time(edit self) -> RaceTime {
+  var ahead = copy @scanner
+  elapsed = race_time.parse(ahead.eat_word(time_bytes))
+    else fail @expected("a time such as 38:10 or 1:02:03.4")
+  @scanner = ahead
+  @skip_to_token()
+  elapsed
 }
 
 pub fn Tokens.quoted(edit self, what: Str) -> Text {
