@@ -15,6 +15,7 @@ None.
 6. Shuffling the rows of the results file never changes who wins.
 7. In a file with no `status` column, nobody is a finisher if a whole cell of their row, other than the
    bib and the name, is DNF, DNS, DQ or DSQ.
+8. No finisher is faster than the fastest time, or older than the oldest age, that the rules state.
 
 ## Other rules that a user would notice
 - If one runner could win two categories of a one-award rule, and neither takes precedence, the rules
@@ -47,7 +48,7 @@ None.
   several lines, if the first has all that are needed and a later one has just as many cells, or if
   no row follows them. For that last check, any of Unicode's line breaks starts a line.
 - Every bad row of the results is reported, up to any place where the CSV itself is broken, as by a
-  stray quote. Only the first mistake in the rules is reported.
+  stray quote. Only a row's first mistake is reported, and only the first in the rules.
 - A line of the rules, and so a comment, ends at any of Unicode's line breaks, including a lone CR.
   The rows of the results have to end in LF or CR LF.
 - Any kind of space or invisible character may come between the words of the rules.

@@ -2,7 +2,7 @@
 import time { Date }
 import unicode
 import ./bounds { Bounds }
-import ./finishers { Finisher, Gender, detail_key, parse_gender }
+import ./finishers { Finisher, Gender, age_on, detail_key, parse_gender }
 import ./race_time { RaceTime }
 import ./visible
 
@@ -60,7 +60,20 @@ pub fn Layout.entry(self, cells: [Text]) -> Entry {
   row = Row { headings: @headings, cells }
   bib = cell(row, "bib")
   if bib.is_empty() { return :bad(none, "the bib is blank") }
-  read_runner(row, bib, @race_day, @detail_columns) catch BadRow { message } { :bad(bib, message) }
+  read_runner(row, bib, self) catch BadRow { message } { :bad(bib, message) }
+}
+
+// The only rows that the bounds turn bad are those of the finishers who are beyond them.
+pub proof fn bounds_reject_nobody_else(layout: Layout, cells: [Text]) {
+  spec lenient = Layout { ..layout, bounds: Bounds {} }
+
+  claim if layout.entry(cells) returns bounded and lenient.entry(cells) returns unbounded {
+    match unbounded {
+      :finished(runner) => (bounded is :finished(_)) == layout.bounds.allow(runner, layout.race_day)
+      :did_not_finish(_) => bounded is :did_not_finish(_)
+      :bad(_, _) => bounded is :bad(_, _)
+    }
+  }
 }
 
 spec fn says_no_finish(row: Row) -> Bool {
@@ -86,7 +99,7 @@ fn untrimmed_cell(row: Row, column: Str) -> Str {
   row.cells[position]
 }
 
-fn read_runner(row: Row, bib: Str, race_day: Date, detail_columns: [Text]) -> Entry {
+fn read_runner(row: Row, bib: Str, layout: Layout) -> Entry {
   (gun_text, chip_text) = (cell(row, "gun"), cell(row, "chip"))
   status = cell(row, "status")
   if [status, gun_text, chip_text].any(text => means_no_finish(text)) {
@@ -102,8 +115,13 @@ fn read_runner(row: Row, bib: Str, race_day: Date, detail_columns: [Text]) -> En
   }
 
   check_for_misplaced_status(row)
-  gun = read_time("gun time", gun_text)
-  chip: RaceTime? = if chip_text.is_empty() { none } else { read_time("chip time", chip_text) }
+  gun = read_time("gun time", gun_text, layout.bounds)
+  chip: RaceTime? = if chip_text.is_empty() {
+    none
+  } else {
+    read_time("chip time", chip_text, layout.bounds)
+  }
+
   if chip is some(net) and net > gun {
     fail BadRow { message: "the chip time {chip_text} is longer than the gun time {gun_text}" }
   }
@@ -113,10 +131,13 @@ fn read_runner(row: Row, bib: Str, race_day: Date, detail_columns: [Text]) -> En
     // An invisible character, such as a joiner, can change how the end of a name is drawn.
     name: unicode.trim(untrimmed_cell(row, "name")),
     gender: read_gender(cell(row, "gender")),
-    born: read_birth_date(cell(row, "born"), race_day),
+    born: read_birth_date(cell(row, "born"), layout.race_day, layout.bounds),
     gun,
     chip,
-    details: Map.of(detail_columns, column => (column, detail_key(column, cell(row, column)))),
+    details: Map.of(
+      layout.detail_columns,
+      column => (column, detail_key(column, cell(row, column))),
+    ),
   })
 }
 
@@ -141,8 +162,16 @@ fn means_no_finish(text: Str) -> Bool {
   text.size <= 3 and text.lower_ascii() is "dnf" | "dns" | "dq" | "dsq"
 }
 
-fn read_time(what: Str, text: Str) -> RaceTime {
-  race_time.parse(text) else fail bad_cell(what, text, "a time such as 38:10 or 1:02:03.4")
+fn read_time(what: Str, text: Str, bounds: Bounds) -> RaceTime {
+  elapsed =
+    race_time.parse(text) else fail bad_cell(what, text, "a time such as 38:10 or 1:02:03.4")
+  if bounds.fastest_time is some(fastest) and elapsed < fastest {
+    fail BadRow {
+      message: "the {what} {text} is below the rules' fastest time, {race_time.format(fastest)}",
+    }
+  }
+
+  elapsed
 }
 
 fn read_gender(text: Str) -> Gender? {
@@ -151,11 +180,18 @@ fn read_gender(text: Str) -> Gender? {
   gender
 }
 
-fn read_birth_date(text: Str, race_day: Date) -> Date? {
+fn read_birth_date(text: Str, race_day: Date, bounds: Bounds) -> Date? {
   if text.is_empty() { return none }
   born = Date.parse(text) else fail bad_cell("birth date", text, "a date such as 1985-03-27")
   if born > race_day {
     fail BadRow { message: "the birth date {born} is after race day" }
+  }
+
+  age = age_on(race_day, born)
+  if bounds.oldest_age is some(oldest) and age > oldest {
+    fail BadRow {
+      message: "the birth date {born} gives an age of {age}, above the rules' oldest age, {oldest}",
+    }
   }
 
   born

@@ -30,6 +30,10 @@ pub fn read(
   var roster = Roster()
   {
     while sheet.next_row(edit reader, separator) {
+      invariant every entry in roster.entries {
+        if entry is :finished(runner) { bounds.allow(runner, race_day) }
+      }
+
       roster.add(layout.entry(reader.row), reader.line)
     }
   } catch broken {

@@ -7,8 +7,11 @@ fn race_day() -> Date { Date.of(2027, 5, 16) else panic("that's a date") }
 
 fn bibs(text: Str) -> List<Text> { read(text, race_day()).finishers.map(each => each.bib) }
 
-fn complaints(text: Str) -> List<Text> {
-  _ = read(text, race_day()) catch e { return e.list.map(each => "{each.line}: {each.message}") }
+fn complaints(text: Str, bounds: Bounds = Bounds {}) -> List<Text> {
+  _ = read(text, race_day(), [], bounds) catch e {
+    return e.list.map(each => "{each.line}: {each.message}")
+  }
+
   []
 }
 
@@ -315,4 +318,26 @@ test "a race may have no finishers" {
 test "broken CSV after headings of several lines is reported where it is" {
   expect complaints("bib,name,gender,born,gun,chip,\"5K\nsplit\"\n7,\"Al,,,30:00,,")
     == ["3: a quote isn't closed"]
+}
+
+test "each row beyond the bounds is reported, even by a thousandth of a second or a day" {
+  rows = """
+    1,A,,,25:59.999,,
+    2,A,,,26:00,25:59.999,
+    3,A,,1926-05-16,26:00,,
+    4,A,,1926-05-17,26:00,0:26:00.0,
+    5,A,,1900-01-01,1:02,DNF,
+    6,A,,1900-01-01,,,
+    """
+  expect complaints(header + rows) == []
+  expect complaints(header + rows, Bounds { fastest_time: 1_560_000, oldest_age: 100 }) == [
+    "2: the gun time 25:59.999 is below the rules' fastest time, 26:00",
+    "3: the chip time 25:59.999 is below the rules' fastest time, 26:00",
+    "4: the birth date 1926-05-16 gives an age of 101, above the rules' oldest age, 100",
+  ]
+}
+
+test "a gun time that's too fast is blamed, and not the chip time that's longer than it" {
+  expect complaints(header + "1,A,,,1:02,1:01:50,", Bounds { fastest_time: 1_560_000 })
+    == ["2: the gun time 1:02 is below the rules' fastest time, 26:00"]
 }

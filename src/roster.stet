@@ -7,7 +7,7 @@ import ./mistakes { Mistake }
 
 // `entries` has all that were added. It's only for proofs, and isn't stored.
 pub type Roster {
-  entries: ProofOnly<List<Entry>> = proof_only([]),
+  pub readonly entries: ProofOnly<List<Entry>> = proof_only([]),
   finishers: List<Finisher> = [],
   bib_lines: Map<Text, Int> = Map(),
   pub readonly mistakes: List<Mistake> = [],
