@@ -302,6 +302,38 @@ fn expect_unranked(race: Race, run: CommandResult) {
   expect run.exit_code == 1 and run.stdout == "" and messages.has(run.stderr)
 }
 
+// A word of the message that this entrant's row is rejected with, if it is.
+fn objection(race: Race, entrant: Entrant) -> Text? {
+  if entrant.status != "" {
+    return if race.status_heading == "status" { none } else { "\"{race.status_heading}\"" }
+  }
+
+  is_too_fast = race.statements.any(statement => {
+    statement is :fastest(limit)
+      and [entrant.gun, entrant.chip else entrant.gun].any(time => time.millis < limit.millis)
+  })
+
+  is_too_old = race.statements.any(statement => {
+    statement is :oldest(limit) and entrant.person.birth is some(birth) and birth.age > limit
+  })
+
+  if is_too_fast { "fastest" } else if is_too_old { "oldest" } else { none }
+}
+
+// The results aren't read unless the rules are valid.
+fn objections(race: Race) -> List<Text> {
+  words = race.entrants.filter_map(entrant => objection(race, entrant))
+  if words.is_empty() or has_circle(race) or not unranked_rivals(race).is_empty() { return [] }
+  words
+}
+
+fn expect_bad_rows(words: [Text], run: CommandResult) {
+  expect run.exit_code == 1 and run.stdout == "" and run.stderr.lines().size == words.size
+  for word in words {
+    expect run.stderr.count(word) == words.count(each => each == word)
+  }
+}
+
 // Usually adds just the precedences that the rivals lack, as a director would after a rejection.
 fn draw_race(edit rng: random.Rng) -> Race {
   var race = races.make_race(edit rng)
@@ -323,8 +355,16 @@ test "the command agrees with the model, however the rows are laid out" (seed: u
   ]
   scenarios.run(main.main, autostart: false, () => {
     for (name, text) in files { write_file(name, text) }
-    run = run_command("rules results")
-    expect run_command("rules shuffled") == run
+    (run, shuffled_run) = (run_command("rules results"), run_command("rules shuffled"))
+    words = objections(race)
+    if not words.is_empty() {
+      // These messages have each file's own name and lines.
+      expect_bad_rows(words, run)
+      expect_bad_rows(words, shuffled_run)
+      return
+    }
+
+    expect shuffled_run == run
     if has_circle(race) {
       expect_circle(race, run)
     } else if not unranked_rivals(race).is_empty() {
@@ -338,6 +378,7 @@ test "the command agrees with the model, however the rows are laid out" (seed: u
 // Without this, a change to the generator could leave the test above with nothing hard to try.
 test "the races that are drawn include each hard case" {
   var rng = random.new(1), reports = "", has_circle_through_a_group = false, has_unranked = false
+  var objected = Set<Text>()
   for _ in 0..60 {
     race = draw_race(edit rng)
     if has_circle(race) {
@@ -346,12 +387,15 @@ test "the races that are drawn include each hard case" {
       }
     } else if not unranked_rivals(race).is_empty() {
       has_unranked = true
+    } else if not objections(race).is_empty() {
+      objected.extend(objections(race))
     } else {
       reports += expected_report(race, contests_of(race).map(contest => contest.name))
     }
   }
 
   expect has_circle_through_a_group and has_unranked
+  expect objected.keys().sorted() == [`"result"`, "fastest", "oldest"]
   for words in [
     "gives up", "passed down", "tie broken", "no chip time", "extra prize", "no gender",
   ] {

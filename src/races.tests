@@ -50,10 +50,15 @@ pub data Prize {
   breaks_ties: Bool,
 }
 
-pub type Statement = category(Prize) | precedence(List<Text>) | one_award(List<Text>)
+pub type Statement =
+  | category(Prize)
+  | precedence(List<Text>)
+  | one_award(List<Text>)
+  | fastest(Time)
+  | oldest(Int)
 
 // Each statement has a line of its own, and the first is on line 2.
-pub data Race { statements: List<Statement>, entrants: List<Entrant> }
+pub data Race { statements: List<Statement>, entrants: List<Entrant>, status_heading: Text }
 
 pub fn every_person() -> List<Person> {
   var people = List<Person>()
@@ -134,8 +139,19 @@ pub fn make_race(edit rng: Rng) -> Race {
     statements.push(:precedence(stray.map(prize => mention(edit rng, prize))))
   }
 
+  // One of each pair just lets everyone through.
+  if one_in(edit rng, 6) {
+    statements.push(:fastest(pick(edit rng, [Time.first, Time.whole])))
+  }
+
+  if one_in(edit rng, 6) { statements.push(:oldest(pick(edit rng, [50, 49]))) }
+
   rng.shuffle(edit statements)
-  Race { statements, entrants: List.filled_by(rng.below(30), bib => make_entrant(edit rng, bib)) }
+  Race {
+    statements,
+    entrants: List.filled_by(rng.below(30), bib => make_entrant(edit rng, bib)),
+    status_heading: if one_in(edit rng, 12) { "result" } else { "status" },
+  }
 }
 
 fn quoted(names: [Text], between: Str) -> Text { names.map(name => "\"{name}\"").join(between) }
@@ -170,6 +186,8 @@ pub fn rules_file(race: Race) -> Text {
     :category(prize) => category_line(prize)
     :precedence(names) => "precedence " + quoted(names, " over ")
     :one_award(names) => "one award among " + quoted(names, ", ")
+    :fastest(time) => "fastest time {time.written}"
+    :oldest(age) => "oldest age {age}"
   })
 
   "race \"10K\" on 2027-05-16\n" + lines.join("\n")
@@ -191,10 +209,6 @@ fn cells_of(entrant: Entrant, edit rng: Rng) -> List<Text> {
 }
 
 const separators: List<Text> = [",", ";", "\t", "|"]
-
-const headings: List<Text> = [
-  "bib", "Name", "GENDER", "born", "gun", "chip", "status", "City", "club",
-]
 
 fn write_cell(text: Str, separator: Str, edit rng: Rng) -> Text {
   needs_quotes = text.contains(separator) or text.has('"') or text.has('\n')
@@ -221,6 +235,17 @@ fn disguise(text: Str, is_words: Bool, edit rng: Rng) -> Text {
 // quotes, spaces, invisible characters and empty rows.
 pub fn results_file(race: Race, edit rng: Rng) -> Text {
   separator = pick(edit rng, separators)
+  headings: List<Text> = [
+    "bib",
+    "Name",
+    "GENDER",
+    "born",
+    "gun",
+    "chip",
+    race.status_heading,
+    "City",
+    "club",
+  ]
 
   // An extra column is full of another separator, to mislead a guess.
   decoy = pick(edit rng, separators.filter(each => each != separator))
