@@ -338,3 +338,32 @@ test "the limits themselves pass, as do blank cells and those who didn't finish"
       """)
   })
 }
+
+test "a `where` value that no finisher has is listed once, as it's first spelled" with scenarios {
+  rules = """
+    category "Open" for everyone where "Division" is not "Wheelchiar" places 1 clock gun
+    category "Local" for women places 1 clock gun
+      where "city" is "Easton" or "Riverside" or "Millbrook"
+      where "division" is not "wheelchiar"
+    """
+  rows = """
+    1,Al,M,1990-01-01,25:00,25:00,wheelchair,easton
+    2,Di,F,1990-01-01,35:00,35:00,open,Riverside
+    3,Jo,F,1990-01-01,DNF,,open,Millbrook
+    """
+  with_tool(() => {
+    expect awards_for(rules, rows, more_headings: ",division,city") == printed("""
+      10K, 2027-05-16: 2 finishers
+
+      Open: 1 place by gun time
+        1st  25:00  #1  Al
+
+      Local: 1 place by gun time
+        1st  35:00  #2  Di
+
+      No finisher has these values, so check their spelling
+        "Wheelchiar" in "Division" (line 2)
+        "Millbrook" in "city" (line 4)
+      """)
+  })
+}
