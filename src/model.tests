@@ -33,9 +33,13 @@ fn Contest.is_open_to(self, person: Person) -> Bool {
   is_of_age
     and (@prize.gender == "" or @prize.gender == person.gender)
     and @prize.wheres.all(each => {
-      cell = if each.column == "city" { person.city } else { person.club }
-      each.values.any(value => value.lower_ascii() == cell.lower_ascii()) != each.is_negated
+      each.values.any(value => has_value(person, each.column, value)) != each.is_negated
     })
+}
+
+fn has_value(person: Person, column: Str, value: Str) -> Bool {
+  cell = if column.lower_ascii() == "city" { person.city } else { person.club }
+  value.lower_ascii() == cell.lower_ascii()
 }
 
 // The line of the first one-award rule that names both.
@@ -252,6 +256,26 @@ fn left_out_lines(race: Race) -> List<Text> {
   if lines.size > 2 { lines } else { [] }
 }
 
+fn unmatched_value_lines(race: Race) -> List<Text> {
+  var lines: List<Text> = ["", "No finisher has these values, so check their spelling"]
+  for i, statement in race.statements {
+    :category(prize) = statement else continue
+    for each in prize.wheres {
+      for value in each.values {
+        start = "\"{value}\" in \"{each.column}\""
+        if lines.any(line => line.lower_ascii().starts_with(start.lower_ascii())) { continue }
+        if finishers_of(race).any(entrant => has_value(entrant.person, each.column, value)) {
+          continue
+        }
+
+        lines.push("{start} (line {i + 2})")
+      }
+    }
+  }
+
+  if lines.size > 2 { lines } else { [] }
+}
+
 // `decided` is the order that the program lists. It only settles which of several kept awards is
 // shown.
 fn expected_report(race: Race, decided: [Text]) -> Text {
@@ -259,7 +283,7 @@ fn expected_report(race: Race, decided: [Text]) -> Text {
     .sorted_by(call => decided.find(call.contest.name) else panic("every category is listed"))
   var lines: List<Text> = ["10K, 2027-05-16: {counted(finishers_of(race).size, "finisher")}"]
   for contest in contests_of(race) { lines += contest_lines(race, calls, contest) }
-  (lines + left_out_lines(race)).join("\n")
+  (lines + left_out_lines(race) + unmatched_value_lines(race)).join("\n")
 }
 
 // The model doesn't line up columns, which main.tests checks.
@@ -398,6 +422,7 @@ test "the races that are drawn include each hard case" {
   expect objected.keys().sorted() == [`"result"`, "fastest", "oldest"]
   for words in [
     "gives up", "passed down", "tie broken", "no chip time", "extra prize", "no gender",
+    "their spelling",
   ] {
     expect reports.count(words) >= 10
   }

@@ -33,6 +33,9 @@ pub const genders: List<Text> = ["F", "M", "X", ""]
 pub const cities: List<Text> = ["Easton", "EASTON", "Massy", "St Ives", ""]
 pub const clubs: List<Text> = ["Harriers", "Striders", ""]
 
+// Nobody has the first two, and the others only belong in one of the columns.
+const misspellings: List<Text> = ["Eastno", "EASTNO", "Massy", "Harriers"]
+
 pub data Person { gender: Text, birth: Birth?, city: Text, club: Text }
 pub data Entrant { bib: Int, name: Text, person: Person, gun: Time, chip: Time?, status: Text }
 
@@ -60,12 +63,16 @@ pub type Statement =
 // Each statement has a line of its own, and the first is on line 2.
 pub data Race { statements: List<Statement>, entrants: List<Entrant>, status_heading: Text }
 
+fn different(cells: [Text]) -> List<Text> { Set.of(cells.map(cell => cell.lower_ascii())).keys() }
+
+// Everyone who could enter. The rules can't know that nobody has a misspelled value.
 pub fn every_person() -> List<Person> {
+  (any_city, any_club) = (different(cities + misspellings), different(clubs + misspellings))
   var people = List<Person>()
   for gender in genders {
     for birth in Birth.all {
-      for city in cities {
-        for club in clubs { people.push(Person { gender, birth, city, club }) }
+      for city in any_city {
+        for club in any_club { people.push(Person { gender, birth, city, club }) }
       }
     }
   }
@@ -97,8 +104,11 @@ fn make_entrant(edit rng: Rng, bib: Int) -> Entrant {
 
 fn make_where(edit rng: Rng) -> Where {
   (column, cells) = if one_in(edit rng, 3) { ("club", clubs) } else { ("city", cities) }
-  values = List.filled_by(1 + rng.below(2), _ => pick(edit rng, cells[..cells.size - 1]))
-  Where { column, values, is_negated: one_in(edit rng, 2) }
+  values = List.filled_by(1 + rng.below(2), _ => {
+    pick(edit rng, if one_in(edit rng, 5) { misspellings[..] } else { cells[..cells.size - 1] })
+  })
+
+  Where { column: if one_in(edit rng, 3) { column.upper_ascii() } else { column }, values, is_negated: one_in(edit rng, 2) }
 }
 
 fn make_prize(edit rng: Rng, name: Str) -> Prize {
