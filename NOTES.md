@@ -16,6 +16,8 @@ None.
 7. In a file with no `status` column, nobody is a finisher if a whole cell of their row, other than the
    bib and the name, is DNF, DNS, DQ or DSQ.
 8. No finisher is faster than the fastest time, or older than the oldest age, that the rules state.
+9. The report lists exactly the `where` values that no finisher has in their column, once each. The list
+   changes no winner.
 
 ## Other rules that a user would notice
 - If one runner could win two categories of a one-award rule, and neither takes precedence, the rules

@@ -13,9 +13,12 @@ pub Ages is Shown {
   }
 }
 
-// A test of one column of the results file. The column is a `visible.key`, and the values are
-// `detail_key`s.
-pub data Condition { column: Text, values: List<Text>, is_negated: Bool = false }
+// A heading or a value in a `where` clause. It's compared by its key, and shown as it was written.
+pub data Quoted { key: Text, written: Text, line: Int }
+
+// A test of one column of the results file. The column's key is a `visible.key`, and the values'
+// are `detail_key`s.
+pub data Condition { column: Quoted, values: List<Quoted>, is_negated: Bool = false }
 
 // A runner has to meet everything that's given.
 pub data Eligibility {
@@ -50,13 +53,15 @@ pub fn Ages.has(self, age: Int) -> Bool {
 
 pub fn Ages.overlaps(self, other: Ages) -> Bool { @has(other.youngest) or other.has(@youngest) }
 
+fn Condition.lists(self, key: Text) -> Bool { @values.any(value => value.key == key) }
+
 fn Condition.admits(self, runner: Finisher) -> Bool {
-  is_listed = runner.details.get(@column) is some(cell) and @values.has(cell)
+  is_listed = runner.details.get(@column.key) is some(cell) and @lists(cell)
   is_listed != @is_negated
 }
 
-fn Eligibility.allows(self, column: Str, value: Text) -> Bool {
-  @conditions.all(each => each.column != column or each.values.has(value) != each.is_negated)
+fn Eligibility.allows(self, column: Quoted, value: Quoted) -> Bool {
+  @conditions.all(each => each.column.key != column.key or each.lists(value.key) != each.is_negated)
 }
 
 // Whether each of this one's `is` conditions lists a value that passes every condition of both. An
@@ -114,9 +119,9 @@ pub fn Eligibility.overlaps(self, other: Eligibility) -> Bool {
 spec fn has_details(runner: Finisher, wanted: [Condition]) -> Bool {
   every condition in wanted {
     if condition.is_negated {
-      every value in condition.values { runner.details.get(condition.column) != value }
+      every value in condition.values { runner.details.get(condition.column.key) != value.key }
     } else {
-      any value in condition.values { runner.details.get(condition.column) == value }
+      any value in condition.values { runner.details.get(condition.column.key) == value.key }
     }
   }
 }

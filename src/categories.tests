@@ -25,8 +25,11 @@ test "categories overlap unless their genders or ages keep them apart" {
   expect not forties.overlaps(Eligibility { gender: :man })
 }
 
+fn quoted(text: Str) -> Quoted { Quoted { key: text, written: text, line: 1 } }
+
 fn from(cities: [Text], is_negated: Bool = false) -> Eligibility {
-  Eligibility { conditions: [Condition { column: "city", values: cities, is_negated }] }
+  values = cities.map(city => quoted(city))
+  Eligibility { conditions: [Condition { column: quoted("city"), values, is_negated }] }
 }
 
 test "conditions on one column can keep categories apart" {

@@ -1,6 +1,6 @@
 // Parses a rules file. README.md describes the language.
 import ./bounds { Bounds }
-import ./categories { Ages, Category, Condition, Eligibility, Places }
+import ./categories { Ages, Category, Condition, Eligibility, Places, Quoted }
 import ./finishers { Gender, RaceClock, detail_key }
 import ./mistakes
 import ./rules { OneAward, Precedence, Rules }
@@ -253,14 +253,20 @@ fn parse_ages(edit tokens: Tokens) -> Ages {
 
 // "club" is not "Harriers" or "Striders"
 fn parse_condition(edit tokens: Tokens) -> Condition {
-  column = visible.key(tokens.quoted("a column's heading"))
+  column = parse_quoted(edit tokens, "a column's heading", text => visible.key(text))
   tokens.expect_words("is")
   is_negated = tokens.eat("not")
-  var values = List<Text>()
+  var values = List<Quoted>()
   loop {
-    values.push(detail_key(column, tokens.quoted("a value")))
+    values.push(parse_quoted(edit tokens, "a value", text => detail_key(column.key, text)))
     if not tokens.eat("or") { return Condition { column, values, is_negated } }
   }
+}
+
+fn parse_quoted(edit tokens: Tokens, what: Str, key_of: fn(Str) -> Text) -> Quoted {
+  line = tokens.line
+  written = tokens.quoted(what)
+  Quoted { key: key_of(written), written, line }
 }
 
 // groups 0-19, 20-39, 40+

@@ -182,6 +182,18 @@ test "anything that shows as blank or not at all may come between words" {
   }
 }
 
+// How a `where` was spelled is only kept to be shown.
+fn without_spellings(take rules: Rules) -> Rules {
+  for edit category in rules.categories {
+    for edit condition in category.eligibility.conditions {
+      condition.column.written = ""
+      for edit value in condition.values { value.written = "" }
+    }
+  }
+
+  rules
+}
+
 test "names and values that look the same are the same" {
   source = race
     + `category "Best Local" for everyone where "home town" is "St Ives" places 1 clock gun `
@@ -189,7 +201,8 @@ test "names and values that look the same are the same" {
   rules = parse(source + `precedence "Best Local" over "Open"`)
   gap = each("\u{a0}", "  ", "\u{200b} ")
   disguised = source.replace("home ", "home{gap}").replace("St ", "\u{feff}St{gap}")
-  expect parse(disguised + "precedence \"Best{gap}Local\" over \"Op\u{ad}en\"") == rules
+  disguised_rules = parse(disguised + "precedence \"Best{gap}Local\" over \"Op\u{ad}en\"")
+  expect without_spellings(disguised_rules) == without_spellings(rules)
   expect complaint(source.replace("St Ives", gap)) == "2: a value can't be blank"
 }
 

@@ -367,3 +367,23 @@ test "a `where` value that no finisher has is listed once, as it's first spelled
       """)
   })
 }
+
+test "a listed value has its own line, and is compared as `where` compares it" with scenarios {
+  rules = """
+    category "A" for everyone age groups 0-39, 40+ places 1 clock gun
+      where "Gender" is "male" or "Woman"
+        or "F" or
+        "nb"
+      where "name" is not "St  Ives" or "st ives" or "F" or "\u{1b}[2J"
+    """
+  with_tool(() => {
+    expect awards_for(rules, "1,Al,M,1990-01-01,25:00,").stdout.cut_text("spelling\n").1 == """
+        "Woman" in "Gender" (line 3)
+        "nb" in "Gender" (line 5)
+        "St  Ives" in "name" (line 6)
+        "F" in "name" (line 6)
+        "\u{fffd}[2J" in "name" (line 6)
+
+      """
+  })
+}

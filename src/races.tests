@@ -108,7 +108,11 @@ fn make_where(edit rng: Rng) -> Where {
     pick(edit rng, if one_in(edit rng, 5) { misspellings[..] } else { cells[..cells.size - 1] })
   })
 
-  Where { column: if one_in(edit rng, 3) { column.upper_ascii() } else { column }, values, is_negated: one_in(edit rng, 2) }
+  Where {
+    column: if one_in(edit rng, 3) { column.upper_ascii() } else { column },
+    values,
+    is_negated: one_in(edit rng, 2),
+  }
 }
 
 fn make_prize(edit rng: Rng, name: Str) -> Prize {

@@ -8,6 +8,7 @@ import ./plan { Plan }
 import ./race_time
 import ./ranking { Podium }
 import ./rules { Rules }
+import ./spelling
 import ./standings { Standing, is_complete, is_in_reach }
 
 pub fn show_plan(plan: Plan) -> Text {
@@ -30,7 +31,11 @@ pub fn show_awards(rules: Rules, field: Field, outcomes: [Outcome]) -> Text {
     line(section.heading) + unicode.format_table(section.rows, [:left, :right]) + section.footer
   })
 
-  title + "\n" + shown.join("\n") + show_left_out(rules, field)
+  title
+    + "\n"
+    + shown.join("\n")
+    + show_left_out(rules, field)
+    + show_unmatched_values(rules, field)
 }
 
 // Categories are shown in the order that the rules list them.
@@ -190,8 +195,6 @@ fn show_left_out(rules: Rules, field: Field) -> Text {
     )
   })
 
-  if left_out.is_empty() { return "" }
-
   var cells = List<List<Text>>()
   for runner in left_out.sorted_by(runner => (runner.gun, runner.bib.size)) {
     blank = match (runner.gender, runner.born) {
@@ -203,8 +206,23 @@ fn show_left_out(rules: Rules, field: Field) -> Text {
     cells.push(["", race_time.format(runner.gun), "#{runner.bib}", runner.name, blank])
   }
 
-  "\nLeft out of some categories by a blank cell, with gun times\n"
-    + unicode.format_table(cells, [])
+  show_list(
+    "Left out of some categories by a blank cell, with gun times",
+    unicode.format_table(cells, []),
+  )
+}
+
+// These aren't rejected, since a race may truly have nobody in a division.
+fn show_unmatched_values(rules: Rules, field: Field) -> Text {
+  lines = spelling.unmatched_values(rules, field).map(each => {
+    line("  \"{each.value.written}\" in \"{each.column.written}\" (line {each.value.line})")
+  })
+
+  show_list("No finisher has these values, so check their spelling", lines.join(""))
+}
+
+fn show_list(title: Str, lines: Str) -> Text {
+  if lines.is_empty() { "" } else { "\n{title}\n{lines}" }
 }
 
 // The first cell is empty, to indent the table.

@@ -1,7 +1,7 @@
 // What a rules file says. A category is referred to by its position in `categories`.
 import time { Date }
 import ./bounds { Bounds }
-import ./categories { Category }
+import ./categories { Category, Condition }
 
 pub data Precedence { higher: Int, lower: Int, line: Int }
 
@@ -17,10 +17,14 @@ pub data Rules {
   bounds: Bounds = Bounds {},
 }
 
+// Every category's `where` clauses, in the order that they're written.
+pub fn Rules.conditions(self) -> List<Condition> {
+  @categories.flat_map(category => category.eligibility.conditions)
+}
+
 // The columns of the results file that `where` clauses test.
 pub fn Rules.tested_columns(self) -> List<Text> {
-  conditions = @categories.flat_map(category => category.eligibility.conditions)
-  Set.of(conditions.map(condition => condition.column)).keys()
+  Set.of(@conditions().map(condition => condition.column.key)).keys()
 }
 
 // Returns the line of a rule that stops a runner from winning both categories, if there is one.
