@@ -256,6 +256,33 @@ fn left_out_lines(race: Race) -> List<Text> {
   if lines.size > 2 { lines } else { [] }
 }
 
+fn may_have_lost_by_chip(race: Race, calls: [Call], contest: Contest, entrant: Entrant) -> Bool {
+  if entrant.chip is not none or not contest.is_open_to(entrant.person) { return false }
+  winners = calls.filter(call => call.is_won and call.contest == contest).map(call => call.entrant)
+  if winners.has(entrant) { return false }
+
+  // An award that they'd have given up for this one is no reason for their not winning it.
+  for held in rival_awards(race, calls, contest, entrant) {
+    if ranked_pairs(race).has((held.contest.name, contest.name)) { return false }
+  }
+
+  contest.prize.is_by_chip
+    or (contest.prize.breaks_ties
+      and winners.any(winner => winner.gun.millis == entrant.gun.millis))
+}
+
+fn no_chip_lines(race: Race, calls: [Call]) -> List<Text> {
+  var lines: List<Text> = ["", "No chip time, which may have cost a prize, with gun times"]
+  for entrant in finishers_of(race).sorted_by(each => each.gun.millis) {
+    lost = contests_of(race).filter(contest => may_have_lost_by_chip(race, calls, contest, entrant))
+    if lost.is_empty() { continue }
+    names = lost.map(contest => contest.name).join(", ")
+    lines.push("{entrant.gun.shown} #{entrant.bib} {entrant.name} {names}")
+  }
+
+  if lines.size > 2 { lines } else { [] }
+}
+
 fn unmatched_value_lines(race: Race) -> List<Text> {
   var lines: List<Text> = ["", "No finisher has these values, so check their spelling"]
   for i, statement in race.statements {
@@ -283,7 +310,9 @@ fn expected_report(race: Race, decided: [Text]) -> Text {
     .sorted_by(call => decided.find(call.contest.name) else panic("every category is listed"))
   var lines: List<Text> = ["10K, 2027-05-16: {counted(finishers_of(race).size, "finisher")}"]
   for contest in contests_of(race) { lines += contest_lines(race, calls, contest) }
-  (lines + left_out_lines(race) + unmatched_value_lines(race)).join("\n")
+  (lines + left_out_lines(race) + no_chip_lines(race, calls) + unmatched_value_lines(race)).join(
+    "\n"
+  )
 }
 
 // The model doesn't line up columns, which main.tests checks.
@@ -422,7 +451,7 @@ test "the races that are drawn include each hard case" {
   expect objected.keys().sorted() == [`"result"`, "fastest", "oldest"]
   for words in [
     "gives up", "passed down", "tie broken", "no chip time", "extra prize", "no gender",
-    "their spelling",
+    "cost a prize", "their spelling",
   ] {
     expect reports.count(words) >= 10
   }
