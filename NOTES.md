@@ -1,7 +1,10 @@
 # Notes
 
 ## Open questions
-None.
+- **Is a runner with no chip time listed for a prize, if they won a lesser one under the same one-award
+  rule?** Yes. The list leaves out those who hold "a rival award", which is taken to mean one that takes
+  precedence, as it does everywhere else. With a chip time, they might have had the better prize. The
+  list could instead leave out anyone who won anything under that rule.
 
 ## Rules that must always hold
 1. Only a finisher who is eligible on race day wins a category.
@@ -12,12 +15,14 @@ None.
    places.
 5. If categories take precedence over each other in a circle, the circle is named and nothing is
    awarded.
-6. Shuffling the rows of the results file never changes who wins.
+6. Shuffling the rows of the results file changes neither the report nor whether the file is accepted.
 7. In a file with no `status` column, nobody is a finisher if a whole cell of their row, other than the
    bib and the name, is DNF, DNS, DQ or DSQ.
 8. No finisher is faster than the fastest time, or older than the oldest age, that the rules state.
 9. The report lists exactly the `where` values that no finisher has in their column, once each. The list
    changes no winner.
+10. The report lists exactly the finishers whom a missing chip time may have cost a prize, as README.md
+    describes them, once each and with all such categories. The list changes no winner.
 
 ## Other rules that a user would notice
 - If one runner could win two categories of a one-award rule, and neither takes precedence, the rules

@@ -454,3 +454,26 @@ test "a tie that's lost for want of a chip time is listed, between the other lis
       """)
   })
 }
+
+test "a lesser prize doesn't keep a runner with no chip time off the list" with scenarios {
+  rules = open_by_chip + """
+    category "Men" for men places 1 clock chip
+    precedence "Open" over "Men"
+    one award among "Open", "Men"
+    """
+  with_tool(() => {
+    expect awards_for(rules, "1,Al,M,,35:05,\n2,Bo,M,,35:30,35:00") == printed("""
+      10K, 2027-05-16: 2 finishers
+
+      Open: 1 place by chip time
+        1st  35:00  #2  Bo
+
+      Men: 1 place by chip time
+          -  35:00  #2  Bo  gives up 1st to keep 1st in Open (one award, line 5)
+        1st  35:05  #1  Al  passed down: moves up from 2nd; no chip time, so timed from the gun
+
+      No chip time, which may have cost a prize, with gun times
+        35:05  #1  Al  Open
+      """)
+  })
+}

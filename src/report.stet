@@ -4,6 +4,7 @@ import unicode
 import ./awards { Outcome, are_fair, is_eligible, is_fair }
 import ./categories { Category }
 import ./finishers { Field, Finisher }
+import ./missing_chips
 import ./plan { Plan }
 import ./race_time
 import ./ranking { Podium }
@@ -35,6 +36,7 @@ pub fn show_awards(rules: Rules, field: Field, outcomes: [Outcome]) -> Text {
     + "\n"
     + shown.join("\n")
     + show_left_out(rules, field)
+    + show_missing_chips(rules, field, outcomes)
     + show_unmatched_values(rules, field)
 }
 
@@ -195,21 +197,39 @@ fn show_left_out(rules: Rules, field: Field) -> Text {
     )
   })
 
-  var cells = List<List<Text>>()
-  for runner in left_out.sorted_by(runner => (runner.gun, runner.bib.size)) {
-    blank = match (runner.gender, runner.born) {
+  notes = left_out.map(runner => {
+    blank: Text = match (runner.gender, runner.born) {
       (none, none) => "no gender or birth date"
       (none, _) => "no gender"
       else => "no birth date"
     }
 
-    cells.push(["", race_time.format(runner.gun), "#{runner.bib}", runner.name, blank])
+    (runner, blank)
+  })
+
+  show_runners("Left out of some categories by a blank cell, with gun times", notes)
+}
+
+fn show_missing_chips(rules: Rules, field: Field, outcomes: [Outcome]) -> Text {
+  proved require are_fair(rules, field, outcomes)
+
+  notes = missing_chips.possible_losses(rules, field, outcomes).map(loss => {
+    (loss.runner, loss.categories.map(category => rules.categories[category].name).join(", "))
+  })
+
+  show_runners("No chip time, which may have cost a prize, with gun times", notes)
+}
+
+// The runners come in the field's order, so sorting by a bib's size puts those who tie in order of
+// bib.
+fn show_runners(title: Str, take notes: List<(Finisher, Text)>) -> Text {
+  notes.sort_by(((runner, _)) => (runner.gun, runner.bib.size))
+  var cells = List<List<Text>>()
+  for (runner, note) in notes {
+    cells.push(["", race_time.format(runner.gun), "#{runner.bib}", runner.name, note])
   }
 
-  show_list(
-    "Left out of some categories by a blank cell, with gun times",
-    unicode.format_table(cells, []),
-  )
+  show_list(title, unicode.format_table(cells, []))
 }
 
 // These aren't rejected, since a race may truly have nobody in a division.
