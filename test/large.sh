@@ -29,3 +29,15 @@ awk 'BEGIN {
 "$PROGRAM" rules shuffled | cmp - out
 grep -q 'passed down' out
 test "$(sed -n '/^Finisher:/,$p' out | grep -c '#')" = 200000
+
+# If the start mat fails, everyone but the winner is listed for having no chip time.
+cat > rules <<END
+race "Marathon" on 2027-05-16
+fastest time 2:00:00
+oldest age 100
+category "Open" for everyone where "name" is not "Nobody" places 1 clock chip
+END
+{ echo bib,name,gender,born,gun,chip; echo 0,Winner,,,2:00:00,; sed 's/[^,]*$//' rows; } > results
+"$PROGRAM" rules results > out
+test "$(sed -n '/^No chip time/,$p' out | grep -c '#.* Open$')" = 200000
+test "$(tail -n 1 out)" = '  "Nobody" in "name" (line 4)'
