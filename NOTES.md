@@ -5,6 +5,10 @@
   rule?** Yes. The list leaves out those who hold "a rival award", which is taken to mean one that takes
   precedence, as it does everywhere else. With a chip time, they might have had the better prize. The
   list could instead leave out anyone who won anything under that rule.
+- **Should headings of several lines always be refused?** They aren't. So if stray quotes join the
+  headings to a row, and more of them join all the other rows to the same width, runners still vanish,
+  and reordering those lines can change the answer. Refusing them would end that, but would also refuse
+  a real heading of two lines.
 
 ## Rules that must always hold
 1. Only a finisher who is eligible on race day wins a category.
