@@ -1,14 +1,10 @@
 # Notes
 
 ## Open questions
-- **Is a runner with no chip time listed for a prize, if they won a lesser one under the same one-award
-  rule?** Yes. The list leaves out those who hold "a rival award", which is taken to mean one that takes
-  precedence, as it does everywhere else. With a chip time, they might have had the better prize. The
-  list could instead leave out anyone who won anything under that rule.
-- **Should headings of several lines always be refused?** They aren't. So if stray quotes join the
-  headings to a row, and more of them join all the other rows to the same width, runners still vanish,
-  and reordering those lines can change the answer. Refusing them would end that, but would also refuse
-  a real heading of two lines.
+- **Under `no column gender`, may a `where` still test a column that's headed `gender`?** Yes. `where`
+  uses the file's own headings, so that's an ordinary column, compared as text. The same goes for `born`,
+  `gun` and `chip`. Rule 12 is taken to be about `for`, ages, `clock` and `break ties by`. Such a `where`
+  could instead be a mistake in the rules.
 
 ## Rules that must always hold
 1. Only a finisher who is eligible on race day wins a category.
@@ -20,28 +16,39 @@
 5. If categories take precedence over each other in a circle, the circle is named and nothing is
    awarded.
 6. Shuffling the rows of the results file changes neither the report nor whether the file is accepted.
-7. In a file with no `status` column, nobody is a finisher if a whole cell of their row, other than the
-   bib and the name, is DNF, DNS, DQ or DSQ.
+7. In a file with no status column, nobody is a finisher if a whole cell of their row, other than the
+   bib and the parts of the name, is DNF, DNS, DQ or DSQ.
 8. No finisher is faster than the fastest time, or older than the oldest age, that the rules state.
 9. The report lists exactly the `where` values that no finisher has in their column, once each. The list
    changes no winner.
 10. The report lists exactly the finishers whom a missing chip time may have cost a prize, as README.md
     describes them, once each and with all such categories. The list changes no winner.
+11. A file that's read through `column`, `no column` and `dates` lines gives the same winners, places and
+    times as the same runners written in the standard form.
+12. No category is ever decided by a clock, gender or age that the rules say the file doesn't give.
 
 ## Other rules that a user would notice
 - If one runner could win two categories of a one-award rule, and neither takes precedence, the rules
   are rejected, and the director is asked to say which does.
 - Everyone who ties for the last place gets its prize, and the report says how many extra that takes.
 - A missing chip time is replaced by the gun time, which can't be the faster of the two.
+- A runner with no chip time is listed for a prize even if they won a lesser one under the same
+  one-award rule.
 - Someone born on February 29 turns a year older on March 1, in a year without one.
 - A results file that isn't UTF-8, ends its rows with a lone CR, or has a no-break space outside a
   cell's quotes is refused with a message, and has to be saved again.
 - Times are compared exactly as they're given, and aren't rounded up to whole seconds.
 - A time with one colon is minutes and seconds, so 75:00 is an hour and a quarter.
 - A finisher's row is rejected for a time of zero, a chip time that's longer than the gun time, a chip
-  time with no gun time, or a birth date after race day.
+  time with no gun time in a file that gives both, or a birth date after race day.
 - The message for a status under another heading names the row's first such column, by its number if
   its heading is blank.
+- A column that the rules leave unread, such as one headed `gun` under `no column gun`, is an ordinary
+  one. So rule 7 covers it, and a DNF there rejects a finisher's row if there's no status column.
+- The heading `status` is in use until `column status` gives another, even though a file may lack it.
+  `born` isn't in use under `column age`.
+- `dates` and `oldest age` are allowed, and do nothing, if the file gives nothing for them to apply to.
+- In a name of several parts, one with nothing but spaces and invisible characters is blank.
 - A runner is known by their bib, which is compared as text, so 7 and 007 are two runners. A blank or
   repeated bib is rejected even on the row of someone who didn't finish.
 - A gender may also be W, female, woman, male, man, NB, nonbinary or non-binary, in any case. A
@@ -58,6 +65,11 @@
   taken for stray quotes that have joined two rows, and the file is rejected. So are headings of
   several lines, if the first has all that are needed and a later one has just as many cells, or if
   no row follows them. For that last check, any of Unicode's line breaks starts a line.
+- Other headings of several lines are accepted. So if stray quotes join the headings to a row, and more
+  of them join all the other rows to the same width, runners vanish. Rule 6 is about the rows as they're
+  read, and reordering such a file's lines can change the answer.
+- A heading that a `column` line gives counts as one cell on one line when headings are compared with a
+  row, even if it has a separator in it, or the file breaks it between words.
 - Every bad row of the results is reported, up to any place where the CSV itself is broken, as by a
   stray quote. Only a row's first mistake is reported, and only the first in the rules.
 - A line of the rules, and so a comment, ends at any of Unicode's line breaks, including a lone CR.
