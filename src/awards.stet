@@ -106,7 +106,7 @@ pub proof fn the_kept_prize_takes_precedence(
 }
 
 pub spec fn is_eligible(rules: Rules, category: Int, runner: Finisher) -> Bool {
-  rules.categories.get(category) is some(found) and found.eligibility.admits(runner, rules.race_day)
+  rules.categories.get(category) is some(found) and found.eligibility.admits(runner)
 }
 
 fn decide_category(rules: Rules, field: Field, earlier: [Outcome], index: Int) -> Outcome {
@@ -117,8 +117,7 @@ fn decide_category(rules: Rules, field: Field, earlier: [Outcome], index: Int) -
   category = rules.categories[index]
   rivals = rivals_among(rules, earlier, index)
   contenders = field.finishers.filter(runner => {
-    category.eligibility.admits(runner, rules.race_day)
-      and not rivals.any(i => earlier[i].winners.has(runner.bib))
+    category.eligibility.admits(runner) and not rivals.any(i => earlier[i].winners.has(runner.bib))
   })
 
   prove every runner in field.finishers {
@@ -163,7 +162,7 @@ pub spec fn contenders_for(
 ) -> [Finisher] {
   if not (0 <= category < rules.categories.size) { return [] }
   field.finishers.filter(runner => {
-    rules.categories[category].eligibility.admits(runner, rules.race_day)
+    rules.categories[category].eligibility.admits(runner)
       and not holds_rival_award(rules, earlier, category, runner.bib)
   })
 }

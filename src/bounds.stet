@@ -1,16 +1,12 @@
 // What the director says is possible in this race. A finisher's row that goes beyond it has a slip.
-import time { Date }
-import ./categories { has_turned }
 import ./finishers { Finisher }
 import ./race_time { RaceTime }
 
 pub data Bounds { fastest_time: RaceTime? = none, oldest_age: Int? = none }
 
-pub spec fn Bounds.allow(self, runner: Finisher, race_day: Date) -> Bool {
+pub spec fn Bounds.allow(self, runner: Finisher) -> Bool {
   is_too_fast = @fastest_time is some(fastest)
     and (runner.gun < fastest or (runner.chip is some(chip) and chip < fastest))
-  is_too_old = @oldest_age is some(oldest)
-    and runner.born is some(born)
-    and has_turned(oldest + 1, born, race_day)
+  is_too_old = @oldest_age is some(oldest) and runner.age is some(age) and age > oldest
   not is_too_fast and not is_too_old
 }

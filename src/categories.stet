@@ -1,6 +1,5 @@
 // An award category: who is eligible for it, and how they're compared.
-import time { Date }
-import ./finishers { Finisher, Gender, RaceClock, age_on }
+import ./finishers { Finisher, Gender, RaceClock }
 
 pub type Places = Int where it >= 1
 
@@ -73,39 +72,35 @@ fn Eligibility.leaves_a_value(self, other: Eligibility) -> Bool {
   })
 }
 
-pub fn Eligibility.admits(self, runner: Finisher, race_day: Date) -> Bool {
+pub fn Eligibility.admits(self, runner: Finisher) -> Bool {
   claim result
-    == (has_gender(runner, @gender)
-      and has_age(runner, @ages, race_day)
-      and has_details(runner, @conditions))
+    == (has_gender(runner, @gender) and has_age(runner, @ages) and has_details(runner, @conditions))
 
   if @gender is some(gender) and runner.gender != gender { return false }
   if @ages is some(ages) {
-    born = runner.born else return false
-    if not ages.has(age_on(race_day, born)) { return false }
+    age = runner.age else return false
+    if not ages.has(age) { return false }
   }
 
   @conditions.all(condition => condition.admits(runner))
 }
 
-// Whether all that keeps this runner out is a gender or a birth date that was left blank.
-pub fn Eligibility.refuses_for_a_blank(self, runner: Finisher, race_day: Date) -> Bool {
-  if runner.gender is not none and runner.born is not none { return false }
+// Whether all that keeps this runner out is a gender or an age that was left blank.
+pub fn Eligibility.refuses_for_a_blank(self, runner: Finisher) -> Bool {
+  if runner.gender is not none and runner.age is not none { return false }
   answerable = Eligibility {
     ..self,
     gender: if runner.gender is none { none } else { @gender },
-    ages: if runner.born is none { none } else { @ages },
+    ages: if runner.age is none { none } else { @ages },
   }
 
-  answerable.admits(runner, race_day) and not @admits(runner, race_day)
+  answerable.admits(runner) and not @admits(runner)
 }
 
 // Whether one runner could be eligible for both.
 pub fn Eligibility.overlaps(self, other: Eligibility) -> Bool {
   claim every runner: Finisher {
-    every day: Date {
-      if @admits(runner, day) and other.admits(runner, day) { result }
-    }
+    if @admits(runner) and other.admits(runner) { result }
   }
 
   if @gender is some(mine) and other.gender is some(theirs) and mine != theirs { return false }
@@ -130,14 +125,8 @@ spec fn has_gender(runner: Finisher, wanted: Gender?) -> Bool {
   wanted is none or runner.gender == wanted
 }
 
-// This is put in terms of birthdays, so that it shares no arithmetic with the code.
-spec fn has_age(runner: Finisher, wanted: Ages?, race_day: Date) -> Bool {
+spec fn has_age(runner: Finisher, wanted: Ages?) -> Bool {
   ages = wanted else return true
-  born = runner.born else return false
-  has_turned(ages.youngest, born, race_day)
-    and not (ages.oldest is some(oldest) and has_turned(oldest + 1, born, race_day))
-}
-
-pub spec fn has_turned(age: Int, born: Date, day: Date) -> Bool {
-  (born.year + age, born.month, born.day) <= (day.year, day.month, day.day)
+  age = runner.age else return false
+  age >= ages.youngest and not (ages.oldest is some(oldest) and age > oldest)
 }

@@ -1,6 +1,10 @@
+import time { Date }
+import ./finishers { age_on }
+
 fn admits(eligibility: Eligibility, gender: Gender?, born: Str) -> Bool {
-  runner = Finisher { bib: "1", name: "Ann", gender, born: Date.parse(born), gun: 1, chip: none }
-  eligibility.admits(runner, Date.of(2027, 5, 16) else panic("that's a date"))
+  race_day = Date.of(2027, 5, 16) else panic("that's a date")
+  age = Date.parse(born).map(date => age_on(race_day, date))
+  eligibility.admits(Finisher { bib: "1", name: "Ann", gender, age, gun: 1, chip: none })
 }
 
 test "women in their forties on race day" {

@@ -50,8 +50,8 @@ pub fn Layout.entry(self, cells: [Text]) -> Entry {
   }
 
   claim if result is :finished(runner) { runner.time_on(:chip) <= runner.gun }
-  claim if result is :finished(runner) and runner.born is some(born) { born <= @race_day }
-  claim if result is :finished(runner) { @bounds.allow(runner, @race_day) }
+  claim if result is :finished(runner) { gives_age(written, runner.age, @race_day) }
+  claim if result is :finished(runner) { @bounds.allow(runner) }
 
   if cells.size != @headings.size {
     return :bad(none, "a row has a different number of cells than the header")
@@ -69,7 +69,7 @@ pub proof fn bounds_reject_nobody_else(layout: Layout, cells: [Text]) {
 
   claim if layout.entry(cells) returns bounded and lenient.entry(cells) returns unbounded {
     match unbounded {
-      :finished(runner) => (bounded is :finished(_)) == layout.bounds.allow(runner, layout.race_day)
+      :finished(runner) => (bounded is :finished(_)) == layout.bounds.allow(runner)
       :did_not_finish(_) => bounded is :did_not_finish(_)
       :bad(_, _) => bounded is :bad(_, _)
     }
@@ -90,6 +90,19 @@ spec fn has_misplaced_status(row: Row) -> Bool {
 }
 
 spec fn is_no_finish_word(text: Str) -> Bool { ["dnf", "dns", "dq", "dsq"].has(text.lower_ascii()) }
+
+spec fn gives_age(row: Row, age: Int?, race_day: Date) -> Bool {
+  years = age else return cell(row, "born").is_empty()
+  born = Date.parse(cell(row, "born")) else return false
+  born <= race_day
+    and has_turned(years, born, race_day)
+    and not has_turned(years + 1, born, race_day)
+}
+
+// This is put in terms of birthdays, so that it shares no arithmetic with the code.
+spec fn has_turned(age: Int, born: Date, day: Date) -> Bool {
+  (born.year + age, born.month, born.day) <= (day.year, day.month, day.day)
+}
 
 fn cell(row: Row, column: Str) -> Str { visible.trim(untrimmed_cell(row, column)) }
 
@@ -131,7 +144,7 @@ fn read_runner(row: Row, bib: Str, layout: Layout) -> Entry {
     // An invisible character, such as a joiner, can change how the end of a name is drawn.
     name: unicode.trim(untrimmed_cell(row, "name")),
     gender: read_gender(cell(row, "gender")),
-    born: read_birth_date(cell(row, "born"), layout.race_day, layout.bounds),
+    age: age_from_birth_date(cell(row, "born"), layout.race_day, layout.bounds),
     gun,
     chip,
     details: Map.of(
@@ -180,7 +193,7 @@ fn read_gender(text: Str) -> Gender? {
   gender
 }
 
-fn read_birth_date(text: Str, race_day: Date, bounds: Bounds) -> Date? {
+fn age_from_birth_date(text: Str, race_day: Date, bounds: Bounds) -> Int? {
   if text.is_empty() { return none }
   born = Date.parse(text) else fail bad_cell("birth date", text, "a date such as 1985-03-27")
   if born > race_day {
@@ -194,7 +207,7 @@ fn read_birth_date(text: Str, race_day: Date, bounds: Bounds) -> Date? {
     }
   }
 
-  born
+  age
 }
 
 fn bad_cell(what: Str, text: Str, expected: Str) -> BadRow {

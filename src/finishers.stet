@@ -10,7 +10,7 @@ pub data Finisher {
   bib: Text,
   name: Text,
   gender: Gender?,
-  born: Date?,
+  age: Int?,  // On race day.
   gun: RaceTime,
   chip: RaceTime?,
   // The cells of the columns that the rules test, as `detail_key`s, by heading.

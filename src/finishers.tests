@@ -1,7 +1,7 @@
 fn date(text: Str) -> Date { Date.parse(text) else panic("a test's date is valid") }
 
 fn wearing(bib: Str) -> Finisher {
-  Finisher { bib, name: "Ann", gender: none, born: none, gun: 2000, chip: none }
+  Finisher { bib, name: "Ann", gender: none, age: none, gun: 2000, chip: none }
 }
 
 test "a birthday on race day counts, and one on the next day doesn't" {

@@ -90,7 +90,7 @@ fn bibs_at_risk(rules: Rules, field: Field, earlier: [Outcome], outcome: Outcome
 
     if runner.chip is none
         and (category.clock == :chip or tying_times.has(runner.gun))
-        and category.eligibility.admits(runner, rules.race_day)
+        and category.eligibility.admits(runner)
         and not outcome.winners.has(runner.bib)
         and not rivals.any(i => earlier[i].winners.has(runner.bib)) {
       bibs.add(runner.bib)

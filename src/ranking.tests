@@ -12,7 +12,7 @@ const two_by_gun = Category {
 fn places(times: [(Int, Int)], category: Category) -> List<Int> {
   var runners = List<Finisher>()
   for i, (gun, chip) in times {
-    runners.push(Finisher { bib: "{i}", name: "", gender: none, born: none, gun, chip })
+    runners.push(Finisher { bib: "{i}", name: "", gender: none, age: none, gun, chip })
   }
 
   winners = podium(runners, category)

@@ -192,13 +192,11 @@ proof fn rows_show_all_in_reach(
 // A blank cell may have cost someone a prize, so the director is told before the ceremony.
 fn show_left_out(rules: Rules, field: Field) -> Text {
   left_out = field.finishers.filter(runner => {
-    rules.categories.any(
-      category => category.eligibility.refuses_for_a_blank(runner, rules.race_day)
-    )
+    rules.categories.any(category => category.eligibility.refuses_for_a_blank(runner))
   })
 
   notes = left_out.map(runner => {
-    blank: Text = match (runner.gender, runner.born) {
+    blank: Text = match (runner.gender, runner.age) {
       (none, none) => "no gender or birth date"
       (none, _) => "no gender"
       else => "no birth date"

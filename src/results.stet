@@ -18,7 +18,7 @@ pub fn read(
   bounds: Bounds = Bounds {},
 ) -> Field {
   claim if succeeds {
-    every runner in result.finishers { bounds.allow(runner, race_day) }
+    every runner in result.finishers { bounds.allow(runner) }
   }
 
   (strict, separator) = sheet.tidy(text, required_columns)
@@ -31,7 +31,7 @@ pub fn read(
   {
     while sheet.next_row(edit reader, separator) {
       invariant every entry in roster.entries {
-        if entry is :finished(runner) { bounds.allow(runner, race_day) }
+        if entry is :finished(runner) { bounds.allow(runner) }
       }
 
       roster.add(layout.entry(reader.row), reader.line)

@@ -24,7 +24,7 @@ test "columns are found by their headings, however the file is laid out" {
     bib: "7",
     name: "Ann Lee",
     gender: :woman,
-    born: Date.of(1985, 3, 27),
+    age: 42,
     gun: 2_290_000,
     chip: 2_285_500,
   }
@@ -53,7 +53,7 @@ test "the separator is found past a heading of two lines, or when a heading is m
 
 test "a gender, a birth date and a chip time may be blank" {
   expect read(header + "7,Ann,,,0:01,,", race_day()).finishers
-    == [Finisher { bib: "7", name: "Ann", gender: none, born: none, gun: 1000, chip: none }]
+    == [Finisher { bib: "7", name: "Ann", gender: none, age: none, gun: 1000, chip: none }]
 }
 
 test "a gender has several spellings, in any case" {

@@ -99,7 +99,7 @@ fn eligible_in_order(rules: Rules, field: Field, index: Int) -> List<Finisher> {
   // The field is in order of bibs as text, and shorter ones first puts 9 before 10.
   category = rules.categories[index]
   field.finishers
-    .filter(runner => category.eligibility.admits(runner, rules.race_day))
+    .filter(runner => category.eligibility.admits(runner))
     .sorted_by(runner => (category.mark(runner), runner.bib.size))
 }
 
@@ -203,7 +203,5 @@ pub spec fn is_in_reach(
 
 spec fn eligible_for(rules: Rules, field: Field, category: Int) -> [Finisher] {
   if not (0 <= category < rules.categories.size) { return [] }
-  field.finishers.filter(
-    runner => rules.categories[category].eligibility.admits(runner, rules.race_day)
-  )
+  field.finishers.filter(runner => rules.categories[category].eligibility.admits(runner))
 }
