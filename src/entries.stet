@@ -2,19 +2,26 @@
 import time { Date }
 import unicode
 import ./bounds { Bounds }
+import ./columns { Column, Columns }
 import ./finishers { Finisher, Gender, age_on, detail_key, parse_gender }
 import ./race_time { RaceTime }
 import ./visible
 
-// What it takes to read a row. The headings and columns are `visible.key`s.
-pub data Layout { headings: List<Text>, race_day: Date, detail_columns: List<Text>, bounds: Bounds }
+// What it takes to read a row. The headings and detail columns are `visible.key`s.
+pub data Layout {
+  headings: List<Text>,
+  columns: Columns,
+  race_day: Date,
+  detail_columns: List<Text>,
+  bounds: Bounds,
+}
 
 pub type Entry =
   | finished(Finisher)
   | did_not_finish(bib: Text)
   | bad(bib: Text?, message: Text)  // It has no bib if that's blank, or its cells are out of place.
 
-data Row { headings: [Text], cells: [Text] }
+data Row { headings: [Text], columns: read Columns, cells: [Text] }
 type BadRow { message: Text }
 
 pub fn Entry.bib(self) -> Text? {
@@ -26,7 +33,7 @@ pub fn Entry.bib(self) -> Text? {
 }
 
 pub fn Layout.entry(self, cells: [Text]) -> Entry {
-  spec written = Row { headings: @headings, cells }
+  spec written = Row { headings: @headings, columns: @columns, cells }
 
   // One of these words is enough to keep a runner from winning, whatever else the row says.
   claim if result is :finished(_) { not says_no_finish(written) }
@@ -35,17 +42,17 @@ pub fn Layout.entry(self, cells: [Text]) -> Entry {
   // Nobody else is quietly left out, unless they have no status and no time.
   claim if result is :did_not_finish(_) {
     says_no_finish(written)
-      or every column in ["status", "gun", "chip"] { cell(written, column).is_empty() }
+      or every column in [Column.status, :gun, :chip] { cell(written, column).is_empty() }
   }
 
   // A runner has their own row's bib, and a finisher has its times, each on the right clock.
-  claim if result is not :bad(_, _) { result.bib() is some(own) and own == cell(written, "bib") }
+  claim if result is not :bad(_, _) { result.bib() is some(own) and own == cell(written, :bib) }
   claim if result is :finished(runner) {
-    race_time.parse(cell(written, "gun")) == runner.gun
+    race_time.parse(cell(written, :gun)) == runner.gun
       and if runner.chip is some(chip) {
-        race_time.parse(cell(written, "chip")) == chip
+        race_time.parse(cell(written, :chip)) == chip
       } else {
-        cell(written, "chip").is_empty()
+        cell(written, :chip).is_empty()
       }
   }
 
@@ -57,8 +64,8 @@ pub fn Layout.entry(self, cells: [Text]) -> Entry {
     return :bad(none, "a row has a different number of cells than the header")
   }
 
-  row = Row { headings: @headings, cells }
-  bib = cell(row, "bib")
+  row = Row { headings: @headings, columns: @columns, cells }
+  bib = cell(row, :bib)
   if bib.is_empty() { return :bad(none, "the bib is blank") }
   read_runner(row, bib, self) catch BadRow { message } { :bad(bib, message) }
 }
@@ -77,23 +84,25 @@ pub proof fn bounds_reject_nobody_else(layout: Layout, cells: [Text]) {
 }
 
 spec fn says_no_finish(row: Row) -> Bool {
-  any column in ["status", "gun", "chip"] { is_no_finish_word(cell(row, column)) }
+  any column in [Column.status, :gun, :chip] { is_no_finish_word(cell(row, column)) }
 }
 
 // If no column is headed as the status, it could be any but the bib and the name.
 spec fn has_misplaced_status(row: Row) -> Bool {
-  not row.headings.has("status") and any i, heading in row.headings {
-    heading is not "bib" | "name"
-      and row.cells.get(i) is some(text)
-      and is_no_finish_word(visible.trim(text))
-  }
+  not (any heading in row.headings { row.columns.keys(:status).has(heading) })
+    and any i, heading in row.headings {
+      not row.columns.keys(:bib).has(heading)
+        and not row.columns.keys(:name).has(heading)
+        and row.cells.get(i) is some(text)
+        and is_no_finish_word(visible.trim(text))
+    }
 }
 
 spec fn is_no_finish_word(text: Str) -> Bool { ["dnf", "dns", "dq", "dsq"].has(text.lower_ascii()) }
 
 spec fn gives_age(row: Row, age: Int?, race_day: Date) -> Bool {
-  years = age else return cell(row, "born").is_empty()
-  born = Date.parse(cell(row, "born")) else return false
+  years = age else return cell(row, :born).is_empty()
+  born = Date.parse(cell(row, :born)) else return false
   born <= race_day
     and has_turned(years, born, race_day)
     and not has_turned(years + 1, born, race_day)
@@ -104,17 +113,19 @@ spec fn has_turned(age: Int, born: Date, day: Date) -> Bool {
   (born.year + age, born.month, born.day) <= (day.year, day.month, day.day)
 }
 
-fn cell(row: Row, column: Str) -> Str { visible.trim(untrimmed_cell(row, column)) }
+fn cell(row: Row, column: Column) -> Str {
+  visible.trim(untrimmed_cell(row, row.columns.keys(column)[0]))
+}
 
 // A column that the file may leave out reads as blank.
-fn untrimmed_cell(row: Row, column: Str) -> Str {
-  position = row.headings.find_where(heading => heading == column) else return ""
+fn untrimmed_cell(row: Row, key: Str) -> Str {
+  position = row.headings.find_where(heading => heading == key) else return ""
   row.cells[position]
 }
 
 fn read_runner(row: Row, bib: Str, layout: Layout) -> Entry {
-  (gun_text, chip_text) = (cell(row, "gun"), cell(row, "chip"))
-  status = cell(row, "status")
+  (gun_text, chip_text) = (cell(row, :gun), cell(row, :chip))
+  status = cell(row, :status)
   if [status, gun_text, chip_text].any(text => means_no_finish(text)) {
     return :did_not_finish(bib)
   }
@@ -142,14 +153,14 @@ fn read_runner(row: Row, bib: Str, layout: Layout) -> Entry {
   :finished(Finisher {
     bib,
     // An invisible character, such as a joiner, can change how the end of a name is drawn.
-    name: unicode.trim(untrimmed_cell(row, "name")),
-    gender: read_gender(cell(row, "gender")),
-    age: age_from_birth_date(cell(row, "born"), layout.race_day, layout.bounds),
+    name: unicode.trim(untrimmed_cell(row, row.columns.keys(:name)[0])),
+    gender: read_gender(cell(row, :gender)),
+    age: age_from_birth_date(cell(row, :born), layout.race_day, layout.bounds),
     gun,
     chip,
     details: Map.of(
       layout.detail_columns,
-      column => (column, detail_key(column, cell(row, column))),
+      key => (key, detail_key(row.columns, key, visible.trim(untrimmed_cell(row, key)))),
     ),
   })
 }
@@ -158,9 +169,9 @@ fn read_runner(row: Row, bib: Str, layout: Layout) -> Entry {
 fn check_for_misplaced_status(row: Row) {
   claim fails == has_misplaced_status(row)
 
-  if row.headings.has("status") { return }
+  if row.headings.any(heading => row.columns.is_headed(:status, heading)) { return }
   for i, heading in row.headings {
-    if heading is "bib" | "name" { continue }
+    if row.columns.is_headed(:bib, heading) or row.columns.is_headed(:name, heading) { continue }
     text = visible.trim(row.cells[i])
     if not means_no_finish(text) { continue }
     column = if heading.is_empty() { "column {i + 1}" } else { "the column \"{heading}\"" }

@@ -1,5 +1,6 @@
 // The people who finished the race.
 import time { Date }
+import ./columns { Columns }
 import ./race_time { RaceTime }
 import ./visible
 
@@ -27,9 +28,10 @@ pub fn parse_gender(text: Str) -> Gender? {
 }
 
 // What a cell and a `where` clause's value are compared by. A gender's spellings all have one key.
-pub fn detail_key(column: Str, text: Str) -> Text {
+pub fn detail_key(columns: Columns, heading: Str, text: Str) -> Text {
   key = visible.key(text)
-  if column == "gender" and parse_gender(key) is some(gender) { gender.name } else { key }
+  is_gender = columns.is_headed(:gender, heading)
+  if is_gender and parse_gender(key) is some(gender) { gender.name } else { key }
 }
 
 // A runner whom the start mat missed is timed from the gun, which can't give them an advantage.

@@ -1,6 +1,7 @@
 // Parses a rules file. README.md describes the language.
 import ./bounds { Bounds }
 import ./categories { Ages, Category, Condition, Eligibility, Places, Quoted }
+import ./columns { Column, ColumnRule, Columns }
 import ./finishers { Gender, RaceClock, detail_key }
 import ./mistakes
 import ./rules { OneAward, Precedence, Rules }
@@ -28,7 +29,7 @@ pub fn parse(source: Str) -> Rules {
   tokens.expect_words("on")
   race_day = tokens.date()
 
-  var draft = Draft {}, bounds = Bounds {}
+  var draft = Draft {}, bounds = Bounds {}, column_rules = List<ColumnRule>()
   while not tokens.is_at_end() {
     line = tokens.line
     if tokens.eat("category") {
@@ -42,6 +43,8 @@ pub fn parse(source: Str) -> Rules {
       draft.chains.push(parse_chain(edit tokens))
     } else if tokens.eat("one") {
       draft.one_awards.push(parse_one_award(edit tokens, line))
+    } else if tokens.eat("column") {
+      column_rules.push(parse_column_rule(edit tokens, line))
     } else if tokens.eat("fastest") {
       tokens.expect_words("time")
       if bounds.fastest_time is not none { fail given_twice("fastest time", line) }
@@ -52,15 +55,26 @@ pub fn parse(source: Str) -> Rules {
       bounds.oldest_age = tokens.number("an age such as 100")
     } else {
       fail tokens.expected(
-        "`category`, `precedence`, `one award among`, `fastest time` or `oldest age`"
+        "`category`, `precedence`, `one award among`, `column`, `fastest time` or `oldest age`"
       )
     }
   }
 
   if draft.categories.is_empty() { fail tokens.expected("`category`") }
+  columns.check(column_rules)
+  described = Columns(column_rules)
+  draft.key_values(described)
   precedences = draft.precedences()
   one_awards = draft.one_awards.map(rule => draft.resolve_one_award(rule))
-  Rules { race, race_day, categories: draft.categories, precedences, one_awards, bounds }
+  Rules {
+    race,
+    race_day,
+    categories: draft.categories,
+    precedences,
+    one_awards,
+    bounds,
+    columns: described,
+  }
 }
 
 fn given_twice(keywords: Str, line: Int) -> mistakes.Mistakes {
@@ -69,7 +83,9 @@ fn given_twice(keywords: Str, line: Int) -> mistakes.Mistakes {
 
 fn is_at_statement(tokens: Tokens) -> Bool {
   tokens.is_at_end()
-    or ["category", "precedence", "one", "fastest", "oldest"].any(word => tokens.is_at(word))
+    or ["category", "precedence", "one", "column", "fastest", "oldest"].any(
+      word => tokens.is_at(word)
+    )
 }
 
 fn Draft.add_category(edit self, take category: Category) {
@@ -99,6 +115,17 @@ fn Draft.add_name(edit self, name: Str, line: Int, take positions: List<Int>) {
 fn Draft.look_up(self, mention: Mention) -> [Int] {
   @positions.get(visible.key(mention.name))
     else fail mistakes.at(mention.line, "there's no category named \"{mention.name}\"")
+}
+
+// A value's key depends on whether its column is the gender's, which a later line may say.
+fn Draft.key_values(edit self, described: Columns) {
+  for edit category in @categories {
+    for edit condition in category.eligibility.conditions {
+      for edit value in condition.values {
+        value.key = detail_key(described, condition.column.key, value.written)
+      }
+    }
+  }
 }
 
 fn Draft.precedences(self) -> List<Precedence> {
@@ -149,6 +176,21 @@ fn parse_one_award(edit tokens: Tokens, line: Int) -> OneAwardDraft {
   while tokens.eat_symbol(",") { mentions.push(parse_mention(edit tokens)) }
   if mentions.size < 2 { fail tokens.expected("a comma and another category") }
   OneAwardDraft { mentions, line }
+}
+
+// gun is "Gun Time"
+fn parse_column_rule(edit tokens: Tokens, line: Int) -> ColumnRule {
+  column = parse_column(edit tokens, Column.all)
+  tokens.expect_words("is")
+  ColumnRule { column, headings: [tokens.quoted("a column's heading")], line }
+}
+
+fn parse_column(edit tokens: Tokens, choices: [Column]) -> Column {
+  for column in choices {
+    if tokens.eat(column.name) { return column }
+  }
+
+  fail tokens.expected("one of " + choices.map(column => "`{column.name}`").join(", "))
 }
 
 // A category's clauses may come in any order.
@@ -253,20 +295,20 @@ fn parse_ages(edit tokens: Tokens) -> Ages {
 
 // "club" is not "Harriers" or "Striders"
 fn parse_condition(edit tokens: Tokens) -> Condition {
-  column = parse_quoted(edit tokens, "a column's heading", text => visible.key(text))
+  column = parse_quoted(edit tokens, "a column's heading")
   tokens.expect_words("is")
   is_negated = tokens.eat("not")
   var values = List<Quoted>()
   loop {
-    values.push(parse_quoted(edit tokens, "a value", text => detail_key(column.key, text)))
+    values.push(parse_quoted(edit tokens, "a value"))
     if not tokens.eat("or") { return Condition { column, values, is_negated } }
   }
 }
 
-fn parse_quoted(edit tokens: Tokens, what: Str, key_of: fn(Str) -> Text) -> Quoted {
+fn parse_quoted(edit tokens: Tokens, what: Str) -> Quoted {
   line = tokens.line
   written = tokens.quoted(what)
-  Quoted { key: key_of(written), written, line }
+  Quoted { key: visible.key(written), written, line }
 }
 
 // groups 0-19, 20-39, 40+

@@ -238,3 +238,34 @@ test "an oldest age is a whole number" {
     == "2: expected an age such as 100, but found `-1`"
   expect complaint("{race}oldest age 99.5\n{open}").ends_with("or `oldest age`, but found `.5`")
 }
+
+test "a mistake in a line about a column is named" {
+  (lines, expected) = each(
+    (
+      `column club is "Team"`,
+      "3: expected one of `bib`, `name`, `gender`, `born`, `gun`, `chip`, `status`, but found `club`",
+    ),
+    (`column bib "Nr"`, "3: expected `is`, but found `\"Nr\"`"),
+    (`column bib is " "`, "3: a column's heading can't be blank"),
+    (
+      "column bib is \"Nr\"\ncolumn bib is \"Nr\"",
+      "4: the rules already have a line about the column `bib`",
+    ),
+    (
+      "column chip is \"net time\"\ncolumn gun is \"Net  Time\"",
+      "4: the heading \"Net  Time\" is already used for `chip`",
+    ),
+    (`column gun is "Chip"`, "3: the heading \"Chip\" is already used for `chip`"),
+    (`column gun is "status"`, "3: the heading \"status\" is already used for `status`"),
+  )
+  expect complaint(race + open + lines) == expected
+}
+
+test "a standard heading is free once its column has left it, on any line" {
+  (a, b) = each(
+    (`column gun is "chip"`, `column chip is "gun"`),
+    (`column bib is "status"`, `column status is "Result"`),
+    (`column bib is "Bib"`, ""),
+  )
+  expect complaint(race + each("{a} {open} {b}", "{b} {open} {a}")) == "accepted"
+}

@@ -42,6 +42,7 @@ fn read_field(path: Path, rules: Rules) -> Field {
     rules.race_day,
     rules.tested_columns(),
     rules.bounds,
+    rules.columns,
   ) catch Mistakes(mistakes) {
     fail Rejected { file: "{path}", mistakes }
   }

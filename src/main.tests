@@ -8,8 +8,12 @@ const open = "category \"Open\" for everyone places 2 clock gun\n"
 fn with_tool(scene: fn()) { scenarios.run(main, autostart: false, scene) }
 
 fn awards_for(rules: Str, rows: Str, more_headings: Str = "") -> CommandResult {
+  awards_from(rules, "{header}{more_headings}\n{rows}")
+}
+
+fn awards_from(rules: Str, file: Str) -> CommandResult {
   write_file("rules", race + rules)
-  write_file("results", "{header}{more_headings}\n{rows}")
+  write_file("results", file)
   run_command("rules results")
 }
 
@@ -474,6 +478,55 @@ test "a lesser prize doesn't keep a runner with no chip time off the list" with 
 
       No chip time, which may have cost a prize, with gun times
         35:05  #1  Al  Open
+      """)
+  })
+}
+
+test "a status column that the rules name has to be there" with scenarios {
+  rules = """
+    category "Open" for everyone places 1 clock gun
+    column status is "outcome"
+    """
+  file = """
+    bib,name,gender,born,gun,chip,status
+    1,Al,M,1990-01-01,35:00,34:58,
+    """
+  with_tool(() => {
+    expect awards_from(rules, file)
+      == rejected(`results:1: the first row has no heading for "outcome"`)
+  })
+}
+
+test "one heading can't give both times" with scenarios {
+  rules = """
+    category "Open" for everyone places 1 clock gun
+    column gun is "elapsed"
+    column chip is "elapsed"
+    """
+  with_tool(() => {
+    write_file("rules", race + rules)
+    expect run_command(each("rules", "rules missing"))
+      == rejected("rules:4: the heading \"elapsed\" is already used for `gun`")
+  })
+}
+
+test "a gender's spellings follow it to its heading, and leave the old one" with scenarios {
+  rules = """
+    category "A" for everyone where "sex" is "female" places 2 clock gun
+    category "B" for everyone where "gender" is "female" places 1 clock gun
+    column gender is "Sex"
+    """
+  rows = "1,Ann,F,,35:00,,W\n2,Bea,female,,36:00,,F"
+  with_tool(() => {
+    expect awards_for(rules, rows, more_headings: ",Sex") == printed("""
+      10K, 2027-05-16: 2 finishers
+
+      A: 2 places by gun time
+        1st  35:00  #1  Ann
+        2nd  36:00  #2  Bea
+
+      B: 1 place by gun time
+        1st  36:00  #2  Bea
       """)
   })
 }

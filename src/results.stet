@@ -2,13 +2,13 @@
 import csv
 import time { Date }
 import ./bounds { Bounds }
+import ./columns { Columns }
 import ./entries { Layout }
 import ./finishers { Field }
 import ./mistakes { Mistakes }
 import ./roster { Roster }
 import ./sheet
-
-const required_columns: List<Text> = ["bib", "name", "gender", "born", "gun", "chip"]
+import ./visible
 
 // Fails with every row that's wrong, since any of them might have been a winner's.
 pub fn read(
@@ -16,17 +16,23 @@ pub fn read(
   race_day: Date,
   detail_columns: [Text] = [],
   bounds: Bounds = Bounds {},
+  columns: Columns = Columns(),
 ) -> Field {
   claim if succeeds {
     every runner in result.finishers { bounds.allow(runner) }
   }
 
-  (strict, separator) = sheet.tidy(text, required_columns)
+  wanted = columns.needed.map(heading => visible.key(heading))
+  (strict, separator) = sheet.tidy(text, wanted)
   var reader = csv.reader(strict, separator)
-  headings = sheet.read_headings(edit reader, separator, required_columns)
-  check_columns(headings, reader.line, detail_columns)
+  headings = sheet.read_headings(edit reader, separator, wanted)
+  check_columns(
+    headings,
+    reader.line,
+    columns.needed + detail_columns.filter(key => not wanted.has(key)),
+  )
 
-  layout = Layout { headings, race_day, detail_columns, bounds }
+  layout = Layout { headings, columns, race_day, detail_columns, bounds }
   var roster = Roster()
   {
     while sheet.next_row(edit reader, separator) {
@@ -44,9 +50,8 @@ pub fn read(
   roster.field() else fail Mistakes { list: found }
 }
 
-fn check_columns(headings: [Text], line: Int, detail_columns: [Text]) {
-  missing =
-    Set.of(required_columns + detail_columns).keys().filter(column => not headings.has(column))
+fn check_columns(headings: [Text], line: Int, needed: [Text]) {
+  missing = needed.filter(heading => not headings.has(visible.key(heading)))
   if missing.is_empty() { return }
   fail mistakes.at(line, "the first row has no heading for {mistakes.quoted_list(missing)}")
 }

@@ -2,6 +2,7 @@
 import time { Date }
 import ./bounds { Bounds }
 import ./categories { Category, Condition }
+import ./columns { Columns }
 
 pub data Precedence { higher: Int, lower: Int, line: Int }
 
@@ -15,6 +16,7 @@ pub data Rules {
   precedences: List<Precedence> = [],
   one_awards: List<OneAward> = [],
   bounds: Bounds = Bounds {},
+  columns: Columns = Columns(),
 }
 
 // Every category's `where` clauses, in the order that they're written.

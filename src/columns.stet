@@ -1,0 +1,66 @@
+// What the rules say of the results file: what it gives, and under which headings.
+import ./mistakes
+import ./visible
+
+pub type Column = bib | name | gender | born | gun | chip | status
+
+// A `column` line, with its headings as they were written.
+pub data ColumnRule { column: Column, headings: List<Text>, line: Int }
+
+pub type Columns {
+  keys_by_column: [List<Text>; 7],
+  pub readonly needed: List<Text>,  // The headings that a file has to have, as they were written.
+}
+
+// With no rules, these are the standard columns.
+pub fn Columns.new(rules: [ColumnRule] = []) -> Columns {
+  var columns = Columns { keys_by_column: [[]; 7], needed: [] }
+  for column in Column.all {
+    headings = headings_of(column, rules)
+    columns.keys_by_column[Int(column)] = headings.map(heading => visible.key(heading))
+    if column != :status or is_mentioned(:status, rules) { columns.needed += headings }
+  }
+
+  columns
+}
+
+// The column's headings, as `visible.key`s.
+pub fn Columns.keys(self, column: Column) -> [Text] { @keys_by_column[Int(column)] }
+
+pub fn Columns.is_headed(self, column: Column, key: Str) -> Bool {
+  @keys(column).any(each => each == key)
+}
+
+fn is_mentioned(column: Column, rules: [ColumnRule]) -> Bool {
+  rules.any(rule => rule.column == column)
+}
+
+fn headings_of(column: Column, rules: [ColumnRule]) -> List<Text> {
+  if rules.first_where(each => each.column == column) is some(rule) { return rule.headings }
+  [column.name]
+}
+
+// Fails at the first rule that clashes with another, or with a standard heading. It takes all of
+// them to tell, since a later line may free a standard heading for an earlier one.
+pub fn check(rules: [ColumnRule]) {
+  var used = Map<Text, Column>()
+  for column in Column.all.filter(each => not is_mentioned(each, rules)) {
+    for heading in headings_of(column, rules) { used[visible.key(heading)] = column }
+  }
+
+  for i, rule in rules {
+    name = rule.column.name
+    if is_mentioned(rule.column, rules[..i]) {
+      fail mistakes.at(rule.line, "the rules already have a line about the column `{name}`")
+    }
+
+    for heading in rule.headings {
+      key = visible.key(heading)
+      if used.get(key) is some(other) {
+        fail mistakes.at(rule.line, "the heading \"{heading}\" is already used for `{other.name}`")
+      }
+
+      used[key] = rule.column
+    }
+  }
+}

@@ -1,0 +1,50 @@
+// These tests read results files through the lines that describe them.
+import ./finishers { Finisher }
+import ./language
+import ./results
+
+fn finishers(lines: Str, file: Str) -> List<Finisher> {
+  rules = language.parse(
+    `race "10K" on 2027-05-16 category "Open" for everyone places 1 clock gun ` + lines
+  )
+  results.read(file, rules.race_day, [], rules.bounds, rules.columns).finishers
+}
+
+fn names(lines: Str, file: Str) -> List<Text> { finishers(lines, file).map(runner => runner.name) }
+
+fn complaints(lines: Str, file: Str) -> List<Text> {
+  _ = finishers(lines, file) catch e { return e.list.map(each => "{each.line}: {each.message}") }
+  []
+}
+
+const header = "bib,name,gender,born,gun,chip"
+
+test "each column is read from its own heading, and no longer from the standard one" {
+  (column, separator) = (each(0..7), each(",", ";", "\t", "|"))
+  (standard, row) = ("{header},status", "7,Ann,F,1985-03-27,38:10,38:05,OK")
+  name = standard.split(',').list()[column]
+  file = "{standard.replace(name, "THEIR\u{a0} own")},{name}\n{row},DQ".replace(",", separator)
+  expect finishers("column {name} is \"Their Own\"", file) == finishers("", "{standard}\n{row}")
+}
+
+test "a missing heading is named as the rules spell it" {
+  expect complaints(`column bib is "Bib #" column gun is "Time"`, "bib;name;gender;born;time")
+    == [`1: the first row has no heading for "Bib #", "chip"`]
+}
+
+test "with no status column, only the bib and the name may be DQ, whatever their headings" {
+  lines = `column bib is "Nr" column name is "Runner"`
+  expect complaints(
+    lines,
+    "{header},Nr,Runner\n,,,,30:00,,DQ,DQ\n,DQ,,,30:00,,2,Bo\nDQ,,,,30:00,,3,Cy",
+  )
+    == [
+      `3: the column "name" says "DQ", so head it "status", or add a "status" column`,
+      `4: the column "bib" says "DQ", so head it "status", or add a "status" column`,
+    ]
+}
+
+test "a status under the heading that the rules give is a status" {
+  file = "{header},Result,Team\n1,Al,,,30:00,,DQ,\n2,Bo,,,31:00,,,DQ"
+  expect names(`column status is "Result"`, file) == ["Bo"]
+}
