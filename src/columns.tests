@@ -48,3 +48,22 @@ test "a status under the heading that the rules give is a status" {
   file = "{header},Result,Team\n1,Al,,,30:00,,DQ,\n2,Bo,,,31:00,,,DQ"
   expect names(`column status is "Result"`, file) == ["Bo"]
 }
+
+test "a heading may have any separator in it, or take two lines" {
+  (separator, inner) = (each(",", ";", "\t", "|"), each(",", ";", "\t", "|", "\n"))
+  file = "{header}\n7,Ann,,,30:00,".replace(",", separator).replace("name", "\"Last{inner}First\"")
+  expect names("column name is \"Last{inner.replace("\n", " ")}First\"", file) == ["Ann"]
+}
+
+test "such a heading doesn't let stray quotes join the headings to a row" {
+  (separator, inner) = (each(",", ";", "\t", "|"), each(",", ";", "\t", "|", "\n"))
+  joined = """
+    {header},"city
+    1,Ann",F,,30:00,,Easton
+    2,Bea,F,,31:00,,"Easton
+    3,Cat",F,,29:00,,Easton
+    """
+  file = joined.replace(",", separator).replace("name", "\"Last{inner}First\"")
+  expect complaints("column name is \"Last{inner.replace("\n", " ")}First\"", file)
+    == ["1: a quote in the headings isn't closed until a line that looks like a runner's row"]
+}

@@ -90,11 +90,29 @@ fn has_swallowed_a_row(cells: [Text], separator: csv.Separator) -> Bool {
 // The headings set the width, so there a join may have any. What gives it away is that their first
 // line would do by itself, and a later one is just as wide.
 fn runs_into_a_row(headings: [Text], separator: csv.Separator, wanted: [Text]) -> Bool {
-  text = headings.join("{Char(separator)}")
-  (line, some(rest)) = text.cut('\n') else return false
-  first = line.split(separator).map(heading => visible.key(heading))
-  wanted.all(heading => first.has(heading))
-    and rest.split('\n').any(later => later.split(separator).count() == first.size)
+  lines = unquoted_lines(headings, separator, wanted)
+  wanted.all(heading => lines[0].has(heading))
+    and lines[1..].any(later => later.size == lines[0].size)
+}
+
+// The keys that each line of the headings would have with no quotes. A wanted heading keeps its
+// quotes if it may need them, for a separator or for a line break between its words.
+fn unquoted_lines(headings: [Text], separator: csv.Separator, wanted: [Text]) -> List<List<Text>> {
+  var lines = List<List<Text>>(), line = List<Text>()
+  for heading in headings {
+    key = visible.key(heading)
+    if wanted.has(key) and (key.has(separator) or key.has(' ')) {
+      line.push(key)
+      continue
+    }
+
+    for i, piece in heading.split('\n').list() {
+      if i > 0 { lines.push(replace(edit line, [])) }
+      line += piece.split(separator).map(cell => visible.key(cell))
+    }
+  }
+
+  lines + [line]
 }
 
 fn has_several_lines(cells: [Text]) -> Bool {
