@@ -67,3 +67,21 @@ test "such a heading doesn't let stray quotes join the headings to a row" {
   expect complaints("column name is \"Last{inner.replace("\n", " ")}First\"", file)
     == ["1: a quote in the headings isn't closed until a line that looks like a runner's row"]
 }
+
+test "a name's parts are joined in the order written, without the blank ones" {
+  file = """
+    bib,gender,born,gun,chip,last,first,middle
+    1,,,30:00,, Lee , Ann ,Mary  Jo
+    2,,,30:00,,Fox,Bo,{each("", " ", "\u{200b}")}
+    3,,,30:00,,Ng\u{200d},,
+    4,,,30:00,,DNF,DQ,DNS
+    5,,,30:00,,,,
+    """
+  expect names(`column name is "First", "Middle", "Last"`, file)
+    == ["Ann Mary  Jo Lee", "Bo Fox", "Ng\u{200d}", "DQ DNS DNF", ""]
+}
+
+test "a file needs every part of the name" {
+  expect complaints(`column name is "Name", "Surname"`, header)
+    == [`1: the first row has no heading for "Surname"`]
+}

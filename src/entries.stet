@@ -87,7 +87,7 @@ spec fn says_no_finish(row: Row) -> Bool {
   any column in [Column.status, :gun, :chip] { is_no_finish_word(cell(row, column)) }
 }
 
-// If no column is headed as the status, it could be any but the bib and the name.
+// If no column is headed as the status, it could be any but the bib and the name's parts.
 spec fn has_misplaced_status(row: Row) -> Bool {
   not (any heading in row.headings { row.columns.keys(:status).has(heading) })
     and any i, heading in row.headings {
@@ -152,8 +152,7 @@ fn read_runner(row: Row, bib: Str, layout: Layout) -> Entry {
 
   :finished(Finisher {
     bib,
-    // An invisible character, such as a joiner, can change how the end of a name is drawn.
-    name: unicode.trim(untrimmed_cell(row, row.columns.keys(:name)[0])),
+    name: read_name(row),
     gender: read_gender(cell(row, :gender)),
     age: age_from_birth_date(cell(row, :born), layout.race_day, layout.bounds),
     gun,
@@ -184,6 +183,14 @@ fn check_for_misplaced_status(row: Row) {
 // This is asked of nearly every cell, and the size spares most of them a copy.
 fn means_no_finish(text: Str) -> Bool {
   text.size <= 3 and text.lower_ascii() is "dnf" | "dns" | "dq" | "dsq"
+}
+
+// An invisible character, such as a joiner, can change how the end of a name is drawn, so it's
+// kept.
+fn read_name(row: Row) -> Text {
+  parts = row.columns.keys(:name).map(key => unicode.trim(untrimmed_cell(row, key)))
+  if parts is [whole] { return whole }
+  parts.filter(each => not visible.trim(each).is_empty()).join(" ")
 }
 
 fn read_time(what: Str, text: Str, bounds: Bounds) -> RaceTime {

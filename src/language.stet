@@ -178,11 +178,20 @@ fn parse_one_award(edit tokens: Tokens, line: Int) -> OneAwardDraft {
   OneAwardDraft { mentions, line }
 }
 
-// gun is "Gun Time"
+// name is "First Name", "Last Name"
 fn parse_column_rule(edit tokens: Tokens, line: Int) -> ColumnRule {
   column = parse_column(edit tokens, Column.all)
   tokens.expect_words("is")
-  ColumnRule { column, headings: [tokens.quoted("a column's heading")], line }
+  var headings: List<Text> = [tokens.quoted("a column's heading")]
+  while tokens.eat_symbol(",") {
+    if column != :name {
+      fail mistakes.at(line, "only `name` may have several headings")
+    }
+
+    headings.push(tokens.quoted("a column's heading"))
+  }
+
+  ColumnRule { column, headings, line }
 }
 
 fn parse_column(edit tokens: Tokens, choices: [Column]) -> Column {

@@ -255,6 +255,8 @@ test "a mistake in a line about a column is named" {
       "column chip is \"net time\"\ncolumn gun is \"Net  Time\"",
       "4: the heading \"Net  Time\" is already used for `chip`",
     ),
+    (`column gun is "A", "B"`, "3: only `name` may have several headings"),
+    (`column name is "A", "B", "A"`, "3: the heading \"A\" is already used for `name`"),
     (`column gun is "Chip"`, "3: the heading \"Chip\" is already used for `chip`"),
     (`column gun is "status"`, "3: the heading \"status\" is already used for `status`"),
   )
