@@ -2,19 +2,19 @@
 import ./mistakes
 import ./visible
 
-pub type Column = bib | name | gender | born | gun | chip | status
+pub type Column = bib | name | gender | born | age | gun | chip | status
 
 // A `column` line, with its headings as they were written.
 pub data ColumnRule { column: Column, headings: List<Text>, line: Int }
 
 pub type Columns {
-  keys_by_column: [List<Text>; 7],
+  keys_by_column: [List<Text>; 8],
   pub readonly needed: List<Text>,  // The headings that a file has to have, as they were written.
 }
 
 // With no rules, these are the standard columns.
 pub fn Columns.new(rules: [ColumnRule] = []) -> Columns {
-  var columns = Columns { keys_by_column: [[]; 7], needed: [] }
+  var columns = Columns { keys_by_column: [[]; 8], needed: [] }
   for column in Column.all {
     headings = headings_of(column, rules)
     columns.keys_by_column[Int(column)] = headings.map(heading => visible.key(heading))
@@ -24,8 +24,10 @@ pub fn Columns.new(rules: [ColumnRule] = []) -> Columns {
   columns
 }
 
-// The column's headings, as `visible.key`s.
+// The column's headings, as `visible.key`s. It has none if the file doesn't give it.
 pub fn Columns.keys(self, column: Column) -> [Text] { @keys_by_column[Int(column)] }
+
+pub fn Columns.has(self, column: Column) -> Bool { not @keys(column).is_empty() }
 
 pub fn Columns.is_headed(self, column: Column, key: Str) -> Bool {
   @keys(column).any(each => each == key)
@@ -37,6 +39,7 @@ fn is_mentioned(column: Column, rules: [ColumnRule]) -> Bool {
 
 fn headings_of(column: Column, rules: [ColumnRule]) -> List<Text> {
   if rules.first_where(each => each.column == column) is some(rule) { return rule.headings }
+  if column is :age or (column is :born and is_mentioned(:age, rules)) { return [] }
   [column.name]
 }
 
@@ -52,6 +55,10 @@ pub fn check(rules: [ColumnRule]) {
     name = rule.column.name
     if is_mentioned(rule.column, rules[..i]) {
       fail mistakes.at(rule.line, "the rules already have a line about the column `{name}`")
+    }
+
+    if is_mentioned(:age, rules[..i + 1]) and is_mentioned(:born, rules[..i + 1]) {
+      fail mistakes.at(rule.line, "the rules can't have both `column age` and `column born`")
     }
 
     for heading in rule.headings {

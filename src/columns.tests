@@ -85,3 +85,30 @@ test "a file needs every part of the name" {
   expect complaints(`column name is "Name", "Surname"`, header)
     == [`1: the first row has no heading for "Surname"`]
 }
+
+const by_years = `column age is "Years"`
+
+fn aged(cell: Str) -> Text { "bib,name,gender,gun,chip,years\n7,Ann,F,30:00,,{cell}" }
+
+test "an age has up to three digits, and zero is blank" {
+  (cell, age) = each(("1", 1), (" 40 ", 40), ("040", 40), ("999", 999))
+  expect finishers(by_years, aged(cell))[0].age == age
+  expect finishers(by_years, aged(each("", "0", "00", "000")))[0].age is none
+}
+
+test "any other age rejects a finisher's row, and nobody else's" {
+  cell = each("1000", "0040", "0000", "-1", "+4", "40.0", "4 0", "40-49", "٤", "1985-03-27")
+  expect complaints(by_years, aged(cell) + "\n8,Bea,F,DNF,,{cell}")
+    == ["2: the age is \"{cell}\", but should be one to three digits, or blank"]
+}
+
+test "a DQ for an age may be a status under the wrong heading" {
+  expect complaints(by_years, aged("DQ"))
+    == [`2: the age column "years" says "DQ", so head it "status", or add a "status" column`]
+}
+
+test "a file's age or its birth date is read, and never both" {
+  expect finishers(`column age is "Age"`, "{header},age\n7,Ann,F,?,30:00,,30")[0].age == 30
+  expect finishers("", "{header},age\n7,Ann,F,1985-03-27,30:00,,?")[0].age == 42
+  expect finishers("", "{header},age\n7,Ann,F,,30:00,,30")[0].age is none
+}

@@ -101,6 +101,12 @@ spec fn has_misplaced_status(row: Row) -> Bool {
 spec fn is_no_finish_word(text: Str) -> Bool { ["dnf", "dns", "dq", "dsq"].has(text.lower_ascii()) }
 
 spec fn gives_age(row: Row, age: Int?, race_day: Date) -> Bool {
+  if row.columns.has(:age) {
+    text = cell(row, :age)
+    stated = age else return text is "" | "0" | "00" | "000"
+    return stated > 0 and text.size <= 3 and text.parse_digits(10) == stated
+  }
+
   years = age else return cell(row, :born).is_empty()
   born = Date.parse(cell(row, :born)) else return false
   born <= race_day
@@ -113,8 +119,10 @@ spec fn has_turned(age: Int, born: Date, day: Date) -> Bool {
   (born.year + age, born.month, born.day) <= (day.year, day.month, day.day)
 }
 
+// A column that the file doesn't give reads as blank.
 fn cell(row: Row, column: Column) -> Str {
-  visible.trim(untrimmed_cell(row, row.columns.keys(column)[0]))
+  key = row.columns.keys(column).first() else return ""
+  visible.trim(untrimmed_cell(row, key))
 }
 
 // A column that the file may leave out reads as blank.
@@ -154,7 +162,11 @@ fn read_runner(row: Row, bib: Str, layout: Layout) -> Entry {
     bib,
     name: read_name(row),
     gender: read_gender(cell(row, :gender)),
-    age: age_from_birth_date(cell(row, :born), layout.race_day, layout.bounds),
+    age: if row.columns.has(:age) {
+      read_age(cell(row, :age), layout.bounds)
+    } else {
+      age_from_birth_date(cell(row, :born), layout.race_day, layout.bounds)
+    },
     gun,
     chip,
     details: Map.of(
@@ -173,7 +185,8 @@ fn check_for_misplaced_status(row: Row) {
     if row.columns.is_headed(:bib, heading) or row.columns.is_headed(:name, heading) { continue }
     text = visible.trim(row.cells[i])
     if not means_no_finish(text) { continue }
-    column = if heading.is_empty() { "column {i + 1}" } else { "the column \"{heading}\"" }
+    kind = if row.columns.is_headed(:age, heading) { "age column" } else { "column" }
+    column = if heading.is_empty() { "column {i + 1}" } else { "the {kind} \"{heading}\"" }
     fail BadRow {
       message: "{column} says \"{text}\", so head it \"status\", or add a \"status\" column",
     }
@@ -185,8 +198,7 @@ fn means_no_finish(text: Str) -> Bool {
   text.size <= 3 and text.lower_ascii() is "dnf" | "dns" | "dq" | "dsq"
 }
 
-// An invisible character, such as a joiner, can change how the end of a name is drawn, so it's
-// kept.
+// Invisible characters are kept, since a joiner can change how the end of a name is drawn.
 fn read_name(row: Row) -> Text {
   parts = row.columns.keys(:name).map(key => unicode.trim(untrimmed_cell(row, key)))
   if parts is [whole] { return whole }
@@ -209,6 +221,18 @@ fn read_gender(text: Str) -> Gender? {
   if text.is_empty() { return none }
   gender = parse_gender(text) else fail bad_cell("gender", text, "F, M, X or blank")
   gender
+}
+
+fn read_age(text: Str, bounds: Bounds) -> Int? {
+  if text.is_empty() { return none }
+  digits = if text.size <= 3 { text.parse_digits(10) } else { none }
+  age = digits else fail bad_cell("age", text, "one to three digits, or blank")
+  if age == 0 { return none }  // Timers write this for an age that they don't know.
+  if bounds.oldest_age is some(oldest) and age > oldest {
+    fail BadRow { message: "the age {age} is above the rules' oldest age, {oldest}" }
+  }
+
+  age
 }
 
 fn age_from_birth_date(text: Str, race_day: Date, bounds: Bounds) -> Int? {

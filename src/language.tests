@@ -243,7 +243,7 @@ test "a mistake in a line about a column is named" {
   (lines, expected) = each(
     (
       `column club is "Team"`,
-      "3: expected one of `bib`, `name`, `gender`, `born`, `gun`, `chip`, `status`, but found `club`",
+      "3: expected one of `bib`, `name`, `gender`, `born`, `age`, `gun`, `chip`, `status`, but found `club`",
     ),
     (`column bib "Nr"`, "3: expected `is`, but found `\"Nr\"`"),
     (`column bib is " "`, "3: a column's heading can't be blank"),
@@ -257,6 +257,14 @@ test "a mistake in a line about a column is named" {
     ),
     (`column gun is "A", "B"`, "3: only `name` may have several headings"),
     (`column name is "A", "B", "A"`, "3: the heading \"A\" is already used for `name`"),
+    (
+      "column age is \"A\"\ncolumn born is \"B\"",
+      "4: the rules can't have both `column age` and `column born`",
+    ),
+    (
+      "column born is \"B\"\ncolumn age is \"A\"",
+      "4: the rules can't have both `column age` and `column born`",
+    ),
     (`column gun is "Chip"`, "3: the heading \"Chip\" is already used for `chip`"),
     (`column gun is "status"`, "3: the heading \"status\" is already used for `status`"),
   )
@@ -267,7 +275,9 @@ test "a standard heading is free once its column has left it, on any line" {
   (a, b) = each(
     (`column gun is "chip"`, `column chip is "gun"`),
     (`column bib is "status"`, `column status is "Result"`),
+    (`column bib is "born"`, `column age is "Age"`),
     (`column bib is "Bib"`, ""),
+    (`column born is "age"`, ""),
   )
   expect complaint(race + each("{a} {open} {b}", "{b} {open} {a}")) == "accepted"
 }

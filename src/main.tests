@@ -530,3 +530,30 @@ test "a gender's spellings follow it to its heading, and leave the old one" with
       """)
   })
 }
+
+test "the oldest age applies to a column of ages" with scenarios {
+  rules = """
+    category "Open" for everyone places 1 clock gun
+    column age is "Age"
+    oldest age 100
+    """
+  file = """
+    bib,name,gender,Age,gun,chip
+    1,Al,M,100,35:00,34:58
+    2,Bo,M,127,36:00,35:58
+    """
+  with_tool(() => {
+    expect awards_from(rules, file)
+      == rejected("results:3: the age 127 is above the rules' oldest age, 100")
+  })
+}
+
+test "a blank age is listed as an age" with scenarios {
+  rules = `category "Masters" for men aged 40+ places 1 clock gun column age is "Age"`
+  with_tool(() => {
+    shown = awards_for(rules, "1,Al,M,,35:00,,0\n2,Bo,,,36:00,,", more_headings: ",age").stdout
+    expect shown.ends_with(
+      "gun times\n  35:00  #1  Al  no age\n  36:00  #2  Bo  no gender or age\n"
+    )
+  })
+}

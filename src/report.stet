@@ -195,11 +195,12 @@ fn show_left_out(rules: Rules, field: Field) -> Text {
     rules.categories.any(category => category.eligibility.refuses_for_a_blank(runner))
   })
 
+  age = if rules.columns.has(:age) { "age" } else { "birth date" }
   notes = left_out.map(runner => {
     blank: Text = match (runner.gender, runner.age) {
-      (none, none) => "no gender or birth date"
+      (none, none) => "no gender or {age}"
       (none, _) => "no gender"
-      else => "no birth date"
+      else => "no {age}"
     }
 
     (runner, blank)
