@@ -1,4 +1,5 @@
 // What the rules say of the results file: what it gives, and under which headings.
+import ./dates { DateOrder }
 import ./mistakes
 import ./visible
 
@@ -10,11 +11,12 @@ pub data ColumnRule { column: Column, headings: List<Text>, line: Int }
 pub type Columns {
   keys_by_column: [List<Text>; 8],
   pub readonly needed: List<Text>,  // The headings that a file has to have, as they were written.
+  pub readonly date_order: DateOrder?,
 }
 
 // With no rules, these are the standard columns.
-pub fn Columns.new(rules: [ColumnRule] = []) -> Columns {
-  var columns = Columns { keys_by_column: [[]; 8], needed: [] }
+pub fn Columns.new(rules: [ColumnRule] = [], date_order: DateOrder? = none) -> Columns {
+  var columns = Columns { keys_by_column: [[]; 8], needed: [], date_order }
   for column in Column.all {
     headings = headings_of(column, rules)
     columns.keys_by_column[Int(column)] = headings.map(heading => visible.key(heading))

@@ -112,3 +112,12 @@ test "a file's age or its birth date is read, and never both" {
   expect finishers("", "{header},age\n7,Ann,F,1985-03-27,30:00,,?")[0].age == 42
   expect finishers("", "{header},age\n7,Ann,F,,30:00,,30")[0].age is none
 }
+
+test "a birth date with its year last is checked as any other is" {
+  file = "{header}\n1,A,,3/27/85,30:00,\n2,B,,5/17/2027,30:00,\n3,C,,5/16/1926,30:00,"
+  expect complaints("dates month first oldest age 100", file) == [
+    `2: the birth date is "3/27/85", but should be a date such as 1985-03-27 or 3/27/1985`,
+    "3: the birth date 2027-05-17 is after race day",
+    "4: the birth date 1926-05-16 gives an age of 101, above the rules' oldest age, 100",
+  ]
+}

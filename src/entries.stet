@@ -3,6 +3,7 @@ import time { Date }
 import unicode
 import ./bounds { Bounds }
 import ./columns { Column, Columns }
+import ./dates
 import ./finishers { Finisher, Gender, age_on, detail_key, parse_gender }
 import ./race_time { RaceTime }
 import ./visible
@@ -108,7 +109,7 @@ spec fn gives_age(row: Row, age: Int?, race_day: Date) -> Bool {
   }
 
   years = age else return cell(row, :born).is_empty()
-  born = Date.parse(cell(row, :born)) else return false
+  born = dates.parse(cell(row, :born), row.columns.date_order) else return false
   born <= race_day
     and has_turned(years, born, race_day)
     and not has_turned(years + 1, born, race_day)
@@ -165,7 +166,7 @@ fn read_runner(row: Row, bib: Str, layout: Layout) -> Entry {
     age: if row.columns.has(:age) {
       read_age(cell(row, :age), layout.bounds)
     } else {
-      age_from_birth_date(cell(row, :born), layout.race_day, layout.bounds)
+      age_from_birth_date(cell(row, :born), layout)
     },
     gun,
     chip,
@@ -235,15 +236,20 @@ fn read_age(text: Str, bounds: Bounds) -> Int? {
   age
 }
 
-fn age_from_birth_date(text: Str, race_day: Date, bounds: Bounds) -> Int? {
+fn age_from_birth_date(text: Str, layout: Layout) -> Int? {
   if text.is_empty() { return none }
-  born = Date.parse(text) else fail bad_cell("birth date", text, "a date such as 1985-03-27")
-  if born > race_day {
+  date_order = layout.columns.date_order
+  born = dates.parse(text, date_order) else {
+    other = if date_order is some(order) { " or {order.example}" } else { "" }
+    fail bad_cell("birth date", text, "a date such as 1985-03-27{other}")
+  }
+
+  if born > layout.race_day {
     fail BadRow { message: "the birth date {born} is after race day" }
   }
 
-  age = age_on(race_day, born)
-  if bounds.oldest_age is some(oldest) and age > oldest {
+  age = age_on(layout.race_day, born)
+  if layout.bounds.oldest_age is some(oldest) and age > oldest {
     fail BadRow {
       message: "the birth date {born} gives an age of {age}, above the rules' oldest age, {oldest}",
     }

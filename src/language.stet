@@ -2,6 +2,7 @@
 import ./bounds { Bounds }
 import ./categories { Ages, Category, Condition, Eligibility, Places, Quoted }
 import ./columns { Column, ColumnRule, Columns }
+import ./dates { DateOrder }
 import ./finishers { Gender, RaceClock, detail_key }
 import ./mistakes
 import ./rules { OneAward, Precedence, Rules }
@@ -30,6 +31,7 @@ pub fn parse(source: Str) -> Rules {
   race_day = tokens.date()
 
   var draft = Draft {}, bounds = Bounds {}, column_rules = List<ColumnRule>()
+  var date_order: DateOrder? = none
   while not tokens.is_at_end() {
     line = tokens.line
     if tokens.eat("category") {
@@ -45,6 +47,9 @@ pub fn parse(source: Str) -> Rules {
       draft.one_awards.push(parse_one_award(edit tokens, line))
     } else if tokens.eat("column") {
       column_rules.push(parse_column_rule(edit tokens, line))
+    } else if tokens.eat("dates") {
+      if date_order is not none { fail given_twice("dates", line) }
+      date_order = parse_date_order(edit tokens)
     } else if tokens.eat("fastest") {
       tokens.expect_words("time")
       if bounds.fastest_time is not none { fail given_twice("fastest time", line) }
@@ -55,14 +60,14 @@ pub fn parse(source: Str) -> Rules {
       bounds.oldest_age = tokens.number("an age such as 100")
     } else {
       fail tokens.expected(
-        "`category`, `precedence`, `one award among`, `column`, `fastest time` or `oldest age`"
+        "`category`, `precedence`, `one award among`, `column`, `dates`, `fastest time` or `oldest age`"
       )
     }
   }
 
   if draft.categories.is_empty() { fail tokens.expected("`category`") }
   columns.check(column_rules)
-  described = Columns(column_rules)
+  described = Columns(column_rules, date_order)
   draft.key_values(described)
   precedences = draft.precedences()
   one_awards = draft.one_awards.map(rule => draft.resolve_one_award(rule))
@@ -83,7 +88,7 @@ fn given_twice(keywords: Str, line: Int) -> mistakes.Mistakes {
 
 fn is_at_statement(tokens: Tokens) -> Bool {
   tokens.is_at_end()
-    or ["category", "precedence", "one", "column", "fastest", "oldest"].any(
+    or ["category", "precedence", "one", "column", "dates", "fastest", "oldest"].any(
       word => tokens.is_at(word)
     )
 }
@@ -200,6 +205,13 @@ fn parse_column(edit tokens: Tokens, choices: [Column]) -> Column {
   }
 
   fail tokens.expected("one of " + choices.map(column => "`{column.name}`").join(", "))
+}
+
+fn parse_date_order(edit tokens: Tokens) -> DateOrder {
+  is_month_first = tokens.eat("month")
+  if not is_month_first and not tokens.eat("day") { fail tokens.expected("`month` or `day`") }
+  tokens.expect_words("first")
+  if is_month_first { :month_first } else { :day_first }
 }
 
 // A category's clauses may come in any order.

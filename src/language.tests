@@ -281,3 +281,17 @@ test "a standard heading is free once its column has left it, on any line" {
   )
   expect complaint(race + each("{a} {open} {b}", "{b} {open} {a}")) == "accepted"
 }
+
+test "dates have the month or the day first, and that's only said once" {
+  expect parse("{race}dates month first {open}").columns.date_order == :month_first
+  expect parse("{race}{open}dates day first").columns.date_order == :day_first
+  expect complaint("{race}dates year first") == "2: expected `month` or `day`, but found `year`"
+  expect complaint("{race}dates day {open}") == "2: expected `first`, but found `category`"
+  expect complaint("{race}dates day first\n{open}dates {each("day", "month")} first")
+    == "4: the rules already have `dates`"
+}
+
+test "the race's own date has only one form" {
+  expect complaint("race \"10K\" on 05-16-2027 dates month first {open}")
+    == "1: expected a date such as 2027-05-16, but found `05-16-2027`"
+}

@@ -557,3 +557,38 @@ test "a blank age is listed as an age" with scenarios {
     )
   })
 }
+
+test "a timer's file is read with its own headings, names and dates" with scenarios {
+  rules = """
+    column bib is "Bib #"
+    column name is "First Name", "Last Name"
+    column gender is "Sex"
+    column born is "DOB"
+    column gun is "Gun Time"
+    column chip is "net time"
+    dates month first
+    category "Overall" for women places 1 clock gun
+    category "Masters" for women aged 40+ places 1 clock chip
+    precedence "Overall" over "Masters"
+    one award among "Overall", "Masters"
+    """
+  file = """
+    Place,Bib #,Last Name,First Name,Sex,DOB,Gun Time,Net Time
+    1,11,Reyes,Marta,F,9/30/1985,36:15,36:13
+    2,12,Hale,Tess,F,6/5/1987,37:00,36:50
+    3,13,Park,June,F,05-16-1987,38:20,38:11
+    4,14,Dunn,Carol,F,1980-07-19,41:02,40:20
+    """
+  with_tool(() => {
+    expect awards_from(rules, file) == printed("""
+      10K, 2027-05-16: 4 finishers
+
+      Overall: 1 place by gun time
+        1st  36:15  #11  Marta Reyes
+
+      Masters: 1 place by chip time
+          -  36:13  #11  Marta Reyes  gives up 1st to keep 1st in Overall (one award, line 12)
+        1st  38:11  #13  June Park    passed down: moves up from 2nd
+      """)
+  })
+}
