@@ -1,4 +1,5 @@
 // An award category: who is eligible for it, and how they're compared.
+import ./columns { Columns }
 import ./finishers { Finisher, Gender, RaceClock }
 
 pub type Places = Int where it >= 1
@@ -46,6 +47,31 @@ pub fn Category.mark(self, runner: Finisher) -> Mark {
   (runner.time_on(@clock), if @tie_clock is some(clock) { runner.time_on(clock) } else { 0 })
 }
 
+// Names something that this category is decided by, and that the file doesn't give.
+pub fn Category.unmet_need(self, columns: Columns) -> Text? {
+  claim (result is none) == @can_be_decided_from(columns)
+
+  if @eligibility.gender is not none and not columns.has(:gender) { return "a gender" }
+  if @eligibility.ages is not none and not columns.has(:born) and not columns.has(:age) {
+    return "a birth date or an age"
+  }
+
+  for clock in RaceClock.all {
+    if (@clock == clock or @tie_clock == clock) and not columns.has(clock.column) {
+      return "a {clock.name} time"
+    }
+  }
+
+  none
+}
+
+pub spec fn Category.can_be_decided_from(self, columns: Columns) -> Bool {
+  (columns.has(:gender) or @eligibility.gender is none)
+    and (columns.has(:born) or columns.has(:age) or @eligibility.ages is none)
+    and (columns.has(:gun) or (@clock != :gun and @tie_clock != :gun))
+    and (columns.has(:chip) or (@clock != :chip and @tie_clock != :chip))
+}
+
 pub fn Ages.has(self, age: Int) -> Bool {
   @youngest <= age and (@oldest is not some(oldest) or age <= oldest)
 }
@@ -87,14 +113,16 @@ pub fn Eligibility.admits(self, runner: Finisher) -> Bool {
 
 // Whether all that keeps this runner out is a gender or an age that was left blank.
 pub fn Eligibility.refuses_for_a_blank(self, runner: Finisher) -> Bool {
-  if runner.gender is not none and runner.age is not none { return false }
+  asks_for_a_blank =
+    (@gender is not none and runner.gender is none) or (@ages is not none and runner.age is none)
+  if not asks_for_a_blank { return false }
   answerable = Eligibility {
     ..self,
     gender: if runner.gender is none { none } else { @gender },
     ages: if runner.age is none { none } else { @ages },
   }
 
-  answerable.admits(runner) and not @admits(runner)
+  answerable.admits(runner)
 }
 
 // Whether one runner could be eligible for both.

@@ -5,7 +5,7 @@ import ./visible
 
 pub type Column = bib | name | gender | born | age | gun | chip | status
 
-// A `column` line, with its headings as they were written.
+// A `column` line, with its headings as they were written, or a `no column` line, with none.
 pub data ColumnRule { column: Column, headings: List<Text>, line: Int }
 
 pub type Columns {
@@ -39,9 +39,13 @@ fn is_mentioned(column: Column, rules: [ColumnRule]) -> Bool {
   rules.any(rule => rule.column == column)
 }
 
+fn is_given(column: Column, rules: [ColumnRule]) -> Bool {
+  rules.any(rule => rule.column == column and not rule.headings.is_empty())
+}
+
 fn headings_of(column: Column, rules: [ColumnRule]) -> List<Text> {
   if rules.first_where(each => each.column == column) is some(rule) { return rule.headings }
-  if column is :age or (column is :born and is_mentioned(:age, rules)) { return [] }
+  if column is :age or (column is :born and is_given(:age, rules)) { return [] }
   [column.name]
 }
 
@@ -59,7 +63,7 @@ pub fn check(rules: [ColumnRule]) {
       fail mistakes.at(rule.line, "the rules already have a line about the column `{name}`")
     }
 
-    if is_mentioned(:age, rules[..i + 1]) and is_mentioned(:born, rules[..i + 1]) {
+    if is_given(:age, rules[..i + 1]) and is_given(:born, rules[..i + 1]) {
       fail mistakes.at(rule.line, "the rules can't have both `column age` and `column born`")
     }
 

@@ -121,3 +121,18 @@ test "a birth date with its year last is checked as any other is" {
     "4: the birth date 1926-05-16 gives an age of 101, above the rules' oldest age, 100",
   ]
 }
+
+test "a column that the file doesn't give isn't needed, or read if it's there" {
+  file = each(
+    "bib,name,gun\n7,Ann,0:01",
+    "{header}\n7,Ann,?,?,0:01,?",
+    "{header},status\n7,Ann,F,1985-03-27,0:01,DNF,",
+  )
+  expect finishers("no column gender no column born no column chip", file)
+    == [Finisher { bib: "7", name: "Ann", gender: none, age: none, gun: 1000, chip: none }]
+}
+
+test "with no status column, a DNF in a column that isn't read still keeps a runner from winning" {
+  expect complaints("no column chip", "{header}\n7,Ann,,,30:00,DNF")
+    == [`2: the column "chip" says "DNF", so head it "status", or add a "status" column`]
+}

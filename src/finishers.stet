@@ -1,11 +1,15 @@
 // The people who finished the race.
 import time { Date }
-import ./columns { Columns }
+import ./columns { Column, Columns }
 import ./race_time { RaceTime }
 import ./visible
 
 pub type Gender = woman | man | nonbinary
-pub type RaceClock = gun | chip
+
+pub table RaceClock | column: Column {
+  gun               | :gun
+  chip              | :chip
+}
 
 pub data Finisher {
   bib: Text,

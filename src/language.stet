@@ -47,6 +47,10 @@ pub fn parse(source: Str) -> Rules {
       draft.one_awards.push(parse_one_award(edit tokens, line))
     } else if tokens.eat("column") {
       column_rules.push(parse_column_rule(edit tokens, line))
+    } else if tokens.eat("no") {
+      tokens.expect_words("column")
+      column = parse_column(edit tokens, [:gender, :born, :chip])
+      column_rules.push(ColumnRule { column, headings: [], line })
     } else if tokens.eat("dates") {
       if date_order is not none { fail given_twice("dates", line) }
       date_order = parse_date_order(edit tokens)
@@ -60,7 +64,8 @@ pub fn parse(source: Str) -> Rules {
       bounds.oldest_age = tokens.number("an age such as 100")
     } else {
       fail tokens.expected(
-        "`category`, `precedence`, `one award among`, `column`, `dates`, `fastest time` or `oldest age`"
+        "`category`, `precedence`, `one award among`, `column`, `no column`, `dates`, "
+          + "`fastest time` or `oldest age`"
       )
     }
   }
@@ -88,7 +93,7 @@ fn given_twice(keywords: Str, line: Int) -> mistakes.Mistakes {
 
 fn is_at_statement(tokens: Tokens) -> Bool {
   tokens.is_at_end()
-    or ["category", "precedence", "one", "column", "dates", "fastest", "oldest"].any(
+    or ["category", "precedence", "one", "column", "no", "dates", "fastest", "oldest"].any(
       word => tokens.is_at(word)
     )
 }

@@ -265,6 +265,12 @@ test "a mistake in a line about a column is named" {
       "column born is \"B\"\ncolumn age is \"A\"",
       "4: the rules can't have both `column age` and `column born`",
     ),
+    ("no column age", "3: expected one of `gender`, `born`, `chip`, but found `age`"),
+    ("no column born\nno column born", "4: the rules already have a line about the column `born`"),
+    (
+      "no column chip\ncolumn chip is \"Net\"",
+      "4: the rules already have a line about the column `chip`",
+    ),
     (`column gun is "Chip"`, "3: the heading \"Chip\" is already used for `chip`"),
     (`column gun is "status"`, "3: the heading \"status\" is already used for `status`"),
   )
@@ -276,6 +282,8 @@ test "a standard heading is free once its column has left it, on any line" {
     (`column gun is "chip"`, `column chip is "gun"`),
     (`column bib is "status"`, `column status is "Result"`),
     (`column bib is "born"`, `column age is "Age"`),
+    (`column gun is "chip"`, "no column chip"),
+    (`column age is "born"`, "no column born"),
     (`column bib is "Bib"`, ""),
     (`column born is "age"`, ""),
   )

@@ -592,3 +592,70 @@ test "a timer's file is read with its own headings, names and dates" with scenar
       """)
   })
 }
+
+test "a column that's merely headed as the status is an ordinary one" with scenarios {
+  rules = """
+    category "Members" for everyone places 2 clock gun
+      where "Status" is "member"
+      where "Sex" is "female"
+    column status is "Result"
+    column gender is "Sex"
+    column name is "First", "Middle", "Last"
+    no column born
+    no column chip
+    """
+  file = """
+    Bib,First,Middle,Last,Sex,Status,Gun,Result
+    1,Ada,,Okafor,F,Member,35:00,DQ
+    2,Bea,,Lund,W,Member,36:00,
+    3,Cat,,Ross,F,Guest,37:00,OK
+    4,Dan,,Moss,M,Member,38:00,
+    5,Eve,DQ,Ng,F,Member,39:00,
+    """
+  with_tool(() => {
+    expect awards_from(rules, file) == printed("""
+      10K, 2027-05-16: 4 finishers
+
+      Members: 2 places by gun time
+        1st  36:00  #2  Bea Lund
+        2nd  39:00  #5  Eve DQ Ng
+      """)
+  })
+}
+
+test "a gender that the file doesn't give isn't listed as blank" with scenarios {
+  rules = """
+    column bib is "Nr"
+    column name is "Teilnehmer"
+    column born is "Geboren"
+    column gun is "Brutto"
+    column chip is "Netto"
+    no column gender
+    dates day first
+    category "Masters" for everyone aged 40+ places 1 clock gun
+    """
+  file = """
+    Nr;Teilnehmer;Geboren;Brutto;Netto
+    1;Al;05.06.1987;35:00;34:58
+    2;Bo;6.5.1987;36:00;35:58
+    3;Cy;;34:00;33:58
+    """
+  with_tool(() => {
+    expect awards_from(rules, file) == printed("""
+      10K, 2027-05-16: 3 finishers
+
+      Masters: 1 place by gun time
+        1st  36:00  #2  Bo
+
+      Left out of some categories by a blank cell, with gun times
+        34:00  #3  Cy  no birth date
+      """)
+  })
+}
+
+test "a birth date that the file doesn't give isn't listed as blank" with scenarios {
+  rules = `category "Men" for men places 1 clock gun no column born`
+  with_tool(() => {
+    expect awards_for(rules, "1,Al,,,35:00,").stdout.ends_with("  35:00  #1  Al  no gender\n")
+  })
+}

@@ -22,6 +22,8 @@ pub type Plan { pub readonly rules: Rules, pub readonly order: List<Int> }
   claim every i, later in @order {
     every earlier in @order[..i] { is_ranked(@rules, earlier, later) }
   }
+  // No category goes by a gender, an age or a clock that the file doesn't give.
+  claim every category in @rules.categories { category.can_be_decided_from(@rules.columns) }
 
 pub spec fn is_ranked(rules: Rules, earlier: Int, later: Int) -> Bool {
   a = rules.categories.get(earlier) else return false
@@ -56,6 +58,7 @@ pub fn Plan.new(take rules: Rules) -> Plan {
     fail name_circle(rules, cycle.nodes.map(node => Int(node)).reversed())
   }
 
+  check_needs_are_met(rules)
   order = sorted.map(node => Int(node))
   for i, later in order {
     invariant every j in 0..i {
@@ -69,6 +72,19 @@ pub fn Plan.new(take rules: Rules) -> Plan {
   }
 
   Plan { rules, order }
+}
+
+fn check_needs_are_met(rules: Rules) {
+  claim succeeds
+    == every category in rules.categories { category.can_be_decided_from(rules.columns) }
+
+  for category in rules.categories {
+    need = category.unmet_need(rules.columns) else continue
+    fail mistakes.at(
+      category.line,
+      "\"{category.name}\" needs {need}, which the rules say the file doesn't give",
+    )
+  }
 }
 
 // Without this, the prize that a runner keeps would depend on how unrelated categories happened to

@@ -102,3 +102,21 @@ test "among four categories, every circle is named truly, and nothing else is re
     for i, step in steps { expect step.lower == steps[(i + 1) % steps.size].higher }
   }
 }
+
+test "a category can't need what the file doesn't give, whichever line comes first" {
+  (column, clauses, need) = each(
+    ("gender", "for women clock gun", "a gender"),
+    ("born", "for everyone aged 0+ clock gun", "a birth date or an age"),
+    ("chip", "for everyone clock chip", "a chip time"),
+    ("chip", "for everyone clock gun break ties by chip", "a chip time"),
+  )
+  (a, b) = ("no column {column}", "category \"E\" places 1 {clauses}")
+  expect complaint(four_categories(each("{a} {b}", "{b} {a}")))
+    == "2: \"E\" needs {need}, which the rules say the file doesn't give"
+}
+
+test "age groups need a birth date or an age" {
+  groups = `no column born category "E" for everyone age groups 0-39, 40+ places 1 clock gun `
+  expect complaint(four_categories(groups)).starts_with(`2: "E 0-39" needs a birth date or an age`)
+  expect complaint(four_categories(groups + `column age is "Age"`)) == "accepted"
+}

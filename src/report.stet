@@ -3,6 +3,7 @@ import printf
 import unicode
 import ./awards { Outcome, are_fair, is_eligible, is_fair }
 import ./categories { Category }
+import ./columns { Columns }
 import ./finishers { Field, Finisher }
 import ./missing_chips
 import ./plan { Plan }
@@ -195,18 +196,16 @@ fn show_left_out(rules: Rules, field: Field) -> Text {
     rules.categories.any(category => category.eligibility.refuses_for_a_blank(runner))
   })
 
-  age = if rules.columns.has(:age) { "age" } else { "birth date" }
-  notes = left_out.map(runner => {
-    blank: Text = match (runner.gender, runner.age) {
-      (none, none) => "no gender or {age}"
-      (none, _) => "no gender"
-      else => "no {age}"
-    }
-
-    (runner, blank)
-  })
-
+  notes = left_out.map(runner => (runner, describe_blanks(runner, rules.columns)))
   show_runners("Left out of some categories by a blank cell, with gun times", notes)
+}
+
+fn describe_blanks(runner: Finisher, columns: Columns) -> Text {
+  var blanks = List<Text>()
+  if runner.gender is none and columns.has(:gender) { blanks.push("gender") }
+  if runner.age is none and columns.has(:born) { blanks.push("birth date") }
+  if runner.age is none and columns.has(:age) { blanks.push("age") }
+  "no " + blanks.join(" or ")
 }
 
 fn show_missing_chips(rules: Rules, field: Field, outcomes: [Outcome]) -> Text {
