@@ -63,8 +63,13 @@ pub fn check(rules: [ColumnRule]) {
       fail mistakes.at(rule.line, "the rules already have a line about the column `{name}`")
     }
 
-    if is_given(:age, rules[..i + 1]) and is_given(:born, rules[..i + 1]) {
+    so_far = rules[..i + 1]
+    if is_given(:age, so_far) and is_given(:born, so_far) {
       fail mistakes.at(rule.line, "the rules can't have both `column age` and `column born`")
+    }
+
+    if headings_of(:gun, so_far).is_empty() and headings_of(:chip, so_far).is_empty() {
+      fail mistakes.at(rule.line, "the rules can't have both `no column gun` and `no column chip`")
     }
 
     for heading in rule.headings {

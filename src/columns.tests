@@ -136,3 +136,14 @@ test "with no status column, a DNF in a column that isn't read still keeps a run
   expect complaints("no column chip", "{header}\n7,Ann,,,30:00,DNF")
     == [`2: the column "chip" says "DNF", so head it "status", or add a "status" column`]
 }
+
+test "with one clock, a finisher needs its time, and a row with no status or time didn't finish" {
+  (clock, other) = each(("gun", "chip"), ("chip", "gun"))
+  lines = "no column {other} fastest time 26:00"
+  start = "bib,name,gender,born,{clock},{other},status\n1,Al,,,30:00,1:00,\n2,Bo,,,,30:00,\n"
+  expect names(lines, start) == ["Al"]
+  expect complaints(lines, start + "3,Cy,,,,30:00,OK\n4,Di,,,25:59,,") == [
+    "4: the {clock} time is \"\", but should be a time such as 38:10 or 1:02:03.4",
+    "5: the {clock} time 25:59 is below the rules' fastest time, 26:00",
+  ]
+}

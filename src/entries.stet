@@ -49,15 +49,11 @@ pub fn Layout.entry(self, cells: [Text]) -> Entry {
   // A runner has their own row's bib, and a finisher has its times, each on the right clock.
   claim if result is not :bad(_, _) { result.bib() is some(own) and own == cell(written, :bib) }
   claim if result is :finished(runner) {
-    race_time.parse(cell(written, :gun)) == runner.gun
-      and if runner.chip is some(chip) {
-        race_time.parse(cell(written, :chip)) == chip
-      } else {
-        cell(written, :chip).is_empty()
-      }
+    gives_time(written, :gun, runner.gun) and gives_time(written, :chip, runner.chip)
   }
 
-  claim if result is :finished(runner) { runner.time_on(:chip) <= runner.gun }
+  claim if result is :finished(runner) { (runner.gun is not none) == @columns.has(:gun) }
+  claim if result is :finished(runner) { runner.time_on(:chip) <= runner.time_on(:gun) }
   claim if result is :finished(runner) { gives_age(written, runner.age, @race_day) }
   claim if result is :finished(runner) { @bounds.allow(runner) }
 
@@ -100,6 +96,14 @@ spec fn has_misplaced_status(row: Row) -> Bool {
 }
 
 spec fn is_no_finish_word(text: Str) -> Bool { ["dnf", "dns", "dq", "dsq"].has(text.lower_ascii()) }
+
+spec fn gives_time(row: Row, column: Column, time: RaceTime?) -> Bool {
+  if time is none {
+    cell(row, column).is_empty()
+  } else {
+    race_time.parse(cell(row, column)) == time
+  }
+}
 
 spec fn gives_age(row: Row, age: Int?, race_day: Date) -> Bool {
   if row.columns.has(:age) {
@@ -148,17 +152,7 @@ fn read_runner(row: Row, bib: Str, layout: Layout) -> Entry {
   }
 
   check_for_misplaced_status(row)
-  gun = read_time("gun time", gun_text, layout.bounds)
-  chip: RaceTime? = if chip_text.is_empty() {
-    none
-  } else {
-    read_time("chip time", chip_text, layout.bounds)
-  }
-
-  if chip is some(net) and net > gun {
-    fail BadRow { message: "the chip time {chip_text} is longer than the gun time {gun_text}" }
-  }
-
+  (gun, chip) = read_times(gun_text, chip_text, layout)
   :finished(Finisher {
     bib,
     name: read_name(row),
@@ -204,6 +198,22 @@ fn read_name(row: Row) -> Text {
   parts = row.columns.keys(:name).map(key => unicode.trim(untrimmed_cell(row, key)))
   if parts is [whole] { return whole }
   parts.filter(each => not visible.trim(each).is_empty()).join(" ")
+}
+
+// A chip time may be blank only if there's a gun time to stand in for it.
+fn read_times(gun_text: Str, chip_text: Str, layout: Layout) -> (RaceTime?, RaceTime?) {
+  if not layout.columns.has(:gun) {
+    return (none, read_time("chip time", chip_text, layout.bounds))
+  }
+
+  gun = read_time("gun time", gun_text, layout.bounds)
+  if chip_text.is_empty() { return (gun, none) }
+  chip = read_time("chip time", chip_text, layout.bounds)
+  if chip > gun {
+    fail BadRow { message: "the chip time {chip_text} is longer than the gun time {gun_text}" }
+  }
+
+  (gun, chip)
 }
 
 fn read_time(what: Str, text: Str, bounds: Bounds) -> RaceTime {

@@ -16,11 +16,11 @@ pub data Finisher {
   name: Text,
   gender: Gender?,
   age: Int?,  // On race day.
-  gun: RaceTime,
+  gun: RaceTime?,
   chip: RaceTime?,
   // The cells of the columns that the rules test, as `detail_key`s, by heading.
   details: Map<Text, Text> = Map(),
-}
+} where gun is not none or chip is not none
 
 pub fn parse_gender(text: Str) -> Gender? {
   match text.lower_ascii() {
@@ -39,13 +39,20 @@ pub fn detail_key(columns: Columns, heading: Str, text: Str) -> Text {
 }
 
 // A runner whom the start mat missed is timed from the gun, which can't give them an advantage.
+// A gun time is only missing from a file that has none, and then no category may ask for it.
 pub fn Finisher.time_on(self, clock: RaceClock) -> RaceTime {
-  claim if clock is :chip and @chip is some(chip) { result == chip } else { result == @gun }
+  claim if @gun is none or (clock is :chip and @chip is not none) {
+    @chip == result
+  } else {
+    @gun == result
+  }
 
-  match clock {
-    :gun => @gun
+  time = match clock {
+    :gun => @gun else @chip
     :chip => @chip else @gun
   }
+
+  time else panic("a finisher has at least one time")
 }
 
 pub fn age_on(day: Date, born: Date) -> Int {

@@ -49,7 +49,7 @@ pub fn parse(source: Str) -> Rules {
       column_rules.push(parse_column_rule(edit tokens, line))
     } else if tokens.eat("no") {
       tokens.expect_words("column")
-      column = parse_column(edit tokens, [:gender, :born, :chip])
+      column = parse_column(edit tokens, [:gender, :born, :gun, :chip])
       column_rules.push(ColumnRule { column, headings: [], line })
     } else if tokens.eat("dates") {
       if date_order is not none { fail given_twice("dates", line) }

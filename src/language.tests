@@ -265,11 +265,15 @@ test "a mistake in a line about a column is named" {
       "column born is \"B\"\ncolumn age is \"A\"",
       "4: the rules can't have both `column age` and `column born`",
     ),
-    ("no column age", "3: expected one of `gender`, `born`, `chip`, but found `age`"),
+    ("no column age", "3: expected one of `gender`, `born`, `gun`, `chip`, but found `age`"),
     ("no column born\nno column born", "4: the rules already have a line about the column `born`"),
     (
       "no column chip\ncolumn chip is \"Net\"",
       "4: the rules already have a line about the column `chip`",
+    ),
+    (
+      "no column chip\nno column gun",
+      "4: the rules can't have both `no column gun` and `no column chip`",
     ),
     (`column gun is "Chip"`, "3: the heading \"Chip\" is already used for `chip`"),
     (`column gun is "status"`, "3: the heading \"status\" is already used for `status`"),

@@ -659,3 +659,48 @@ test "a birth date that the file doesn't give isn't listed as blank" with scenar
     expect awards_for(rules, "1,Al,,,35:00,").stdout.ends_with("  35:00  #1  Al  no gender\n")
   })
 }
+
+test "with no gun, those whom a blank cell left out are listed by chip time" with scenarios {
+  rules = """
+    category "Men" for men age groups 0-19, 20+ places 1 clock chip
+    column age is "Age"
+    column chip is "Time"
+    no column gun
+    """
+  file = """
+    Bib,Name,Gender,Age,Time
+    1,Al,M,0,31:00
+    2,Bo,M,19,33:00
+    3,Cy,M,20,32:00
+    4,Di,,,30:00
+    5,Ed,M,18,
+    """
+  with_tool(() => {
+    expect awards_from(rules, file) == printed("""
+      10K, 2027-05-16: 4 finishers
+
+      Men 0-19: 1 place by chip time
+        1st  33:00  #2  Bo
+
+      Men 20+: 1 place by chip time
+        1st  32:00  #3  Cy
+
+      Left out of some categories by a blank cell, with chip times
+        30:00  #4  Di  no gender or age
+        31:00  #1  Al  no age
+      """)
+  })
+}
+
+test "ties can't be broken by a clock that the file doesn't give" with scenarios {
+  rules = """
+    category "Sprinters" for everyone places 1 clock chip break ties by gun
+    no column gun
+    """
+  with_tool(() => {
+    write_file("rules", race + rules)
+    expect run_command(each("rules", "rules missing")) == rejected(
+      `rules:2: "Sprinters" needs a gun time, which the rules say the file doesn't give`
+    )
+  })
+}

@@ -89,7 +89,7 @@ fn bibs_at_risk(rules: Rules, field: Field, earlier: [Outcome], outcome: Outcome
     }
 
     if runner.chip is none
-        and (category.clock == :chip or tying_times.has(runner.gun))
+        and (category.clock == :chip or tying_times.has(runner.time_on(:gun)))
         and category.eligibility.admits(runner)
         and not outcome.winners.has(runner.bib)
         and not rivals.any(i => earlier[i].winners.has(runner.bib)) {
@@ -103,10 +103,14 @@ fn bibs_at_risk(rules: Rules, field: Field, earlier: [Outcome], outcome: Outcome
 fn gun_times(winners: Podium, field: Field) -> Set<Int> {
   claim every time: Int {
     result.has(time)
-      == any winner in field.finishers { winners.has(winner.bib) and winner.gun == time }
+      == any winner in field.finishers { winners.has(winner.bib) and winner.time_on(:gun) == time }
   }
 
-  Set.of(field.finishers.filter(runner => winners.has(runner.bib)).map(runner => Int(runner.gun)))
+  Set.of(
+    field.finishers
+      .filter(runner => winners.has(runner.bib))
+      .map(runner => Int(runner.time_on(:gun)))
+  )
 }
 
 // A loss is a finisher's, and has just the categories that they may have lost, in order.
@@ -142,7 +146,7 @@ spec fn is_at_risk(
 ) -> Bool {
   category = rules.categories.get(outcome.category) else return false
   ties_a_winner = any winner in field.finishers {
-    outcome.winners.has(winner.bib) and winner.gun == runner.gun
+    outcome.winners.has(winner.bib) and winner.time_on(:gun) == runner.time_on(:gun)
   }
 
   runner.chip is none

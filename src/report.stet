@@ -4,7 +4,7 @@ import unicode
 import ./awards { Outcome, are_fair, is_eligible, is_fair }
 import ./categories { Category }
 import ./columns { Columns }
-import ./finishers { Field, Finisher }
+import ./finishers { Field, Finisher, RaceClock }
 import ./missing_chips
 import ./plan { Plan }
 import ./race_time
@@ -197,7 +197,8 @@ fn show_left_out(rules: Rules, field: Field) -> Text {
   })
 
   notes = left_out.map(runner => (runner, describe_blanks(runner, rules.columns)))
-  show_runners("Left out of some categories by a blank cell, with gun times", notes)
+  clock: RaceClock = if rules.columns.has(:gun) { :gun } else { :chip }
+  show_runners("Left out of some categories by a blank cell", clock, notes)
 }
 
 fn describe_blanks(runner: Finisher, columns: Columns) -> Text {
@@ -215,19 +216,19 @@ fn show_missing_chips(rules: Rules, field: Field, outcomes: [Outcome]) -> Text {
     (loss.runner, loss.categories.map(category => rules.categories[category].name).join(", "))
   })
 
-  show_runners("No chip time, which may have cost a prize, with gun times", notes)
+  show_runners("No chip time, which may have cost a prize", :gun, notes)
 }
 
 // The runners come in the field's order, so sorting by a bib's size puts those who tie in order of
 // bib.
-fn show_runners(title: Str, take notes: List<(Finisher, Text)>) -> Text {
-  notes.sort_by(((runner, _)) => (runner.gun, runner.bib.size))
+fn show_runners(title: Str, clock: RaceClock, take notes: List<(Finisher, Text)>) -> Text {
+  notes.sort_by(((runner, _)) => (runner.time_on(clock), runner.bib.size))
   var cells = List<List<Text>>()
   for (runner, note) in notes {
-    cells.push(["", race_time.format(runner.gun), "#{runner.bib}", runner.name, note])
+    cells.push(["", race_time.format(runner.time_on(clock)), "#{runner.bib}", runner.name, note])
   }
 
-  show_list(title, unicode.format_table(cells, []))
+  show_list("{title}, with {clock.name} times", unicode.format_table(cells, []))
 }
 
 // These aren't rejected, since a race may truly have nobody in a division.
