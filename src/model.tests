@@ -3,7 +3,7 @@
 import random
 import server/scenarios { CommandResult, run_command, write_file }
 import ./main
-import ./races { Band, Entrant, Person, Prize, Race, Time }
+import ./races { Band, Entrant, Person, Prize, Race, Statement, Time }
 
 // A prize, or one of its age groups.
 data Contest { name: Text, prize: Prize, band: Band? }
@@ -241,16 +241,23 @@ fn is_kept_out_by_a_blank(person: Person, contest: Contest) -> Bool {
 }
 
 fn left_out_lines(race: Race) -> List<Text> {
-  var lines: List<Text> = ["", "Left out of some categories by a blank cell, with gun times"]
-  for entrant in finishers_of(race).sorted_by(each => each.gun.millis) {
+  clock = if race.headings("gun").is_empty() { "chip" } else { "gun" }
+  timed = finishers_of(race).map(each => {
+    (each, if clock == "gun" { each.gun } else { each.chip else panic("a finisher has a time") })
+  })
+
+  var lines: List<Text> = ["", "Left out of some categories by a blank cell, with {clock} times"]
+  for (entrant, time) in timed.sorted_by(each => each.1.millis) {
     if not contests_of(race).any(contest => is_kept_out_by_a_blank(entrant.person, contest)) {
       continue
     }
 
     var blanks = List<Text>()
     if entrant.person.gender == "" { blanks.push("gender") }
-    if entrant.person.birth is none { blanks.push("birth date") }
-    lines.push("{entrant.gun.shown} #{entrant.bib} {entrant.name} no {blanks.join(" or ")}")
+    if entrant.person.birth is none { blanks += ["born", "age"] }
+    blanks.retain(column => not race.headings(column).is_empty())
+    said = blanks.join(" or ").replace("born", "birth date")
+    lines.push("{time.shown} #{entrant.bib} {entrant.name} no {said}")
   }
 
   if lines.size > 2 { lines } else { [] }
@@ -388,13 +395,24 @@ fn expect_bad_rows(words: [Text], run: CommandResult) {
 }
 
 // Usually adds just the precedences that the rivals lack, as a director would after a rejection.
-fn draw_race(edit rng: random.Rng) -> Race {
-  var race = races.make_race(edit rng)
+fn draw_race(edit rng: random.Rng, description: [Statement] = []) -> Race {
+  var race = races.make_race(edit rng, description)
   if rng.below(5) == 0 { return race }
   loop {
     pairs = unranked_rivals(race)
     (a, b) = rng.choice(pairs) else return race
     race.statements.push(:precedence([a.name, b.name]))
+  }
+}
+
+// `run` read the file "rules", and results with no bad row.
+fn expect_answer(race: Race, run: CommandResult) {
+  if has_circle(race) {
+    expect_circle(race, run)
+  } else if not unranked_rivals(race).is_empty() {
+    expect_unranked(race, run)
+  } else {
+    expect_report(race, run, run_command("rules").stdout)
   }
 }
 
@@ -418,13 +436,7 @@ test "the command agrees with the model, however the rows are laid out" (seed: u
     }
 
     expect shuffled_run == run
-    if has_circle(race) {
-      expect_circle(race, run)
-    } else if not unranked_rivals(race).is_empty() {
-      expect_unranked(race, run)
-    } else {
-      expect_report(race, run, run_command("rules").stdout)
-    }
+    expect_answer(race, run)
   })
 }
 
@@ -455,4 +467,32 @@ test "the races that are drawn include each hard case" {
   ] {
     expect reports.count(words) >= 10
   }
+}
+
+// The list of blank cells is the only part that depends on what the file gives.
+fn without_blank_cells(report: Str) -> List<Text> {
+  report.trim()
+    .split_text("\n\n")
+    .map(each => copy each)
+    .filter(each => not each.starts_with("Left out"))
+}
+
+test "a timer's file agrees with the model, and with its standard form" (seed: u64) with scenarios {
+  var rng = random.new(seed)
+  description = races.make_description(edit rng)
+  race = draw_race(edit rng, description)
+  files = [
+    ("rules", races.rules_file(race)),
+    ("results", races.results_file(race, edit rng)),
+    ("standard_rules", races.rules_file(race.in_standard_form())),
+    ("standard", races.results_file(race.in_standard_form(), edit rng)),
+  ]
+  scenarios.run(main.main, autostart: false, () => {
+    for (name, text) in files { write_file(name, text) }
+    (run, standard) = (run_command("rules results"), run_command("standard_rules standard"))
+    expect run.exit_code == standard.exit_code
+    expect without_blank_cells(run.stdout) == without_blank_cells(standard.stdout)
+    words = objections(race)
+    if words.is_empty() { expect_answer(race, run) } else { expect_bad_rows(words, run) }
+  })
 }

@@ -59,9 +59,42 @@ pub type Statement =
   | one_award(List<Text>)
   | fastest(Time)
   | oldest(Int)
+  | column(Text, List<Text>)  // With no headings, this is `no column`.
+  | dates(Text)
+  | blank
 
 // Each statement has a line of its own, and the first is on line 2.
 pub data Race { statements: List<Statement>, entrants: List<Entrant>, status_heading: Text }
+
+fn stated_headings(statements: [Statement], column: Str) -> List<Text>? {
+  for statement in statements {
+    if statement is :column(name, headings) and name == column { return headings }
+  }
+
+  none
+}
+
+fn lacks(statements: [Statement], column: Str) -> Bool { statements.has(:column(column, [])) }
+
+// There are none if the file doesn't give this column.
+pub fn Race.headings(self, column: Str) -> List<Text> {
+  if stated_headings(@statements, column) is some(stated) { return stated }
+  match column {
+    "name" => ["Name"]
+    "gender" => ["GENDER"]
+    "born" if stated_headings(@statements, "age") is not none => []
+    "age" => []
+    "status" => [@status_heading]
+    else => [column]
+  }
+}
+
+// The same runners and prizes, with each rule on the same line.
+pub fn Race.in_standard_form(self) -> Race {
+  statements =
+    @statements.map(each => if each is :column(_, _) | :dates(_) { Statement.blank } else { each })
+  Race { ..self, statements }
+}
 
 fn different(cells: [Text]) -> List<Text> { Set.of(cells.map(cell => cell.lower_ascii())).keys() }
 
@@ -136,11 +169,56 @@ fn mention(edit rng: Rng, prize: Prize) -> Text {
   "{prize.name} {pick(edit rng, prize.groups).words}"
 }
 
+// Draws the lines that describe a timer's file.
+pub fn make_description(edit rng: Rng) -> List<Statement> {
+  choices: List<List<List<Statement>>> = [
+    [[], [:column("bib", ["Bib #"])]],
+    [[], [:column("name", ["Last, First"])], [:column("name", ["First", "Middle", "Name"])]],
+    [[], [:column("gender", ["M|F"])], [:column("gender", [])]],
+    [
+      [],
+      [:column("born", ["DOB"])],
+      [:column("born", [])],
+      [:column("age", ["Age"])],
+      [:column("age", ["born"]), :column("born", [])],
+    ],
+    [[], [:dates("month")], [:dates("day")]],
+    [
+      [],
+      [:column("gun", ["chip"]), :column("chip", ["gun"])],
+      [:column("gun", []), :column("chip", ["Net Time"])],
+      [:column("chip", [])],
+    ],
+    [[], [:column("status", ["Outcome"])]],
+  ]
+  choices.flat_map(each => pick(edit rng, each))
+}
+
+fn Prize.fitted_to(take self, description: [Statement]) -> Prize {
+  if lacks(description, "gender") { @gender = "" }
+  if lacks_ages(description) { (@aged, @groups) = (none, []) }
+  if lacks(description, "gun") { (@is_by_chip, @breaks_ties) = (true, false) }
+  if lacks(description, "chip") { (@is_by_chip, @breaks_ties) = (false, false) }
+  self
+}
+
+fn Entrant.fitted_to(take self, description: [Statement]) -> Entrant {
+  if lacks(description, "gender") { @person.gender = "" }
+  if lacks_ages(description) { @person.birth = none }
+  if lacks(description, "gun") { @chip = @chip else @gun }
+  if lacks(description, "chip") { @chip = none }
+  self
+}
+
+fn lacks_ages(description: [Statement]) -> Bool {
+  lacks(description, "born") and stated_headings(description, "age") is none
+}
+
 // The precedences follow the prizes' numbers, so they branch and join. Only the occasional stray
 // one can close a circle.
-pub fn make_race(edit rng: Rng) -> Race {
-  prizes = List.filled_by(4, i => make_prize(edit rng, "P{i}"))
-  var statements = prizes.map(prize => Statement.category(prize))
+pub fn make_race(edit rng: Rng, description: [Statement]) -> Race {
+  prizes = List.filled_by(4, i => make_prize(edit rng, "P{i}").fitted_to(description))
+  var statements = prizes.map(prize => Statement.category(prize)) + description
   for _ in 0..3 {
     chain = prizes.filter(_ => one_in(edit rng, 2)).map(prize => mention(edit rng, prize))
     if chain.size > 1 { statements.push(:precedence(chain)) }
@@ -161,10 +239,14 @@ pub fn make_race(edit rng: Rng) -> Race {
   if one_in(edit rng, 6) { statements.push(:oldest(pick(edit rng, [50, 49]))) }
 
   rng.shuffle(edit statements)
+  names_status = stated_headings(description, "status") is not none
   Race {
     statements,
-    entrants: List.filled_by(rng.below(30), bib => make_entrant(edit rng, bib)),
-    status_heading: if one_in(edit rng, 12) { "result" } else { "status" },
+    entrants: List.filled_by(
+      rng.below(30),
+      bib => make_entrant(edit rng, bib).fitted_to(description),
+    ),
+    status_heading: if one_in(edit rng, 12) and not names_status { "result" } else { "status" },
   }
 }
 
@@ -202,24 +284,53 @@ pub fn rules_file(race: Race) -> Text {
     :one_award(names) => "one award among " + quoted(names, ", ")
     :fastest(time) => "fastest time {time.written}"
     :oldest(age) => "oldest age {age}"
+    :column(name, []) => "no column {name}"
+    :column(name, headings) => "column {name} is " + quoted(headings, ", ")
+    :dates(first) => "dates {first} first"
+    :blank => ""
   })
 
   "race \"10K\" on 2027-05-16\n" + lines.join("\n")
 }
 
-fn cells_of(entrant: Entrant, edit rng: Rng) -> List<Text> {
-  person = entrant.person
-  values: List<Text> = [
-    person.gender,
-    if person.birth is some(birth) { birth.date } else { "" },
-    entrant.gun.written,
-    if entrant.chip is some(chip) { chip.written } else { "" },
-    entrant.status,
-  ]
+fn write_date(race: Race, birth: Birth, edit rng: Rng) -> Text {
+  [year, padded, day] = birth.date.split('-').list() else panic("a date has three parts")
+  (month, gap) = (padded[rng.below(2)..], pick(edit rng, ["/", ".", "-"]))
+  if one_in(edit rng, 4) { return birth.date }
+  if race.statements.has(:dates("month")) { return [month, day, year].join(gap) }
+  if race.statements.has(:dates("day")) { return [day, month, year].join(gap) }
+  birth.date
+}
 
-  [disguise("{entrant.bib}", false, edit rng), entrant.name]
+const value_columns: List<Text> = ["bib", "gender", "born", "age", "gun", "chip", "status"]
+
+fn value_of(race: Race, entrant: Entrant, column: Str, edit rng: Rng) -> Text {
+  match (column, entrant.person.birth) {
+    ("bib", _) => "{entrant.bib}"
+    ("gender", _) => entrant.person.gender
+    ("born", some(birth)) => write_date(race, birth, edit rng)
+    ("born", none) => ""
+    ("age", some(birth)) => birth.age.zero_pad(2 + rng.below(2))
+    ("age", none) => "0".repeat(rng.below(4))
+    ("gun", _) => entrant.gun.written
+    ("chip", _) => if entrant.chip is some(chip) { chip.written } else { "" }
+    else => entrant.status
+  }
+}
+
+fn cells_of(race: Race, entrant: Entrant, edit rng: Rng) -> List<Text> {
+  (first, last) = entrant.name.cut(' ')
+  name: List<Text> = if race.headings("name").size == 1 {
+    [entrant.name]
+  } else {
+    [first, "", last else ""]
+  }
+
+  given = value_columns.filter(column => not race.headings(column).is_empty())
+  values = given.map(column => value_of(race, entrant, column, edit rng))
+  name
     + values.map(text => disguise(text, false, edit rng))
-    + [person.city, person.club].map(text => disguise(text, true, edit rng))
+    + [entrant.person.city, entrant.person.club].map(text => disguise(text, true, edit rng))
 }
 
 const separators: List<Text> = [",", ";", "\t", "|"]
@@ -249,22 +360,14 @@ fn disguise(text: Str, is_words: Bool, edit rng: Rng) -> Text {
 // quotes, spaces, invisible characters and empty rows.
 pub fn results_file(race: Race, edit rng: Rng) -> Text {
   separator = pick(edit rng, separators)
-  headings: List<Text> = [
-    "bib",
-    "Name",
-    "GENDER",
-    "born",
-    "gun",
-    "chip",
-    race.status_heading,
-    "City",
-    "club",
-  ]
+  headings = race.headings("name")
+    + value_columns.flat_map(column => race.headings(column))
+    + ["City", "club"]
 
   // An extra column is full of another separator, to mislead a guess.
   decoy = pick(edit rng, separators.filter(each => each != separator))
   var rows = race.entrants.map(entrant => {
-    cells_of(entrant, edit rng)
+    cells_of(race, entrant, edit rng)
       + [pick(edit rng, ["y{decoy}n", "y{decoy}n", "y{decoy}n", "two\nlines"])]
   })
 
