@@ -195,8 +195,9 @@ fn means_no_finish(text: Str) -> Bool {
 
 // Invisible characters are kept, since a joiner can change how the end of a name is drawn.
 fn read_name(row: Row) -> Text {
-  parts = row.columns.keys(:name).map(key => unicode.trim(untrimmed_cell(row, key)))
-  if parts is [whole] { return whole }
+  keys = row.columns.keys(:name)
+  if keys is [whole] { return unicode.trim(untrimmed_cell(row, whole)) }
+  parts = keys.map(key => unicode.trim(untrimmed_cell(row, key)))
   parts.filter(each => not visible.trim(each).is_empty()).join(" ")
 }
 

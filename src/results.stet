@@ -26,11 +26,7 @@ pub fn read(
   (strict, separator) = sheet.tidy(text, wanted)
   var reader = csv.reader(strict, separator)
   headings = sheet.read_headings(edit reader, separator, wanted)
-  check_columns(
-    headings,
-    reader.line,
-    columns.needed + detail_columns.filter(key => not wanted.has(key)),
-  )
+  check_columns(headings, reader.line, columns, detail_columns)
 
   layout = Layout { headings, columns, race_day, detail_columns, bounds }
   var roster = Roster()
@@ -50,8 +46,13 @@ pub fn read(
   roster.field() else fail Mistakes { list: found }
 }
 
-fn check_columns(headings: [Text], line: Int, needed: [Text]) {
-  missing = needed.filter(heading => not headings.has(visible.key(heading)))
+fn check_columns(headings: [Text], line: Int, columns: Columns, detail_columns: [Text]) {
+  var missing = Map.of(columns.needed, heading => (visible.key(heading), heading))
+  for key in detail_columns { _ = missing.get_or_insert(key, key) }
+  missing.retain((key, _) => not headings.has(key))
   if missing.is_empty() { return }
-  fail mistakes.at(line, "the first row has no heading for {mistakes.quoted_list(missing)}")
+  fail mistakes.at(
+    line,
+    "the first row has no heading for {mistakes.quoted_list(missing.values())}",
+  )
 }
