@@ -45,6 +45,17 @@ pub proof fn nobody_wins_two_rivals(plan: Plan, field: Field) {
   }
 }
 
+// A chip time is the shorter, so it must never count where a category asks for the gun.
+pub proof fn no_chip_time_passes_for_a_gun_time(plan: Plan, runner: Finisher) {
+  require runner.fits(plan.rules.columns)
+
+  claim every category in plan.rules.categories {
+    (category.clock != :gun or (runner.gun is some(gun) and category.mark(runner).0 == gun))
+      and (category.tie_clock != :gun
+        or (runner.gun is some(gun) and category.mark(runner).1 == gun))
+  }
+}
+
 // This covers ties too, since `runner` needn't be strictly faster.
 pub proof fn nobody_loses_to_a_slower_runner(
   plan: Plan,

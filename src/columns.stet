@@ -16,6 +16,10 @@ pub type Columns {
 
 // With no rules, these are the standard columns.
 pub fn Columns.new(rules: [ColumnRule] = [], date_order: DateOrder? = none) -> Columns {
+  claim if rules.all_distinct(rule => rule.column) {
+    every rule in rules { result.has(rule.column) != rule.headings.is_empty() }
+  }
+
   var columns = Columns { keys_by_column: [[]; 8], needed: [], date_order }
   for column in Column.all {
     headings = headings_of(column, rules)
@@ -52,6 +56,9 @@ fn headings_of(column: Column, rules: [ColumnRule]) -> List<Text> {
 // Fails at the first rule that clashes with another, or with a standard heading. It takes all of
 // them to tell, since a later line may free a standard heading for an earlier one.
 pub fn check(rules: [ColumnRule]) {
+  claim if succeeds { rules.all_distinct(rule => rule.column) }
+  claim if succeeds { not (is_given(:age, rules) and is_given(:born, rules)) }
+
   var used = Map<Text, Column>()
   for column in Column.all.filter(each => not is_mentioned(each, rules)) {
     for heading in headings_of(column, rules) { used[visible.key(heading)] = column }

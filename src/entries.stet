@@ -52,7 +52,8 @@ pub fn Layout.entry(self, cells: [Text]) -> Entry {
     gives_time(written, :gun, runner.gun) and gives_time(written, :chip, runner.chip)
   }
 
-  claim if result is :finished(runner) { (runner.gun is not none) == @columns.has(:gun) }
+  claim if result is :finished(runner) { runner.fits(@columns) }
+  claim if result is :finished(runner) { runner.gender == parse_gender(cell(written, :gender)) }
   claim if result is :finished(runner) { runner.time_on(:chip) <= runner.time_on(:gun) }
   claim if result is :finished(runner) { gives_age(written, runner.age, @race_day) }
   claim if result is :finished(runner) { @bounds.allow(runner) }

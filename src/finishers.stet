@@ -55,6 +55,14 @@ pub fn Finisher.time_on(self, clock: RaceClock) -> RaceTime {
   time else panic("a finisher has at least one time")
 }
 
+// Whether this runner has nothing that the file doesn't give, and a gun time if it gives those.
+pub spec fn Finisher.fits(self, columns: Columns) -> Bool {
+  (@gun is not none) == columns.has(:gun)
+    and (@chip is none or columns.has(:chip))
+    and (@gender is none or columns.has(:gender))
+    and (@age is none or columns.has(:born) or columns.has(:age))
+}
+
 pub fn age_on(day: Date, born: Date) -> Int {
   // Someone's age is the number of the last birthday that has come, even if it came on this day.
   claim (born.year + result, born.month, born.day) <= (day.year, day.month, day.day)

@@ -33,7 +33,7 @@ fn read_plan(path: Path) -> Plan {
 
 fn read_field(path: Path, rules: Rules) -> Field {
   claim if succeeds {
-    every runner in result.finishers { rules.bounds.allow(runner) }
+    every runner in result.finishers { rules.bounds.allow(runner) and runner.fits(rules.columns) }
   }
 
   text = io.read_text(path)

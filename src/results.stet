@@ -19,7 +19,7 @@ pub fn read(
   columns: Columns = Columns(),
 ) -> Field {
   claim if succeeds {
-    every runner in result.finishers { bounds.allow(runner) }
+    every runner in result.finishers { bounds.allow(runner) and runner.fits(columns) }
   }
 
   wanted = columns.needed.map(heading => visible.key(heading))
@@ -33,7 +33,7 @@ pub fn read(
   {
     while sheet.next_row(edit reader, separator) {
       invariant every entry in roster.entries {
-        if entry is :finished(runner) { bounds.allow(runner) }
+        if entry is :finished(runner) { bounds.allow(runner) and runner.fits(columns) }
       }
 
       roster.add(layout.entry(reader.row), reader.line)
