@@ -147,3 +147,41 @@ test "with one clock, a finisher needs its time, and a row with no status or tim
     "5: the {clock} time 25:59 is below the rules' fastest time, 26:00",
   ]
 }
+
+// This takes no notice of the lines' order.
+fn has_mistake(rules: [ColumnRule]) -> Bool {
+  stated = Map.of(rules, rule => (rule.column, rule.headings))
+  var in_use = rules.flat_map(rule => rule.headings)
+  for column in [Column.bib, :name, :gender, :gun, :chip, :status] {
+    if not stated.has(column) { in_use.push(column.name) }
+  }
+
+  if not stated.has(:born) and not stated.has(:age) { in_use.push("born") }
+  absent = rules.filter(rule => rule.headings.is_empty()).map(rule => rule.column)
+  stated.size < rules.size
+    or (stated.has(:age) and stated.has(:born) and not absent.has(:born))
+    or Set.of(in_use).size < in_use.size
+    or (absent.has(:gun) and absent.has(:chip))
+}
+
+test "any three lines, in any order, are refused exactly if they have a mistake" {
+  var choices =
+    [Column.gender, :born, :gun, :chip].map(column => ColumnRule { column, headings: [], line: 1 })
+  for column in [Column.name, :born, :age, :gun, :chip, :status] {
+    for heading in ["age", "born", "gun", "chip", "status"] {
+      choices.push(ColumnRule { column, headings: [heading], line: 1 })
+    }
+  }
+
+  for a in choices {
+    for b in choices {
+      for c in choices {
+        if has_mistake([a, b, c]) {
+          expect check([a, b, c]) fails _
+        } else {
+          expect check([a, b, c]) succeeds
+        }
+      }
+    }
+  }
+}

@@ -120,3 +120,10 @@ test "age groups need a birth date or an age" {
   expect complaint(four_categories(groups)).starts_with(`2: "E 0-39" needs a birth date or an age`)
   expect complaint(four_categories(groups + `column age is "Age"`)) == "accepted"
 }
+
+test "two spellings of a gender don't keep rivals apart, under any heading" {
+  rivals = `category "E" for everyone where "sex" is "F" places 1 clock gun `
+    + `category "F" for everyone where "sex" is "woman" places 1 clock gun one award among "E", "F" `
+  expect complaint(four_categories(rivals)) == "accepted"
+  expect complaint(four_categories(rivals + `column gender is "Sex"`)).contains("could win both")
+}
