@@ -41,3 +41,22 @@ END
 "$PROGRAM" rules results > out
 test "$(sed -n '/^No chip time/,$p' out | grep -c '#.* Open$')" = 200000
 test "$(tail -n 1 out)" = '  "Nobody" in "name" (line 4)'
+
+# A timer's file of the same runners gives the same report.
+cat > rules <<END
+race "Marathon" on 2027-05-16
+category "Women" for women age groups $groups places 200000 clock chip
+END
+{ echo bib,name,gender,born,gun,chip; cat rows; } > results
+"$PROGRAM" rules results > out
+cat >> rules <<END
+column bib is "Nr"
+column name is "First", "Last"
+column born is "DOB"
+column chip is "Time"
+no column gun
+dates day first
+END
+awk -F '[, -]' 'BEGIN { print "Nr;Last;First;Gender;DOB;Time" }
+  { printf "%s;%s;%s;%s;%d.%d.%s;%s\n", $1, $3, $2, $4, $7, $6, $5, $9 }' rows > results
+"$PROGRAM" rules results | cmp - out
