@@ -45,6 +45,7 @@
   its heading is blank.
 - A column that the rules leave unread, such as one headed `gun` under `no column gun`, is an ordinary
   one. So rule 7 covers it, and a DNF there rejects a finisher's row if there's no status column.
+- A missing heading is named as its `column` line spells it, and any other in lower case.
 - The heading `status` is in use until `column status` gives another, even though a file may lack it.
   `born` isn't in use under `column age`.
 - `dates` and `oldest age` are allowed, and do nothing, if the file gives nothing for them to apply to.
