@@ -1,10 +1,12 @@
 # Notes
 
 ## Open questions
-- **Under `no column gender`, may a `where` still test a column that's headed `gender`?** Yes. `where`
-  uses the file's own headings, so that's an ordinary column, compared as text. The same goes for `born`,
-  `gun` and `chip`. Rule 12 is taken to be about `for`, ages, `clock` and `break ties by`. Such a `where`
-  could instead be a mistake in the rules.
+- **Under `keep first finish`, which row is kept if two have the lowest time but differ otherwise?** The
+  ticket says the one nearest the top. But if they differ in chip time, gender, age or a cell that a
+  `where` tests, shuffling the rows could then change who wins, against rule 6 and SPEC.md. So rule 6 is
+  kept, and what the rows say decides, as below. Wherever the ticket's way gives one report for every
+  order of the rows, this gives that report. Such rows could instead be rejected for the director to
+  settle, or rule 6 could be given an exception.
 
 ## Rules that must always hold
 1. Only a finisher who is eligible on race day wins a category.
@@ -25,7 +27,13 @@
     describes them, once each and with all such categories. The list changes no winner.
 11. A file that's read through `column`, `no column` and `dates` lines gives the same winners, places and
     times as the same runners written in the standard form.
-12. No category is ever decided by a clock, gender or age that the rules say the file doesn't give.
+12. No category is ever decided by a clock, gender or age that the rules say the file doesn't give. This
+    is about `for`, ages, `clock` and `break ties by`, and not about `where`.
+13. Nobody is counted twice, or placed by a later crossing of the line.
+14. Under `keep first finish`, the kept row is used whole, and the report is exactly what it would be if
+    the dropped rows had been deleted. A bad row rejects the file even if it would have been dropped.
+15. A repeated bib is rejected, unless the rules say `keep first finish` and all of its rows are
+    finishers' with exactly the same name.
 
 ## Other rules that a user would notice
 - If one runner could win two categories of a one-award rule, and neither takes precedence, the rules
@@ -45,6 +53,8 @@
   its heading is blank.
 - A column that the rules leave unread, such as one headed `gun` under `no column gun`, is an ordinary
   one. So rule 7 covers it, and a DNF there rejects a finisher's row if there's no status column.
+- A `where` may test a column that the rules otherwise leave unread, such as one headed `gender` under
+  `no column gender`. It's compared as text.
 - A missing heading is named as its `column` line spells it, and any other in lower case.
 - The heading `status` is in use until `column status` gives another, even though a file may lack it.
   `born` isn't in use under `column age`.
@@ -52,6 +62,11 @@
 - In a name of several parts, one with nothing but spaces and invisible characters is blank.
 - A runner is known by their bib, which is compared as text, so 7 and 007 are two runners. A blank or
   repeated bib is rejected even on the row of someone who didn't finish.
+- Of a runner's rows that share the lowest time, `keep first finish` goes by the first of these that
+  differs: the lower chip time, the gender in the order F, M, X, the lower age, and then each cell that a
+  `where` tests, in the rules' order, by which sorts first as it's compared. A blank always comes last.
+- A repeated bib's message cites the bib's first row. Under `keep first finish`, it's given for each later
+  row that can't be one runner with that first one, and any other bad row gets its own message.
 - A gender may also be W, female, woman, male, man, NB, nonbinary or non-binary, in any case. A
   `where` on that column takes each of a gender's spellings for all of them. Any other column is
   compared as text, even a time or a status.
