@@ -20,7 +20,8 @@ pub data Layout {
 pub type Entry =
   | finished(Finisher)
   | did_not_finish(bib: Text)
-  | bad(bib: Text?, message: Text)  // It has no bib if that's blank, or its cells are out of place.
+  // It has no bib or name if the bib is blank, or its cells are out of place.
+  | bad(bib: Text?, name: Text?, message: Text)
 
 data Row { headings: [Text], columns: read Columns, cells: [Text] }
 type BadRow { message: Text }
@@ -29,7 +30,16 @@ pub fn Entry.bib(self) -> Text? {
   match self {
     :finished(finisher) => finisher.bib
     :did_not_finish(bib) => bib
-    :bad(bib, _) => bib
+    :bad(bib, _, _) => bib
+  }
+}
+
+// The name on a finisher's row, or on a bad row that may be a finisher's once it's mended.
+pub fn Entry.finisher_name(self) -> Text? {
+  match self {
+    :finished(finisher) => finisher.name
+    :did_not_finish(_) => none
+    :bad(_, name, _) => name
   }
 }
 
@@ -47,7 +57,7 @@ pub fn Layout.entry(self, cells: [Text]) -> Entry {
   }
 
   // A runner has their own row's bib, and a finisher has its times, each on the right clock.
-  claim if result is not :bad(_, _) { result.bib() is some(own) and own == cell(written, :bib) }
+  claim if result is not :bad(_, _, _) { result.bib() is some(own) and own == cell(written, :bib) }
   claim if result is :finished(runner) {
     gives_time(written, :gun, runner.gun) and gives_time(written, :chip, runner.chip)
   }
@@ -59,13 +69,13 @@ pub fn Layout.entry(self, cells: [Text]) -> Entry {
   claim if result is :finished(runner) { @bounds.allow(runner) }
 
   if cells.size != @headings.size {
-    return :bad(none, "a row has a different number of cells than the header")
+    return :bad(none, none, "a row has a different number of cells than the header")
   }
 
   row = Row { headings: @headings, columns: @columns, cells }
   bib = cell(row, :bib)
-  if bib.is_empty() { return :bad(none, "the bib is blank") }
-  read_runner(row, bib, self) catch BadRow { message } { :bad(bib, message) }
+  if bib.is_empty() { return :bad(none, none, "the bib is blank") }
+  read_runner(row, bib, self) catch BadRow { message } { :bad(bib, read_name(row), message) }
 }
 
 // The only rows that the bounds turn bad are those of the finishers who are beyond them.
@@ -76,7 +86,7 @@ pub proof fn bounds_reject_nobody_else(layout: Layout, cells: [Text]) {
     match unbounded {
       :finished(runner) => (bounded is :finished(_)) == layout.bounds.allow(runner)
       :did_not_finish(_) => bounded is :did_not_finish(_)
-      :bad(_, _) => bounded is :bad(_, _)
+      :bad(_, _, _) => bounded is :bad(_, _, _)
     }
   }
 }

@@ -31,7 +31,7 @@ pub fn parse(source: Str) -> Rules {
   race_day = tokens.date()
 
   var draft = Draft {}, bounds = Bounds {}, column_rules = List<ColumnRule>()
-  var date_order: DateOrder? = none
+  var date_order: DateOrder? = none, keeps_first_finish = false
   while not tokens.is_at_end() {
     line = tokens.line
     if tokens.eat("category") {
@@ -54,6 +54,10 @@ pub fn parse(source: Str) -> Rules {
     } else if tokens.eat("dates") {
       if date_order is not none { fail given_twice("dates", line) }
       date_order = parse_date_order(edit tokens)
+    } else if tokens.eat("keep") {
+      tokens.expect_words("first finish")
+      if keeps_first_finish { fail given_twice("keep first finish", line) }
+      keeps_first_finish = true
     } else if tokens.eat("fastest") {
       tokens.expect_words("time")
       if bounds.fastest_time is not none { fail given_twice("fastest time", line) }
@@ -65,7 +69,7 @@ pub fn parse(source: Str) -> Rules {
     } else {
       fail tokens.expected(
         "`category`, `precedence`, `one award among`, `column`, `no column`, `dates`, "
-          + "`fastest time` or `oldest age`"
+          + "`keep first finish`, `fastest time` or `oldest age`"
       )
     }
   }
@@ -84,6 +88,7 @@ pub fn parse(source: Str) -> Rules {
     one_awards,
     bounds,
     columns: described,
+    keeps_first_finish,
   }
 }
 
@@ -93,7 +98,7 @@ fn given_twice(keywords: Str, line: Int) -> mistakes.Mistakes {
 
 fn is_at_statement(tokens: Tokens) -> Bool {
   tokens.is_at_end()
-    or ["category", "precedence", "one", "column", "no", "dates", "fastest", "oldest"].any(
+    or ["category", "precedence", "one", "column", "no", "dates", "keep", "fastest", "oldest"].any(
       word => tokens.is_at(word)
     )
 }

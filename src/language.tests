@@ -307,3 +307,15 @@ test "the race's own date has only one form" {
   expect complaint("race \"10K\" on 05-16-2027 dates month first {open}")
     == "1: expected a date such as 2027-05-16, but found `05-16-2027`"
 }
+
+test "`keep first finish` may stand wherever a precedence may" {
+  var statements: List<Text> = [open, women, `precedence "Open" over "Women"`, "dates day first"]
+  expect not parse(race + statements.join(" ")).keeps_first_finish
+  statements.insert(each(0..=4), "keep first finish")
+  expect parse(race + statements.join(" ")).keeps_first_finish
+}
+
+test "`keep first finish` needs all three words" {
+  expect complaint("{race}keep last finish") == "2: expected `first`, but found `last`"
+  expect complaint("{race}keep first {open}") == "2: expected `finish`, but found `category`"
+}

@@ -43,6 +43,7 @@ fn read_field(path: Path, rules: Rules) -> Field {
     rules.tested_columns(),
     rules.bounds,
     rules.columns,
+    rules.keeps_first_finish,
   ) catch Mistakes(mistakes) {
     fail Rejected { file: "{path}", mistakes }
   }

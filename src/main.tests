@@ -704,3 +704,123 @@ test "ties can't be broken by a clock that the file doesn't give" with scenarios
     )
   })
 }
+
+const keep_first = "keep first finish\n"
+
+test "a runner who is read several times counts once, by their first finish" with scenarios {
+  rows = """
+    1,Al,M,1990-01-01,1:02:10,1:02:05
+    2,Bo,M,1990-01-01,36:00,35:58
+    1,Al,M,1990-01-01,35:00,34:55
+    2,Bo,M,1990-01-01,36:00,35:58
+    3,Cy,M,1990-01-01,37:00,36:50
+    1,Al,M,1990-01-01,35:40,35:35
+    """
+  with_tool(() => {
+    expect awards_for(keep_first + open, rows) == printed("""
+      10K, 2027-05-16: 3 finishers
+
+      Open: 2 places by gun time
+        1st  35:00  #1  Al
+        2nd  36:00  #2  Bo
+      """)
+  })
+}
+
+test "nothing is borrowed from a dropped row, even for the lists" with scenarios {
+  rules = """
+    category "Open" for everyone places 1 clock chip
+    category "Local" for everyone where "city" is "Easton" places 1 clock gun
+    keep first finish
+    """
+  rows = """
+    1,Al,M,1990-01-01,35:20,34:40,Easton
+    1,Al,M,1990-01-01,35:05,,
+    2,Bo,M,1990-01-01,35:10,34:50,Riverside
+    """
+  with_tool(() => {
+    expect awards_for(rules, rows, ",city") == printed("""
+      10K, 2027-05-16: 2 finishers
+
+      Open: 1 place by chip time
+        1st  34:50  #2  Bo
+
+      Local: 1 place by gun time
+        No eligible finisher is left for 1 place.
+
+      No chip time, which may have cost a prize, with gun times
+        35:05  #1  Al  Open
+
+      No finisher has these values, so check their spelling
+        "Easton" in "city" (line 3)
+      """)
+  })
+}
+
+test "with no gun, the lowest chip time is kept, and names are compared whole" with scenarios {
+  rules = """
+    no column gun
+    keep first finish
+    column name is "First", "Last"
+    column chip is "Net"
+    category "Women" for women places 3 clock chip
+    """
+  file = """
+    Bib,First,Last,Gender,Born,Net
+    7,Ada Mae,Okafor,F,1990-01-01,38:10.5
+    8,June,Park,F,1980-01-01,38:10.4
+    7,Ada,Mae Okafor,F,1990-01-01,38:10.25
+    """
+  with_tool(() => {
+    expect awards_from(rules, file) == printed("""
+      10K, 2027-05-16: 2 finishers
+
+      Women: 3 places by chip time
+        1st  38:10.25  #7  Ada Mae Okafor
+        2nd  38:10.4   #8  June Park
+        No eligible finisher is left for 1 place.
+      """)
+  })
+}
+
+test "a bib can't come again with another name, with no finish, or unasked" with scenarios {
+  (rules, row) = each(
+    (keep_first, "1,Bo,M,1990-01-01,36:00,35:55"),
+    (keep_first, "1,Al,M,1990-01-01,DQ,"),
+    ("", "1,Al,M,1990-01-01,41:00,40:55"),
+  )
+  with_tool(() => {
+    expect awards_for(rules + open, "1,Al,M,1990-01-01,35:00,34:55\n{row}")
+      == rejected("results:3: bib 1 is also on line 2")
+  })
+}
+
+test "a bad row rejects the file, even if it would have been dropped" with scenarios {
+  rows = "1,Al,M,1990-01-01,35:00,34:55\n1,Al,M,1990-02-30,41:00,40:55"
+  with_tool(() => {
+    expect awards_for(keep_first + open, rows) == rejected(
+      `results:3: the birth date is "1990-02-30", but should be a date such as 1985-03-27`
+    )
+  })
+}
+
+test "`keep first finish` can't be given twice" with scenarios {
+  with_tool(() => {
+    write_file("rules", race + keep_first + open + keep_first)
+    expect run_command("rules") == rejected("rules:4: the rules already have `keep first finish`")
+  })
+}
+
+test "which of two mats comes first in the file doesn't change who wins" with scenarios {
+  (mat, backup) = ("1,Al,,,35:00,34:40", "1,Al,,,35:00,")
+  rows = each("{mat}\n{backup}", "{backup}\n{mat}") + "\n2,Bo,,,35:10,34:50"
+  with_tool(() => {
+    expect awards_for(keep_first + `category "Open" for everyone places 1 clock chip`, rows)
+      == printed("""
+        10K, 2027-05-16: 2 finishers
+
+        Open: 1 place by chip time
+          1st  34:40  #1  Al
+        """)
+  })
+}

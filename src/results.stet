@@ -17,6 +17,7 @@ pub fn read(
   detail_columns: [Text] = [],
   bounds: Bounds = Bounds {},
   columns: Columns = Columns(),
+  keeps_first_finish: Bool = false,
 ) -> Field {
   claim if succeeds {
     every runner in result.finishers { bounds.allow(runner) and runner.fits(columns) }
@@ -29,7 +30,7 @@ pub fn read(
   check_columns(headings, reader.line, columns, detail_columns)
 
   layout = Layout { headings, columns, race_day, detail_columns, bounds }
-  var roster = Roster()
+  var roster = Roster(keeps_first_finish)
   {
     while sheet.next_row(edit reader, separator) {
       invariant every entry in roster.entries {

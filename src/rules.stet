@@ -17,6 +17,7 @@ pub data Rules {
   one_awards: List<OneAward> = [],
   bounds: Bounds = Bounds {},
   columns: Columns = Columns(),
+  keeps_first_finish: Bool = false,
 }
 
 // Every category's `where` clauses, in the order that they're written.
