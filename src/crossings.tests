@@ -1,0 +1,69 @@
+// These tests read results files under `keep first finish`.
+import time { Date }
+import ./results
+
+fn read(rows: [Str]) -> List<Finisher> {
+  race_day = Date.of(2027, 5, 16) else panic("that's a date")
+  file = "bib,name,gender,born,gun,chip,club,town\n" + rows.join("\n")
+  results.read(file, race_day, ["town", "club"], keeps_first_finish: true).finishers
+}
+
+fn complaints(rows: [Str]) -> List<Text> {
+  _ = read(rows) catch e { return e.list.map(each => "{each.line}: {each.message}") }
+  []
+}
+
+test "of any two of a runner's rows, the same one is kept in either order" {
+  best_first = [
+    "1,Al,,,34:59.999,,,",
+    "1,Al,,,35:00,34:00,,",
+    "1,Al,F,,35:00,35:00,,",
+    "1,Al,F,,35:00,,,",
+    "1,Al,M,2000-01-01,35:00,,,",
+    "1,Al,X,2000-01-01,35:00,,,",
+    "1,Al,,2027-01-01,35:00,,,",
+    "1,Al,,1990-01-01,35:00,,AC,Easton",
+    "1,Al,,,35:00,,AC,Easton",
+    "1,Al,,,35:00,,,easton",
+    "1,Al,,,35:00,,AC,Massy",
+    "1,Al,,,35:00,,AC,",
+    "1,Al,F,2027-01-01,35:00.001,30:00,AC,Easton",
+  ]
+  for i, kept in best_first {
+    for dropped in best_first[i..] {
+      expect read([kept, dropped]) == read([kept])
+      expect read([dropped, kept]) == read([kept])
+    }
+  }
+}
+
+const early = "1,Al Lee,,,35:00,,,"
+const late = "1,Al Lee,,,36:00,,,"
+
+test "names have to be exactly the same, and the message cites the bib's first row" {
+  name = each("al lee", "Al  Lee", "Al Lee\u{200b}", "")
+  expect complaints([late, early, "1,{name},,,37:00,,,"]) == ["4: bib 1 is also on line 2"]
+}
+
+test "runners with one name and different bibs both count" {
+  expect read([early, "01,Al Lee,,,36:00,,,"]).size == 2
+}
+
+test "a row with no finish is never dropped, wherever it is" {
+  no_finish = each("1,Al Lee,,,DNF,,,", "1,Al Lee,,,37:00,DQ,,", "1,Al Lee,,,,,,")
+  expect complaints([late, early, no_finish]) == ["4: bib 1 is also on line 2"]
+  expect complaints([late, no_finish, early]) == ["3: bib 1 is also on line 2"]
+  expect complaints([no_finish, early]) == ["3: bib 1 is also on line 2"]
+  expect complaints([no_finish, no_finish]) == ["3: bib 1 is also on line 2"]
+}
+
+test "a DQ under another heading isn't dropped with its row" {
+  expect complaints([early, "1,Al Lee,,,36:00,,DQ,"])
+    == [`3: the column "club" says "DQ", so head it "status", or add a "status" column`]
+}
+
+test "a bad row's bib only counts as repeated if the names differ" {
+  (bad, message) = ("1,Al Lee,Q,,37:00,,,", `2: the gender is "Q", but should be F, M, X or blank`)
+  expect complaints([bad, early]) == [message]
+  expect complaints([bad, "1,Bo,,,35:00,,,"]) == [message, "3: bib 1 is also on line 2"]
+}
