@@ -824,3 +824,23 @@ test "which of two mats comes first in the file doesn't change who wins" with sc
         """)
   })
 }
+
+test "a `where` may test a column that's otherwise unread, as text" with scenarios {
+  (column, clock) = each(("gender", "gun"), ("born", "gun"), ("gun", "chip"), ("chip", "gun"))
+  rules = """
+    no column {column}
+    category "A" for everyone where "{column}" is "F" places 1 clock {clock}
+    """
+  var al: List<Text> = ["1", "Al", "", "", "35:00", "35:00"]
+  var bo: List<Text> = ["2", "Bo", "", "", "36:00", "36:00"]
+  position = header.split(',').list().find(column) else panic("that's a standard heading")
+  (al[position], bo[position]) = ("female", "f")
+  with_tool(() => {
+    expect awards_for(rules, "{al.join(",")}\n{bo.join(",")}") == printed("""
+      10K, 2027-05-16: 2 finishers
+
+      A: 1 place by {clock} time
+        1st  36:00  #2  Bo
+      """)
+  })
+}
