@@ -496,3 +496,61 @@ test "a timer's file agrees with the model, and with its standard form" (seed: u
     if words.is_empty() { expect_answer(race, run) } else { expect_bad_rows(words, run) }
   })
 }
+
+// Whether two rows share a bib that only the director can settle.
+fn has_disputed_bib(race: Race) -> Bool {
+  race.entrants.group_by(entrant => entrant.bib).any((_, rows) => {
+    rows.size > 1 and rows.any(row => {
+      row.name != rows[0].name or (row.status != "" and race.status_heading == "status")
+    })
+  })
+}
+
+// Of a runner's rows, the one with the least of these is kept. A tilde sorts after any value.
+fn preference(race: Race, row: Entrant) -> List<Text> {
+  var cells = List<Text>()
+  if not race.headings("gun").is_empty() { cells.push("{row.gun.millis}") }
+  cells.push(if row.chip is some(chip) { "{chip.millis}" } else { "" })
+  cells.push(row.person.gender)
+  cells.push(if row.person.birth is some(birth) { "{birth.age}" } else { "" })
+  for each in contests_of(race).flat_map(contest => contest.prize.wheres) {
+    cells.push(if each.column.lower_ascii() == "city" { row.person.city } else { row.person.club })
+  }
+
+  cells.map(cell => if cell == "" { "~" } else { cell.lower_ascii() })
+}
+
+// What the director would have left, deleting rows by hand.
+fn without_repeats(race: Race) -> Race {
+  entrants = race.entrants
+    .group_by(entrant => entrant.bib)
+    .map((_, rows) => { rows.sorted_by(row => preference(race, row))[0] })
+
+  Race { ..race, entrants: entrants.sorted_by(entrant => entrant.bib) }
+}
+
+test "repeated rows agree with the model, in any order" (seed: u64) with scenarios {
+  var rng = random.new(seed)
+  description = races.make_description(edit rng) + [:keep_first]
+  var race = draw_race(edit rng, description)
+  race.add_repeats(edit rng)
+  files = [
+    ("rules", races.rules_file(race)),
+    ("results", races.results_file(race, edit rng)),
+    ("shuffled", races.results_file(race, edit rng)),
+  ]
+  scenarios.run(main.main, autostart: false, () => {
+    for (name, text) in files { write_file(name, text) }
+    words = objections(race)
+    has_valid_rules = not has_circle(race) and unranked_rivals(race).is_empty()
+    for run in [run_command("rules results"), run_command("rules shuffled")] {
+      if has_valid_rules and has_disputed_bib(race) {
+        expect run.exit_code == 1 and run.stdout == "" and run.stderr.contains("is also on line")
+      } else if words.is_empty() {
+        expect_answer(without_repeats(race), run)
+      } else {
+        expect_bad_rows(words, run)
+      }
+    }
+  })
+}

@@ -61,6 +61,7 @@ pub type Statement =
   | oldest(Int)
   | column(Text, List<Text>)  // With no headings, this is `no column`.
   | dates(Text)
+  | keep_first
   | blank
 
 // Each statement has a line of its own, and the first is on line 2.
@@ -250,6 +251,22 @@ pub fn make_race(edit rng: Rng, description: [Statement]) -> Race {
   }
 }
 
+// Gives some finishers more rows, with everything drawn anew but the bib and the name. Now and then
+// one more row takes a bib, whatever its own name and status.
+pub fn Race.add_repeats(edit self, edit rng: Rng) {
+  for first in @entrants.filter(entrant => entrant.status == "") {
+    for _ in 0..rng.below(4) {
+      again = make_entrant(edit rng, first.bib).fitted_to(@statements)
+      @entrants.push(Entrant { ..again, name: first.name, status: "" })
+    }
+  }
+
+  if one_in(edit rng, 6) {
+    bib = rng.below(5)
+    @entrants.push(make_entrant(edit rng, bib).fitted_to(@statements))
+  }
+}
+
 fn quoted(names: [Text], between: Str) -> Text { names.map(name => "\"{name}\"").join(between) }
 
 table who(gender: Str) -> Str {
@@ -287,6 +304,7 @@ pub fn rules_file(race: Race) -> Text {
     :column(name, []) => "no column {name}"
     :column(name, headings) => "column {name} is " + quoted(headings, ", ")
     :dates(first) => "dates {first} first"
+    :keep_first => "keep first finish"
     :blank => ""
   })
 
