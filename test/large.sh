@@ -60,3 +60,13 @@ END
 awk -F '[, -]' 'BEGIN { print "Nr;Last;First;Gender;DOB;Time" }
   { printf "%s;%s;%s;%s;%d.%d.%s;%s\n", $1, $3, $2, $4, $7, $6, $5, $9 }' rows > results
 "$PROGRAM" rules results | cmp - out
+
+# So does one in which two mats read everyone, and one runner crosses 200,000 more times.
+echo 'keep first finish' >> rules
+{
+  sed 1q results
+  awk 'BEGIN { for (i = 200000; i > 0; i--) printf "1;1;Runner;;;%d:00\n", 500 + i }'
+  sed 1d results
+  sed 1d results | sort -r
+} > repeated
+"$PROGRAM" rules repeated | cmp - out
