@@ -1,10 +1,20 @@
 // Picks the row that counts for a runner whom the finish mat read more than once.
+part proofs/crossings
+
 import ./finishers { Finisher }
 
 // Keeps one whole row for each bib.
 pub fn keep_first(take rows: List<Finisher>) -> List<Finisher> {
+  claim are_first_finishes(result, old rows)
+  claim are_preferred(result, old rows)
+
   var kept = Map<Text, Finisher>()
-  for row in take rows {
+  for i, row in take rows {
+    invariant every bib, best in kept { best.bib == bib and is_among(best, (old rows)[..i]) }
+    invariant every earlier in (old rows)[..i] {
+      kept.get(earlier.bib) is some(best) and not precedes(earlier, best)
+    }
+
     if kept.get(row.bib) is some(best) and not comes_before(row, best) { continue }
     kept[row.bib] = row
   }
@@ -12,25 +22,54 @@ pub fn keep_first(take rows: List<Finisher>) -> List<Finisher> {
   kept.values()
 }
 
+// Each bib is kept once, with one of its own rows, whole, and none of its rows has an earlier time.
+pub spec fn are_first_finishes(kept: [Finisher], rows: [Finisher]) -> Bool {
+  kept.all_distinct(runner => runner.bib)
+    and (every runner in kept { is_among(runner, rows) })
+    and every row in rows {
+      any runner in kept { runner.bib == row.bib and not is_later(runner, row) }
+    }
+}
+
+spec fn is_among(runner: Finisher, rows: [Finisher]) -> Bool {
+  any row in rows { identical(row, runner) }
+}
+
+spec fn is_later(a: Finisher, b: Finisher) -> Bool {
+  match (a.gun, b.gun) {
+    (some(own), some(other)) => own > other
+    (none, none) => a.chip is some(own) and b.chip is some(other) and own > other
+    else => false  // In one file, every finisher has a gun time or none has.
+  }
+}
+
+pub spec fn are_preferred(kept: [Finisher], rows: [Finisher]) -> Bool {
+  every runner in kept {
+    every row in rows { row.bib != runner.bib or not precedes(row, runner) }
+  }
+}
+
 // Equal times are settled by the rest of what the rows say, with blanks last. Going by their places
 // in the file would let a shuffle change who wins.
 fn comes_before(a: Finisher, b: Finisher) -> Bool {
-  if times(a) != times(b) { return times(a) < times(b) }
-  if gender_and_age(a) != gender_and_age(b) { return gender_and_age(a) < gender_and_age(b) }
-  tested_cells(a) < tested_cells(b)
+  claim result == precedes(a, b)
+
+  if rank(a) != rank(b) { rank(a) < rank(b) } else { tested_cells(a) < tested_cells(b) }
 }
 
-// In a file with no gun times, the first of these is the chip time.
-fn times(row: Finisher) -> (Int, (Bool, Int)) { (row.time_on(:gun), blank_last(row.chip)) }
+type BlankLast = (Bool, Int)
 
-fn gender_and_age(row: Finisher) -> ((Bool, Int), (Bool, Int)) {
-  (blank_last(row.gender.map(gender => Int(gender))), blank_last(row.age))
+fn rank(row: Finisher) -> (BlankLast, BlankLast, BlankLast, BlankLast) {
+  gender = row.gender.map(each => Int(each))
+  (blank_last(row.gun), blank_last(row.chip), blank_last(gender), blank_last(row.age))
+}
+
+fn blank_last(value: Int?) -> BlankLast {
+  if value is some(number) { (false, number) } else { (true, 0) }
 }
 
 fn tested_cells(row: Finisher) -> List<(Text, Bool, Text)> {
-  row.details.map((heading, cell) => (heading, cell.is_empty(), cell))
-}
+  claim identical(result[..], cells_of(row))
 
-fn blank_last(value: Int?) -> (Bool, Int) {
-  if value is some(number) { (false, number) } else { (true, 0) }
+  row.details.entry_list().map(cell => (cell.key, cell.value.is_empty(), cell.value))
 }

@@ -16,20 +16,27 @@ pub type Roster {
   repeatable_names: Map<Text, Text> = Map(),
   pub readonly mistakes: List<Mistake> = [],
 }
-  claim @mistakes.is_empty() == are_acceptable(@entries)
+  claim @mistakes.is_empty() == are_acceptable(@entries, @keeps_first_finish)
   claim if @mistakes.is_empty() { identical(@finishers, finishers_in(@entries)) }
   claim every bib: Text {
     @bib_lines.has(bib) == any entry in @entries { entry.bib() == bib }
   }
+  claim every bib, _ in @repeatable_names { @keeps_first_finish and @bib_lines.has(bib) }
+  claim if @keeps_first_finish and @mistakes.is_empty() {
+    every entry in @entries {
+      if entry.bib() is some(bib) { @repeatable_names.get(bib) == entry.finisher_name() }
+    }
+  }
 
 pub fn Roster.new(keeps_first_finish: Bool) -> Roster {
-  claim result.entries.is_empty()
+  claim result.entries.is_empty() and result.keeps_first_finish == keeps_first_finish
 
   Roster { keeps_first_finish }
 }
 
 pub fn Roster.add(edit self, take entry: Entry, line: Int) {
   claim identical(@entries, old @entries + [old entry])
+  claim @keeps_first_finish == old @keeps_first_finish
 
   @entries = proof_only(@entries + [entry])
 
@@ -59,8 +66,14 @@ pub fn Roster.add(edit self, take entry: Entry, line: Int) {
 
 // Returns none if there are mistakes.
 pub fn Roster.field(take self) -> Field? {
-  claim (result is not none) == are_acceptable(old @entries)
-  claim if result is some(field) { is_permutation(field.finishers, finishers_in(old @entries)) }
+  spec rows = finishers_in(old @entries)
+
+  claim (result is not none) == are_acceptable(old @entries, old @keeps_first_finish)
+  claim if result is some(field) { crossings.are_first_finishes(field.finishers, rows) }
+  claim if result is some(field) { crossings.are_preferred(field.finishers, rows) }
+  claim if result is some(field) and not old @keeps_first_finish {
+    is_permutation(field.finishers, rows)
+  }
 
   proof finishers_have_distinct_bibs(@entries)
   if not @mistakes.is_empty() { return none }
@@ -76,22 +89,34 @@ pub proof fn row_order_is_ignored(
   shuffled: Roster,
 ) {
   require is_permutation(rows, shuffled_rows)
+  require roster.keeps_first_finish == shuffled.keeps_first_finish
   require identical(roster.entries, rows.map(row => layout.entry(row)))
   require identical(shuffled.entries, shuffled_rows.map(row => layout.entry(row)))
 
   claim identical(roster.field(), shuffled.field())
 
   permutation_map(rows, shuffled_rows, row => layout.entry(row))
-  prove are_acceptable(roster.entries) == are_acceptable(shuffled.entries)
-  if are_acceptable(roster.entries) {
+  accepted_alike(roster.entries, shuffled.entries, roster.keeps_first_finish)
+  if roster.field() is some(a) and shuffled.field() is some(b) {
     same_finishers(roster.entries, shuffled.entries)
-    finishers.row_order_is_ignored(roster.finishers, shuffled.finishers)
+    each_bib_has_one_name(roster.entries, roster.keeps_first_finish)
+    crossings.same_rows_are_kept(roster.finishers, shuffled.finishers, a.finishers, b.finishers)
+    a_field_has_one_order(a, b)
   }
 }
 
-spec fn are_acceptable(entries: [Entry]) -> Bool {
-  (every entry in entries { entry is not :bad(_, _, _) })
-    and entries.all_distinct(entry => entry.bib())
+spec fn are_acceptable(entries: [Entry], keeps_first_finish: Bool) -> Bool {
+  (every entry in entries { entry is not :bad(_, _, _) }) and every i in 0..entries.size {
+    every j in 0..i { may_share_a_file(entries[i], entries[j], keeps_first_finish) }
+  }
+}
+
+spec fn may_share_a_file(a: Entry, b: Entry, keeps_first_finish: Bool) -> Bool {
+  a.bib() != b.bib()
+    or (keeps_first_finish
+      and a is :finished(one)
+      and b is :finished(other)
+      and one.name == other.name)
 }
 
 spec fn finishers_in(entries: [Entry]) -> [Finisher] {

@@ -21,7 +21,35 @@ proof fn count_finisher(entries: [Entry], finisher: Finisher) {
 }
 
 proof fn finishers_have_distinct_bibs(entries: [Entry]) {
-  claim if are_acceptable(entries) { finishers_in(entries).all_distinct(finisher => finisher.bib) }
+  claim if are_acceptable(entries, false) {
+    finishers_in(entries).all_distinct(finisher => finisher.bib)
+  }
 
   if entries.size > 0 { finishers_have_distinct_bibs(entries[..entries.size - 1]) }
+}
+
+proof fn accepted_alike(a: [Entry], b: [Entry], keeps_first_finish: Bool) {
+  require is_permutation(a, b)
+  claim are_acceptable(a, keeps_first_finish) == are_acceptable(b, keeps_first_finish)
+
+  permutation_has_same_items(a, b)
+  permutation_all_pairs(a, b, (one, other) => may_share_a_file(one, other, keeps_first_finish))
+}
+
+proof fn each_bib_has_one_name(entries: [Entry], keeps_first_finish: Bool) {
+  require are_acceptable(entries, keeps_first_finish)
+  claim every a in finishers_in(entries) {
+    every b in finishers_in(entries) { a.bib != b.bib or a.name == b.name }
+  }
+
+  prove every finisher in finishers_in(entries) {
+    any entry in entries { identical(entry, Entry.finished(finisher)) }
+  } by {
+    count_finisher(entries, finisher)
+  }
+}
+
+proof fn a_field_has_one_order(a: Field, b: Field) {
+  require is_permutation(a.finishers, b.finishers)
+  claim identical(a.finishers, b.finishers)
 }
