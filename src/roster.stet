@@ -95,6 +95,7 @@ pub proof fn row_order_is_ignored(
 
   claim identical(roster.field(), shuffled.field())
 
+  // Each row is read by itself, so the entries are the same but for their order.
   permutation_map(rows, shuffled_rows, row => layout.entry(row))
   accepted_alike(roster.entries, shuffled.entries, roster.keeps_first_finish)
   if roster.field() is some(a) and shuffled.field() is some(b) {

@@ -10,15 +10,13 @@ spec fn cells_of(row: Finisher) -> [(Text, Bool, Text)] {
   row.details.entry_list().map(cell => (cell.key, cell.value.is_empty(), cell.value))
 }
 
+// A field that's added to `Finisher` breaks this, until `comes_before` compares it too.
 proof fn only_the_same_rows_tie(a: Finisher, b: Finisher) {
   require a.bib == b.bib and a.name == b.name
   require not precedes(a, b) and not precedes(b, a)
   claim identical(a, b)
 
   maps_go_by_entries()
-  prove cells_of(a) == cells_of(b)
-  prove identical(a.details.entry_list(), b.details.entry_list())
-  prove identical(a.details, b.details)
 }
 
 pub proof fn same_rows_are_kept(

@@ -31,9 +31,6 @@ proof fn finishers_have_distinct_bibs(entries: [Entry]) {
 proof fn accepted_alike(a: [Entry], b: [Entry], keeps_first_finish: Bool) {
   require is_permutation(a, b)
   claim are_acceptable(a, keeps_first_finish) == are_acceptable(b, keeps_first_finish)
-
-  permutation_has_same_items(a, b)
-  permutation_all_pairs(a, b, (one, other) => may_share_a_file(one, other, keeps_first_finish))
 }
 
 proof fn each_bib_has_one_name(entries: [Entry], keeps_first_finish: Bool) {
@@ -44,8 +41,6 @@ proof fn each_bib_has_one_name(entries: [Entry], keeps_first_finish: Bool) {
 
   prove every finisher in finishers_in(entries) {
     any entry in entries { identical(entry, Entry.finished(finisher)) }
-  } by {
-    count_finisher(entries, finisher)
   }
 }
 
