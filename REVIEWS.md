@@ -1,0 +1,64 @@
+# Reviews
+
+## 2027-01-07, after `keep first finish`
+
+**No bug found.**
+
+Tried on the built program:
+
+- The 24 given cases, which pass.
+- 12,000 drawn races with repeated rows, against a separate model of the winners. Each report was also
+  the same as that of a shuffled file with the dropped rows deleted and no `keep first finish`. They mixed
+  timers' columns, one clock or two, ties, leap days, overlapping one-award rules, all four separators,
+  quotes, spaces and byte-order marks. A damaged copy of each rules and results file never caused a panic.
+- Repeats by hand: names that differ by case, accents' encoding or an invisible character, and a DQ or a
+  row with no times among them. Also a file pasted in twice, a pipe, a link, a full disk, control
+  characters, and huge times and numbers.
+- 60,000 runners read three times, 60,000 who all tie, one bib in 500,000 rows, and a `where` of 2,000
+  values. None took a second.
+
+### For the owner to decide
+
+Each of these follows README.md or NOTES.md, but can give a prize to the wrong runner, with exit code 0.
+The columns are `bib,name,gender,born,gun,chip`, and the rules say `keep first finish`, unless noted.
+
+1. **Equal times don't keep the top row, as the ticket asks.** Doing so would let a shuffle change who
+   wins, against SPEC.md. This is the open question in NOTES.md.
+   - With `1,Al,M,,35:00,34:55`, `1,Al,M,,35:00,34:40` and `2,Bo,M,,35:00,34:50`, the ticket gives a chip
+     prize to Bo. The program gives it to Al, in 34:40.
+   - Rows that contradict each other are settled with no warning. With `1,Al,M,,35:00,` and then
+     `1,Al,F,,35:00,`, Al wins the women's prize.
+   - An unrelated category can change a winner. Al's rows have one time, and say Riverside and club A,
+     then Easton and club B. He loses a category `where "city" is "Riverside"` to a slower runner, but wins
+     it once a category `where "club" is "A"` is written above it.
+
+   Rejecting tied rows that disagree would end all three.
+2. **A false early read beats the real finish.** Where the start and finish share a mat, `1,Al,M,,0:04,`
+   and `1,Al,M,,55:20,55:16` make Al 1st in 0:04. Without the line, the repeat would reject the file.
+   `fastest time` catches it, but is optional.
+3. **A file that's cut off in its last time is accepted.** Under `no column gun`, with the chip time last,
+   Al finishes in 59:00 and crosses again in `1:02:10`. Cut to `1:02`, that wins. `fastest time` would
+   catch this too.
+4. **A bib that's written two ways is two runners.** `7,Al,M,,35:00,` and `007,Al,M,,35:20,` take 1st and
+   2nd. And `A7,Al,M,,35:00,` wins in spite of `a7,Al,M,,DQ,`. An invisible character inside a bib does
+   the same.
+5. **Two people with one bib and one name become one.** A father and son, both Al Ray and born in 1960 and
+   2000, are merged, and the father's age-group prize passes on. So are two rows with blank names, even
+   if their genders and birth dates differ.
+6. **A blank in the kept row passes `is not`.** With a blank division at 25:00 and `wheelchair` at
+   25:00.1, that runner wins a category `where "div" is not "wheelchair"`. If another finisher has
+   `wheelchair`, no list mentions it.
+7. **A disqualification can be missed,** with or without the line. A runner still wins with `disqualified`
+   in a column headed `result`, or `DQ` in a column headed `status` under `column status is "Result"`.
+8. **With one clock, a missed read drops a runner unlisted.** Under `no column gun`, `1,Al,M,,35:00,` counts
+   as not finishing, and isn't in the list of missing chip times.
+9. **A birth date that stands for "unknown" counts as real.** With no `oldest age`, a runner born on
+   `0001-01-01` or `1/1/1900` wins 40+.
+10. **Stray quotes in the headings can still hide a runner.** This file has one finisher, Bo:
+
+        bib,name,gender,born,gun,chip,"note
+        1,Al,M,,35:00,,x",a
+        2,Bo,M,,36:00,,,
+
+One more picks no wrong winner, but isn't in README.md or NOTES.md: a file with two columns of one heading,
+such as `Pace`, is rejected even if neither is read. The message doesn't say which heading.
