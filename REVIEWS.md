@@ -62,3 +62,73 @@ The columns are `bib,name,gender,born,gun,chip`, and the rules say `keep first f
 
 One more picks no wrong winner, but isn't in README.md or NOTES.md: a file with two columns of one heading,
 such as `Pace`, is rejected even if neither is read. The message doesn't say which heading.
+
+## 2027-01-07, a second look
+
+**One bug found.** It picks no wrong winner, but leaves out a warning that README.md promises.
+
+### Bug: a blank gender or age that costs a prize through a `where` isn't listed
+
+    race "T" on 2027-05-16
+    category "Women and nonbinary" for everyone where "gender" is "F" or "X" places 1 clock gun
+
+    bib,name,gender,born,gun,chip
+    1,Ann,,1990-01-01,35:00,34:58
+    2,Bea,F,1990-01-01,36:00,35:58
+    3,Cam,X,1990-01-01,37:00,36:58
+
+**The right answer** gives Bea the prize, and ends with:
+
+    Left out of some categories by a blank cell, with gun times
+      35:00  #1  Ann  no gender
+
+README.md says that this list has "the finishers whom a blank gender, birth date or age kept out of a
+category". Only her blank gender keeps Ann out: with `F` there, she wins. And `for` takes only one gender,
+so a category for two needs a `where`.
+
+**The program** gives Bea the prize, prints no list, and exits with 0. Ann isn't mentioned, so a director
+who reads the lists before the ceremony has no cause to check her entry. With `for women` in place of
+`for everyone` and the `where`, she is listed.
+
+The list is also missing:
+
+- With `for women where "gender" is "F"`, though `for women` alone lists her.
+- With `column gender is "Sex"` and `where "Sex" is "female"`.
+- For a blank age, with `column age is "Age"` and `where "Age" is "17" or "18"`.
+
+### Also tried, with no bug found
+
+- 10,000 drawn rules files of up to nine categories with age groups, their statements and clauses in any
+  order, against a separate model. It checked the 3,649 circles that were named and the 1,853 refusals of
+  rivals with no precedence. For the rest, it checked each row, remark and footer of the report, and the
+  lists of blank cells and missing chip times. Its `where`s tested only a city and a club.
+- 30,000 drawn CSV files with quotes, separators and line breaks in their cells, half of them damaged,
+  against a separate reader. No runner was hidden, and each rejected row was cited by a line that starts one.
+- By hand: a byte-order mark before quoted headings, nicknames in quotes, ditto marks, UTF-16, right-to-left
+  names, curly quotes and dashes in the rules, the largest numbers, swapped or wrong arguments, a closed
+  output, and the report piped back in.
+- 200,000 rows with spaces around their quotes, with an unclosed quote, or all bad, and 50,000 rows of 300
+  columns. None took a second. With 60,000 runners, 300 age groups took 1 second, a `where` of 20,000 bibs
+  took 5, and 1,800 categories took 17. I stopped 6,000 categories after a minute, and don't count that as
+  a real race.
+
+### For the owner to decide
+
+These are besides the ten above. Each follows README.md or NOTES.md, but can give a prize to the wrong
+runner, with exit code 0 and nothing in the lists. The columns are `bib,name,gender,born,gun,chip`.
+
+1. **Minutes that have been turned into hours lose to the slowest runners.** A spreadsheet may save `35:42`
+   as `35:42:00`. Then `1,Al,M,,35:42:00,` loses to `2,Bo,M,,1:02:10,`. `fastest time` doesn't catch it,
+   and the rules can't state a slowest time.
+2. **A second spelling in the results gets past a `where`.** Under `where "division" is not "wheelchair"`,
+   `Wheel chair` wins, so long as another finisher has `Wheelchair`. Likewise `Riverside, CA` loses a prize
+   for `Riverside`, and `St. John’s` with a curly apostrophe loses one for `St. John's`.
+3. **A blank cell in any other column costs a prize unlisted.** The fastest runner, with no city, is passed
+   over for `where "city" is "Riverside"`.
+4. **A gap between age groups leaves runners out.** With the slip `age groups 0-39, 41-49, 50+`, the
+   fastest runner, who is 40, isn't in the report at all.
+5. **A birth date with the race's own year wins the youngest group.** `1,Al,M,2027-03-27,35:00,` is 0 years
+   old, and beats a 17-year-old in 0-19. The rules can't state a youngest age.
+6. **A blank gender passes `where "gender" is not "M"`.** So `1,Al,,,35:00,` wins a prize meant for women
+   and nonbinary runners.
+7. **A row that isn't a runner's can win.** A last row of `Record,,,,29:10,` takes 1st, with no name.
