@@ -844,3 +844,12 @@ test "a `where` may test a column that's otherwise unread, as text" with scenari
       """)
   })
 }
+
+test "minutes that a spreadsheet saved as hours don't lose to a slower runner" with scenarios {
+  rows = "1,Al,M,1990-01-01,35:42:00,\n2,Bo,M,1990-01-01,1:02:10,1:02:05"
+  with_tool(() => {
+    expect awards_for(open, rows) == rejected(
+      "results:2: the gun time 35:42:00 is 24 hours or more, and the rules give no `slowest time`"
+    )
+  })
+}
