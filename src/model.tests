@@ -373,6 +373,9 @@ fn objection(race: Race, entrant: Entrant) -> Text? {
       and [entrant.gun, entrant.chip else entrant.gun].any(time => time.millis < limit.millis)
   })
 
+  // A chip time is never the longer, and a gun time is read first.
+  if entrant.gun.millis >= Time.day.millis { return "slowest" }
+
   is_too_old = race.statements.any(statement => {
     statement is :oldest(limit) and entrant.person.birth is some(birth) and birth.age > limit
   })
@@ -460,7 +463,7 @@ test "the races that are drawn include each hard case" {
   }
 
   expect has_circle_through_a_group and has_unranked
-  expect objected.keys().sorted() == [`"result"`, "fastest", "oldest"]
+  expect objected.keys().sorted() == [`"result"`, "fastest", "oldest", "slowest"]
   for words in [
     "gives up", "passed down", "tie broken", "no chip time", "extra prize", "no gender",
     "cost a prize", "their spelling",
@@ -509,8 +512,8 @@ fn has_disputed_bib(race: Race) -> Bool {
 // Of a runner's rows, the one with the least of these is kept. A tilde sorts after any value.
 fn preference(race: Race, row: Entrant) -> List<Text> {
   var cells = List<Text>()
-  if not race.headings("gun").is_empty() { cells.push("{row.gun.millis}") }
-  cells.push(if row.chip is some(chip) { "{chip.millis}" } else { "" })
+  if not race.headings("gun").is_empty() { cells.push(row.gun.millis.zero_pad(9)) }
+  cells.push(if row.chip is some(chip) { chip.millis.zero_pad(9) } else { "" })
   cells.push(row.person.gender)
   cells.push(if row.person.birth is some(birth) { "{birth.age}" } else { "" })
   for each in contests_of(race).flat_map(contest => contest.prize.wheres) {

@@ -18,16 +18,21 @@ pub table Band | words: Str | youngest: Int | oldest: Int {
 }
 
 // Some of these are the same time written in two ways, and others differ by less than a second.
-pub table Time | written: Str  | shown: Str  | millis: Int {
-  first        | "59:58.9"     | "59:58.9"   | 3_598_900
-  whole        | "59:59"       | "59:59"     | 3_599_000
-  whole_padded | "0:59:59.000" | "59:59"     | 3_599_000
-  thousandth   | "59:59.001"   | "59:59.001" | 3_599_001
-  hundredths   | "59:59.09"    | "59:59.09"  | 3_599_090
-  tenth        | "59:59.10"    | "59:59.1"   | 3_599_100
-  hour         | "1:00:00"     | "1:00:00"   | 3_600_000
-  sixty        | "60:00"       | "1:00:00"   | 3_600_000
+pub table Time | written: Str   | shown: Str     | millis: Int {
+  first        | "59:58.9"      | "59:58.9"      | 3_598_900
+  whole        | "59:59"        | "59:59"        | 3_599_000
+  whole_padded | "0:59:59.000"  | "59:59"        | 3_599_000
+  thousandth   | "59:59.001"    | "59:59.001"    | 3_599_001
+  hundredths   | "59:59.09"     | "59:59.09"     | 3_599_090
+  tenth        | "59:59.10"     | "59:59.1"      | 3_599_100
+  hour         | "1:00:00"      | "1:00:00"      | 3_600_000
+  sixty        | "60:00"        | "1:00:00"      | 3_600_000
+  almost_a_day | "23:59:59.999" | "23:59:59.999" | 86_399_999
+  day          | "1440:00"      | "24:00:00"     | 86_400_000
+  hours        | "35:42:00"     | "35:42:00"     | 128_520_000
 }
+
+const slow_times: List<Time> = [:almost_a_day, :day, :hours]
 
 pub const genders: List<Text> = ["F", "M", "X", ""]
 pub const cities: List<Text> = ["Easton", "EASTON", "Massy", "St Ives", ""]
@@ -119,7 +124,7 @@ fn pick<T: Copy>(edit rng: Rng, choices: [T]) -> T { choices[rng.below(choices.s
 fn one_in(edit rng: Rng, n: Int) -> Bool { rng.below(n) == 0 }
 
 fn make_entrant(edit rng: Rng, bib: Int) -> Entrant {
-  gun = pick(edit rng, Time.all)
+  gun = pick(edit rng, Time.all.filter(time => not slow_times.has(time)))
   chip = pick(edit rng, Time.all.filter(time => time.millis <= gun.millis))
   Entrant {
     bib,
@@ -240,13 +245,19 @@ pub fn make_race(edit rng: Rng, description: [Statement]) -> Race {
   if one_in(edit rng, 6) { statements.push(:oldest(pick(edit rng, [50, 49]))) }
 
   rng.shuffle(edit statements)
+  var entrants =
+    List.filled_by(rng.below(30), bib => make_entrant(edit rng, bib).fitted_to(description))
+  if one_in(edit rng, 4) and edit entrants.last() is some(last) {
+    last.gun = pick(edit rng, slow_times)
+    if lacks(description, "gun") or (last.chip is not none and one_in(edit rng, 2)) {
+      last.chip = last.gun
+    }
+  }
+
   names_status = stated_headings(description, "status") is not none
   Race {
     statements,
-    entrants: List.filled_by(
-      rng.below(30),
-      bib => make_entrant(edit rng, bib).fitted_to(description),
-    ),
+    entrants,
     status_heading: if one_in(edit rng, 12) and not names_status { "result" } else { "status" },
   }
 }
