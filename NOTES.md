@@ -20,7 +20,8 @@
 6. Shuffling the rows of the results file changes neither the report nor whether the file is accepted.
 7. In a file with no status column, nobody is a finisher if a whole cell of their row, other than the
    bib and the parts of the name, is DNF, DNS, DQ or DSQ.
-8. No finisher is faster than the fastest time, or older than the oldest age, that the rules state.
+8. No finisher is faster than the fastest time, slower than the slowest time, or older than the oldest
+   age, that the rules state. If they state no slowest time, no finisher has a time of 24 hours or more.
 9. The report lists exactly the `where` values that no finisher has in their column, once each. The list
    changes no winner.
 10. The report lists exactly the finishers whom a missing chip time may have cost a prize, as README.md
@@ -59,6 +60,8 @@
 - The heading `status` is in use until `column status` gives another, even though a file may lack it.
   `born` isn't in use under `column age`.
 - `dates` and `oldest age` are allowed, and do nothing, if the file gives nothing for them to apply to.
+- A slowest time below the fastest is reported at the later of the two lines. A `fastest time` of 24
+  hours or more with no `slowest time` is no mistake in the rules, though it rejects every finisher's row.
 - In a name of several parts, one with nothing but spaces and invisible characters is blank.
 - A runner is known by their bib, which is compared as text, so 7 and 007 are two runners. A blank or
   repeated bib is rejected even on the row of someone who didn't finish.

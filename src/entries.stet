@@ -1,7 +1,7 @@
 // Reads one row of a results file. No other row has any bearing on what it says.
 import time { Date }
 import unicode
-import ./bounds { Bounds }
+import ./bounds { Bounds, one_day }
 import ./columns { Column, Columns }
 import ./dates
 import ./finishers { Finisher, Gender, age_on, detail_key, parse_gender }
@@ -80,7 +80,7 @@ pub fn Layout.entry(self, cells: [Text]) -> Entry {
 
 // The only rows that the bounds turn bad are those of the finishers who are beyond them.
 pub proof fn bounds_reject_nobody_else(layout: Layout, cells: [Text]) {
-  spec lenient = Layout { ..layout, bounds: Bounds {} }
+  spec lenient = Layout { ..layout, bounds: Bounds { slowest_time: Int.max_value() } }
 
   claim if layout.entry(cells) returns bounded and lenient.entry(cells) returns unbounded {
     match unbounded {
@@ -234,6 +234,18 @@ fn read_time(what: Str, text: Str, bounds: Bounds) -> RaceTime {
   if bounds.fastest_time is some(fastest) and elapsed < fastest {
     fail BadRow {
       message: "the {what} {text} is below the rules' fastest time, {race_time.format(fastest)}",
+    }
+  }
+
+  if bounds.slowest_time is some(slowest) and elapsed > slowest {
+    fail BadRow {
+      message: "the {what} {text} is above the rules' slowest time, {race_time.format(slowest)}",
+    }
+  }
+
+  if bounds.slowest_time is none and elapsed >= one_day {
+    fail BadRow {
+      message: "the {what} {text} is 24 hours or more, and the rules give no `slowest time`",
     }
   }
 

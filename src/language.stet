@@ -5,6 +5,7 @@ import ./columns { Column, ColumnRule, Columns }
 import ./dates { DateOrder }
 import ./finishers { Gender, RaceClock, detail_key }
 import ./mistakes
+import ./race_time
 import ./rules { OneAward, Precedence, Rules }
 import ./tokens { Tokens }
 import ./visible
@@ -62,6 +63,12 @@ pub fn parse(source: Str) -> Rules {
       tokens.expect_words("time")
       if bounds.fastest_time is not none { fail given_twice("fastest time", line) }
       bounds.fastest_time = tokens.race_time()
+      check_time_limits(bounds, line)
+    } else if tokens.eat("slowest") {
+      tokens.expect_words("time")
+      if bounds.slowest_time is not none { fail given_twice("slowest time", line) }
+      bounds.slowest_time = tokens.race_time()
+      check_time_limits(bounds, line)
     } else if tokens.eat("oldest") {
       tokens.expect_words("age")
       if bounds.oldest_age is not none { fail given_twice("oldest age", line) }
@@ -69,7 +76,7 @@ pub fn parse(source: Str) -> Rules {
     } else {
       fail tokens.expected(
         "`category`, `precedence`, `one award among`, `column`, `no column`, `dates`, "
-          + "`keep first finish`, `fastest time` or `oldest age`"
+          + "`keep first finish`, `fastest time`, `slowest time` or `oldest age`"
       )
     }
   }
@@ -96,11 +103,19 @@ fn given_twice(keywords: Str, line: Int) -> mistakes.Mistakes {
   mistakes.at(line, "the rules already have `{keywords}`")
 }
 
+fn check_time_limits(bounds: Bounds, line: Int) {
+  (some(fastest), some(slowest)) = (bounds.fastest_time, bounds.slowest_time) else return
+  if slowest >= fastest { return }
+  (below, above) = (race_time.format(slowest), race_time.format(fastest))
+  fail mistakes.at(line, "the slowest time, {below}, is below the fastest time, {above}")
+}
+
+const statement_words: List<Text> = [
+  "category", "precedence", "one", "column", "no", "dates", "keep", "fastest", "slowest", "oldest",
+]
+
 fn is_at_statement(tokens: Tokens) -> Bool {
-  tokens.is_at_end()
-    or ["category", "precedence", "one", "column", "no", "dates", "keep", "fastest", "oldest"].any(
-      word => tokens.is_at(word)
-    )
+  tokens.is_at_end() or statement_words.any(word => tokens.is_at(word))
 }
 
 fn Draft.add_category(edit self, take category: Category) {

@@ -221,15 +221,29 @@ test "a fastest time and an oldest age may stand wherever a precedence may" {
     == Bounds { fastest_time: 3_723_400, oldest_age: 100 }
 }
 
-test "a fastest time or an oldest age can't be given twice, even if it's the same" {
-  (keywords, value) = each(("fastest time", "26:00"), ("oldest age", "0"))
+test "a slowest time may stand wherever a precedence may" {
+  var statements: List<Text> = [open, women, `precedence "Open" over "Women"`]
+  statements.insert(each(0..=3), "slowest time 30:00:00.5")
+  expect parse(race + statements.join(" ")).bounds == Bounds { slowest_time: 108_000_500 }
+}
+
+test "a slowest time may equal the fastest, but not be below it, whichever comes first" {
+  lines = each("fastest time 26:00\nslowest time ?\n", "slowest time ?\nfastest time 26:00\n")
+  expect parse(race + lines.replace("?", "0:26:00") + open) succeeds
+  expect complaint(race + lines.replace("?", "25:59.999") + open)
+    == "3: the slowest time, 25:59.999, is below the fastest time, 26:00"
+}
+
+test "a limit on times or ages can't be given twice, even if it's the same" {
+  (keywords, value) =
+    each(("fastest time", "26:00"), ("slowest time", "26:00"), ("oldest age", "0"))
   expect complaint("{race}{keywords} {value}\n{open}{keywords} {value}")
     == "4: the rules already have `{keywords}`"
 }
 
-test "a fastest time is written as in the results" {
+test "a fastest or slowest time is written as in the results" {
   time = each("26", "26:0", "26:60", "0:00", "-26:00", "26:00.1234", "26:00min", `"26:00"`)
-  expect complaint("{race}fastest time {time}\n{open}")
+  expect complaint("{race}{each("fastest", "slowest")} time {time}\n{open}")
     == "2: expected a time such as 38:10 or 1:02:03.4, but found `{time}`"
 }
 

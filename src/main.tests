@@ -853,3 +853,25 @@ test "minutes that a spreadsheet saved as hours don't lose to a slower runner" w
     )
   })
 }
+
+test "a slowest time replaces the limit of 24 hours, and passes itself" with scenarios {
+  rules = "category \"Open\" for everyone places 4 clock gun\nslowest time 30:00:00"
+  rows = """
+    007,Al,M,1990-01-01,30:00:00,30:00:00,
+    70,Bo,M,1990-01-01,24:00:00,23:59:58,
+    A7,Cy,M,1990-01-01,25:00:00,,
+    A07,Di,F,1990-01-01,26:00:00,,
+    8,Ed,M,1990-01-01,35:42:00,,DQ
+    """
+  with_tool(() => {
+    expect awards_for(rules, rows, ",status") == printed("""
+      10K, 2027-05-16: 4 finishers
+
+      Open: 4 places by gun time
+        1st  24:00:00  #70   Bo
+        2nd  25:00:00  #A7   Cy
+        3rd  26:00:00  #A07  Di
+        4th  30:00:00  #007  Al
+      """)
+  })
+}

@@ -362,6 +362,14 @@ fn expect_unranked(race: Race, run: CommandResult) {
   expect run.exit_code == 1 and run.stdout == "" and messages.has(run.stderr)
 }
 
+fn slowest_time(race: Race) -> Time {
+  for statement in race.statements {
+    if statement is :slowest(limit) { return limit }
+  }
+
+  :almost_a_day
+}
+
 // A word of the message that this entrant's row is rejected with, if it is.
 fn objection(race: Race, entrant: Entrant) -> Text? {
   if entrant.status != "" {
@@ -374,7 +382,7 @@ fn objection(race: Race, entrant: Entrant) -> Text? {
   })
 
   // A chip time is never the longer, and a gun time is read first.
-  if entrant.gun.millis >= Time.day.millis { return "slowest" }
+  if entrant.gun.millis > slowest_time(race).millis { return "slowest" }
 
   is_too_old = race.statements.any(statement => {
     statement is :oldest(limit) and entrant.person.birth is some(birth) and birth.age > limit

@@ -63,6 +63,7 @@ pub type Statement =
   | precedence(List<Text>)
   | one_award(List<Text>)
   | fastest(Time)
+  | slowest(Time)
   | oldest(Int)
   | column(Text, List<Text>)  // With no headings, this is `no column`.
   | dates(Text)
@@ -243,6 +244,9 @@ pub fn make_race(edit rng: Rng, description: [Statement]) -> Race {
   }
 
   if one_in(edit rng, 6) { statements.push(:oldest(pick(edit rng, [50, 49]))) }
+  if one_in(edit rng, 3) {
+    statements.push(:slowest(pick(edit rng, slow_times + [Time.hour])))
+  }
 
   rng.shuffle(edit statements)
   var entrants =
@@ -311,6 +315,7 @@ pub fn rules_file(race: Race) -> Text {
     :precedence(names) => "precedence " + quoted(names, " over ")
     :one_award(names) => "one award among " + quoted(names, ", ")
     :fastest(time) => "fastest time {time.written}"
+    :slowest(time) => "slowest time {time.written}"
     :oldest(age) => "oldest age {age}"
     :column(name, []) => "no column {name}"
     :column(name, headings) => "column {name} is " + quoted(headings, ", ")

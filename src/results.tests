@@ -341,3 +341,21 @@ test "a gun time that's too fast is blamed, and not the chip time that's longer 
   expect complaints(header + "1,A,,,1:02,1:01:50,", Bounds { fastest_time: 1_560_000 })
     == ["2: the gun time 1:02 is below the rules' fastest time, 26:00"]
 }
+
+test "a finisher's time on either clock has to be under 24 hours, or within the slowest time" {
+  rows = """
+    1,A,,,23:59:59.999,23:59:59.999,
+    2,A,,,1440:00,,
+    3,A,,,35:42,35:40:00,
+    4,A,,,35:42:00,,DQ
+    """
+  expect complaints(header + rows) == [
+    "3: the gun time 1440:00 is 24 hours or more, and the rules give no `slowest time`",
+    "4: the chip time 35:40:00 is 24 hours or more, and the rules give no `slowest time`",
+  ]
+  expect complaints(header + rows, Bounds { slowest_time: 86_399_998 }) == [
+    "2: the gun time 23:59:59.999 is above the rules' slowest time, 23:59:59.998",
+    "3: the gun time 1440:00 is above the rules' slowest time, 23:59:59.998",
+    "4: the chip time 35:40:00 is above the rules' slowest time, 23:59:59.998",
+  ]
+}
