@@ -875,3 +875,17 @@ test "a slowest time replaces the limit of 24 hours, and passes itself" with sce
       """)
   })
 }
+
+test "a father and son with one bib and one name don't become one runner" with scenarios {
+  rules = keep_first + `category "Men" for men age groups 0-39, 40+ places 1 clock gun`
+  rows = """
+    1,Al Ray,M,,34:00,
+    1,Al Ray,M,2000-01-01,35:00,
+    1,Al Ray,M,1960-01-01,45:00,
+    2,Bo,M,1960-01-01,50:00,
+    """
+  with_tool(() => {
+    expect awards_for(rules, rows)
+      == rejected("results:4: bib 1 is on line 3 and line 4, which disagree about the age")
+  })
+}
