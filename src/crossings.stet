@@ -22,6 +22,18 @@ pub fn keep_first(take rows: List<Finisher>) -> List<Finisher> {
   kept.values()
 }
 
+// Whether each bib's rows can be made into one runner.
+pub spec fn agree(rows: [Finisher]) -> Bool {
+  every a in rows {
+    every b in rows { a.bib != b.bib or could_be_one_person(a, b) }
+  }
+}
+
+spec fn could_be_one_person(a: Finisher, b: Finisher) -> Bool {
+  (a.gender is none or b.gender is none or a.gender == b.gender)
+    and (a.age is none or b.age is none or a.age == b.age)
+}
+
 // Each bib is kept once, with one of its own rows, whole, and none of its rows has an earlier time.
 pub spec fn are_first_finishes(kept: [Finisher], rows: [Finisher]) -> Bool {
   kept.all_distinct(runner => runner.bib)

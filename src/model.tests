@@ -517,6 +517,32 @@ fn has_disputed_bib(race: Race) -> Bool {
   })
 }
 
+fn are_two_people(a: Person, b: Person) -> Bool {
+  (a.gender != "" and b.gender != "" and a.gender != b.gender)
+    or (a.birth is some(one) and b.birth is some(other) and one.age != other.age)
+}
+
+// A bad row has its own message, and isn't compared. The results aren't read unless the rules are
+// valid.
+fn disagreeing_bibs(race: Race) -> Set<Text> {
+  if has_circle(race) or not unranked_rivals(race).is_empty() { return Set() }
+  good_rows = finishers_of(race).filter(row => objection(race, row) is none)
+  var bibs = Set<Text>()
+  for bib, rows in good_rows.group_by(row => row.bib) {
+    if rows.any(a => rows.any(b => are_two_people(a.person, b.person))) { bibs.add("{bib}") }
+  }
+
+  bibs
+}
+
+fn expect_disagreements(bibs: Set<Text>, words: [Text], run: CommandResult) {
+  lines = run.stderr.lines()
+  named = lines.filter(line => line.contains("disagree")).map(line => copy line.words().list()[2])
+  expect Set.of(named) == bibs
+  others = lines.filter(line => not line.contains("disagree"))
+  expect_bad_rows(words, CommandResult { ..run, stderr: others.join("\n") })
+}
+
 // Of a runner's rows, the one with the least of these is kept. A tilde sorts after any value.
 fn preference(race: Race, row: Entrant) -> List<Text> {
   var cells = List<Text>()
@@ -552,15 +578,15 @@ test "repeated rows agree with the model, in any order" (seed: u64) with scenari
   ]
   scenarios.run(main.main, autostart: false, () => {
     for (name, text) in files { write_file(name, text) }
-    words = objections(race)
+    (words, bibs) = (objections(race), disagreeing_bibs(race))
     has_valid_rules = not has_circle(race) and unranked_rivals(race).is_empty()
     for run in [run_command("rules results"), run_command("rules shuffled")] {
       if has_valid_rules and has_disputed_bib(race) {
         expect run.exit_code == 1 and run.stdout == "" and run.stderr.contains("is also on line")
-      } else if words.is_empty() {
+      } else if words.is_empty() and bibs.is_empty() {
         expect_answer(without_repeats(race), run)
       } else {
-        expect_bad_rows(words, run)
+        expect_disagreements(bibs, words, run)
       }
     }
   })

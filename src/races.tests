@@ -266,12 +266,19 @@ pub fn make_race(edit rng: Rng, description: [Statement]) -> Race {
   }
 }
 
-// Gives some finishers more rows, with everything drawn anew but the bib and the name. Now and then
-// one more row takes a bib, whatever its own name and status.
+// Gives some finishers more rows, with everything drawn anew but the bib and the name. In most
+// races, all or nearly all of those are then made to agree. Now and then one more row takes a bib,
+// whatever its own name and status.
 pub fn Race.add_repeats(edit self, edit rng: Rng) {
+  percent_careless = pick(edit rng, [0, 0, 5, 100])
   for first in @entrants.filter(entrant => entrant.status == "") {
     for _ in 0..rng.below(4) {
-      again = make_entrant(edit rng, first.bib).fitted_to(@statements)
+      var again = make_entrant(edit rng, first.bib).fitted_to(@statements)
+      if rng.below(100) >= percent_careless {
+        if again.person.gender != "" { again.person.gender = first.person.gender }
+        if again.person.birth is not none { again.person.birth = first.person.birth }
+      }
+
       @entrants.push(Entrant { ..again, name: first.name, status: "" })
     }
   }

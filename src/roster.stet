@@ -68,7 +68,8 @@ pub fn Roster.add(edit self, take entry: Entry, line: Int) {
 pub fn Roster.field(take self) -> Field? {
   spec rows = finishers_in(old @entries)
 
-  claim (result is not none) == are_acceptable(old @entries, old @keeps_first_finish)
+  claim (result is not none)
+    == (are_acceptable(old @entries, old @keeps_first_finish) and crossings.agree(rows))
   claim if result is some(field) { crossings.are_first_finishes(field.finishers, rows) }
   claim if result is some(field) { crossings.are_preferred(field.finishers, rows) }
   claim if result is some(field) and not old @keeps_first_finish {
