@@ -35,6 +35,8 @@
     the dropped rows had been deleted. A bad row rejects the file even if it would have been dropped.
 15. A repeated bib is rejected, unless the rules say `keep first finish` and all of its rows are
     finishers' with exactly the same name.
+16. No runner is made of rows that give different genders, or different ages on race day. A blank
+    disagrees with nothing.
 
 ## Other rules that a user would notice
 - If one runner could win two categories of a one-award rule, and neither takes precedence, the rules
@@ -70,6 +72,8 @@
   `where` tests, in the rules' order, by which sorts first as it's compared. A blank always comes last.
 - A repeated bib's message cites the bib's first row. Under `keep first finish`, it's given for each later
   row that can't be one runner with that first one, and any other bad row gets its own message.
+- A row that disagrees with a runner's others is reported at its own line, and cites the top row that
+  gives the gender or the age. A row that has another mistake isn't compared.
 - A gender may also be W, female, woman, male, man, NB, nonbinary or non-binary, in any case. A
   `where` on that column takes each of a gender's spellings for all of them. Any other column is
   compared as text, even a time or a status.

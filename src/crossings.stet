@@ -1,7 +1,53 @@
-// Picks the row that counts for a runner whom the finish mat read more than once.
+// Checks the rows of a runner whom the finish mat read more than once, and picks the one that
+// counts.
 part proofs/crossings
 
 import ./finishers { Finisher }
+import ./mistakes { Mistake }
+
+// The positions of the rows that all of a bib's are compared with: the top one that gives a gender,
+// and the top one that gives an age. Comparing every pair would be too slow for a mat that sticks.
+data References { gender: Size, age: Size }
+
+// Reports each row that can't be one runner with the others of its bib. `lines` has each row's
+// line.
+pub fn disagreements(rows: [Finisher], lines: [Int]) -> List<Mistake> {
+  require lines.size == rows.size
+  claim result.is_empty() == agree(rows)
+
+  references = references_by_bib(rows)
+  var found = List<Mistake>()
+  for i, row in rows {
+    own = references.get(row.bib) else panic("every bib has references")
+    (other, subject) = disagreement(row, own, rows) else continue
+    both = "line {lines[other]} and line {lines[i]}"
+    message = "bib {row.bib} is on {both}, which disagree about {subject}"
+    found.push(Mistake { line: lines[i], message })
+  }
+
+  found
+}
+
+fn references_by_bib(rows: [Finisher]) -> Map<Text, References> {
+  var references = Map<Text, References>()
+  for i, row in rows {
+    edit own = references.get_or_insert(row.bib, References { gender: i, age: i })
+    if rows[own.gender].gender is none { own.gender = i }
+    if rows[own.age].age is none { own.age = i }
+  }
+
+  references
+}
+
+// The position of a row that this one disagrees with, and what about.
+fn disagreement(row: Finisher, own: References, rows: [Finisher]) -> (Size, Text)? {
+  if row.gender is not none and row.gender != rows[own.gender].gender {
+    return (own.gender, "the gender")
+  }
+
+  if row.age is not none and row.age != rows[own.age].age { return (own.age, "the age") }
+  none
+}
 
 // Keeps one whole row for each bib.
 pub fn keep_first(take rows: List<Finisher>) -> List<Finisher> {

@@ -13,7 +13,7 @@ fn complaints(rows: [Str]) -> List<Text> {
   []
 }
 
-test "of any two of a runner's rows, the same one is kept in either order" {
+test "of any two of a runner's rows, the same one is kept in either order, unless they disagree" {
   best_first = [
     "1,Al,,,34:59.999,,,",
     "1,Al,,,35:00,34:00,,",
@@ -31,10 +31,42 @@ test "of any two of a runner's rows, the same one is kept in either order" {
   ]
   for i, kept in best_first {
     for dropped in best_first[i..] {
-      expect read([kept, dropped]) == read([kept])
-      expect read([dropped, kept]) == read([kept])
+      for rows in [[kept, dropped], [dropped, kept]] {
+        if differ_in(2, kept, dropped) or differ_in(3, kept, dropped) {
+          expect complaints(rows) is [only] and only.contains("disagree")
+        } else {
+          expect read(rows) == read([kept])
+        }
+      }
     }
   }
+}
+
+fn differ_in(column: Int, a: Str, b: Str) -> Bool {
+  (one, other) = (a.split(',').list()[column], b.split(',').list()[column])
+  one != "" and other != "" and one != other
+}
+
+test "a runner's rows are compared by gender and age on race day, and a blank agrees with any" {
+  rows = ["1,Al,,,36:00,,,", "1,Al,F,1987-05-16,35:00,,,", "1,Al,female,1986-05-17,37:00,,,"]
+  expect read(rows) == read([rows[1]])
+  (cells, subject) = each(("X,", "gender"), ("F,1987-05-17", "age"), (",2027-01-01", "age"))
+  expect complaints([rows[0], rows[1], rows[2], "1,Al,{cells},38:00,,,"])
+    == ["5: bib 1 is on line 3 and line 5, which disagree about the {subject}"]
+}
+
+test "rows that disagree are reported among the other mistakes, in the order of their lines" {
+  rows = [
+    "1,Al,M,,35:00,,,", ",,,,30:00,,,", "1,Al,F,,36:00,,,", "1,Bo,F,,37:00,,,", "1,Al,X,,38:00,,,",
+  ]
+  expected: List<Text> = [
+    "3: the bib is blank",
+    "4: bib 1 is on line 2 and line 4, which disagree about the gender",
+    "5: bib 1 is also on line 2",
+    "6: bib 1 is on line 2 and line 6, which disagree about the gender",
+  ]
+  expect complaints(rows) == expected
+  expect complaints([rows.join("\n"), "2,\"Cy"]) == expected + ["7: a quote isn't closed"]
 }
 
 const early = "1,Al Lee,,,35:00,,,"

@@ -40,11 +40,10 @@ pub fn read(
       roster.add(layout.entry(reader.row), reader.line)
     }
   } catch broken {
-    fail Mistakes { list: roster.mistakes + broken.list }
+    fail Mistakes { list: roster.mistakes() + broken.list }
   }
 
-  found = roster.mistakes
-  roster.field() else fail Mistakes { list: found }
+  roster.field()
 }
 
 fn check_columns(headings: [Text], line: Int, columns: Columns, detail_columns: [Text]) {

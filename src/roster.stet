@@ -4,25 +4,27 @@ part proofs/roster
 import ./crossings
 import ./entries { Entry, Layout }
 import ./finishers { Field, Finisher }
-import ./mistakes { Mistake }
+import ./mistakes { Mistake, Mistakes }
 
 // `entries` has all that were added. It's only for proofs, and isn't stored.
 pub type Roster {
   pub readonly keeps_first_finish: Bool,
   pub readonly entries: ProofOnly<List<Entry>> = proof_only([]),
   finishers: List<Finisher> = [],
+  finisher_lines: List<Int> = [],
   bib_lines: Map<Text, Int> = Map(),
   // For each bib that may come again, the name it needs.
   repeatable_names: Map<Text, Text> = Map(),
-  pub readonly mistakes: List<Mistake> = [],
+  bad_rows: List<Mistake> = [],
 }
-  claim @mistakes.is_empty() == are_acceptable(@entries, @keeps_first_finish)
-  claim if @mistakes.is_empty() { identical(@finishers, finishers_in(@entries)) }
+  claim @bad_rows.is_empty() == are_acceptable(@entries, @keeps_first_finish)
+  claim if @bad_rows.is_empty() { identical(@finishers, finishers_in(@entries)) }
+  claim @finisher_lines.size == @finishers.size
   claim every bib: Text {
     @bib_lines.has(bib) == any entry in @entries { entry.bib() == bib }
   }
   claim every bib, _ in @repeatable_names { @keeps_first_finish and @bib_lines.has(bib) }
-  claim if @keeps_first_finish and @mistakes.is_empty() {
+  claim if @keeps_first_finish and @bad_rows.is_empty() {
     every entry in @entries {
       if entry.bib() is some(bib) { @repeatable_names.get(bib) == entry.finisher_name() }
     }
@@ -45,7 +47,7 @@ pub fn Roster.add(edit self, take entry: Entry, line: Int) {
     if @bib_lines.get(bib) is some(first) {
       is_same_runner = @repeatable_names.get(bib) is some(name) and entry.finisher_name() == name
       if not is_same_runner {
-        @mistakes.push(Mistake { line, message: "bib {bib} is also on line {first}" })
+        @bad_rows.push(Mistake { line, message: "bib {bib} is also on line {first}" })
         return
       }
     } else {
@@ -58,27 +60,40 @@ pub fn Roster.add(edit self, take entry: Entry, line: Int) {
   }
 
   match take entry {
-    :finished(finisher) => @finishers.push(finisher)
+    :finished(finisher) => {
+      @finishers.push(finisher)
+      @finisher_lines.push(line)
+    }
     :did_not_finish(_) => {}
-    :bad(_, _, message) => @mistakes.push(Mistake { line, message })
+    :bad(_, _, message) => @bad_rows.push(Mistake { line, message })
   }
 }
 
-// Returns none if there are mistakes.
-pub fn Roster.field(take self) -> Field? {
-  spec rows = finishers_in(old @entries)
-
-  claim (result is not none)
-    == (are_acceptable(old @entries, old @keeps_first_finish) and crossings.agree(rows))
-  claim if result is some(field) { crossings.are_first_finishes(field.finishers, rows) }
-  claim if result is some(field) { crossings.are_preferred(field.finishers, rows) }
-  claim if result is some(field) and not old @keeps_first_finish {
-    is_permutation(field.finishers, rows)
-  }
+// All that's wrong with the rows so far, in the order of their lines.
+pub fn Roster.mistakes(self) -> List<Mistake> {
+  claim result.is_empty()
+    == (are_acceptable(@entries, @keeps_first_finish) and crossings.agree(finishers_in(@entries)))
 
   proof finishers_have_distinct_bibs(@entries)
-  if not @mistakes.is_empty() { return none }
+  if not @keeps_first_finish { return @bad_rows }
+  (@bad_rows + crossings.disagreements(@finishers, @finisher_lines)).sorted_by(each => each.line)
+}
+
+pub fn Roster.field(take self) -> Field {
+  spec rows = finishers_in(old @entries)
+
+  claim succeeds
+    == (are_acceptable(old @entries, old @keeps_first_finish) and crossings.agree(rows))
+  claim if succeeds { crossings.are_first_finishes(result.finishers, rows) }
+  claim if succeeds { crossings.are_preferred(result.finishers, rows) }
+  claim if succeeds and not old @keeps_first_finish { is_permutation(result.finishers, rows) }
+  claim never panics
+
+  proof finishers_have_distinct_bibs(@entries)
+  list = @mistakes()
+  if not list.is_empty() { fail Mistakes { list } }
   Field.of(if @keeps_first_finish { crossings.keep_first(@finishers) } else { @finishers })
+    else panic("each bib is left with one row")
 }
 
 // The same rows in another order are accepted or rejected alike, and make the same field.
@@ -94,13 +109,14 @@ pub proof fn row_order_is_ignored(
   require identical(roster.entries, rows.map(row => layout.entry(row)))
   require identical(shuffled.entries, shuffled_rows.map(row => layout.entry(row)))
 
-  claim identical(roster.field(), shuffled.field())
+  claim identical(roster.field() catch _ { none }, shuffled.field() catch _ { none })
 
   // Each row is read by itself, so the entries are the same but for their order.
   permutation_map(rows, shuffled_rows, row => layout.entry(row))
   accepted_alike(roster.entries, shuffled.entries, roster.keeps_first_finish)
-  if roster.field() is some(a) and shuffled.field() is some(b) {
-    same_finishers(roster.entries, shuffled.entries)
+  same_finishers(roster.entries, shuffled.entries)
+  crossings.agree_alike(finishers_in(roster.entries), finishers_in(shuffled.entries))
+  if roster.field() returns a and shuffled.field() returns b {
     each_bib_has_one_name(roster.entries, roster.keeps_first_finish)
     crossings.same_rows_are_kept(roster.finishers, shuffled.finishers, a.finishers, b.finishers)
     a_field_has_one_order(a, b)

@@ -19,6 +19,13 @@ proof fn only_the_same_rows_tie(a: Finisher, b: Finisher) {
   maps_go_by_entries()
 }
 
+pub proof fn agree_alike(rows: [Finisher], shuffled: [Finisher]) {
+  require is_permutation(rows, shuffled)
+  claim agree(rows) == agree(shuffled)
+
+  permutation_has_same_items(rows, shuffled)
+}
+
 pub proof fn same_rows_are_kept(
   rows: [Finisher],
   shuffled: [Finisher],
