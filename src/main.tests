@@ -889,3 +889,41 @@ test "a father and son with one bib and one name don't become one runner" with s
       == rejected("results:4: bib 1 is on line 3 and line 4, which disagree about the age")
   })
 }
+
+test "tied rows that contradict each other are rejected, whatever else the rules test"
+    with scenarios {
+  local = `category "Local" for everyone where "city" is "Riverside" places 1 clock gun`
+  (unrelated, cells) = each(
+    ("", `"city"`),
+    (`category "A" for everyone where "club" is "A" places 1 clock gun `, `"club", "city"`),
+  )
+  rows = """
+    1,Al,M,1990-01-01,35:00,34:55,Riverside,A
+    1,Al,M,1990-01-01,35:00,34:55,Easton,B
+    2,Bo,M,1990-01-01,36:00,35:55,Riverside,C
+    """
+  with_tool(() => {
+    expect awards_for(keep_first + unrelated + local, rows, ",city,club")
+      == rejected("results:3: bib 1 is on line 2 and line 3, which disagree about {cells}")
+  })
+}
+
+test "tied rows may differ in spelling, in untested cells, or at a later time" with scenarios {
+  rules = keep_first + `category "Local" for women where "city" is "Riverside" places 2 clock chip`
+  rows = """
+    1,Ada,,,41:00,40:50,Easton,main
+    1,Ada,F,1990-01-01,41:00,40:55,,backup
+    1,Ada,F,1990-01-01,35:00,34:55,Riverside,main
+    2,Bea,F,1990-01-01,36:00,35:55,Riverside,main
+    1,Ada,female,1990-01-01,35:00.0,34:55,RIVERSIDE,backup
+    """
+  with_tool(() => {
+    expect awards_for(rules, rows, ",city,mat") == printed("""
+      10K, 2027-05-16: 2 finishers
+
+      Local: 2 places by chip time
+        1st  34:55  #1  Ada
+        2nd  35:55  #2  Bea
+      """)
+  })
+}
