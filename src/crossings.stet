@@ -71,13 +71,29 @@ pub fn keep_first(take rows: List<Finisher>) -> List<Finisher> {
 // Whether each bib's rows can be made into one runner.
 pub spec fn agree(rows: [Finisher]) -> Bool {
   every a in rows {
-    every b in rows { a.bib != b.bib or could_be_one_person(a, b) }
+    every b in rows {
+      if a.bib == b.bib {
+        could_be_one_person(a, b)
+          and if is_first(a, rows) and is_first(b, rows) { say_the_same(a, b) }
+      }
+    }
   }
 }
 
 spec fn could_be_one_person(a: Finisher, b: Finisher) -> Bool {
   (a.gender is none or b.gender is none or a.gender == b.gender)
     and (a.age is none or b.age is none or a.age == b.age)
+}
+
+spec fn is_first(row: Finisher, rows: [Finisher]) -> Bool {
+  every other in rows { other.bib != row.bib or not is_later(row, other) }
+}
+
+spec fn say_the_same(a: Finisher, b: Finisher) -> Bool {
+  a.chip == b.chip
+    and a.gender == b.gender
+    and a.age == b.age
+    and a.details.entry_list() == b.details.entry_list()
 }
 
 // Each bib is kept once, with one of its own rows, whole, and none of its rows has an earlier time.
@@ -94,11 +110,7 @@ spec fn is_among(runner: Finisher, rows: [Finisher]) -> Bool {
 }
 
 spec fn is_later(a: Finisher, b: Finisher) -> Bool {
-  match (a.gun, b.gun) {
-    (some(own), some(other)) => own > other
-    (none, none) => a.chip is some(own) and b.chip is some(other) and own > other
-    else => false  // In one file, every finisher has a gun time or none has.
-  }
+  (a.gun else a.chip) is some(own) and (b.gun else b.chip) is some(other) and own > other
 }
 
 pub spec fn are_preferred(kept: [Finisher], rows: [Finisher]) -> Bool {

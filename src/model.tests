@@ -522,6 +522,23 @@ fn are_two_people(a: Person, b: Person) -> Bool {
     or (a.birth is some(one) and b.birth is some(other) and one.age != other.age)
 }
 
+// Those of a runner's rows that have their lowest time.
+fn first_rows(race: Race, rows: [Entrant]) -> List<Entrant> {
+  rows.filter(row => rows.all(other => race.finish(row) <= race.finish(other)))
+}
+
+// All that a row says that could decide a prize, besides the time that it finished in.
+fn deciding_cells(race: Race, row: Entrant) -> List<Text> {
+  var cells: List<Text> = [row.person.gender]
+  cells.push(if row.chip is some(chip) { chip.shown } else { "" })
+  cells.push(if row.person.birth is some(birth) { "{birth.age}" } else { "" })
+  for each in contests_of(race).flat_map(contest => contest.prize.wheres) {
+    cells.push(if each.column.lower_ascii() == "city" { row.person.city } else { row.person.club })
+  }
+
+  cells.map(cell => cell.lower_ascii())
+}
+
 // A bad row has its own message, and isn't compared. The results aren't read unless the rules are
 // valid.
 fn disagreeing_bibs(race: Race) -> Set<Text> {
@@ -530,6 +547,9 @@ fn disagreeing_bibs(race: Race) -> Set<Text> {
   var bibs = Set<Text>()
   for bib, rows in good_rows.group_by(row => row.bib) {
     if rows.any(a => rows.any(b => are_two_people(a.person, b.person))) { bibs.add("{bib}") }
+    if Set.of(first_rows(race, rows).map(row => deciding_cells(race, row))).size > 1 {
+      bibs.add("{bib}")
+    }
   }
 
   bibs
@@ -543,25 +563,10 @@ fn expect_disagreements(bibs: Set<Text>, words: [Text], run: CommandResult) {
   expect_bad_rows(words, CommandResult { ..run, stderr: others.join("\n") })
 }
 
-// Of a runner's rows, the one with the least of these is kept. A tilde sorts after any value.
-fn preference(race: Race, row: Entrant) -> List<Text> {
-  var cells = List<Text>()
-  if not race.headings("gun").is_empty() { cells.push(row.gun.millis.zero_pad(9)) }
-  cells.push(if row.chip is some(chip) { chip.millis.zero_pad(9) } else { "" })
-  cells.push(row.person.gender)
-  cells.push(if row.person.birth is some(birth) { "{birth.age}" } else { "" })
-  for each in contests_of(race).flat_map(contest => contest.prize.wheres) {
-    cells.push(if each.column.lower_ascii() == "city" { row.person.city } else { row.person.club })
-  }
-
-  cells.map(cell => if cell == "" { "~" } else { cell.lower_ascii() })
-}
-
 // What the director would have left, deleting rows by hand.
 fn without_repeats(race: Race) -> Race {
-  entrants = race.entrants
-    .group_by(entrant => entrant.bib)
-    .map((_, rows) => { rows.sorted_by(row => preference(race, row))[0] })
+  entrants =
+    race.entrants.group_by(entrant => entrant.bib).map((_, rows) => { first_rows(race, rows)[0] })
 
   Race { ..race, entrants: entrants.sorted_by(entrant => entrant.bib) }
 }
@@ -590,4 +595,24 @@ test "repeated rows agree with the model, in any order" (seed: u64) with scenari
       }
     }
   })
+}
+
+// Without this, the test above could come to draw only races that are rejected, or have no ties.
+test "the repeats that are drawn include ties that are accepted, and rows that disagree" {
+  var rng = random.new(1), accepted_ties = 0, disagreeing = 0
+  for _ in 0..60 {
+    var race = draw_race(edit rng, [:keep_first])
+    race.add_repeats(edit rng)
+    if has_circle(race) or not unranked_rivals(race).is_empty() { continue }
+    if has_disputed_bib(race) or not objections(race).is_empty() { continue }
+    if not disagreeing_bibs(race).is_empty() {
+      disagreeing += 1
+    } else if race.entrants
+        .group_by(row => row.bib)
+        .any((_, rows) => first_rows(race, rows).size > 1) {
+      accepted_ties += 1
+    }
+  }
+
+  expect accepted_ties >= 5 and disagreeing >= 5
 }

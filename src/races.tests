@@ -266,19 +266,27 @@ pub fn make_race(edit rng: Rng, description: [Statement]) -> Race {
   }
 }
 
+// The time that says which of a runner's rows came first.
+pub fn Race.finish(self, row: Entrant) -> Int {
+  if lacks(@statements, "gun") and row.chip is some(chip) { chip.millis } else { row.gun.millis }
+}
+
 // Gives some finishers more rows, with everything drawn anew but the bib and the name. In most
 // races, all or nearly all of those are then made to agree. Now and then one more row takes a bib,
 // whatever its own name and status.
 pub fn Race.add_repeats(edit self, edit rng: Rng) {
   percent_careless = pick(edit rng, [0, 0, 5, 100])
   for first in @entrants.filter(entrant => entrant.status == "") {
+    var earliest = copy first
     for _ in 0..rng.below(4) {
       var again = make_entrant(edit rng, first.bib).fitted_to(@statements)
       if rng.below(100) >= percent_careless {
         if again.person.gender != "" { again.person.gender = first.person.gender }
         if again.person.birth is not none { again.person.birth = first.person.birth }
+        if @finish(again) == @finish(earliest) { again = Entrant { ..earliest, gun: again.gun } }
       }
 
+      if @finish(again) < @finish(earliest) { earliest = again }
       @entrants.push(Entrant { ..again, name: first.name, status: "" })
     }
   }
