@@ -1,12 +1,7 @@
 # Notes
 
 ## Open questions
-- **Under `keep first finish`, which row is kept if two have the lowest time but differ otherwise?** The
-  ticket says the one nearest the top. But if they differ in chip time, gender, age or a cell that a
-  `where` tests, shuffling the rows could then change who wins, against rule 6 and SPEC.md. So rule 6 is
-  kept, and what the rows say decides, as below. Wherever the ticket's way gives one report for every
-  order of the rows, this gives that report. Such rows could instead be rejected for the director to
-  settle, or rule 6 could be given an exception.
+None.
 
 ## Rules that must always hold
 1. Only a finisher who is eligible on race day wins a category.
@@ -37,6 +32,8 @@
     finishers' with exactly the same name.
 16. No runner is made of rows that give different genders, or different ages on race day. A blank
     disagrees with nothing.
+17. A runner's rows that share their lowest time have the same chip time, gender, age and cells that a
+    `where` tests, as it compares them. Here a blank differs from a value. So no such row is preferred.
 
 ## Other rules that a user would notice
 - If one runner could win two categories of a one-award rule, and neither takes precedence, the rules
@@ -67,13 +64,10 @@
 - In a name of several parts, one with nothing but spaces and invisible characters is blank.
 - A runner is known by their bib, which is compared as text, so 7 and 007 are two runners. A blank or
   repeated bib is rejected even on the row of someone who didn't finish.
-- Of a runner's rows that share the lowest time, `keep first finish` goes by the first of these that
-  differs: the lower chip time, the gender in the order F, M, X, the lower age, and then each cell that a
-  `where` tests, in the rules' order, by which sorts first as it's compared. A blank always comes last.
 - A repeated bib's message cites the bib's first row. Under `keep first finish`, it's given for each later
   row that can't be one runner with that first one, and any other bad row gets its own message.
 - A row that disagrees with a runner's others is reported at its own line, and cites the top row that
-  gives the gender or the age. A row that has another mistake isn't compared.
+  gives the gender or the age, or that has the lowest time. A row that has another mistake isn't compared.
 - A gender may also be W, female, woman, male, man, NB, nonbinary or non-binary, in any case. A
   `where` on that column takes each of a gender's spellings for all of them. Any other column is
   compared as text, even a time or a status.

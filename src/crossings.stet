@@ -6,8 +6,9 @@ import ./finishers { Finisher }
 import ./mistakes { Mistake }
 
 // The positions of the rows that all of a bib's are compared with: the top one that gives a gender,
-// and the top one that gives an age. Comparing every pair would be too slow for a mat that sticks.
-data References { gender: Size, age: Size }
+// that gives an age, and that has the lowest time. Comparing every pair would be too slow for a mat
+// that reads someone thousands of times.
+data References { gender: Size, age: Size, first: Size }
 
 // Reports each row that can't be one runner with the others of its bib. `lines` has each row's
 // line.
@@ -31,9 +32,10 @@ pub fn disagreements(rows: [Finisher], lines: [Int]) -> List<Mistake> {
 fn references_by_bib(rows: [Finisher]) -> Map<Text, References> {
   var references = Map<Text, References>()
   for i, row in rows {
-    edit own = references.get_or_insert(row.bib, References { gender: i, age: i })
+    edit own = references.get_or_insert(row.bib, References { gender: i, age: i, first: i })
     if rows[own.gender].gender is none { own.gender = i }
     if rows[own.age].age is none { own.age = i }
+    if finish_time(row) < finish_time(rows[own.first]) { own.first = i }
   }
 
   references
@@ -46,22 +48,36 @@ fn disagreement(row: Finisher, own: References, rows: [Finisher]) -> (Size, Text
   }
 
   if row.age is not none and row.age != rows[own.age].age { return (own.age, "the age") }
-  none
+  if finish_time(row) != finish_time(rows[own.first]) { return none }
+  (own.first, try difference(row, rows[own.first]))
 }
 
-// Keeps one whole row for each bib.
+// Names something that could decide a prize, and that these rows differ in, if only by a blank.
+fn difference(a: Finisher, b: Finisher) -> Text? {
+  claim (result is none) == say_the_same(a, b)
+
+  if a.chip != b.chip { return "the chip time" }
+  if a.gender != b.gender { return "the gender" }
+  if a.age != b.age { return "the age" }
+  if a.details.entry_list() == b.details.entry_list() { return none }
+  mistakes.quoted_list(a.details.keys().filter(key => a.details.get(key) != b.details.get(key)))
+}
+
+// This is the chip time in a file with no gun times.
+fn finish_time(row: Finisher) -> Int { row.time_on(:gun) }
+
+// Keeps one whole row for each bib. If the rows agree, any that has the lowest time will do.
 pub fn keep_first(take rows: List<Finisher>) -> List<Finisher> {
   claim are_first_finishes(result, old rows)
-  claim are_preferred(result, old rows)
 
   var kept = Map<Text, Finisher>()
   for i, row in take rows {
     invariant every bib, best in kept { best.bib == bib and is_among(best, (old rows)[..i]) }
     invariant every earlier in (old rows)[..i] {
-      kept.get(earlier.bib) is some(best) and not precedes(earlier, best)
+      kept.get(earlier.bib) is some(best) and not is_later(best, earlier)
     }
 
-    if kept.get(row.bib) is some(best) and not comes_before(row, best) { continue }
+    if kept.get(row.bib) is some(best) and finish_time(best) <= finish_time(row) { continue }
     kept[row.bib] = row
   }
 
@@ -111,35 +127,4 @@ spec fn is_among(runner: Finisher, rows: [Finisher]) -> Bool {
 
 spec fn is_later(a: Finisher, b: Finisher) -> Bool {
   (a.gun else a.chip) is some(own) and (b.gun else b.chip) is some(other) and own > other
-}
-
-pub spec fn are_preferred(kept: [Finisher], rows: [Finisher]) -> Bool {
-  every runner in kept {
-    every row in rows { row.bib != runner.bib or not precedes(row, runner) }
-  }
-}
-
-// Equal times are settled by the rest of what the rows say, with blanks last. Going by their places
-// in the file would let a shuffle change who wins.
-fn comes_before(a: Finisher, b: Finisher) -> Bool {
-  claim result == precedes(a, b)
-
-  if rank(a) != rank(b) { rank(a) < rank(b) } else { tested_cells(a) < tested_cells(b) }
-}
-
-type BlankLast = (Bool, Int)
-
-fn rank(row: Finisher) -> (BlankLast, BlankLast, BlankLast, BlankLast) {
-  gender = row.gender.map(each => Int(each))
-  (blank_last(row.gun), blank_last(row.chip), blank_last(gender), blank_last(row.age))
-}
-
-fn blank_last(value: Int?) -> BlankLast {
-  if value is some(number) { (false, number) } else { (true, 0) }
-}
-
-fn tested_cells(row: Finisher) -> List<(Text, Bool, Text)> {
-  claim identical(result[..], cells_of(row))
-
-  row.details.entry_list().map(cell => (cell.key, cell.value.is_empty(), cell.value))
 }

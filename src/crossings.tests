@@ -13,8 +13,8 @@ fn complaints(rows: [Str]) -> List<Text> {
   []
 }
 
-test "of any two of a runner's rows, the same one is kept in either order, unless they disagree" {
-  best_first = [
+test "of any two of a runner's rows, the first to finish is kept in either order, unless they disagree" {
+  by_time = [
     "1,Al,,,34:59.999,,,",
     "1,Al,,,35:00,34:00,,",
     "1,Al,F,,35:00,35:00,,",
@@ -29,10 +29,11 @@ test "of any two of a runner's rows, the same one is kept in either order, unles
     "1,Al,,,35:00,,AC,",
     "1,Al,F,2027-01-01,35:00.001,30:00,AC,Easton",
   ]
-  for i, kept in best_first {
-    for dropped in best_first[i..] {
+  for i, kept in by_time {
+    for dropped in by_time[i..] {
+      is_tied = kept != dropped and kept.contains(",35:00,") and dropped.contains(",35:00,")
       for rows in [[kept, dropped], [dropped, kept]] {
-        if differ_in(2, kept, dropped) or differ_in(3, kept, dropped) {
+        if is_tied or differ_in(2, kept, dropped) or differ_in(3, kept, dropped) {
           expect complaints(rows) is [only] and only.contains("disagree")
         } else {
           expect read(rows) == read([kept])
@@ -53,6 +54,22 @@ test "a runner's rows are compared by gender and age on race day, and a blank ag
   (cells, subject) = each(("X,", "gender"), ("F,1987-05-17", "age"), (",2027-01-01", "age"))
   expect complaints([rows[0], rows[1], rows[2], "1,Al,{cells},38:00,,,"])
     == ["5: bib 1 is on line 3 and line 5, which disagree about the {subject}"]
+}
+
+test "rows with the lowest time are told what they differ in, if only by a blank" {
+  (row, subject) = each(
+    ("1,Al,M,1990-01-01,35:00,,AC,Easton", "the chip time"),
+    ("1,Al,,1990-01-01,35:00,35:00,AC,Easton", "the gender"),
+    ("1,Al,M,,35:00,35:00,AC,Easton", "the age"),
+    ("1,Al,M,1990-01-01,35:00,35:00,,Easton", `"club"`),
+  )
+  (full, later) = ("1,Al,M,1990-01-01,35:00,35:00,AC,Easton", "1,Al,M,1990-01-01,36:00,,,")
+  expected: List<Text> = ["4: bib 1 is on line 3 and line 4, which disagree about {subject}"]
+  expect complaints([later, full, row]) == expected and complaints([later, row, full]) == expected
+
+  // An earlier finish leaves the tie with nothing to decide, even if it's below them in the file.
+  earlier = "1,Al,,,34:59.999,,,"
+  expect read([full, row, earlier]) == read([earlier])
 }
 
 test "rows that disagree are reported among the other mistakes, in the order of their lines" {

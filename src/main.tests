@@ -811,17 +811,13 @@ test "`keep first finish` can't be given twice" with scenarios {
   })
 }
 
-test "which of two mats comes first in the file doesn't change who wins" with scenarios {
+test "two mats that give one gun time and two chip times are rejected in either order"
+    with scenarios {
   (mat, backup) = ("1,Al,,,35:00,34:40", "1,Al,,,35:00,")
   rows = each("{mat}\n{backup}", "{backup}\n{mat}") + "\n2,Bo,,,35:10,34:50"
   with_tool(() => {
     expect awards_for(keep_first + `category "Open" for everyone places 1 clock chip`, rows)
-      == printed("""
-        10K, 2027-05-16: 2 finishers
-
-        Open: 1 place by chip time
-          1st  34:40  #1  Al
-        """)
+      == rejected("results:3: bib 1 is on line 2 and line 3, which disagree about the chip time")
   })
 }
 

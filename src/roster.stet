@@ -85,7 +85,6 @@ pub fn Roster.field(take self) -> Field {
   claim succeeds
     == (are_acceptable(old @entries, old @keeps_first_finish) and crossings.agree(rows))
   claim if succeeds { crossings.are_first_finishes(result.finishers, rows) }
-  claim if succeeds { crossings.are_preferred(result.finishers, rows) }
   claim if succeeds and not old @keeps_first_finish { is_permutation(result.finishers, rows) }
   claim never panics
 

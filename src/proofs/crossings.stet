@@ -1,19 +1,10 @@
 // Lemmas for the claims in crossings.stet.
 part of crossings
 
-// This is `comes_before`, without the lists that code has to find room for.
-spec fn precedes(a: Finisher, b: Finisher) -> Bool {
-  if rank(a) != rank(b) { rank(a) < rank(b) } else { cells_of(a) < cells_of(b) }
-}
-
-spec fn cells_of(row: Finisher) -> [(Text, Bool, Text)] {
-  row.details.entry_list().map(cell => (cell.key, cell.value.is_empty(), cell.value))
-}
-
-// A field that's added to `Finisher` breaks this, until `comes_before` compares it too.
-proof fn only_the_same_rows_tie(a: Finisher, b: Finisher) {
-  require a.bib == b.bib and a.name == b.name
-  require not precedes(a, b) and not precedes(b, a)
+// A field that's added to `Finisher` breaks this, until `say_the_same` compares it too.
+proof fn tied_rows_are_the_same(a: Finisher, b: Finisher) {
+  require a.bib == b.bib and a.name == b.name and (a.gun is none) == (b.gun is none)
+  require not is_later(a, b) and not is_later(b, a) and say_the_same(a, b)
   claim identical(a, b)
 
   maps_go_by_entries()
@@ -37,8 +28,11 @@ pub proof fn same_rows_are_kept(
     every y in rows { x.bib != y.bib or x.name == y.name }
   }
 
-  require are_first_finishes(a, rows) and are_preferred(a, rows)
-  require are_first_finishes(b, shuffled) and are_preferred(b, shuffled)
+  require every x in rows {
+    every y in rows { (x.gun is none) == (y.gun is none) }
+  }
+
+  require agree(rows) and are_first_finishes(a, rows) and are_first_finishes(b, shuffled)
   claim is_permutation(a, b)
 
   permutation_has_same_items(rows, shuffled)
@@ -47,7 +41,7 @@ pub proof fn same_rows_are_kept(
       if x.bib == y.bib { identical(x, y) }
     }
   } by {
-    only_the_same_rows_tie(x, y)
+    tied_rows_are_the_same(x, y)
   }
 
   prove every x in a { is_among(x, b) }
