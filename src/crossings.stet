@@ -19,6 +19,10 @@ pub fn disagreements(rows: [Finisher], lines: [Int]) -> List<Mistake> {
   references = references_by_bib(rows)
   var found = List<Mistake>()
   for i, row in rows {
+    invariant found.is_empty() == every earlier in rows[..i] {
+      references.get(earlier.bib) is some(theirs) and matches(earlier, theirs, rows)
+    }
+
     own = references.get(row.bib) else panic("every bib has references")
     (other, subject) = disagreement(row, own, rows) else continue
     both = "line {lines[other]} and line {lines[i]}"
@@ -26,12 +30,24 @@ pub fn disagreements(rows: [Finisher], lines: [Int]) -> List<Mistake> {
     found.push(Mistake { line: lines[i], message })
   }
 
+  proof references_are_enough(rows, references)
   found
 }
 
 fn references_by_bib(rows: [Finisher]) -> Map<Text, References> {
+  claim every row in rows {
+    result.get(row.bib) is some(own) and stand_for(own, row, rows)
+  }
+
+  claim never panics
+
   var references = Map<Text, References>()
   for i, row in rows {
+    invariant every bib, theirs in references { are_of_bib(theirs, bib, rows) }
+    invariant every earlier in rows[..i] {
+      references.get(earlier.bib) is some(theirs) and stand_for(theirs, earlier, rows)
+    }
+
     edit own = references.get_or_insert(row.bib, References { gender: i, age: i, first: i })
     if rows[own.gender].gender is none { own.gender = i }
     if rows[own.age].age is none { own.age = i }
@@ -43,6 +59,9 @@ fn references_by_bib(rows: [Finisher]) -> Map<Text, References> {
 
 // The position of a row that this one disagrees with, and what about.
 fn disagreement(row: Finisher, own: References, rows: [Finisher]) -> (Size, Text)? {
+  proved require are_of_bib(own, row.bib, rows)
+  claim (result is none) == matches(row, own, rows)
+
   if row.gender is not none and row.gender != rows[own.gender].gender {
     return (own.gender, "the gender")
   }

@@ -108,6 +108,11 @@ pub proof fn row_order_is_ignored(
   require identical(roster.entries, rows.map(row => layout.entry(row)))
   require identical(shuffled.entries, shuffled_rows.map(row => layout.entry(row)))
 
+  // `Layout.entry` claims this of every row, but the prover doesn't carry that through `map`.
+  require every entry in roster.entries {
+    if entry is :finished(runner) { runner.fits(layout.columns) }
+  }
+
   claim identical(roster.field() catch _ { none }, shuffled.field() catch _ { none })
 
   // Each row is read by itself, so the entries are the same but for their order.
@@ -117,6 +122,7 @@ pub proof fn row_order_is_ignored(
   crossings.agree_alike(finishers_in(roster.entries), finishers_in(shuffled.entries))
   if roster.field() returns a and shuffled.field() returns b {
     each_bib_has_one_name(roster.entries, roster.keeps_first_finish)
+    prove every runner in roster.finishers { runner.fits(layout.columns) }
     crossings.same_rows_are_kept(roster.finishers, shuffled.finishers, a.finishers, b.finishers)
     a_field_has_one_order(a, b)
   }
