@@ -923,3 +923,21 @@ test "tied rows may differ in spelling, in untested cells, or at a later time" w
       """)
   })
 }
+
+test "a bib that's written two ways can't win twice, or in spite of a DQ" with scenarios {
+  (rules, first, bib, times) = each(
+    (keep_first, "7", "007", "35:20,35:15"),
+    ("", "7", "007", "35:20,35:15"),
+    ("", "A7", "a7", "DQ,"),
+  )
+  rows = """
+    {first},Al,M,1990-01-01,35:00,34:55
+    2,Bo,M,1990-01-01,36:00,35:55
+    {bib},Al,M,1990-01-01,{times}
+    """
+  with_tool(() => {
+    expect awards_for(rules + open, rows) == rejected(
+      "results:4: bib {bib} is also on line 2, but for case, invisible characters or leading zeros"
+    )
+  })
+}
