@@ -1,4 +1,5 @@
 import random
+import unicode
 import ./finishers { Finisher, Gender }
 
 const header = "bib,name,gender,born,gun,chip,status\n"
@@ -358,4 +359,47 @@ test "a finisher's time on either clock has to be under 24 hours, or within the 
     "3: the gun time 1440:00 is above the rules' slowest time, 23:59:59.998",
     "4: the chip time 35:40:00 is above the rules' slowest time, 23:59:59.998",
   ]
+}
+
+// Writes a bib in any case, with any zeros before it and invisible characters anywhere.
+fn respell(bib: Str, edit rng: random.Rng) -> Text {
+  var written = ""
+  for c in ("0".repeat(rng.below(3)) + bib).chars {
+    written += ["", "", "", "\u{200b}", "\u{ad}", "\u{feff}"][rng.below(6)]
+    written.push_char(if rng.below(2) == 0 { c } else { unicode.lower_char(c) })
+  }
+
+  written
+}
+
+test "rows clash exactly if they have one bib, however each writes it" (seed: u64) {
+  var rng = random.new(seed)
+  different_bibs = ["0", "7", "70", "700", "A7", "A07", "A 7", "A-7", "7A", "E7", "É7", "Ж7", "O7"]
+  meant = List.filled_by(2 + rng.below(4), _ => different_bibs[rng.below(different_bibs.size)])
+  written = meant.map(bib => copy visible.trim(respell(bib, edit rng)))
+  rows = written.map(bib => {
+    "{bib},{["Al", "Bo"][rng.below(2)]},,,{["30:00", "31:00", "DQ"][rng.below(3)]},,"
+  })
+
+  keeps_first_finish = rng.below(2) == 0
+  var expected = List<Text>()
+  for i, bib in meant {
+    top = meant.find(bib) else panic("it's in the list")
+    is_read_again = written[i] == written[top]
+      and rows[i].contains("Al") == rows[top].contains("Al")
+      and not (rows[i] + rows[top]).contains("DQ")
+    if i == top or (keeps_first_finish and is_read_again) { continue }
+    expected.push("{i + 2}: bib {written[i]} is also on line {top + 2}")
+  }
+
+  field = read(
+    header + rows.join("\n"),
+    race_day(),
+    keeps_first_finish: keeps_first_finish,
+  ) catch e {
+    expect e.list.map(each => "{each.line}: {each.message.cut(',').0}") == expected
+    return
+  }
+
+  expect expected == [] and field.finishers.all(runner => written.has(runner.bib))
 }
