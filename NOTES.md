@@ -29,7 +29,8 @@ None.
 14. Under `keep first finish`, the kept row is used whole, and the report is exactly what it would be if
     the dropped rows had been deleted. A bad row rejects the file even if it would have been dropped.
 15. A repeated bib is rejected, unless the rules say `keep first finish` and all of its rows are
-    finishers' with exactly the same name.
+    finishers' with exactly the same name. Two bibs that differ, but only by case, invisible characters or
+    zeros at the very start, are always rejected.
 16. No runner is made of rows that give different genders, or different ages on race day. A blank
     disagrees with nothing.
 17. A runner's rows that share their lowest time have the same chip time, gender, age and cells that a
@@ -62,8 +63,8 @@ None.
 - A slowest time below the fastest is reported at the later of the two lines. A `fastest time` of 24
   hours or more with no `slowest time` is no mistake in the rules, though it rejects every finisher's row.
 - In a name of several parts, one with nothing but spaces and invisible characters is blank.
-- A runner is known by their bib, which is compared as text, so 7 and 007 are two runners. A blank or
-  repeated bib is rejected even on the row of someone who didn't finish.
+- A blank or repeated bib is rejected even on the row of someone who didn't finish.
+- Spaces inside a bib count, and so does their kind. `A 7` and `A7` are two runners.
 - A repeated bib's message cites the bib's first row. Under `keep first finish`, it's given for each later
   row that can't be one runner with that first one, and any other bad row gets its own message.
 - A row that disagrees with a runner's others is reported at its own line, and cites the top row that

@@ -95,7 +95,7 @@ test "names have to be exactly the same, and the message cites the bib's first r
 }
 
 test "runners with one name and different bibs both count" {
-  expect read([early, "01,Al Lee,,,36:00,,,"]).size == 2
+  expect read([early, "10,Al Lee,,,36:00,,,"]).size == 2
 }
 
 test "a row with no finish is never dropped, wherever it is" {

@@ -72,8 +72,8 @@ test "a runner can be born on race day, cross the start at the gun, and have any
   expect bibs("{header}7,Ann,F,2027-05-16,30:00,30:00,{each("", "ok", "OK", "Finished")}") == ["7"]
 }
 
-test "bibs are compared as text, without the spaces around them" {
-  expect bibs(header + "7,A,,,30:00,,\n007,B,,,30:00,,") == ["007", "7"]
+test "bibs are kept as they're written, without the spaces around them" {
+  expect bibs(header + "a7,A,,,30:00,,\n007,B,,,30:00,,\nA07,C,,,30:00,,") == ["007", "A07", "a7"]
   expect complaints(header + "7,A,,,30:00,,\n 7 ,B,,,30:00,,") == ["3: bib 7 is also on line 2"]
 }
 

@@ -5,6 +5,9 @@ import ./crossings
 import ./entries { Entry, Layout }
 import ./finishers { Field, Finisher }
 import ./mistakes { Mistake, Mistakes }
+import ./visible { bib_key }
+
+data FirstRow { bib: Text, line: Int }
 
 // `entries` has all that were added. It's only for proofs, and isn't stored.
 pub type Roster {
@@ -12,7 +15,7 @@ pub type Roster {
   pub readonly entries: ProofOnly<List<Entry>> = proof_only([]),
   finishers: List<Finisher> = [],
   finisher_lines: List<Int> = [],
-  bib_lines: Map<Text, Int> = Map(),
+  first_rows: Map<Text, FirstRow> = Map(),  // By `bib_key`.
   // For each bib that may come again, the name it needs.
   repeatable_names: Map<Text, Text> = Map(),
   bad_rows: List<Mistake> = [],
@@ -20,10 +23,18 @@ pub type Roster {
   claim @bad_rows.is_empty() == are_acceptable(@entries, @keeps_first_finish)
   claim if @bad_rows.is_empty() { identical(@finishers, finishers_in(@entries)) }
   claim @finisher_lines.size == @finishers.size
-  claim every bib: Text {
-    @bib_lines.has(bib) == any entry in @entries { entry.bib() == bib }
+  claim every key: Text {
+    @first_rows.has(key)
+      == any entry in @entries { entry.bib() is some(bib) and bib_key(bib) == key }
   }
-  claim every bib, _ in @repeatable_names { @keeps_first_finish and @bib_lines.has(bib) }
+  claim every bib, _ in @repeatable_names {
+    @keeps_first_finish and @first_rows.get(bib_key(bib)) is some(first) and first.bib == bib
+  }
+  claim if @bad_rows.is_empty() {
+    every entry in @entries {
+      if entry.bib() is some(bib) { @first_rows.get(bib_key(bib))?.bib == bib }
+    }
+  }
   claim if @keeps_first_finish and @bad_rows.is_empty() {
     every entry in @entries {
       if entry.bib() is some(bib) { @repeatable_names.get(bib) == entry.finisher_name() }
@@ -44,10 +55,11 @@ pub fn Roster.add(edit self, take entry: Entry, line: Int) {
 
   // Runners who didn't finish count here too, or a disqualified runner's other row could win.
   if entry.bib() is some(bib) {
-    if @bib_lines.get(bib) is some(first) {
+    key = bib_key(bib)
+    if @first_rows.get(key) is some(first) {
       is_same_runner = @repeatable_names.get(bib) is some(name) and entry.finisher_name() == name
       if not is_same_runner {
-        @bad_rows.push(Mistake { line, message: "bib {bib} is also on line {first}" })
+        @bad_rows.push(Mistake { line, message: describe_repeat(bib, first) })
         return
       }
     } else {
@@ -55,7 +67,7 @@ pub fn Roster.add(edit self, take entry: Entry, line: Int) {
         @repeatable_names[bib] = name
       }
 
-      @bib_lines[bib] = line
+      @first_rows[key] = FirstRow { bib, line }
     }
   }
 
@@ -66,6 +78,15 @@ pub fn Roster.add(edit self, take entry: Entry, line: Int) {
     }
     :did_not_finish(_) => {}
     :bad(_, _, message) => @bad_rows.push(Mistake { line, message })
+  }
+}
+
+fn describe_repeat(bib: Str, first: FirstRow) -> Text {
+  message = "bib {bib} is also on line {first.line}"
+  if bib == first.bib {
+    message
+  } else {
+    "{message}, but for case, invisible characters or leading zeros"
   }
 }
 
@@ -135,8 +156,10 @@ spec fn are_acceptable(entries: [Entry], keeps_first_finish: Bool) -> Bool {
 }
 
 spec fn may_share_a_file(a: Entry, b: Entry, keeps_first_finish: Bool) -> Bool {
-  a.bib() != b.bib()
+  (some(own_bib), some(other_bib)) = (a.bib(), b.bib()) else return false
+  bib_key(own_bib) != bib_key(other_bib)
     or (keeps_first_finish
+      and own_bib == other_bib
       and a is :finished(one)
       and b is :finished(other)
       and one.name == other.name)

@@ -12,7 +12,13 @@ pub fn trim(text: Str) -> Str { unicode.trim_where(text, c => is_blank(c)) }
 
 // What headings, `where` values and categories' names are compared by. It ignores case, invisible
 // characters, and how many spaces of what kind there are between words.
-pub fn key(text: Str) -> Text {
-  shown = unicode.split_where(text, c => unicode.is_default_ignorable(c)).join("")
-  unicode.name_key(unicode.words(shown).join(" "))
+pub fn key(text: Str) -> Text { unicode.name_key(unicode.words(shown(text)).join(" ")) }
+
+// Two bibs have the same key if they differ only by case, invisible characters or leading zeros.
+pub fn bib_key(bib: Str) -> Text {
+  unicode.split_prefix_where(unicode.fold_full(shown(bib)), c => c == '0').1
+}
+
+fn shown(text: Str) -> Text {
+  unicode.split_where(text, c => unicode.is_default_ignorable(c)).join("")
 }
