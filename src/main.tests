@@ -941,3 +941,39 @@ test "a bib that's written two ways can't win twice, or in spite of a DQ" with s
     )
   })
 }
+
+test "a blank gender or age that fails a `where` is listed, and no other blank" with scenarios {
+  rules = """
+    column gender is "Sex"
+    column age is "Age"
+    category "Local" for everyone where "Sex" is "F" or "X" where "city" is "Easton"
+      places 1 clock gun
+    category "Juniors" for men where "Age" is "17" or "18" places 1 clock gun
+    """
+  file = """
+    Bib,Name,Sex,Age,Gun,Chip,City
+    1,Ann,,30,35:00,34:58,Easton
+    2,Bea,F,30,36:00,35:58,Easton
+    3,Cam,X,18,37:00,36:58,Easton
+    4,Dee,,30,34:00,33:58,Riverside
+    5,Ed,M,0,33:00,32:58,Easton
+    6,Flo,F,30,32:00,31:58,
+    7,Gus,M,17,38:00,37:58,Easton
+    8,Ida,F,,39:00,38:58,Riverside
+    """
+  with_tool(() => {
+    expect awards_from(rules, file) == printed("""
+      10K, 2027-05-16: 8 finishers
+
+      Local: 1 place by gun time
+        1st  36:00  #2  Bea
+
+      Juniors: 1 place by gun time
+        1st  38:00  #7  Gus
+
+      Left out of some categories by a blank cell, with gun times
+        33:00  #5  Ed   no age
+        35:00  #1  Ann  no gender
+      """)
+  })
+}
