@@ -139,13 +139,29 @@ pub fn Eligibility.overlaps(self, other: Eligibility) -> Bool {
   @leaves_a_value(other) and other.leaves_a_value(self)
 }
 
-spec fn has_details(runner: Finisher, wanted: [Condition]) -> Bool {
-  every condition in wanted {
-    if condition.is_negated {
-      every value in condition.values { runner.details.get(condition.column.key) != value.key }
-    } else {
-      any value in condition.values { runner.details.get(condition.column.key) == value.key }
+// The runner isn't eligible, and each test that they fail is of their blank gender, birth date or
+// age.
+pub spec fn Eligibility.fails_only_blanks(self, runner: Finisher, columns: Columns) -> Bool {
+  not @admits(runner)
+    and (has_gender(runner, @gender) or runner.gender is none)
+    and (has_age(runner, @ages) or runner.age is none)
+    and every condition in @conditions {
+      passes(runner, condition)
+        or (runner.gender is none and columns.keys(:gender).has(condition.column.key))
+        or (runner.age is none and columns.keys(:born).has(condition.column.key))
+        or (runner.age is none and columns.keys(:age).has(condition.column.key))
     }
+}
+
+spec fn has_details(runner: Finisher, wanted: [Condition]) -> Bool {
+  every condition in wanted { passes(runner, condition) }
+}
+
+spec fn passes(runner: Finisher, condition: Condition) -> Bool {
+  if condition.is_negated {
+    every value in condition.values { runner.details.get(condition.column.key) != value.key }
+  } else {
+    any value in condition.values { runner.details.get(condition.column.key) == value.key }
   }
 }
 

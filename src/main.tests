@@ -977,3 +977,63 @@ test "a blank gender or age that fails a `where` is listed, and no other blank" 
       """)
   })
 }
+
+// Each clause, the column that it tests, and the cells there that pass it.
+const clauses: List<(Text, Text, List<Text>)> = [
+  ("for everyone", "Sex", ["F", "M", ""]),
+  ("for women", "Sex", ["F"]),
+  (`where "sex" is "female" or "X"`, "Sex", ["F"]),
+  (`where "Sex" is "M"`, "Sex", ["M"]),
+  (`where "Sex" is not "M"`, "Sex", ["F", ""]),
+  (`where "DOB" is "1990-01-01"`, "DOB", ["1990-01-01"]),
+  (`where "DOB" is not "1990-01-01"`, "DOB", ["2027-01-01", ""]),
+  (`where "Years" is "37"`, "Years", ["37"]),
+  (`where "Years" is not "0"`, "Years", ["37", ""]),
+  (`where "gender" is "F"`, "gender", ["F"]),
+]
+
+// Everyone ties, so each eligible runner wins, and bibs give the order of the rows.
+test "exactly those who fail only their blank gender, birth date or age are listed" with scenarios {
+  (age_line, age_heading) = each(
+    (`column born is "DOB"`, "DOB"),
+    (`column age is "Years"`, "Years"),
+    ("no column born", ""),
+  )
+  headings: List<Text> = ["Sex", "DOB", "Years", "gender"]
+  var people = List<List<Text>>()
+  for sex in ["F", "M", ""] {
+    for born in ["1990-01-01", "2027-01-01", ""] {
+      for years in ["37", "0", ""] { people += [[sex, born, years, "F"], [sex, born, years, ""]] }
+    }
+  }
+
+  rows = List.filled_by(people.size, bib => "{bib},Al,30:00,,{people[bib].join(",")}")
+  file = "bib,name,gun,chip,{headings.join(",")}\n{rows.join("\n")}"
+  tests = [clauses[each(0..2)], clauses[each(2..6)], clauses[each(5..clauses.size)]]
+  var winners = List<Text>(), listed = List<Text>()
+  for bib, cells in people {
+    failed = tests.filter_map(((_, heading, passing)) => {
+      cell = cells[headings.find(heading) else panic("the file has that column")]
+      if passing.has(cell) { none } else { (heading, cell) }
+    })
+
+    if failed.is_empty() {
+      winners.push("#{bib}")
+    } else if failed.all(
+      ((heading, cell)) => (heading == "Sex" or heading == age_heading) and cell is "" | "0"
+    ) {
+      listed.push("#{bib}")
+    }
+  }
+
+  category = "category \"A\" {tests.map(test => test.0).join(" ")} places 1 clock gun"
+  with_tool(() => {
+    run = awards_from("column gender is \"Sex\" {age_line} {category}", file)
+    (awarded, rest) = run.stdout.cut_text("Left out")
+    expect run.exit_code == 0 and bibs_in(awarded) == winners and bibs_in(rest else "") == listed
+  })
+}
+
+fn bibs_in(text: Str) -> List<Text> {
+  text.words().filter(word => word.starts_with("#")).map(word => copy word)
+}
