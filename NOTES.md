@@ -35,6 +35,8 @@ None.
     disagrees with nothing.
 17. A runner's rows that share their lowest time have the same chip time, gender, age and cells that a
     `where` tests, as it compares them. Here a blank differs from a value. So no such row is preferred.
+18. The report lists, once each, exactly the finishers who aren't eligible for some category and fail only
+    its tests of their blank gender, birth date or age. The list changes no winner.
 
 ## Other rules that a user would notice
 - If one runner could win two categories of a one-award rule, and neither takes precedence, the rules
@@ -43,6 +45,9 @@ None.
 - A missing chip time is replaced by the gun time, which can't be the faster of the two.
 - A runner with no chip time is listed for a prize even if they won a lesser one under the same
   one-award rule.
+- A runner who is listed for a blank cell is shown with each of their blanks, whichever kept them out.
+- A `where` compares a zero age as text. So `0` fails `where "Age" is not "0"`, and that runner is listed
+  as having no age. Under `keep first finish`, it then differs from an empty cell in a tied row.
 - Someone born on February 29 turns a year older on March 1, in a year without one.
 - A results file that isn't UTF-8, ends its rows with a lone CR, or has a no-break space outside a
   cell's quotes is refused with a message, and has to be saved again.

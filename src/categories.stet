@@ -85,6 +85,13 @@ fn Condition.admits(self, runner: Finisher) -> Bool {
   is_listed != @is_negated
 }
 
+// Whether this tests the column that a gender or an age is read from, and the runner has none.
+fn Condition.tests_a_blank(self, runner: Finisher, columns: Columns) -> Bool {
+  key = @column.key
+  (runner.gender is none and columns.is_headed(:gender, key))
+    or (runner.age is none and (columns.is_headed(:born, key) or columns.is_headed(:age, key)))
+}
+
 fn Eligibility.allows(self, column: Quoted, value: Quoted) -> Bool {
   @conditions.all(each => each.column.key != column.key or each.lists(value.key) != each.is_negated)
 }
@@ -111,15 +118,18 @@ pub fn Eligibility.admits(self, runner: Finisher) -> Bool {
   @conditions.all(condition => condition.admits(runner))
 }
 
-// Whether all that keeps this runner out is a gender or an age that was left blank.
-pub fn Eligibility.refuses_for_a_blank(self, runner: Finisher) -> Bool {
-  asks_for_a_blank =
-    (@gender is not none and runner.gender is none) or (@ages is not none and runner.age is none)
+// Whether all that keeps this runner out is a gender, a birth date or an age that was left blank.
+pub fn Eligibility.refuses_for_a_blank(self, runner: Finisher, columns: Columns) -> Bool {
+  claim result == @fails_only_blanks(runner, columns)
+
+  asks_for_a_blank = (@gender is not none and runner.gender is none)
+    or (@ages is not none and runner.age is none)
+    or @conditions.any(each => each.tests_a_blank(runner, columns) and not each.admits(runner))
   if not asks_for_a_blank { return false }
   answerable = Eligibility {
-    ..self,
     gender: if runner.gender is none { none } else { @gender },
     ages: if runner.age is none { none } else { @ages },
+    conditions: @conditions.filter(each => not each.tests_a_blank(runner, columns)),
   }
 
   answerable.admits(runner)

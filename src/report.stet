@@ -207,7 +207,9 @@ fn left_out(rules: Rules, field: Field) -> List<Finisher> {
   }
 
   field.finishers.filter(runner => {
-    rules.categories.any(category => category.eligibility.refuses_for_a_blank(runner))
+    rules.categories.any(
+      category => category.eligibility.refuses_for_a_blank(runner, rules.columns)
+    )
   })
 }
 
