@@ -63,6 +63,7 @@ awk -F '[, -]' 'BEGIN { print "Nr;Last;First;Gender;DOB;Time" }
 
 # So does one in which two mats read everyone, and one runner crosses 200,000 more times.
 echo 'keep first finish' >> rules
+echo 'slowest time 200500:00' >> rules
 {
   sed 1q results
   awk 'BEGIN { for (i = 200000; i > 0; i--) printf "1;1;Runner;;;%d:00\n", 500 + i }'
@@ -70,3 +71,16 @@ echo 'keep first finish' >> rules
   sed 1d results | sort -r
 } > repeated
 "$PROGRAM" rules repeated | cmp - out
+
+# Every row is reported if a backup mat has each gender wrong, or puts a zero before each bib.
+expect_rejected() {
+  code=0
+  "$PROGRAM" rules repeated > out 2> err || code=$?
+  test "$code" = 1
+  test ! -s out
+  test "$(grep -c "$1" err)" = 200000
+}
+{ cat results; sed '1d; s/;[FM];/;X;/' results; } > repeated
+expect_rejected 'disagree about the gender'
+{ cat results; sed '1d; s/^/0/' results; } > repeated
+expect_rejected 'is also on line'
