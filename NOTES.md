@@ -1,7 +1,9 @@
 # Notes
 
 ## Open questions
-None.
+- **Should a `where` take a zero age for a blank?** A zero age is blank, and a blank passes `is not`. But
+  `0` has always failed `where "Age" is not "0"` and passed `where "Age" is "0"`, and no winner was to
+  change. So a `where` still compares it as text, and a runner whom it keeps out is listed as having no age.
 
 ## Rules that must always hold
 1. Only a finisher who is eligible on race day wins a category.
@@ -46,8 +48,7 @@ None.
 - A runner with no chip time is listed for a prize even if they won a lesser one under the same
   one-award rule.
 - A runner who is listed for a blank cell is shown with each of their blanks, whichever kept them out.
-- A `where` compares a zero age as text. So `0` fails `where "Age" is not "0"`, and that runner is listed
-  as having no age. Under `keep first finish`, it then differs from an empty cell in a tied row.
+- If a `where` tests the age column, `0` and an empty cell there differ in a runner's tied rows.
 - Someone born on February 29 turns a year older on March 1, in a year without one.
 - A results file that isn't UTF-8, ends its rows with a lone CR, or has a no-break space outside a
   cell's quotes is refused with a message, and has to be saved again.
