@@ -95,7 +95,6 @@ pub fn Roster.mistakes(self) -> List<Mistake> {
   claim result.is_empty()
     == (are_acceptable(@entries, @keeps_first_finish) and crossings.agree(finishers_in(@entries)))
 
-  proof finishers_have_distinct_bibs(@entries)
   if not @keeps_first_finish { return @bad_rows }
   (@bad_rows + crossings.disagreements(@finishers, @finisher_lines)).sorted_by(each => each.line)
 }

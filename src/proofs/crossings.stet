@@ -48,8 +48,6 @@ proof fn tied_rows_are_the_same(a: Finisher, b: Finisher) {
 pub proof fn agree_alike(rows: [Finisher], shuffled: [Finisher]) {
   require is_permutation(rows, shuffled)
   claim agree(rows) == agree(shuffled)
-
-  permutation_has_same_items(rows, shuffled)
 }
 
 pub proof fn same_rows_are_kept(
