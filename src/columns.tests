@@ -1,42 +1,30 @@
 // These tests read results files through the lines that describe them.
 import ./finishers { Finisher }
-import ./language
-import ./results
+import ./helpers { complaints, header, read_finishers }
 
-fn finishers(lines: Str, file: Str) -> List<Finisher> {
-  rules = language.parse(
-    `race "10K" on 2027-05-16 category "Open" for everyone places 1 clock gun ` + lines
-  )
-  results.read(file, rules.race_day, [], rules.bounds, rules.columns).finishers
+fn names(file: Str, lines: Str) -> List<Text> {
+  read_finishers(file, lines).map(runner => runner.name)
 }
-
-fn names(lines: Str, file: Str) -> List<Text> { finishers(lines, file).map(runner => runner.name) }
-
-fn complaints(lines: Str, file: Str) -> List<Text> {
-  _ = finishers(lines, file) catch e { return e.list.map(each => "{each.line}: {each.message}") }
-  []
-}
-
-const header = "bib,name,gender,born,gun,chip"
 
 test "each column is read from its own heading, and no longer from the standard one" {
   (column, separator) = (each(0..7), each(",", ";", "\t", "|"))
   (standard, row) = ("{header},status", "7,Ann,F,1985-03-27,38:10,38:05,OK")
   name = standard.split(',').list()[column]
   file = "{standard.replace(name, "THEIR\u{a0} own")},{name}\n{row},DQ".replace(",", separator)
-  expect finishers("column {name} is \"Their Own\"", file) == finishers("", "{standard}\n{row}")
+  expect read_finishers(file, "column {name} is \"Their Own\"")
+    == read_finishers("{standard}\n{row}")
 }
 
 test "a missing heading is named as the rules spell it" {
-  expect complaints(`column bib is "Bib #" column gun is "Time"`, "bib;name;gender;born;time")
+  expect complaints("bib;name;gender;born;time", `column bib is "Bib #" column gun is "Time"`)
     == [`1: the first row has no heading for "Bib #", "chip"`]
 }
 
 test "with no status column, only the bib and the name may be DQ, whatever their headings" {
   lines = `column bib is "Nr" column name is "Runner"`
   expect complaints(
-    lines,
     "{header},Nr,Runner\n,,,,30:00,,DQ,DQ\n,DQ,,,30:00,,2,Bo\nDQ,,,,30:00,,3,Cy",
+    lines,
   )
     == [
       `3: the column "name" says "DQ", so head it "status", or add a "status" column`,
@@ -46,13 +34,13 @@ test "with no status column, only the bib and the name may be DQ, whatever their
 
 test "a status under the heading that the rules give is a status" {
   file = "{header},Result,Team\n1,Al,,,30:00,,DQ,\n2,Bo,,,31:00,,,DQ"
-  expect names(`column status is "Result"`, file) == ["Bo"]
+  expect names(file, `column status is "Result"`) == ["Bo"]
 }
 
 test "a heading may have any separator in it, or take two lines" {
   (separator, inner) = (each(",", ";", "\t", "|"), each(",", ";", "\t", "|", "\n"))
   file = "{header}\n7,Ann,,,30:00,".replace(",", separator).replace("name", "\"Last{inner}First\"")
-  expect names("column name is \"Last{inner.replace("\n", " ")}First\"", file) == ["Ann"]
+  expect names(file, "column name is \"Last{inner.replace("\n", " ")}First\"") == ["Ann"]
 }
 
 test "such a heading doesn't let stray quotes join the headings to a row" {
@@ -64,7 +52,7 @@ test "such a heading doesn't let stray quotes join the headings to a row" {
     3,Cat",F,,29:00,,Easton
     """
   file = joined.replace(",", separator).replace("name", "\"Last{inner}First\"")
-  expect complaints("column name is \"Last{inner.replace("\n", " ")}First\"", file)
+  expect complaints(file, "column name is \"Last{inner.replace("\n", " ")}First\"")
     == ["1: a quote in the headings isn't closed until a line that looks like a runner's row"]
 }
 
@@ -77,12 +65,12 @@ test "a name's parts are joined in the order written, without the blank ones" {
     4,,,30:00,,DNF,DQ,DNS
     5,,,30:00,,,,
     """
-  expect names(`column name is "First", "Middle", "Last"`, file)
+  expect names(file, `column name is "First", "Middle", "Last"`)
     == ["Ann Mary  Jo Lee", "Bo Fox", "Ng\u{200d}", "DQ DNS DNF", ""]
 }
 
 test "a file needs every part of the name" {
-  expect complaints(`column name is "Name", "Surname"`, header)
+  expect complaints(header, `column name is "Name", "Surname"`)
     == [`1: the first row has no heading for "Surname"`]
 }
 
@@ -92,30 +80,30 @@ fn aged(cell: Str) -> Text { "bib,name,gender,gun,chip,years\n7,Ann,F,30:00,,{ce
 
 test "an age has up to three digits, and zero is blank" {
   (cell, age) = each(("1", 1), (" 40 ", 40), ("040", 40), ("999", 999))
-  expect finishers(by_years, aged(cell))[0].age == age
-  expect finishers(by_years, aged(each("", "0", "00", "000")))[0].age is none
+  expect read_finishers(aged(cell), by_years)[0].age == age
+  expect read_finishers(aged(each("", "0", "00", "000")), by_years)[0].age is none
 }
 
 test "any other age rejects a finisher's row, and nobody else's" {
   cell = each("1000", "0040", "0000", "-1", "+4", "40.0", "4 0", "40-49", "٤", "1985-03-27")
-  expect complaints(by_years, aged(cell) + "\n8,Bea,F,DNF,,{cell}")
+  expect complaints(aged(cell) + "\n8,Bea,F,DNF,,{cell}", by_years)
     == ["2: the age is \"{cell}\", but should be one to three digits, or blank"]
 }
 
 test "a DQ for an age may be a status under the wrong heading" {
-  expect complaints(by_years, aged("DQ"))
+  expect complaints(aged("DQ"), by_years)
     == [`2: the age column "years" says "DQ", so head it "status", or add a "status" column`]
 }
 
 test "a file's age or its birth date is read, and never both" {
-  expect finishers(`column age is "Age"`, "{header},age\n7,Ann,F,?,30:00,,30")[0].age == 30
-  expect finishers("", "{header},age\n7,Ann,F,1985-03-27,30:00,,?")[0].age == 42
-  expect finishers("", "{header},age\n7,Ann,F,,30:00,,30")[0].age is none
+  expect read_finishers("{header},age\n7,Ann,F,?,30:00,,30", `column age is "Age"`)[0].age == 30
+  expect read_finishers("{header},age\n7,Ann,F,1985-03-27,30:00,,?")[0].age == 42
+  expect read_finishers("{header},age\n7,Ann,F,,30:00,,30")[0].age is none
 }
 
 test "a birth date with its year last is checked as any other is" {
   file = "{header}\n1,A,,3/27/85,30:00,\n2,B,,5/17/2027,30:00,\n3,C,,5/16/1926,30:00,"
-  expect complaints("dates month first oldest age 100", file) == [
+  expect complaints(file, "dates month first oldest age 100") == [
     `2: the birth date is "3/27/85", but should be a date such as 1985-03-27 or 3/27/1985`,
     "3: the birth date 2027-05-17 is after race day",
     "4: the birth date 1926-05-16 gives an age of 101, above the rules' oldest age, 100",
@@ -128,12 +116,12 @@ test "a column that the file doesn't give isn't needed, or read if it's there" {
     "{header}\n7,Ann,?,?,0:01,?",
     "{header},status\n7,Ann,F,1985-03-27,0:01,DNF,",
   )
-  expect finishers("no column gender no column born no column chip", file)
+  expect read_finishers(file, "no column gender no column born no column chip")
     == [Finisher { bib: "7", name: "Ann", gender: none, age: none, gun: 1000, chip: none }]
 }
 
 test "with no status column, a DNF in a column that isn't read still keeps a runner from winning" {
-  expect complaints("no column chip", "{header}\n7,Ann,,,30:00,DNF")
+  expect complaints("{header}\n7,Ann,,,30:00,DNF", "no column chip")
     == [`2: the column "chip" says "DNF", so head it "status", or add a "status" column`]
 }
 
@@ -141,8 +129,8 @@ test "with one clock, a finisher needs its time, and a row with no status or tim
   (clock, other) = each(("gun", "chip"), ("chip", "gun"))
   lines = "no column {other} fastest time 26:00"
   start = "bib,name,gender,born,{clock},{other},status\n1,Al,,,30:00,1:00,\n2,Bo,,,,30:00,\n"
-  expect names(lines, start) == ["Al"]
-  expect complaints(lines, start + "3,Cy,,,,30:00,OK\n4,Di,,,25:59,,") == [
+  expect names(start, lines) == ["Al"]
+  expect complaints(start + "3,Cy,,,,30:00,OK\n4,Di,,,25:59,,", lines) == [
     "4: the {clock} time is \"\", but should be a time such as 38:10 or 1:02:03.4",
     "5: the {clock} time 25:59 is below the rules' fastest time, 26:00",
   ]

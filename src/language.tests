@@ -1,13 +1,6 @@
 import random
 import unicode
-
-const race = "race \"10K\" on 2027-05-16\n"
-const open = "category \"Open\" for everyone places 1 clock gun\n"
-
-fn complaint(source: Str) -> Text {
-  _ = parse(source) catch e { return "{e.list[0].line}: {e.list[0].message}" }
-  "accepted"
-}
+import ./helpers { open, race, rules_complaint }
 
 test "a category's clauses come in any order, with comments between" {
   rules = parse("""
@@ -41,15 +34,15 @@ test "a category's clauses come in any order, with comments between" {
 }
 
 test "a byte-order mark and Windows line endings are accepted" {
-  expect complaint("\u{feff}" + (race + open).replace("\n", "\r\n")) == "accepted"
+  expect rules_complaint("\u{feff}" + (race + open).replace("\n", "\r\n")) == "accepted"
 }
 
 test "a file needs a race and a category" {
-  expect complaint("") == "1: expected `race`, but found the end of the file"
-  expect complaint(race) == "2: expected `category`, but found the end of the file"
-  expect complaint("race \"10K\non") == "1: a quote isn't closed"
-  expect complaint("race \" \"") == "1: the race's name can't be blank"
-  expect complaint("race \"10K\" on 2027-02-30")
+  expect rules_complaint("") == "1: expected `race`, but found the end of the file"
+  expect rules_complaint(race) == "2: expected `category`, but found the end of the file"
+  expect rules_complaint("race \"10K\non") == "1: a quote isn't closed"
+  expect rules_complaint("race \" \"") == "1: the race's name can't be blank"
+  expect rules_complaint("race \"10K\" on 2027-02-30")
     == "1: expected a date such as 2027-05-16, but found `2027-02-30`"
 }
 
@@ -75,15 +68,15 @@ test "a mistake in a category is named, with its line" {
       "2: \"A\" can't break ties by the clock that they're tied on",
     ),
   )
-  expect complaint("{race}category \"A\"\n{clauses}") == expected
+  expect rules_complaint("{race}category \"A\"\n{clauses}") == expected
 }
 
 test "a misspelled clause is reported, and not the clause that it leaves missing" {
-  expect complaint("{race}category \"A\"\nplases 3").ends_with("but found `plases`")
+  expect rules_complaint("{race}category \"A\"\nplases 3").ends_with("but found `plases`")
 }
 
 test "two categories can't have the same name, in any case" {
-  expect complaint(race + open + open.replace("Open", "OPEN"))
+  expect rules_complaint(race + open + open.replace("Open", "OPEN"))
     == "3: there's already a category named \"OPEN\""
 }
 
@@ -94,9 +87,9 @@ test "a precedence may mention a later category, in any case" {
 }
 
 test "a precedence needs two categories that exist" {
-  expect complaint(race + open + `precedence "Open"`)
+  expect rules_complaint(race + open + `precedence "Open"`)
     == "3: expected `over`, but found the end of the file"
-  expect complaint(race + open + `precedence "Open" over "Opne"`)
+  expect rules_complaint(race + open + `precedence "Open" over "Opne"`)
     == "3: there's no category named \"Opne\""
 }
 
@@ -104,9 +97,10 @@ test "a one-award rule needs two different categories" {
   both = race + open + open.replace("Open", "Masters")
   expect parse(both + `one award among "Masters", "Open"`).one_awards
     == [OneAward { members: Set.of([0, 1]), line: 4 }]
-  expect complaint(both + `one award among "Masters" "Open"`)
+  expect rules_complaint(both + `one award among "Masters" "Open"`)
     == "4: expected a comma and another category, but found `\"Open\"`"
-  expect complaint(both + `one award among "Open", "Open"`) == `4: "Open" is already in this rule`
+  expect rules_complaint(both + `one award among "Open", "Open"`)
+    == `4: "Open" is already in this rule`
 }
 
 const women = "category \"Women\" for women age groups 0-39, 40+ places 3 clock chip\n"
@@ -128,7 +122,7 @@ test "a rule can mention all of the age groups, or just one" {
 }
 
 test "an age group can't take another category's name" {
-  expect complaint(race + open.replace("Open", "Women 40+") + women)
+  expect rules_complaint(race + open.replace("Open", "Women 40+") + women)
     == `3: there's already a category named "Women 40+"`
 }
 
@@ -162,14 +156,15 @@ test "rules and their lines are the same, however each line ends" (seed: u64) {
   }
 
   expect parse(source) == parse(plain)
-  expect complaint(source + "oops") == complaint(plain + "oops")
+  expect rules_complaint(source + "oops") == rules_complaint(plain + "oops")
   for ending in line_endings {
-    expect complaint(source + "category \"A{ending}\"") == complaint(plain + "category \"A\n\"")
+    expect rules_complaint(source + "category \"A{ending}\"")
+      == rules_complaint(plain + "category \"A\n\"")
   }
 }
 
 test "rules that were pasted from a web page may be indented with no-break spaces" {
-  expect complaint("{race}category \"A\"\n\u{a0}\u{a0}for everyone places 1 clock gun")
+  expect rules_complaint("{race}category \"A\"\n\u{a0}\u{a0}for everyone places 1 clock gun")
     == "accepted"
 }
 
@@ -203,7 +198,7 @@ test "names and values that look the same are the same" {
   disguised = source.replace("home ", "home{gap}").replace("St ", "\u{feff}St{gap}")
   disguised_rules = parse(disguised + "precedence \"Best{gap}Local\" over \"Op\u{ad}en\"")
   expect without_spellings(disguised_rules) == without_spellings(rules)
-  expect complaint(source.replace("St Ives", gap)) == "2: a value can't be blank"
+  expect rules_complaint(source.replace("St Ives", gap)) == "2: a value can't be blank"
 }
 
 test "a fastest time and an oldest age may stand wherever a precedence may" {
@@ -230,27 +225,28 @@ test "a slowest time may stand wherever a precedence may" {
 test "a slowest time may equal the fastest, but not be below it, whichever comes first" {
   lines = each("fastest time 26:00\nslowest time ?\n", "slowest time ?\nfastest time 26:00\n")
   expect parse(race + lines.replace("?", "0:26:00") + open) succeeds
-  expect complaint(race + lines.replace("?", "25:59.999") + open)
+  expect rules_complaint(race + lines.replace("?", "25:59.999") + open)
     == "3: the slowest time, 25:59.999, is below the fastest time, 26:00"
 }
 
 test "a limit on times or ages can't be given twice, even if it's the same" {
   (keywords, value) =
     each(("fastest time", "26:00"), ("slowest time", "26:00"), ("oldest age", "0"))
-  expect complaint("{race}{keywords} {value}\n{open}{keywords} {value}")
+  expect rules_complaint("{race}{keywords} {value}\n{open}{keywords} {value}")
     == "4: the rules already have `{keywords}`"
 }
 
 test "a fastest or slowest time is written as in the results" {
   time = each("26", "26:0", "26:60", "0:00", "-26:00", "26:00.1234", "26:00min", `"26:00"`)
-  expect complaint("{race}{each("fastest", "slowest")} time {time}\n{open}")
+  expect rules_complaint("{race}{each("fastest", "slowest")} time {time}\n{open}")
     == "2: expected a time such as 38:10 or 1:02:03.4, but found `{time}`"
 }
 
 test "an oldest age is a whole number" {
-  expect complaint("{race}oldest age -1\n{open}")
+  expect rules_complaint("{race}oldest age -1\n{open}")
     == "2: expected an age such as 100, but found `-1`"
-  expect complaint("{race}oldest age 99.5\n{open}").ends_with("or `oldest age`, but found `.5`")
+  expect rules_complaint("{race}oldest age 99.5\n{open}")
+    .ends_with("or `oldest age`, but found `.5`")
 }
 
 test "a mistake in a line about a column is named" {
@@ -292,7 +288,7 @@ test "a mistake in a line about a column is named" {
     (`column gun is "Chip"`, "3: the heading \"Chip\" is already used for `chip`"),
     (`column gun is "status"`, "3: the heading \"status\" is already used for `status`"),
   )
-  expect complaint(race + open + lines) == expected
+  expect rules_complaint(race + open + lines) == expected
 }
 
 test "a standard heading is free once its column has left it, on any line" {
@@ -305,20 +301,21 @@ test "a standard heading is free once its column has left it, on any line" {
     (`column bib is "Bib"`, ""),
     (`column born is "age"`, ""),
   )
-  expect complaint(race + each("{a} {open} {b}", "{b} {open} {a}")) == "accepted"
+  expect rules_complaint(race + each("{a} {open} {b}", "{b} {open} {a}")) == "accepted"
 }
 
 test "dates have the month or the day first, and that's only said once" {
   expect parse("{race}dates month first {open}").columns.date_order == :month_first
   expect parse("{race}{open}dates day first").columns.date_order == :day_first
-  expect complaint("{race}dates year first") == "2: expected `month` or `day`, but found `year`"
-  expect complaint("{race}dates day {open}") == "2: expected `first`, but found `category`"
-  expect complaint("{race}dates day first\n{open}dates {each("day", "month")} first")
+  expect rules_complaint("{race}dates year first")
+    == "2: expected `month` or `day`, but found `year`"
+  expect rules_complaint("{race}dates day {open}") == "2: expected `first`, but found `category`"
+  expect rules_complaint("{race}dates day first\n{open}dates {each("day", "month")} first")
     == "4: the rules already have `dates`"
 }
 
 test "the race's own date has only one form" {
-  expect complaint("race \"10K\" on 05-16-2027 dates month first {open}")
+  expect rules_complaint("race \"10K\" on 05-16-2027 dates month first {open}")
     == "1: expected a date such as 2027-05-16, but found `05-16-2027`"
 }
 
@@ -330,6 +327,6 @@ test "`keep first finish` may stand wherever a precedence may" {
 }
 
 test "`keep first finish` needs all three words" {
-  expect complaint("{race}keep last finish") == "2: expected `first`, but found `last`"
-  expect complaint("{race}keep first {open}") == "2: expected `finish`, but found `category`"
+  expect rules_complaint("{race}keep last finish") == "2: expected `first`, but found `last`"
+  expect rules_complaint("{race}keep first {open}") == "2: expected `finish`, but found `category`"
 }

@@ -1,23 +1,19 @@
+import ./helpers { rules_complaint }
 import ./language
 
 // The categories A to D are on line 1, so `statements` begins on line 2.
-fn four_categories(statements: Str) -> Rules {
+fn four_categories(statements: Str) -> Text {
   var source = `race "10K" on 2027-05-16`
   for name in ["A", "B", "C", "D"] {
     source += " category \"{name}\" for everyone places 1 clock gun"
   }
 
-  language.parse("{source}\n{statements}")
-}
-
-fn complaint(rules: Rules) -> Text {
-  _ = Plan(rules) catch e { return "{e.list[0].line}: {e.list[0].message}" }
-  "accepted"
+  "{source}\n{statements}"
 }
 
 test "precedence sets the order, whatever order the categories are written in" {
   rules = four_categories(`precedence "D" over "B" over "C" precedence "C" over "A"`)
-  expect Plan(rules).order == [3, 1, 2, 0]
+  expect Plan(language.parse(rules)).order == [3, 1, 2, 0]
 }
 
 test "a circle is named without the categories that only lead to it" {
@@ -26,36 +22,37 @@ test "a circle is named without the categories that only lead to it" {
     precedence "C" over "D" over "B"
     precedence "B" over "C"
     """)
-  expect complaint(rules)
+  expect rules_complaint(rules)
     == "3: precedence goes in a circle: "
       + `"C" over "D" (line 3), "D" over "B" (line 3), "B" over "C" (line 4)`
 }
 
 test "a category over itself is a circle" {
-  expect complaint(four_categories(`precedence "A" over "A"`))
+  expect rules_complaint(four_categories(`precedence "A" over "A"`))
     == `2: precedence goes in a circle: "A" over "A" (line 2)`
 }
 
 const women = "category \"W\" for women age groups 0-39, 40+ places 1 clock gun\n"
 
 test "a circle through an age group names just that group" {
-  expect complaint(
+  expect rules_complaint(
     four_categories(women + "precedence \"A\" over \"W\"\nprecedence \"W 40+\" over \"A\"")
   ) == `3: precedence goes in a circle: "A" over "W 40+" (line 3), "W 40+" over "A" (line 4)`
-  expect complaint(four_categories(women + `precedence "W" over "W 0-39"`))
+  expect rules_complaint(four_categories(women + `precedence "W" over "W 0-39"`))
     == `3: precedence goes in a circle: "W 0-39" over "W 0-39" (line 3)`
 }
 
 test "one age group can be over a category that's over another" {
   rules = four_categories(women + `precedence "W 40+" over "A" over "W 0-39"`)
-  expect Plan(rules).order.filter(category => category is 0 | 4 | 5) == [5, 0, 4]
+  expect Plan(language.parse(rules)).order.filter(category => category is 0 | 4 | 5) == [5, 0, 4]
 }
 
 test "rivals need a precedence between them, which may pass through other categories" {
   rivals = `one award among "A", "B" `
-  expect complaint(four_categories(rivals + `precedence "A" over "C" precedence "B" over "C"`))
-    == `2: a runner could win both "A" and "B", so say which takes precedence`
-  expect complaint(four_categories(rivals + `precedence "B" over "C" over "A"`)) == "accepted"
+  expect rules_complaint(
+    four_categories(rivals + `precedence "A" over "C" precedence "B" over "C"`)
+  ) == `2: a runner could win both "A" and "B", so say which takes precedence`
+  expect rules_complaint(four_categories(rivals + `precedence "B" over "C" over "A"`)) == "accepted"
 }
 
 test "rivals that nobody could win both of need no precedence" {
@@ -64,7 +61,7 @@ test "rivals that nobody could win both of need no precedence" {
     category "Men" for men places 1 clock gun
     one award among "Women", "Men"
     """)
-  expect complaint(rules) == "accepted"
+  expect rules_complaint(rules) == "accepted"
 }
 
 // A set of categories holds a circle if each of its members is over one of them.
@@ -78,19 +75,26 @@ fn has_circle(precedences: [Precedence]) -> Bool {
   not left.is_empty()
 }
 
+fn written(rule: Precedence) -> Text {
+  names = ["A", "B", "C", "D"]
+  "precedence \"{names[rule.higher]}\" over \"{names[rule.lower]}\""
+}
+
 test "among four categories, every circle is named truly, and nothing else is rejected" {
   var pairs = List<Precedence>()
   for higher in 0..4 {
     for lower in 0..4 {
-      if higher != lower { pairs.push(Precedence { higher, lower, line: pairs.size }) }
+      if higher != lower {
+        pairs.push(Precedence { higher, lower, line: 2 + pairs.size })
+      }
     }
   }
 
-  base = four_categories("")
   for chosen in 0..(1 << pairs.size) {
-    precedences = pairs.filter(rule => ((chosen >> rule.line) & 1) == 1)
-    rules = Rules { ..base, precedences }
-    message = complaint(rules)
+    precedences = pairs.filter(rule => ((chosen >> (rule.line - 2)) & 1) == 1)
+    lines = pairs.map(rule => if precedences.has(rule) { written(rule) } else { "" })
+    source = four_categories(lines.join("\n"))
+    (rules, message) = (language.parse(source), rules_complaint(source))
     expect (message != "accepted") == has_circle(precedences)
     (_, some(named)) = message.cut_text("circle: ") else continue
 
@@ -111,19 +115,21 @@ test "a category can't need what the file doesn't give, whichever line comes fir
     ("chip", "for everyone clock gun break ties by chip", "a chip time"),
   )
   (a, b) = ("no column {column}", "category \"E\" places 1 {clauses}")
-  expect complaint(four_categories(each("{a} {b}", "{b} {a}")))
+  expect rules_complaint(four_categories(each("{a} {b}", "{b} {a}")))
     == "2: \"E\" needs {need}, which the rules say the file doesn't give"
 }
 
 test "age groups need a birth date or an age" {
   groups = `no column born category "E" for everyone age groups 0-39, 40+ places 1 clock gun `
-  expect complaint(four_categories(groups)).starts_with(`2: "E 0-39" needs a birth date or an age`)
-  expect complaint(four_categories(groups + `column age is "Age"`)) == "accepted"
+  expect rules_complaint(four_categories(groups))
+    .starts_with(`2: "E 0-39" needs a birth date or an age`)
+  expect rules_complaint(four_categories(groups + `column age is "Age"`)) == "accepted"
 }
 
 test "two spellings of a gender don't keep rivals apart, under any heading" {
   rivals = `category "E" for everyone where "sex" is "F" places 1 clock gun `
     + `category "F" for everyone where "sex" is "woman" places 1 clock gun one award among "E", "F" `
-  expect complaint(four_categories(rivals)) == "accepted"
-  expect complaint(four_categories(rivals + `column gender is "Sex"`)).contains("could win both")
+  expect rules_complaint(four_categories(rivals)) == "accepted"
+  expect rules_complaint(four_categories(rivals + `column gender is "Sex"`))
+    .contains("could win both")
 }

@@ -1,20 +1,9 @@
 import random
 import unicode
 import ./finishers { Finisher, Gender }
+import ./helpers { bibs, complaints, read_finishers }
 
 const header = "bib,name,gender,born,gun,chip,status\n"
-
-fn race_day() -> Date { Date.of(2027, 5, 16) else panic("that's a date") }
-
-fn bibs(text: Str) -> List<Text> { read(text, race_day()).finishers.map(each => each.bib) }
-
-fn complaints(text: Str, bounds: Bounds = Bounds {}) -> List<Text> {
-  _ = read(text, race_day(), [], bounds) catch e {
-    return e.list.map(each => "{each.line}: {each.message}")
-  }
-
-  []
-}
 
 test "columns are found by their headings, however the file is laid out" {
   text = each(
@@ -30,7 +19,7 @@ test "columns are found by their headings, however the file is laid out" {
     chip: 2_285_500,
   }
 
-  expect read(text, race_day()).finishers == [ann]
+  expect read_finishers(text) == [ann]
 }
 
 // A guess from the first 20 rows took the wrong separator unless Ann's row was among them.
@@ -42,9 +31,9 @@ test "the separator doesn't depend on which rows come first" {
   others =
     List.filled_by(25, bib => "{bib},,,,40:00,,".replace(",", separator) + "y{other}n").join("\n")
 
-  field = read("{headings}\n{ann}\n{others}", race_day())
-  expect field.finishers.size == 26
-  expect read("{headings}\n{others}\n{ann}", race_day()) == field
+  field = read_finishers("{headings}\n{ann}\n{others}")
+  expect field.size == 26
+  expect read_finishers("{headings}\n{others}\n{ann}") == field
 }
 
 test "the separator is found past a heading of two lines, or when a heading is missing" {
@@ -53,7 +42,7 @@ test "the separator is found past a heading of two lines, or when a heading is m
 }
 
 test "a gender, a birth date and a chip time may be blank" {
-  expect read(header + "7,Ann,,,0:01,,", race_day()).finishers
+  expect read_finishers(header + "7,Ann,,,0:01,,")
     == [Finisher { bib: "7", name: "Ann", gender: none, age: none, gun: 1000, chip: none }]
 }
 
@@ -64,7 +53,7 @@ test "a gender has several spellings, in any case" {
     ("X x NB Nonbinary NON-BINARY", Gender.nonbinary),
   )
   for spelling in spellings.words() {
-    expect read("{header}7,Ann,{spelling},,30:00,,", race_day()).finishers[0].gender == gender
+    expect read_finishers("{header}7,Ann,{spelling},,30:00,,")[0].gender == gender
   }
 }
 
@@ -106,18 +95,18 @@ test "spaces around a cell are ignored, even outside its quotes" {
     row.split(',').map(text => "{before}{quote}{text}{quote}{after}").join(separator)
   })
 
-  expect read(each("", "\u{feff}") + spaced.join("\r\n"), race_day())
-    == read(rows.join("\n"), race_day())
+  expect read_finishers(each("", "\u{feff}") + spaced.join("\r\n"))
+    == read_finishers(rows.join("\n"))
 }
 
 test "a quoted name keeps its separators, quotes and inner spaces" {
   name = each(` "Lee,  ""Ann"""`, "\t\"Lee,  \"\"Ann\"\"\"\t", `" Lee,  ""Ann"" " `)
-  expect read("{header}7,{name},,,30:00,,", race_day()).finishers[0].name == `Lee,  "Ann"`
+  expect read_finishers("{header}7,{name},,,30:00,,")[0].name == `Lee,  "Ann"`
 }
 
 test "a lone space or tab is ignored on either side of the quotes" {
   name = each(` "Ann"`, `"Ann" `, "\t\"Ann\"", "\"Ann\"\t")
-  expect read("{header}7,{name},,,30:00,,", race_day()).finishers[0].name == "Ann"
+  expect read_finishers("{header}7,{name},,,30:00,,")[0].name == "Ann"
 }
 
 test "an empty row is ignored wherever it is, however many cells it has" {
@@ -211,15 +200,15 @@ test "stray quotes never hide a runner, in any order of the rows" (seed: u64) {
     cells.join(separator)
   })
 
-  before = read(lines.join("\n"), race_day()) catch _ { none }
+  before = read_finishers(lines.join("\n")) catch _ { none }
   if before is some(field) {
     // Two quotes by themselves are a blank cell, and a runner with no time didn't finish.
     timed = lines[1..].count(line => line.split_text(separator).list()[4].trim() != `""`)
-    expect field.finishers.size == timed
+    expect field.size == timed
   }
 
   rng.shuffle(edit lines[1..])
-  expect (read(lines.join("\n"), race_day()) catch _ { none }) == before
+  expect (read_finishers(lines.join("\n")) catch _ { none }) == before
 }
 
 test "a cell may have several lines, or a whole row's separators, but not both" {
@@ -331,7 +320,7 @@ test "each row beyond the bounds is reported, even by a thousandth of a second o
     6,A,,1900-01-01,,,
     """
   expect complaints(header + rows) == []
-  expect complaints(header + rows, Bounds { fastest_time: 1_560_000, oldest_age: 100 }) == [
+  expect complaints(header + rows, "fastest time 26:00 oldest age 100") == [
     "2: the gun time 25:59.999 is below the rules' fastest time, 26:00",
     "3: the chip time 25:59.999 is below the rules' fastest time, 26:00",
     "4: the birth date 1926-05-16 gives an age of 101, above the rules' oldest age, 100",
@@ -339,7 +328,7 @@ test "each row beyond the bounds is reported, even by a thousandth of a second o
 }
 
 test "a gun time that's too fast is blamed, and not the chip time that's longer than it" {
-  expect complaints(header + "1,A,,,1:02,1:01:50,", Bounds { fastest_time: 1_560_000 })
+  expect complaints(header + "1,A,,,1:02,1:01:50,", "fastest time 26:00")
     == ["2: the gun time 1:02 is below the rules' fastest time, 26:00"]
 }
 
@@ -354,7 +343,7 @@ test "a finisher's time on either clock has to be under 24 hours, or within the 
     "3: the gun time 1440:00 is 24 hours or more, and the rules give no `slowest time`",
     "4: the chip time 35:40:00 is 24 hours or more, and the rules give no `slowest time`",
   ]
-  expect complaints(header + rows, Bounds { slowest_time: 86_399_998 }) == [
+  expect complaints(header + rows, "slowest time 23:59:59.998") == [
     "2: the gun time 23:59:59.999 is above the rules' slowest time, 23:59:59.998",
     "3: the gun time 1440:00 is above the rules' slowest time, 23:59:59.998",
     "4: the chip time 35:40:00 is above the rules' slowest time, 23:59:59.998",
@@ -392,14 +381,10 @@ test "rows clash exactly if they have one bib, however each writes it" (seed: u6
     expected.push("{i + 2}: bib {written[i]} is also on line {top + 2}")
   }
 
-  field = read(
-    header + rows.join("\n"),
-    race_day(),
-    keeps_first_finish: keeps_first_finish,
-  ) catch e {
-    expect e.list.map(each => "{each.line}: {each.message.cut(',').0}") == expected
-    return
+  file = header + rows.join("\n")
+  rules = if keeps_first_finish { "keep first finish" } else { "" }
+  expect complaints(file, rules).map(each => copy each.cut(',').0) == expected
+  if expected == [] {
+    expect read_finishers(file, rules).all(runner => written.has(runner.bib))
   }
-
-  expect expected == [] and field.finishers.all(runner => written.has(runner.bib))
 }
