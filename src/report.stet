@@ -2,6 +2,7 @@
 import printf
 import unicode
 import ./awards { Outcome, are_fair, is_eligible, is_fair }
+import ./blank_cells
 import ./categories { Category }
 import ./columns { Columns }
 import ./finishers { Field, Finisher, RaceClock }
@@ -192,25 +193,11 @@ proof fn rows_show_all_in_reach(
 
 // A blank cell may have cost someone a prize, so the director is told before the ceremony.
 fn show_left_out(rules: Rules, field: Field) -> Text {
-  notes = left_out(rules, field).map(runner => (runner, describe_blanks(runner, rules.columns)))
+  notes = blank_cells.left_out(rules, field)
+    .map(runner => { (runner, describe_blanks(runner, rules.columns)) })
+
   clock: RaceClock = if rules.columns.has(:gun) { :gun } else { :chip }
   show_runners("Left out of some categories by a blank cell", clock, notes)
-}
-
-fn left_out(rules: Rules, field: Field) -> List<Finisher> {
-  claim result.all_distinct(runner => runner.bib)
-  claim every runner in result { field.finishers.has(runner) }
-  claim every runner in field.finishers {
-    (any listed in result { listed.bib == runner.bib }) == any category in rules.categories {
-      category.eligibility.fails_only_blanks(runner, rules.columns)
-    }
-  }
-
-  field.finishers.filter(runner => {
-    rules.categories.any(
-      category => category.eligibility.refuses_for_a_blank(runner, rules.columns)
-    )
-  })
 }
 
 fn describe_blanks(runner: Finisher, columns: Columns) -> Text {
