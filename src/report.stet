@@ -1,4 +1,6 @@
 // Lays out the awards for the director to read.
+part proofs/report
+
 import printf
 import unicode
 import ./awards { Outcome, are_fair, is_eligible, is_fair }
@@ -90,159 +92,6 @@ fn section_for(rules: Rules, field: Field, earlier: [Outcome], outcome: Outcome)
   Section { heading: heading(category), rows, footer: footer(category, outcome.winners.size) }
 }
 
-// The section has the category's name, and a row for each winner with their place. No other row has
-// a place, and nobody has two rows.
-spec fn shows(section: Section, rules: Rules, field: Field, outcome: Outcome) -> Bool {
-  category = rules.categories.get(outcome.category) else return false
-  (category.name.bytes + ": ".bytes).is_prefix_of(section.heading.bytes)
-    and shows_winners(section.rows, field, outcome.winners)
-}
-
-spec fn shows_winners(rows: [List<Text>], field: Field, winners: Podium) -> Bool {
-  (every bib, place in winners {
-    any cells in rows { has_bib(cells, bib) and has_place(cells, place) }
-  })
-    and (every cells in rows {
-      any runner in field.finishers {
-        has_bib(cells, runner.bib)
-          and cells[4] == runner.name
-          and if winners.get(runner.bib) is some(place) {
-            has_place(cells, place)
-          } else {
-            cells[1] == "-"
-          }
-      }
-    })
-    and rows.all_distinct(cells => cells.get(3))
-}
-
-// Everyone who won, or would have but for a rival award, has a row with the time that counted.
-spec fn shows_all_in_reach(
-  rows: [List<Text>],
-  rules: Rules,
-  field: Field,
-  earlier: [Outcome],
-  outcome: Outcome,
-) -> Bool {
-  category = rules.categories.get(outcome.category) else return false
-  every runner in field.finishers {
-    if is_eligible(rules, outcome.category, runner)
-        and is_in_reach(runner, rules, field, earlier, outcome) {
-      any cells in rows {
-        has_bib(cells, runner.bib) and has_time(cells, runner, category)
-      }
-    }
-  }
-}
-
-spec fn has_time(cells: [Text], runner: Finisher, category: Category) -> Bool {
-  cells.size == 6 and cells[2] == race_time.format(runner.time_on(category.clock))
-}
-
-spec fn has_bib(cells: [Text], bib: Text) -> Bool {
-  cells.size == 6 and cells[3].bytes == ['#'] + bib.bytes
-}
-
-spec fn has_place(cells: [Text], place: Int) -> Bool {
-  cells.size == 6 and is_ordinal(cells[1], place)
-}
-
-spec fn is_ordinal(text: Text, place: Int) -> Bool {
-  any suffix in ["st", "nd", "rd", "th"] { text.bytes == signed_decimal(place) + suffix.bytes }
-}
-
-spec fn shows_standing(cells: [Text], row: Standing) -> Bool {
-  has_bib(cells, row.runner.bib)
-    and cells[4] == row.runner.name
-    and if row.verdict is :won(_) { has_place(cells, row.place) } else { cells[1] == "-" }
-}
-
-proof fn rows_show_the_winners(
-  rows: [List<Text>],
-  listed: [Standing],
-  field: Field,
-  winners: Podium,
-) {
-  require rows.size == listed.size, every i, row in listed { shows_standing(rows[i], row) }
-  require standings.lists_the_winners(listed, winners), listed.all_distinct(row => row.runner.bib)
-  require every row in listed { field.finishers.has(row.runner) }
-
-  claim shows_winners(rows, field, winners)
-}
-
-proof fn rows_show_all_in_reach(
-  rows: [List<Text>],
-  listed: [Standing],
-  rules: Rules,
-  field: Field,
-  earlier: [Outcome],
-  outcome: Outcome,
-) {
-  require 0 <= outcome.category < rules.categories.size
-
-  spec category = rules.categories[outcome.category]
-
-  require rows.size == listed.size, is_complete(listed, rules, field, earlier, outcome)
-  require every row in listed { field.finishers.has(row.runner) }
-  require every i, row in listed {
-    has_bib(rows[i], row.runner.bib) and has_time(rows[i], row.runner, category)
-  }
-
-  claim shows_all_in_reach(rows, rules, field, earlier, outcome)
-}
-
-// A blank cell may have cost someone a prize, so the director is told before the ceremony.
-fn show_left_out(rules: Rules, field: Field) -> Text {
-  notes = blank_cells.left_out(rules, field)
-    .map(runner => { (runner, describe_blanks(runner, rules.columns)) })
-
-  clock: RaceClock = if rules.columns.has(:gun) { :gun } else { :chip }
-  show_runners("Left out of some categories by a blank cell", clock, notes)
-}
-
-fn describe_blanks(runner: Finisher, columns: Columns) -> Text {
-  var blanks = List<Text>()
-  if runner.gender is none and columns.has(:gender) { blanks.push("gender") }
-  if runner.age is none and columns.has(:born) { blanks.push("birth date") }
-  if runner.age is none and columns.has(:age) { blanks.push("age") }
-  "no " + blanks.join(" or ")
-}
-
-fn show_missing_chips(rules: Rules, field: Field, outcomes: [Outcome]) -> Text {
-  proved require are_fair(rules, field, outcomes)
-
-  notes = missing_chips.possible_losses(rules, field, outcomes).map(loss => {
-    (loss.runner, loss.categories.map(category => rules.categories[category].name).join(", "))
-  })
-
-  show_runners("No chip time, which may have cost a prize", :gun, notes)
-}
-
-// The runners come in the field's order, so sorting by a bib's size puts those who tie in order of
-// bib.
-fn show_runners(title: Str, clock: RaceClock, take notes: List<(Finisher, Text)>) -> Text {
-  notes.sort_by(((runner, _)) => (runner.time_on(clock), runner.bib.size))
-  var cells = List<List<Text>>()
-  for (runner, note) in notes {
-    cells.push(["", race_time.format(runner.time_on(clock)), "#{runner.bib}", runner.name, note])
-  }
-
-  show_list("{title}, with {clock.name} times", unicode.format_table(cells, []))
-}
-
-// These aren't rejected, since a race may truly have nobody in a division.
-fn show_unmatched_values(rules: Rules, field: Field) -> Text {
-  lines = spelling.unmatched_values(rules, field).map(each => {
-    line("  \"{each.value.written}\" in \"{each.column.written}\" (line {each.value.line})")
-  })
-
-  show_list("No finisher has these values, so check their spelling", lines.join(""))
-}
-
-fn show_list(title: Str, lines: Str) -> Text {
-  if lines.is_empty() { "" } else { "\n{title}\n{lines}" }
-}
-
 // The first cell is empty, to indent the table.
 fn show_standing(rules: Rules, category: Category, row: Standing) -> List<Text> {
   claim shows_standing(result, row)
@@ -296,6 +145,58 @@ fn footer(category: Category, prizes: Int) -> Text {
   } else {
     ""
   }
+}
+
+// A blank cell may have cost someone a prize, so the director is told before the ceremony.
+fn show_left_out(rules: Rules, field: Field) -> Text {
+  notes = blank_cells.left_out(rules, field)
+    .map(runner => { (runner, describe_blanks(runner, rules.columns)) })
+
+  clock: RaceClock = if rules.columns.has(:gun) { :gun } else { :chip }
+  show_runners("Left out of some categories by a blank cell", clock, notes)
+}
+
+fn describe_blanks(runner: Finisher, columns: Columns) -> Text {
+  var blanks = List<Text>()
+  if runner.gender is none and columns.has(:gender) { blanks.push("gender") }
+  if runner.age is none and columns.has(:born) { blanks.push("birth date") }
+  if runner.age is none and columns.has(:age) { blanks.push("age") }
+  "no " + blanks.join(" or ")
+}
+
+fn show_missing_chips(rules: Rules, field: Field, outcomes: [Outcome]) -> Text {
+  proved require are_fair(rules, field, outcomes)
+
+  notes = missing_chips.possible_losses(rules, field, outcomes).map(loss => {
+    (loss.runner, loss.categories.map(category => rules.categories[category].name).join(", "))
+  })
+
+  show_runners("No chip time, which may have cost a prize", :gun, notes)
+}
+
+// The runners come in the field's order, so sorting by a bib's size puts those who tie in order of
+// bib.
+fn show_runners(title: Str, clock: RaceClock, take notes: List<(Finisher, Text)>) -> Text {
+  notes.sort_by(((runner, _)) => (runner.time_on(clock), runner.bib.size))
+  var cells = List<List<Text>>()
+  for (runner, note) in notes {
+    cells.push(["", race_time.format(runner.time_on(clock)), "#{runner.bib}", runner.name, note])
+  }
+
+  show_list("{title}, with {clock.name} times", unicode.format_table(cells, []))
+}
+
+// These aren't rejected, since a race may truly have nobody in a division.
+fn show_unmatched_values(rules: Rules, field: Field) -> Text {
+  lines = spelling.unmatched_values(rules, field).map(each => {
+    line("  \"{each.value.written}\" in \"{each.column.written}\" (line {each.value.line})")
+  })
+
+  show_list("No finisher has these values, so check their spelling", lines.join(""))
+}
+
+fn show_list(title: Str, lines: Str) -> Text {
+  if lines.is_empty() { "" } else { "\n{title}\n{lines}" }
 }
 
 // Names come from files that other people wrote, and mustn't be able to drive the terminal.
