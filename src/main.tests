@@ -1,106 +1,7 @@
-// These tests run the real main on a simulated machine.
+// Tests the command line, the exit codes, and what is printed when a file is rejected.
 import server/scenarios { CommandResult, run_command, start_command, write_file }
-
-const race = "race \"10K\" on 2027-05-16\n"
-const header = "bib,name,gender,born,gun,chip"
-const open = "category \"Open\" for everyone places 2 clock gun\n"
-
-fn with_tool(scene: fn()) { scenarios.run(main, autostart: false, scene) }
-
-fn awards_for(rules: Str, rows: Str, more_headings: Str = "") -> CommandResult {
-  awards_from(rules, "{header}{more_headings}\n{rows}")
-}
-
-fn awards_from(rules: Str, file: Str) -> CommandResult {
-  write_file("rules", race + rules)
-  write_file("results", file)
-  run_command("rules results")
-}
-
-fn printed(text: Str) -> CommandResult { CommandResult { stdout: "{text}\n" } }
-
-fn rejected(text: Str) -> CommandResult { CommandResult { exit_code: 1, stderr: "{text}\n" } }
-
-test "each category is won on its own clock, by those who are eligible" with scenarios {
-  rules = open + `category "Forties" for women aged 40-49 places 3 clock chip`
-  rows = """
-    1,Ann,F,1987-05-16,40:00,39:58.5
-    2,Bea,F,1980-01-01,41:00,39:00
-    3,Cal,M,1980-01-01,35:00,35:00
-    4,Dee,F,1987-05-17,42:00,38:00
-    5,Eve,F,1980-01-01,DNF,
-    """
-  with_tool(() => {
-    expect awards_for(rules, rows) == printed("""
-      10K, 2027-05-16: 4 finishers
-
-      Open: 2 places by gun time
-        1st  35:00  #3  Cal
-        2nd  40:00  #1  Ann
-
-      Forties: 3 places by chip time
-        1st  39:00    #2  Bea
-        2nd  39:58.5  #1  Ann
-        No eligible finisher is left for 1 place.
-      """)
-  })
-}
-
-test "a tie for the last place takes an extra prize" with scenarios {
-  with_tool(() => {
-    expect awards_for(open, "10,Ann,,,40:00,\n9,Bea,,,40:00,\n3,Cal,,,35:00,") == printed("""
-      10K, 2027-05-16: 3 finishers
-
-      Open: 2 places by gun time
-        1st  35:00  #3   Cal
-        2nd  40:00  #9   Bea
-        2nd  40:00  #10  Ann
-        The tie takes 1 extra prize.
-      """)
-  })
-}
-
-test "a passed-down prize is explained on both runners' lines" with scenarios {
-  rules = """
-    category "Masters" for everyone aged 40+ places 2 clock gun
-    {open}precedence "Open" over "Masters"
-    one award among "Open", "Masters"
-    """
-  rows = """
-    1,Ann,F,2000-01-01,35:00,
-    2,Bea,F,1980-01-01,36:00,
-    3,Cat,F,1980-01-01,37:00,
-    4,Dee,F,1980-01-01,38:00,
-    5,Eve,F,1980-01-01,39:00,
-    """
-  with_tool(() => {
-    expect awards_for(rules, rows) == printed("""
-      10K, 2027-05-16: 5 finishers
-
-      Masters: 2 places by gun time
-          -  36:00  #2  Bea  gives up 1st to keep 2nd in Open (one award, line 5)
-        1st  37:00  #3  Cat  passed down: moves up from 2nd
-        2nd  38:00  #4  Dee  passed down: moves up from 3rd
-
-      Open: 2 places by gun time
-        1st  35:00  #1  Ann
-        2nd  36:00  #2  Bea
-      """)
-  })
-}
-
-test "a broken tie and a missing chip time are pointed out" with scenarios {
-  rules = `category "Open" for everyone places 2 clock chip break ties by gun`
-  with_tool(() => {
-    expect awards_for(rules, "1,Ann,,,40:09,40:00\n2,Bea,,,40:05,40:00\n3,Cal,,,35:00,")
-      == printed("""
-        10K, 2027-05-16: 3 finishers
-
-        Open: 2 places by chip time, ties broken by gun time
-          1st  35:00  #3  Cal  no chip time, so timed from the gun
-          2nd  40:00  #2  Bea  tie broken by gun time 40:05
-        """)
-  })
+import ./helpers {
+  awards_for, awards_from, header, open, open_by_chip, printed, race, rejected, with_tool,
 }
 
 test "a category can test other columns, which the file then has to have" with scenarios {
@@ -130,31 +31,6 @@ test "a category can test other columns, which the file then has to have" with s
         1st  36:00  #3  Cat
         2nd  37:00  #4  Dee
         No eligible finisher is left for 1 place.
-      """)
-  })
-}
-
-test "finishers whom a blank cell may have cost a prize are listed" with scenarios {
-  rules = `category "Forties" for women aged 40-49 places 1 clock gun`
-  rows = """
-    1,Ann,F,,35:00,
-    2,Bob,M,,34:00,
-    3,Cam,,1980-01-01,33:00,
-    4,Dee,,2000-01-01,32:00,
-    5,Eli,,,31:00,
-    6,Fay,F,1980-01-01,40:00,
-    """
-  with_tool(() => {
-    expect awards_for(rules, rows) == printed("""
-      10K, 2027-05-16: 6 finishers
-
-      Forties: 1 place by gun time
-        1st  40:00  #6  Fay
-
-      Left out of some categories by a blank cell, with gun times
-        31:00  #5  Eli  no gender or birth date
-        33:00  #3  Cam  no gender
-        35:00  #1  Ann  no birth date
       """)
   })
 }
@@ -193,14 +69,6 @@ test "a circle is named before the results are even read" with scenarios {
     expect run_command("rules missing") == rejected(
       `rules:4: precedence goes in a circle: "Open" over "B" (line 4), "B" over "Open" (line 4)`
     )
-  })
-}
-
-test "text from the files can't drive the terminal or forge a line" with scenarios {
-  with_tool(() => {
-    shown = awards_for(open.replace("Open", "\u{1b}[2J"), "1,\"A\u{1b}[2J\n1st\",,,40:00,").stdout
-    expect shown.lines().size == 5 and not shown.has('\u{1b}')
-    expect awards_for(open, "1,A,\"a\nb\",,40:00,").stderr.lines().size == 1
   })
 }
 
@@ -289,8 +157,6 @@ test "a `where` on the gender agrees with `for`, however each file spells it" wi
   })
 }
 
-const open_by_chip = "category \"Open\" for everyone places 1 clock chip\n"
-
 test "a runner who is disqualified under another heading doesn't win" with scenarios {
   rows = "1,Al,M,1990-01-01,30:00,30:00,DQ\n2,Bo,M,1990-01-01,35:00,35:00,\n"
   with_tool(() => {
@@ -339,145 +205,6 @@ test "the limits themselves pass, as do blank cells and those who didn't finish"
 
       Open: 1 place by chip time
         1st  26:00  #1  Al
-      """)
-  })
-}
-
-test "a `where` value that no finisher has is listed once, as it's first spelled" with scenarios {
-  rules = """
-    category "Open" for everyone where "Division" is not "Wheelchiar" places 1 clock gun
-    category "Local" for women places 1 clock gun
-      where "city" is "Easton" or "Riverside" or "Millbrook"
-      where "division" is not "wheelchiar"
-    """
-  rows = """
-    1,Al,M,1990-01-01,25:00,25:00,wheelchair,easton
-    2,Di,F,1990-01-01,35:00,35:00,open,Riverside
-    3,Jo,F,1990-01-01,DNF,,open,Millbrook
-    """
-  with_tool(() => {
-    expect awards_for(rules, rows, more_headings: ",division,city") == printed("""
-      10K, 2027-05-16: 2 finishers
-
-      Open: 1 place by gun time
-        1st  25:00  #1  Al
-
-      Local: 1 place by gun time
-        1st  35:00  #2  Di
-
-      No finisher has these values, so check their spelling
-        "Wheelchiar" in "Division" (line 2)
-        "Millbrook" in "city" (line 4)
-      """)
-  })
-}
-
-test "a listed value has its own line, and is compared as `where` compares it" with scenarios {
-  rules = """
-    category "A" for everyone age groups 0-39, 40+ places 1 clock gun
-      where "Gender" is "male" or "Woman"
-        or "F" or
-        "nb"
-      where "name" is not "St  Ives" or "st ives" or "F" or "\u{1b}[2J"
-    """
-  with_tool(() => {
-    expect awards_for(rules, "1,Al,M,1990-01-01,25:00,").stdout.cut_text("spelling\n").1 == """
-        "Woman" in "Gender" (line 3)
-        "nb" in "Gender" (line 5)
-        "St  Ives" in "name" (line 6)
-        "F" in "name" (line 6)
-        "\u{fffd}[2J" in "name" (line 6)
-
-      """
-  })
-}
-
-test "finishers whom a missing chip time may have cost a prize are listed" with scenarios {
-  rules = open_by_chip + """
-    category "Men" for men age groups 30-39, 40-49 places 1 clock chip
-    category "Veteran" for men aged 45+ places 1 clock gun
-    precedence "Veteran" over "Open" over "Men"
-    one award among "Veteran", "Open", "Men"
-    """
-  rows = """
-    1,Al,M,1990-01-01,35:05,
-    2,Bo,M,1990-01-01,35:30,35:00
-    3,Cy,M,1990-01-01,35:40,35:02
-    4,Ed,M,1980-01-01,44:00,
-    5,Hu,M,1985-01-01,41:00,40:50
-    16,Dina,F,1990-01-01,35:01,
-    """
-  with_tool(() => {
-    expect awards_for(rules, rows) == printed("""
-      10K, 2027-05-16: 6 finishers
-
-      Open: 1 place by chip time
-        1st  35:00  #2  Bo
-
-      Men 30-39: 1 place by chip time
-          -  35:00  #2  Bo  gives up 1st to keep 1st in Open (one award, line 6)
-        1st  35:02  #3  Cy  passed down: moves up from 2nd
-
-      Men 40-49: 1 place by chip time
-        1st  40:50  #5  Hu
-
-      Veteran: 1 place by gun time
-        1st  44:00  #4  Ed
-
-      No chip time, which may have cost a prize, with gun times
-        35:01  #16  Dina  Open
-        35:05  #1   Al    Open, Men 30-39
-      """)
-  })
-}
-
-test "a tie that's lost for want of a chip time is listed, between the other lists" with scenarios {
-  rules =
-    `category "Men" for men where "division" is not "elite" places 1 clock gun break ties by chip`
-  rows = """
-    1,Al,M,1990-01-01,35:00,,
-    2,Bo,M,1990-01-01,35:00,34:58,
-    3,Cy,M,1990-01-01,35:01,,
-    4,Ed,,1990-01-01,36:00,,
-    """
-  with_tool(() => {
-    expect awards_for(rules, rows, more_headings: ",division") == printed("""
-      10K, 2027-05-16: 4 finishers
-
-      Men: 1 place by gun time, ties broken by chip time
-        1st  35:00  #2  Bo  tie broken by chip time 34:58
-
-      Left out of some categories by a blank cell, with gun times
-        36:00  #4  Ed  no gender
-
-      No chip time, which may have cost a prize, with gun times
-        35:00  #1  Al  Men
-
-      No finisher has these values, so check their spelling
-        "elite" in "division" (line 2)
-      """)
-  })
-}
-
-test "a lesser prize doesn't keep a runner with no chip time off the list" with scenarios {
-  rules = open_by_chip + """
-    category "Men" for men places 1 clock chip
-    precedence "Open" over "Men"
-    one award among "Open", "Men"
-    """
-  with_tool(() => {
-    expect awards_for(rules, "1,Al,M,,35:05,\n2,Bo,M,,35:30,35:00") == printed("""
-      10K, 2027-05-16: 2 finishers
-
-      Open: 1 place by chip time
-        1st  35:00  #2  Bo
-
-      Men: 1 place by chip time
-          -  35:00  #2  Bo  gives up 1st to keep 1st in Open (one award, line 5)
-        1st  35:05  #1  Al  passed down: moves up from 2nd; no chip time, so timed from the gun
-
-      No chip time, which may have cost a prize, with gun times
-        35:05  #1  Al  Open
       """)
   })
 }
@@ -548,16 +275,6 @@ test "the oldest age applies to a column of ages" with scenarios {
   })
 }
 
-test "a blank age is listed as an age" with scenarios {
-  rules = `category "Masters" for men aged 40+ places 1 clock gun column age is "Age"`
-  with_tool(() => {
-    shown = awards_for(rules, "1,Al,M,,35:00,,0\n2,Bo,,,36:00,,", more_headings: ",age").stdout
-    expect shown.ends_with(
-      "gun times\n  35:00  #1  Al  no age\n  36:00  #2  Bo  no gender or age\n"
-    )
-  })
-}
-
 test "a timer's file is read with its own headings, names and dates" with scenarios {
   rules = """
     column bib is "Bib #"
@@ -619,75 +336,6 @@ test "a column that's merely headed as the status is an ordinary one" with scena
       Members: 2 places by gun time
         1st  36:00  #2  Bea Lund
         2nd  39:00  #5  Eve DQ Ng
-      """)
-  })
-}
-
-test "a gender that the file doesn't give isn't listed as blank" with scenarios {
-  rules = """
-    column bib is "Nr"
-    column name is "Teilnehmer"
-    column born is "Geboren"
-    column gun is "Brutto"
-    column chip is "Netto"
-    no column gender
-    dates day first
-    category "Masters" for everyone aged 40+ places 1 clock gun
-    """
-  file = """
-    Nr;Teilnehmer;Geboren;Brutto;Netto
-    1;Al;05.06.1987;35:00;34:58
-    2;Bo;6.5.1987;36:00;35:58
-    3;Cy;;34:00;33:58
-    """
-  with_tool(() => {
-    expect awards_from(rules, file) == printed("""
-      10K, 2027-05-16: 3 finishers
-
-      Masters: 1 place by gun time
-        1st  36:00  #2  Bo
-
-      Left out of some categories by a blank cell, with gun times
-        34:00  #3  Cy  no birth date
-      """)
-  })
-}
-
-test "a birth date that the file doesn't give isn't listed as blank" with scenarios {
-  rules = `category "Men" for men places 1 clock gun no column born`
-  with_tool(() => {
-    expect awards_for(rules, "1,Al,,,35:00,").stdout.ends_with("  35:00  #1  Al  no gender\n")
-  })
-}
-
-test "with no gun, those whom a blank cell left out are listed by chip time" with scenarios {
-  rules = """
-    category "Men" for men age groups 0-19, 20+ places 1 clock chip
-    column age is "Age"
-    column chip is "Time"
-    no column gun
-    """
-  file = """
-    Bib,Name,Gender,Age,Time
-    1,Al,M,0,31:00
-    2,Bo,M,19,33:00
-    3,Cy,M,20,32:00
-    4,Di,,,30:00
-    5,Ed,M,18,
-    """
-  with_tool(() => {
-    expect awards_from(rules, file) == printed("""
-      10K, 2027-05-16: 4 finishers
-
-      Men 0-19: 1 place by chip time
-        1st  33:00  #2  Bo
-
-      Men 20+: 1 place by chip time
-        1st  32:00  #3  Cy
-
-      Left out of some categories by a blank cell, with chip times
-        30:00  #4  Di  no gender or age
-        31:00  #1  Al  no age
       """)
   })
 }
@@ -940,100 +588,4 @@ test "a bib that's written two ways can't win twice, or in spite of a DQ" with s
       "results:4: bib {bib} is also on line 2, but for case, invisible characters or leading zeros"
     )
   })
-}
-
-test "a blank gender or age that fails a `where` is listed, and no other blank" with scenarios {
-  rules = """
-    column gender is "Sex"
-    column age is "Age"
-    category "Local" for everyone where "Sex" is "F" or "X" where "city" is "Easton"
-      places 1 clock gun
-    category "Juniors" for men where "Age" is "17" or "18" places 1 clock gun
-    """
-  file = """
-    Bib,Name,Sex,Age,Gun,Chip,City
-    1,Ann,,30,35:00,34:58,Easton
-    2,Bea,F,30,36:00,35:58,Easton
-    3,Cam,X,18,37:00,36:58,Easton
-    4,Dee,,30,34:00,33:58,Riverside
-    5,Ed,M,0,33:00,32:58,Easton
-    6,Flo,F,30,32:00,31:58,
-    7,Gus,M,17,38:00,37:58,Easton
-    8,Ida,F,,39:00,38:58,Riverside
-    """
-  with_tool(() => {
-    expect awards_from(rules, file) == printed("""
-      10K, 2027-05-16: 8 finishers
-
-      Local: 1 place by gun time
-        1st  36:00  #2  Bea
-
-      Juniors: 1 place by gun time
-        1st  38:00  #7  Gus
-
-      Left out of some categories by a blank cell, with gun times
-        33:00  #5  Ed   no age
-        35:00  #1  Ann  no gender
-      """)
-  })
-}
-
-// Each clause, the column that it tests, and the cells there that pass it.
-const clauses: List<(Text, Text, List<Text>)> = [
-  ("for everyone", "Sex", ["F", "M", ""]),
-  ("for women", "Sex", ["F"]),
-  (`where "sex" is "female" or "X"`, "Sex", ["F"]),
-  (`where "Sex" is "M"`, "Sex", ["M"]),
-  (`where "Sex" is not "M"`, "Sex", ["F", ""]),
-  (`where "DOB" is "1990-01-01"`, "DOB", ["1990-01-01"]),
-  (`where "DOB" is not "1990-01-01"`, "DOB", ["2027-01-01", ""]),
-  (`where "Years" is "37"`, "Years", ["37"]),
-  (`where "Years" is not "0"`, "Years", ["37", ""]),
-  (`where "gender" is "F"`, "gender", ["F"]),
-]
-
-// Everyone ties, so each eligible runner wins, and bibs give the order of the rows.
-test "exactly those who fail only their blank gender, birth date or age are listed" with scenarios {
-  (age_line, age_heading) = each(
-    (`column born is "DOB"`, "DOB"),
-    (`column age is "Years"`, "Years"),
-    ("no column born", ""),
-  )
-  headings: List<Text> = ["Sex", "DOB", "Years", "gender"]
-  var people = List<List<Text>>()
-  for sex in ["F", "M", ""] {
-    for born in ["1990-01-01", "2027-01-01", ""] {
-      for years in ["37", "0", ""] { people += [[sex, born, years, "F"], [sex, born, years, ""]] }
-    }
-  }
-
-  rows = List.filled_by(people.size, bib => "{bib},Al,30:00,,{people[bib].join(",")}")
-  file = "bib,name,gun,chip,{headings.join(",")}\n{rows.join("\n")}"
-  tests = [clauses[each(0..2)], clauses[each(2..6)], clauses[each(5..clauses.size)]]
-  var winners = List<Text>(), listed = List<Text>()
-  for bib, cells in people {
-    failed = tests.filter_map(((_, heading, passing)) => {
-      cell = cells[headings.find(heading) else panic("the file has that column")]
-      if passing.has(cell) { none } else { (heading, cell) }
-    })
-
-    if failed.is_empty() {
-      winners.push("#{bib}")
-    } else if failed.all(
-      ((heading, cell)) => (heading == "Sex" or heading == age_heading) and cell is "" | "0"
-    ) {
-      listed.push("#{bib}")
-    }
-  }
-
-  category = "category \"A\" {tests.map(test => test.0).join(" ")} places 1 clock gun"
-  with_tool(() => {
-    run = awards_from("column gender is \"Sex\" {age_line} {category}", file)
-    (awarded, rest) = run.stdout.cut_text("Left out")
-    expect run.exit_code == 0 and bibs_in(awarded) == winners and bibs_in(rest else "") == listed
-  })
-}
-
-fn bibs_in(text: Str) -> List<Text> {
-  text.words().filter(word => word.starts_with("#")).map(word => copy word)
 }
