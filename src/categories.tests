@@ -1,5 +1,7 @@
 import time { Date }
+import server/scenarios { run_command, write_file }
 import ./finishers { age_on }
+import ./helpers { awards_for, header, printed, rejected, with_tool }
 
 fn admits(eligibility: Eligibility, gender: Gender?, born: Str) -> Bool {
   race_day = Date.of(2027, 5, 16) else panic("that's a date")
@@ -55,4 +57,110 @@ test "it can take several conditions together to keep categories apart" {
 
 test "a category that contradicts itself overlaps nothing" {
   expect not both(from(["a"]), each(from(["b"]), from(["a"], true))).overlaps(Eligibility {})
+}
+
+// What a `where` compares, through the whole command.
+
+test "a category can test other columns, which the file then has to have" with scenarios {
+  rules = """
+    category "Local" for everyone places 3 clock gun
+      where "City" is "Évry" or "Massy"
+      where "Division" is not "wheelchair"
+    """
+  with_tool(() => {
+    expect awards_for(rules, "")
+      == rejected(`results:1: the first row has no heading for "city", "division"`)
+    write_file(
+      "results",
+      """
+        bib,name,gender,born,gun,chip,city,division
+        1,Ann,,,25:00,,Massy,Wheelchair
+        2,Bea,,,35:00,,Paris,
+        3,Cat,,,36:00,, ÉVRY ,
+        4,Dee,,,37:00,,Massy,run
+        5,Eve,,,38:00,,,
+        """,
+    )
+    expect run_command("rules results") == printed("""
+      10K, 2027-05-16: 5 finishers
+
+      Local: 3 places by gun time
+        1st  36:00  #3  Cat
+        2nd  37:00  #4  Dee
+        No eligible finisher is left for 1 place.
+      """)
+  })
+}
+
+test "a man can't win a category that excludes M by being written as male" with scenarios {
+  rules = `category "Women+" for everyone where "gender" is not "M" places 1 clock gun`
+  with_tool(() => {
+    expect awards_for(rules, "1,Bob,male,,30:00,\n2,Ann,F,,35:00,") == printed("""
+      10K, 2027-05-16: 2 finishers
+
+      Women+: 1 place by gun time
+        1st  35:00  #2  Ann
+      """)
+  })
+}
+
+const spellings: List<(Text, Text)> = [
+  ("women", "F w Female WOMAN"),
+  ("men", "M male Man"),
+  ("nonbinary", "X nb Nonbinary NON-BINARY"),
+]
+
+test "a `where` on the gender agrees with `for`, however each file spells it" with scenarios {
+  (who, own) = each(spellings)
+  rows = spellings.flat_map(((_, words)) => words.words().map(word => "{word},,{word},,30:00,"))
+  with_tool(() => {
+    by_for = awards_for("category \"A\" for {who} places 20 clock gun", rows.join("\n"))
+    for word in own.words() {
+      rules = "category \"A\" for everyone where \"Gender\" is \"{word}\" places 20 clock gun"
+      expect awards_for(rules, rows.join("\n")) == by_for
+    }
+
+    expect by_for.stdout.count("1st") == own.words().count()
+  })
+}
+
+test "a gender's spellings follow it to its heading, and leave the old one" with scenarios {
+  rules = """
+    category "A" for everyone where "sex" is "female" places 2 clock gun
+    category "B" for everyone where "gender" is "female" places 1 clock gun
+    column gender is "Sex"
+    """
+  rows = "1,Ann,F,,35:00,,W\n2,Bea,female,,36:00,,F"
+  with_tool(() => {
+    expect awards_for(rules, rows, more_headings: ",Sex") == printed("""
+      10K, 2027-05-16: 2 finishers
+
+      A: 2 places by gun time
+        1st  35:00  #1  Ann
+        2nd  36:00  #2  Bea
+
+      B: 1 place by gun time
+        1st  36:00  #2  Bea
+      """)
+  })
+}
+
+test "a `where` may test a column that's otherwise unread, as text" with scenarios {
+  (column, clock) = each(("gender", "gun"), ("born", "gun"), ("gun", "chip"), ("chip", "gun"))
+  rules = """
+    no column {column}
+    category "A" for everyone where "{column}" is "F" places 1 clock {clock}
+    """
+  var al: List<Text> = ["1", "Al", "", "", "35:00", "35:00"]
+  var bo: List<Text> = ["2", "Bo", "", "", "36:00", "36:00"]
+  position = header.split(',').list().find(column) else panic("that's a standard heading")
+  (al[position], bo[position]) = ("female", "f")
+  with_tool(() => {
+    expect awards_for(rules, "{al.join(",")}\n{bo.join(",")}") == printed("""
+      10K, 2027-05-16: 2 finishers
+
+      A: 1 place by {clock} time
+        1st  36:00  #2  Bo
+      """)
+  })
 }

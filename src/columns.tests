@@ -1,10 +1,50 @@
-// These tests read results files through the lines that describe them.
+// Tests reading a results file through the lines that describe it.
+import server/scenarios { run_command, write_file }
 import ./finishers { Finisher }
-import ./helpers { complaints, header, read_finishers }
+import ./helpers {
+  awards_from, complaints, header, printed, race, read_finishers, rejected, with_tool,
+}
 
 fn names(file: Str, lines: Str) -> List<Text> {
   read_finishers(file, lines).map(runner => runner.name)
 }
+
+test "a timer's file is read with its own headings, names and dates" with scenarios {
+  rules = """
+    column bib is "Bib #"
+    column name is "First Name", "Last Name"
+    column gender is "Sex"
+    column born is "DOB"
+    column gun is "Gun Time"
+    column chip is "net time"
+    dates month first
+    category "Overall" for women places 1 clock gun
+    category "Masters" for women aged 40+ places 1 clock chip
+    precedence "Overall" over "Masters"
+    one award among "Overall", "Masters"
+    """
+  file = """
+    Place,Bib #,Last Name,First Name,Sex,DOB,Gun Time,Net Time
+    1,11,Reyes,Marta,F,9/30/1985,36:15,36:13
+    2,12,Hale,Tess,F,6/5/1987,37:00,36:50
+    3,13,Park,June,F,05-16-1987,38:20,38:11
+    4,14,Dunn,Carol,F,1980-07-19,41:02,40:20
+    """
+  with_tool(() => {
+    expect awards_from(rules, file) == printed("""
+      10K, 2027-05-16: 4 finishers
+
+      Overall: 1 place by gun time
+        1st  36:15  #11  Marta Reyes
+
+      Masters: 1 place by chip time
+          -  36:13  #11  Marta Reyes  gives up 1st to keep 1st in Overall (one award, line 12)
+        1st  38:11  #13  June Park    passed down: moves up from 2nd
+      """)
+  })
+}
+
+// Headings.
 
 test "each column is read from its own heading, and no longer from the standard one" {
   (column, separator) = (each(0..7), each(",", ";", "\t", "|"))
@@ -18,23 +58,6 @@ test "each column is read from its own heading, and no longer from the standard 
 test "a missing heading is named as the rules spell it" {
   expect complaints("bib;name;gender;born;time", `column bib is "Bib #" column gun is "Time"`)
     == [`1: the first row has no heading for "Bib #", "chip"`]
-}
-
-test "with no status column, only the bib and the name may be DQ, whatever their headings" {
-  lines = `column bib is "Nr" column name is "Runner"`
-  expect complaints(
-    "{header},Nr,Runner\n,,,,30:00,,DQ,DQ\n,DQ,,,30:00,,2,Bo\nDQ,,,,30:00,,3,Cy",
-    lines,
-  )
-    == [
-      `3: the column "name" says "DQ", so head it "status", or add a "status" column`,
-      `4: the column "bib" says "DQ", so head it "status", or add a "status" column`,
-    ]
-}
-
-test "a status under the heading that the rules give is a status" {
-  file = "{header},Result,Team\n1,Al,,,30:00,,DQ,\n2,Bo,,,31:00,,,DQ"
-  expect names(file, `column status is "Result"`) == ["Bo"]
 }
 
 test "a heading may have any separator in it, or take two lines" {
@@ -56,6 +79,72 @@ test "such a heading doesn't let stray quotes join the headings to a row" {
     == ["1: a quote in the headings isn't closed until a line that looks like a runner's row"]
 }
 
+// The status.
+
+test "a status under the heading that the rules give is a status" {
+  file = "{header},Result,Team\n1,Al,,,30:00,,DQ,\n2,Bo,,,31:00,,,DQ"
+  expect names(file, `column status is "Result"`) == ["Bo"]
+}
+
+test "a status column that the rules name has to be there" with scenarios {
+  rules = """
+    category "Open" for everyone places 1 clock gun
+    column status is "outcome"
+    """
+  file = """
+    bib,name,gender,born,gun,chip,status
+    1,Al,M,1990-01-01,35:00,34:58,
+    """
+  with_tool(() => {
+    expect awards_from(rules, file)
+      == rejected(`results:1: the first row has no heading for "outcome"`)
+  })
+}
+
+test "a column that's merely headed as the status is an ordinary one" with scenarios {
+  rules = """
+    category "Members" for everyone places 2 clock gun
+      where "Status" is "member"
+      where "Sex" is "female"
+    column status is "Result"
+    column gender is "Sex"
+    column name is "First", "Middle", "Last"
+    no column born
+    no column chip
+    """
+  file = """
+    Bib,First,Middle,Last,Sex,Status,Gun,Result
+    1,Ada,,Okafor,F,Member,35:00,DQ
+    2,Bea,,Lund,W,Member,36:00,
+    3,Cat,,Ross,F,Guest,37:00,OK
+    4,Dan,,Moss,M,Member,38:00,
+    5,Eve,DQ,Ng,F,Member,39:00,
+    """
+  with_tool(() => {
+    expect awards_from(rules, file) == printed("""
+      10K, 2027-05-16: 4 finishers
+
+      Members: 2 places by gun time
+        1st  36:00  #2  Bea Lund
+        2nd  39:00  #5  Eve DQ Ng
+      """)
+  })
+}
+
+test "with no status column, only the bib and the name may be DQ, whatever their headings" {
+  lines = `column bib is "Nr" column name is "Runner"`
+  expect complaints(
+    "{header},Nr,Runner\n,,,,30:00,,DQ,DQ\n,DQ,,,30:00,,2,Bo\nDQ,,,,30:00,,3,Cy",
+    lines,
+  )
+    == [
+      `3: the column "name" says "DQ", so head it "status", or add a "status" column`,
+      `4: the column "bib" says "DQ", so head it "status", or add a "status" column`,
+    ]
+}
+
+// A name in several parts.
+
 test "a name's parts are joined in the order written, without the blank ones" {
   file = """
     bib,gender,born,gun,chip,last,first,middle
@@ -73,6 +162,8 @@ test "a file needs every part of the name" {
   expect complaints(header, `column name is "Name", "Surname"`)
     == [`1: the first row has no heading for "Surname"`]
 }
+
+// Ages and birth dates.
 
 const by_years = `column age is "Years"`
 
@@ -110,6 +201,8 @@ test "a birth date with its year last is checked as any other is" {
   ]
 }
 
+// Columns that the file doesn't give.
+
 test "a column that the file doesn't give isn't needed, or read if it's there" {
   file = each(
     "bib,name,gun\n7,Ann,0:01",
@@ -134,6 +227,21 @@ test "with one clock, a finisher needs its time, and a row with no status or tim
     "4: the {clock} time is \"\", but should be a time such as 38:10 or 1:02:03.4",
     "5: the {clock} time 25:59 is below the rules' fastest time, 26:00",
   ]
+}
+
+// Lines that clash.
+
+test "one heading can't give both times" with scenarios {
+  rules = """
+    category "Open" for everyone places 1 clock gun
+    column gun is "elapsed"
+    column chip is "elapsed"
+    """
+  with_tool(() => {
+    write_file("rules", race + rules)
+    expect run_command(each("rules", "rules missing"))
+      == rejected("rules:4: the heading \"elapsed\" is already used for `gun`")
+  })
 }
 
 // This takes no notice of the lines' order.

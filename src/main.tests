@@ -1,39 +1,6 @@
 // Tests the command line, the exit codes, and what is printed when a file is rejected.
 import server/scenarios { CommandResult, run_command, start_command, write_file }
-import ./helpers {
-  awards_for, awards_from, header, open, open_by_chip, printed, race, rejected, with_tool,
-}
-
-test "a category can test other columns, which the file then has to have" with scenarios {
-  rules = """
-    category "Local" for everyone places 3 clock gun
-      where "City" is "Évry" or "Massy"
-      where "Division" is not "wheelchair"
-    """
-  with_tool(() => {
-    expect awards_for(rules, "")
-      == rejected(`results:1: the first row has no heading for "city", "division"`)
-    write_file(
-      "results",
-      """
-        bib,name,gender,born,gun,chip,city,division
-        1,Ann,,,25:00,,Massy,Wheelchair
-        2,Bea,,,35:00,,Paris,
-        3,Cat,,,36:00,, ÉVRY ,
-        4,Dee,,,37:00,,Massy,run
-        5,Eve,,,38:00,,,
-        """,
-    )
-    expect run_command("rules results") == printed("""
-      10K, 2027-05-16: 5 finishers
-
-      Local: 3 places by gun time
-        1st  36:00  #3  Cat
-        2nd  37:00  #4  Dee
-        No eligible finisher is left for 1 place.
-      """)
-  })
-}
+import ./helpers { awards_for, awards_from, open, open_by_chip, printed, race, rejected, with_tool }
 
 test "a mistake in either file stops all awards" with scenarios {
   with_tool(() => {
@@ -125,38 +92,6 @@ test "a damaged file gets a report or a message, and never both" (
   })
 }
 
-test "a man can't win a category that excludes M by being written as male" with scenarios {
-  rules = `category "Women+" for everyone where "gender" is not "M" places 1 clock gun`
-  with_tool(() => {
-    expect awards_for(rules, "1,Bob,male,,30:00,\n2,Ann,F,,35:00,") == printed("""
-      10K, 2027-05-16: 2 finishers
-
-      Women+: 1 place by gun time
-        1st  35:00  #2  Ann
-      """)
-  })
-}
-
-const spellings: List<(Text, Text)> = [
-  ("women", "F w Female WOMAN"),
-  ("men", "M male Man"),
-  ("nonbinary", "X nb Nonbinary NON-BINARY"),
-]
-
-test "a `where` on the gender agrees with `for`, however each file spells it" with scenarios {
-  (who, own) = each(spellings)
-  rows = spellings.flat_map(((_, words)) => words.words().map(word => "{word},,{word},,30:00,"))
-  with_tool(() => {
-    by_for = awards_for("category \"A\" for {who} places 20 clock gun", rows.join("\n"))
-    for word in own.words() {
-      rules = "category \"A\" for everyone where \"Gender\" is \"{word}\" places 20 clock gun"
-      expect awards_for(rules, rows.join("\n")) == by_for
-    }
-
-    expect by_for.stdout.count("1st") == own.words().count()
-  })
-}
-
 test "a runner who is disqualified under another heading doesn't win" with scenarios {
   rows = "1,Al,M,1990-01-01,30:00,30:00,DQ\n2,Bo,M,1990-01-01,35:00,35:00,\n"
   with_tool(() => {
@@ -209,55 +144,6 @@ test "the limits themselves pass, as do blank cells and those who didn't finish"
   })
 }
 
-test "a status column that the rules name has to be there" with scenarios {
-  rules = """
-    category "Open" for everyone places 1 clock gun
-    column status is "outcome"
-    """
-  file = """
-    bib,name,gender,born,gun,chip,status
-    1,Al,M,1990-01-01,35:00,34:58,
-    """
-  with_tool(() => {
-    expect awards_from(rules, file)
-      == rejected(`results:1: the first row has no heading for "outcome"`)
-  })
-}
-
-test "one heading can't give both times" with scenarios {
-  rules = """
-    category "Open" for everyone places 1 clock gun
-    column gun is "elapsed"
-    column chip is "elapsed"
-    """
-  with_tool(() => {
-    write_file("rules", race + rules)
-    expect run_command(each("rules", "rules missing"))
-      == rejected("rules:4: the heading \"elapsed\" is already used for `gun`")
-  })
-}
-
-test "a gender's spellings follow it to its heading, and leave the old one" with scenarios {
-  rules = """
-    category "A" for everyone where "sex" is "female" places 2 clock gun
-    category "B" for everyone where "gender" is "female" places 1 clock gun
-    column gender is "Sex"
-    """
-  rows = "1,Ann,F,,35:00,,W\n2,Bea,female,,36:00,,F"
-  with_tool(() => {
-    expect awards_for(rules, rows, more_headings: ",Sex") == printed("""
-      10K, 2027-05-16: 2 finishers
-
-      A: 2 places by gun time
-        1st  35:00  #1  Ann
-        2nd  36:00  #2  Bea
-
-      B: 1 place by gun time
-        1st  36:00  #2  Bea
-      """)
-  })
-}
-
 test "the oldest age applies to a column of ages" with scenarios {
   rules = """
     category "Open" for everyone places 1 clock gun
@@ -272,84 +158,6 @@ test "the oldest age applies to a column of ages" with scenarios {
   with_tool(() => {
     expect awards_from(rules, file)
       == rejected("results:3: the age 127 is above the rules' oldest age, 100")
-  })
-}
-
-test "a timer's file is read with its own headings, names and dates" with scenarios {
-  rules = """
-    column bib is "Bib #"
-    column name is "First Name", "Last Name"
-    column gender is "Sex"
-    column born is "DOB"
-    column gun is "Gun Time"
-    column chip is "net time"
-    dates month first
-    category "Overall" for women places 1 clock gun
-    category "Masters" for women aged 40+ places 1 clock chip
-    precedence "Overall" over "Masters"
-    one award among "Overall", "Masters"
-    """
-  file = """
-    Place,Bib #,Last Name,First Name,Sex,DOB,Gun Time,Net Time
-    1,11,Reyes,Marta,F,9/30/1985,36:15,36:13
-    2,12,Hale,Tess,F,6/5/1987,37:00,36:50
-    3,13,Park,June,F,05-16-1987,38:20,38:11
-    4,14,Dunn,Carol,F,1980-07-19,41:02,40:20
-    """
-  with_tool(() => {
-    expect awards_from(rules, file) == printed("""
-      10K, 2027-05-16: 4 finishers
-
-      Overall: 1 place by gun time
-        1st  36:15  #11  Marta Reyes
-
-      Masters: 1 place by chip time
-          -  36:13  #11  Marta Reyes  gives up 1st to keep 1st in Overall (one award, line 12)
-        1st  38:11  #13  June Park    passed down: moves up from 2nd
-      """)
-  })
-}
-
-test "a column that's merely headed as the status is an ordinary one" with scenarios {
-  rules = """
-    category "Members" for everyone places 2 clock gun
-      where "Status" is "member"
-      where "Sex" is "female"
-    column status is "Result"
-    column gender is "Sex"
-    column name is "First", "Middle", "Last"
-    no column born
-    no column chip
-    """
-  file = """
-    Bib,First,Middle,Last,Sex,Status,Gun,Result
-    1,Ada,,Okafor,F,Member,35:00,DQ
-    2,Bea,,Lund,W,Member,36:00,
-    3,Cat,,Ross,F,Guest,37:00,OK
-    4,Dan,,Moss,M,Member,38:00,
-    5,Eve,DQ,Ng,F,Member,39:00,
-    """
-  with_tool(() => {
-    expect awards_from(rules, file) == printed("""
-      10K, 2027-05-16: 4 finishers
-
-      Members: 2 places by gun time
-        1st  36:00  #2  Bea Lund
-        2nd  39:00  #5  Eve DQ Ng
-      """)
-  })
-}
-
-test "ties can't be broken by a clock that the file doesn't give" with scenarios {
-  rules = """
-    category "Sprinters" for everyone places 1 clock chip break ties by gun
-    no column gun
-    """
-  with_tool(() => {
-    write_file("rules", race + rules)
-    expect run_command(each("rules", "rules missing")) == rejected(
-      `rules:2: "Sprinters" needs a gun time, which the rules say the file doesn't give`
-    )
   })
 }
 
@@ -466,26 +274,6 @@ test "two mats that give one gun time and two chip times are rejected in either 
   with_tool(() => {
     expect awards_for(keep_first + `category "Open" for everyone places 1 clock chip`, rows)
       == rejected("results:3: bib 1 is on line 2 and line 3, which disagree about the chip time")
-  })
-}
-
-test "a `where` may test a column that's otherwise unread, as text" with scenarios {
-  (column, clock) = each(("gender", "gun"), ("born", "gun"), ("gun", "chip"), ("chip", "gun"))
-  rules = """
-    no column {column}
-    category "A" for everyone where "{column}" is "F" places 1 clock {clock}
-    """
-  var al: List<Text> = ["1", "Al", "", "", "35:00", "35:00"]
-  var bo: List<Text> = ["2", "Bo", "", "", "36:00", "36:00"]
-  position = header.split(',').list().find(column) else panic("that's a standard heading")
-  (al[position], bo[position]) = ("female", "f")
-  with_tool(() => {
-    expect awards_for(rules, "{al.join(",")}\n{bo.join(",")}") == printed("""
-      10K, 2027-05-16: 2 finishers
-
-      A: 1 place by {clock} time
-        1st  36:00  #2  Bo
-      """)
   })
 }
 

@@ -1,4 +1,5 @@
-import ./helpers { rules_complaint }
+import server/scenarios { run_command, write_file }
+import ./helpers { race, rejected, rules_complaint, with_tool }
 import ./language
 
 // The categories A to D are on line 1, so `statements` begins on line 2.
@@ -117,6 +118,19 @@ test "a category can't need what the file doesn't give, whichever line comes fir
   (a, b) = ("no column {column}", "category \"E\" places 1 {clauses}")
   expect rules_complaint(four_categories(each("{a} {b}", "{b} {a}")))
     == "2: \"E\" needs {need}, which the rules say the file doesn't give"
+}
+
+test "ties can't be broken by a clock that the file doesn't give" with scenarios {
+  rules = """
+    category "Sprinters" for everyone places 1 clock chip break ties by gun
+    no column gun
+    """
+  with_tool(() => {
+    write_file("rules", race + rules)
+    expect run_command(each("rules", "rules missing")) == rejected(
+      `rules:2: "Sprinters" needs a gun time, which the rules say the file doesn't give`
+    )
+  })
 }
 
 test "age groups need a birth date or an age" {
