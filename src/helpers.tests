@@ -13,6 +13,7 @@ pub const open = "category \"Open\" for everyone places 2 clock gun\n"
 pub const open_by_chip = "category \"Open\" for everyone places 1 clock chip\n"
 
 pub const header = "bib,name,gender,born,gun,chip"
+pub const full_header = "bib,name,gender,born,gun,chip,status\n"
 
 fn with_lines(mistakes: Mistakes) -> List<Text> {
   mistakes.list.map(each => "{each.line}: {each.message}")

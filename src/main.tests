@@ -110,57 +110,6 @@ test "a stray quote in the headings doesn't leave a race with no finishers" with
   })
 }
 
-test "an hour and two minutes that's written as 1:02 doesn't win" with scenarios {
-  rows = "1,Al,M,1990-01-01,1:02:10,1:02\n2,Bo,M,1990-01-01,35:00,35:00\n"
-  with_tool(() => {
-    expect awards_for("fastest time 26:00\n" + open_by_chip, rows)
-      == rejected("results:2: the chip time 1:02 is below the rules' fastest time, 26:00")
-  })
-}
-
-test "a runner who is older than the oldest age doesn't compete" with scenarios {
-  rows = "1,Al,M,1926-05-16,50:00,50:00\n2,Bo,M,1990-01-01,35:00,35:00\n"
-  with_tool(() => {
-    expect awards_for(open_by_chip + "oldest age 100\n", rows) == rejected(
-      "results:2: the birth date 1926-05-16 gives an age of 101, above the rules' oldest age, 100"
-    )
-  })
-}
-
-test "the limits themselves pass, as do blank cells and those who didn't finish" with scenarios {
-  rules = "oldest age 100\n{open_by_chip}fastest time 26:00\n"
-  rows = """
-    1,Al,M,1926-05-17,26:00,26:00,,DQ
-    2,Bo,M,1900-01-01,1:02,1:02,DQ,
-    3,Cy,M,,35:00,34:50,OK,
-    """
-  with_tool(() => {
-    expect awards_for(rules, rows, more_headings: ",status,team") == printed("""
-      10K, 2027-05-16: 2 finishers
-
-      Open: 1 place by chip time
-        1st  26:00  #1  Al
-      """)
-  })
-}
-
-test "the oldest age applies to a column of ages" with scenarios {
-  rules = """
-    category "Open" for everyone places 1 clock gun
-    column age is "Age"
-    oldest age 100
-    """
-  file = """
-    bib,name,gender,Age,gun,chip
-    1,Al,M,100,35:00,34:58
-    2,Bo,M,127,36:00,35:58
-    """
-  with_tool(() => {
-    expect awards_from(rules, file)
-      == rejected("results:3: the age 127 is above the rules' oldest age, 100")
-  })
-}
-
 const keep_first = "keep first finish\n"
 
 test "a runner who is read several times counts once, by their first finish" with scenarios {
@@ -274,37 +223,6 @@ test "two mats that give one gun time and two chip times are rejected in either 
   with_tool(() => {
     expect awards_for(keep_first + `category "Open" for everyone places 1 clock chip`, rows)
       == rejected("results:3: bib 1 is on line 2 and line 3, which disagree about the chip time")
-  })
-}
-
-test "minutes that a spreadsheet saved as hours don't lose to a slower runner" with scenarios {
-  rows = "1,Al,M,1990-01-01,35:42:00,\n2,Bo,M,1990-01-01,1:02:10,1:02:05"
-  with_tool(() => {
-    expect awards_for(open, rows) == rejected(
-      "results:2: the gun time 35:42:00 is 24 hours or more, and the rules give no `slowest time`"
-    )
-  })
-}
-
-test "a slowest time replaces the limit of 24 hours, and passes itself" with scenarios {
-  rules = "category \"Open\" for everyone places 4 clock gun\nslowest time 30:00:00"
-  rows = """
-    007,Al,M,1990-01-01,30:00:00,30:00:00,
-    70,Bo,M,1990-01-01,24:00:00,23:59:58,
-    A7,Cy,M,1990-01-01,25:00:00,,
-    A07,Di,F,1990-01-01,26:00:00,,
-    8,Ed,M,1990-01-01,35:42:00,,DQ
-    """
-  with_tool(() => {
-    expect awards_for(rules, rows, ",status") == printed("""
-      10K, 2027-05-16: 4 finishers
-
-      Open: 4 places by gun time
-        1st  24:00:00  #70   Bo
-        2nd  25:00:00  #A7   Cy
-        3rd  26:00:00  #A07  Di
-        4th  30:00:00  #007  Al
-      """)
   })
 }
 

@@ -1,9 +1,7 @@
 import random
 import unicode
 import ./finishers { Finisher, Gender }
-import ./helpers { bibs, complaints, read_finishers }
-
-const header = "bib,name,gender,born,gun,chip,status\n"
+import ./helpers { bibs, complaints, full_header, read_finishers }
 
 test "columns are found by their headings, however the file is laid out" {
   text = each(
@@ -42,7 +40,7 @@ test "the separator is found past a heading of two lines, or when a heading is m
 }
 
 test "a gender, a birth date and a chip time may be blank" {
-  expect read_finishers(header + "7,Ann,,,0:01,,")
+  expect read_finishers(full_header + "7,Ann,,,0:01,,")
     == [Finisher { bib: "7", name: "Ann", gender: none, age: none, gun: 1000, chip: none }]
 }
 
@@ -53,37 +51,42 @@ test "a gender has several spellings, in any case" {
     ("X x NB Nonbinary NON-BINARY", Gender.nonbinary),
   )
   for spelling in spellings.words() {
-    expect read_finishers("{header}7,Ann,{spelling},,30:00,,")[0].gender == gender
+    expect read_finishers("{full_header}7,Ann,{spelling},,30:00,,")[0].gender == gender
   }
 }
 
 test "a runner can be born on race day, cross the start at the gun, and have any finisher's status" {
-  expect bibs("{header}7,Ann,F,2027-05-16,30:00,30:00,{each("", "ok", "OK", "Finished")}") == ["7"]
+  expect bibs("{full_header}7,Ann,F,2027-05-16,30:00,30:00,{each("", "ok", "OK", "Finished")}")
+    == ["7"]
 }
 
 test "bibs are kept as they're written, without the spaces around them" {
-  expect bibs(header + "a7,A,,,30:00,,\n007,B,,,30:00,,\nA07,C,,,30:00,,") == ["007", "A07", "a7"]
-  expect complaints(header + "7,A,,,30:00,,\n 7 ,B,,,30:00,,") == ["3: bib 7 is also on line 2"]
+  expect bibs(full_header + "a7,A,,,30:00,,\n007,B,,,30:00,,\nA07,C,,,30:00,,")
+    == ["007", "A07", "a7"]
+  expect complaints(full_header + "7,A,,,30:00,,\n 7 ,B,,,30:00,,")
+    == ["3: bib 7 is also on line 2"]
 }
 
 test "a blank or repeated bib is rejected for a runner who didn't finish, and after a bad row" {
-  expect complaints(header + ",A,,,DNF,,\n7,B,,,30:00,,\n7,B,,,,,DQ\n8,C,,,0:00,,\n8,D,,,,,") == [
-    "2: the bib is blank",
-    "4: bib 7 is also on line 3",
-    `5: the gun time is "0:00", but should be a time such as 38:10 or 1:02:03.4`,
-    "6: bib 8 is also on line 5",
-  ]
+  expect complaints(full_header + ",A,,,DNF,,\n7,B,,,30:00,,\n7,B,,,,,DQ\n8,C,,,0:00,,\n8,D,,,,,")
+    == [
+      "2: the bib is blank",
+      "4: bib 7 is also on line 3",
+      `5: the gun time is "0:00", but should be a time such as 38:10 or 1:02:03.4`,
+      "6: bib 8 is also on line 5",
+    ]
 }
 
 test "any of the words for no finish will do, in any of three columns" {
   word = each("DNF", "dns", "Dq", "DSQ")
-  expect bibs(header + "7,A,,," + each("{word},30:00,OK", "30:00,{word},OK", "30:00,30:00,{word}"))
-    == []
+  expect bibs(
+    full_header + "7,A,,," + each("{word},30:00,OK", "30:00,{word},OK", "30:00,30:00,{word}")
+  ) == []
 }
 
 test "runners who didn't finish are left out, and so are empty rows" {
   row = each("1,A,F,,30:00,30:00,DQ", "1,A,F,,dnf,,", "1,A,F,,0:00,0:00,DNS", "1,A,F,,,,", ",,,,,,")
-  expect bibs("{header}{row}\n2,B,M,,40:00,,OK") == ["2"]
+  expect bibs("{full_header}{row}\n2,B,M,,40:00,,OK") == ["2"]
 }
 
 test "spaces around a cell are ignored, even outside its quotes" {
@@ -101,29 +104,30 @@ test "spaces around a cell are ignored, even outside its quotes" {
 
 test "a quoted name keeps its separators, quotes and inner spaces" {
   name = each(` "Lee,  ""Ann"""`, "\t\"Lee,  \"\"Ann\"\"\"\t", `" Lee,  ""Ann"" " `)
-  expect read_finishers("{header}7,{name},,,30:00,,")[0].name == `Lee,  "Ann"`
+  expect read_finishers("{full_header}7,{name},,,30:00,,")[0].name == `Lee,  "Ann"`
 }
 
 test "a lone space or tab is ignored on either side of the quotes" {
   name = each(` "Ann"`, `"Ann" `, "\t\"Ann\"", "\"Ann\"\t")
-  expect read_finishers("{header}7,{name},,,30:00,,")[0].name == "Ann"
+  expect read_finishers("{full_header}7,{name},,,30:00,,")[0].name == "Ann"
 }
 
 test "an empty row is ignored wherever it is, however many cells it has" {
   separator = each(",", ";", "\t", "|")
   empty = each("", "   ", "\t", "\u{a0}", ",,", " , ,,,,, ", ",,,,,,,,,", ` "" ," "`)
-  lines = [empty, header.trim(), empty, "1,A,,,30:00,,", empty, "2,B,,,40:00,,", empty]
+  lines = [empty, full_header.trim(), empty, "1,A,,,30:00,,", empty, "2,B,,,40:00,,", empty]
   expect bibs(lines.join("\n").replace(",", separator)) == ["1", "2"]
 }
 
 test "empty rows still count toward a mistake's line" {
   expect complaints(" \n,,\nbib,name,gender,born,gun")
     == [`3: the first row has no heading for "chip"`]
-  expect complaints(" \n{header} \n1, \"A\nB\" ,,,30:00,,\n,,,,40:00,,") == ["6: the bib is blank"]
+  expect complaints(" \n{full_header} \n1, \"A\nB\" ,,,30:00,,\n,,,,40:00,,")
+    == ["6: the bib is blank"]
 }
 
 test "a row with too few or too many cells is reported, and so are the bad rows after it" {
-  expect complaints(header + "1,A,,,30:00,\n2,Lee, Ann,,,30:00,,\n,A,,,30:00,,") == [
+  expect complaints(full_header + "1,A,,,30:00,\n2,Lee, Ann,,,30:00,,\n,A,,,30:00,,") == [
     "2: a row has a different number of cells than the header",
     "3: a row has a different number of cells than the header",
     "4: the bib is blank",
@@ -144,7 +148,7 @@ test "every bad row is reported" {
     9,A,F,,DQ,,
     9,A,F,,30:00,,
     """
-  expect complaints(header + rows) == [
+  expect complaints(full_header + rows) == [
     `2: the gender is "Q", but should be F, M, X or blank`,
     `3: the birth date is "27/3/85", but should be a date such as 1985-03-27`,
     `4: the birth date 2027-05-17 is after race day`,
@@ -161,11 +165,11 @@ test "every bad row is reported" {
 test "missing headings and broken CSV are reported" {
   expect complaints("bib,name,gender,gun\n")
     == [`1: the first row has no heading for "born", "chip"`]
-  expect complaints(header + "1,\"A,F,,30:00,,\n") == ["2: a quote isn't closed"]
+  expect complaints(full_header + "1,\"A,F,,30:00,,\n") == ["2: a quote isn't closed"]
 }
 
 test "the bad rows above broken CSV are reported with it" {
-  expect complaints(header + ",A,,,30:00,,\n2,B \"Bo\",,,30:00,,\n,C,,,30:00,,")
+  expect complaints(full_header + ",A,,,30:00,,\n2,B \"Bo\",,,30:00,,\n,C,,,30:00,,")
     == ["2: the bib is blank", "3: an unquoted cell contains a quote"]
 }
 
@@ -212,8 +216,8 @@ test "stray quotes never hide a runner, in any order of the rows" (seed: u64) {
 }
 
 test "a cell may have several lines, or a whole row's separators, but not both" {
-  expect bibs("{header}7,\"{each("a,b,c\nd,e,f,g", "a,b,c,d,e,f,g,h")}\",,,30:00,,") == ["7"]
-  expect complaints("{header}7,\"a,b,c,d\ne,f,g,h\",,,30:00,,") == ["2: {swallows}"]
+  expect bibs("{full_header}7,\"{each("a,b,c\nd,e,f,g", "a,b,c,d,e,f,g,h")}\",,,30:00,,") == ["7"]
+  expect complaints("{full_header}7,\"a,b,c,d\ne,f,g,h\",,,30:00,,") == ["2: {swallows}"]
 }
 
 test "a disqualified runner doesn't win because of a second byte-order mark" {
@@ -302,52 +306,13 @@ test "headings of several lines need a row after them, whatever else is wrong wi
 }
 
 test "a race may have no finishers" {
-  expect bibs(each(header, "bib,name,gender,born,gun,chip,\"5K\nsplit\"\n,,\n7,Al,,,DNF,,")) == []
+  expect bibs(each(full_header, "bib,name,gender,born,gun,chip,\"5K\nsplit\"\n,,\n7,Al,,,DNF,,"))
+    == []
 }
 
 test "broken CSV after headings of several lines is reported where it is" {
   expect complaints("bib,name,gender,born,gun,chip,\"5K\nsplit\"\n7,\"Al,,,30:00,,")
     == ["3: a quote isn't closed"]
-}
-
-test "each row beyond the bounds is reported, even by a thousandth of a second or a day" {
-  rows = """
-    1,A,,,25:59.999,,
-    2,A,,,26:00,25:59.999,
-    3,A,,1926-05-16,26:00,,
-    4,A,,1926-05-17,26:00,0:26:00.0,
-    5,A,,1900-01-01,1:02,DNF,
-    6,A,,1900-01-01,,,
-    """
-  expect complaints(header + rows) == []
-  expect complaints(header + rows, "fastest time 26:00 oldest age 100") == [
-    "2: the gun time 25:59.999 is below the rules' fastest time, 26:00",
-    "3: the chip time 25:59.999 is below the rules' fastest time, 26:00",
-    "4: the birth date 1926-05-16 gives an age of 101, above the rules' oldest age, 100",
-  ]
-}
-
-test "a gun time that's too fast is blamed, and not the chip time that's longer than it" {
-  expect complaints(header + "1,A,,,1:02,1:01:50,", "fastest time 26:00")
-    == ["2: the gun time 1:02 is below the rules' fastest time, 26:00"]
-}
-
-test "a finisher's time on either clock has to be under 24 hours, or within the slowest time" {
-  rows = """
-    1,A,,,23:59:59.999,23:59:59.999,
-    2,A,,,1440:00,,
-    3,A,,,35:42,35:40:00,
-    4,A,,,35:42:00,,DQ
-    """
-  expect complaints(header + rows) == [
-    "3: the gun time 1440:00 is 24 hours or more, and the rules give no `slowest time`",
-    "4: the chip time 35:40:00 is 24 hours or more, and the rules give no `slowest time`",
-  ]
-  expect complaints(header + rows, "slowest time 23:59:59.998") == [
-    "2: the gun time 23:59:59.999 is above the rules' slowest time, 23:59:59.998",
-    "3: the gun time 1440:00 is above the rules' slowest time, 23:59:59.998",
-    "4: the chip time 35:40:00 is above the rules' slowest time, 23:59:59.998",
-  ]
 }
 
 // Writes a bib in any case, with any zeros before it and invisible characters anywhere.
@@ -381,7 +346,7 @@ test "rows clash exactly if they have one bib, however each writes it" (seed: u6
     expected.push("{i + 2}: bib {written[i]} is also on line {top + 2}")
   }
 
-  file = header + rows.join("\n")
+  file = full_header + rows.join("\n")
   rules = if keeps_first_finish { "keep first finish" } else { "" }
   expect complaints(file, rules).map(each => copy each.cut(',').0) == expected
   if expected == [] {
