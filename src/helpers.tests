@@ -11,6 +11,7 @@ import ./results
 pub const race = "race \"10K\" on 2027-05-16\n"
 pub const open = "category \"Open\" for everyone places 2 clock gun\n"
 pub const open_by_chip = "category \"Open\" for everyone places 1 clock chip\n"
+pub const keep_first_line = "keep first finish\n"
 
 pub const header = "bib,name,gender,born,gun,chip"
 pub const full_header = "bib,name,gender,born,gun,chip,status\n"

@@ -1,6 +1,7 @@
 import random
 import unicode
-import ./helpers { open, race, rules_complaint }
+import server/scenarios { run_command, write_file }
+import ./helpers { keep_first_line, open, race, rejected, rules_complaint, with_tool }
 
 test "a category's clauses come in any order, with comments between" {
   rules = parse("""
@@ -329,4 +330,11 @@ test "`keep first finish` may stand wherever a precedence may" {
 test "`keep first finish` needs all three words" {
   expect rules_complaint("{race}keep last finish") == "2: expected `first`, but found `last`"
   expect rules_complaint("{race}keep first {open}") == "2: expected `finish`, but found `category`"
+}
+
+test "`keep first finish` can't be given twice" with scenarios {
+  with_tool(() => {
+    write_file("rules", race + keep_first_line + open + keep_first_line)
+    expect run_command("rules") == rejected("rules:4: the rules already have `keep first finish`")
+  })
 }

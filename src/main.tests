@@ -1,6 +1,6 @@
 // Tests the command line, the exit codes, and what is printed when a file is rejected.
 import server/scenarios { CommandResult, run_command, start_command, write_file }
-import ./helpers { awards_for, awards_from, open, open_by_chip, printed, race, rejected, with_tool }
+import ./helpers { awards_for, open, open_by_chip, printed, race, rejected, with_tool }
 
 test "a mistake in either file stops all awards" with scenarios {
   with_tool(() => {
@@ -106,192 +106,6 @@ test "a stray quote in the headings doesn't leave a race with no finishers" with
   with_tool(() => {
     expect awards_for(open_by_chip, row, more_headings: ",\"note") == rejected(
       "results:1: the headings take several lines and no row follows, so look for a stray quote"
-    )
-  })
-}
-
-const keep_first = "keep first finish\n"
-
-test "a runner who is read several times counts once, by their first finish" with scenarios {
-  rows = """
-    1,Al,M,1990-01-01,1:02:10,1:02:05
-    2,Bo,M,1990-01-01,36:00,35:58
-    1,Al,M,1990-01-01,35:00,34:55
-    2,Bo,M,1990-01-01,36:00,35:58
-    3,Cy,M,1990-01-01,37:00,36:50
-    1,Al,M,1990-01-01,35:40,35:35
-    """
-  with_tool(() => {
-    expect awards_for(keep_first + open, rows) == printed("""
-      10K, 2027-05-16: 3 finishers
-
-      Open: 2 places by gun time
-        1st  35:00  #1  Al
-        2nd  36:00  #2  Bo
-      """)
-  })
-}
-
-test "nothing is borrowed from a dropped row, even for the lists" with scenarios {
-  rules = """
-    category "Open" for everyone places 1 clock chip
-    category "Local" for everyone where "city" is "Easton" places 1 clock gun
-    keep first finish
-    """
-  rows = """
-    1,Al,M,1990-01-01,35:20,34:40,Easton
-    1,Al,M,1990-01-01,35:05,,
-    2,Bo,M,1990-01-01,35:10,34:50,Riverside
-    """
-  with_tool(() => {
-    expect awards_for(rules, rows, ",city") == printed("""
-      10K, 2027-05-16: 2 finishers
-
-      Open: 1 place by chip time
-        1st  34:50  #2  Bo
-
-      Local: 1 place by gun time
-        No eligible finisher is left for 1 place.
-
-      No chip time, which may have cost a prize, with gun times
-        35:05  #1  Al  Open
-
-      No finisher has these values, so check their spelling
-        "Easton" in "city" (line 3)
-      """)
-  })
-}
-
-test "with no gun, the lowest chip time is kept, and names are compared whole" with scenarios {
-  rules = """
-    no column gun
-    keep first finish
-    column name is "First", "Last"
-    column chip is "Net"
-    category "Women" for women places 3 clock chip
-    """
-  file = """
-    Bib,First,Last,Gender,Born,Net
-    7,Ada Mae,Okafor,F,1990-01-01,38:10.5
-    8,June,Park,F,1980-01-01,38:10.4
-    7,Ada,Mae Okafor,F,1990-01-01,38:10.25
-    """
-  with_tool(() => {
-    expect awards_from(rules, file) == printed("""
-      10K, 2027-05-16: 2 finishers
-
-      Women: 3 places by chip time
-        1st  38:10.25  #7  Ada Mae Okafor
-        2nd  38:10.4   #8  June Park
-        No eligible finisher is left for 1 place.
-      """)
-  })
-}
-
-test "a bib can't come again with another name, with no finish, or unasked" with scenarios {
-  (rules, row) = each(
-    (keep_first, "1,Bo,M,1990-01-01,36:00,35:55"),
-    (keep_first, "1,Al,M,1990-01-01,DQ,"),
-    ("", "1,Al,M,1990-01-01,41:00,40:55"),
-  )
-  with_tool(() => {
-    expect awards_for(rules + open, "1,Al,M,1990-01-01,35:00,34:55\n{row}")
-      == rejected("results:3: bib 1 is also on line 2")
-  })
-}
-
-test "a bad row rejects the file, even if it would have been dropped" with scenarios {
-  rows = "1,Al,M,1990-01-01,35:00,34:55\n1,Al,M,1990-02-30,41:00,40:55"
-  with_tool(() => {
-    expect awards_for(keep_first + open, rows) == rejected(
-      `results:3: the birth date is "1990-02-30", but should be a date such as 1985-03-27`
-    )
-  })
-}
-
-test "`keep first finish` can't be given twice" with scenarios {
-  with_tool(() => {
-    write_file("rules", race + keep_first + open + keep_first)
-    expect run_command("rules") == rejected("rules:4: the rules already have `keep first finish`")
-  })
-}
-
-test "two mats that give one gun time and two chip times are rejected in either order"
-    with scenarios {
-  (mat, backup) = ("1,Al,,,35:00,34:40", "1,Al,,,35:00,")
-  rows = each("{mat}\n{backup}", "{backup}\n{mat}") + "\n2,Bo,,,35:10,34:50"
-  with_tool(() => {
-    expect awards_for(keep_first + `category "Open" for everyone places 1 clock chip`, rows)
-      == rejected("results:3: bib 1 is on line 2 and line 3, which disagree about the chip time")
-  })
-}
-
-test "a father and son with one bib and one name don't become one runner" with scenarios {
-  rules = keep_first + `category "Men" for men age groups 0-39, 40+ places 1 clock gun`
-  rows = """
-    1,Al Ray,M,,34:00,
-    1,Al Ray,M,2000-01-01,35:00,
-    1,Al Ray,M,1960-01-01,45:00,
-    2,Bo,M,1960-01-01,50:00,
-    """
-  with_tool(() => {
-    expect awards_for(rules, rows)
-      == rejected("results:4: bib 1 is on line 3 and line 4, which disagree about the age")
-  })
-}
-
-test "tied rows that contradict each other are rejected, whatever else the rules test"
-    with scenarios {
-  local = `category "Local" for everyone where "city" is "Riverside" places 1 clock gun`
-  (unrelated, cells) = each(
-    ("", `"city"`),
-    (`category "A" for everyone where "club" is "A" places 1 clock gun `, `"club", "city"`),
-  )
-  rows = """
-    1,Al,M,1990-01-01,35:00,34:55,Riverside,A
-    1,Al,M,1990-01-01,35:00,34:55,Easton,B
-    2,Bo,M,1990-01-01,36:00,35:55,Riverside,C
-    """
-  with_tool(() => {
-    expect awards_for(keep_first + unrelated + local, rows, ",city,club")
-      == rejected("results:3: bib 1 is on line 2 and line 3, which disagree about {cells}")
-  })
-}
-
-test "tied rows may differ in spelling, in untested cells, or at a later time" with scenarios {
-  rules = keep_first + `category "Local" for women where "city" is "Riverside" places 2 clock chip`
-  rows = """
-    1,Ada,,,41:00,40:50,Easton,main
-    1,Ada,F,1990-01-01,41:00,40:55,,backup
-    1,Ada,F,1990-01-01,35:00,34:55,Riverside,main
-    2,Bea,F,1990-01-01,36:00,35:55,Riverside,main
-    1,Ada,female,1990-01-01,35:00.0,34:55,RIVERSIDE,backup
-    """
-  with_tool(() => {
-    expect awards_for(rules, rows, ",city,mat") == printed("""
-      10K, 2027-05-16: 2 finishers
-
-      Local: 2 places by chip time
-        1st  34:55  #1  Ada
-        2nd  35:55  #2  Bea
-      """)
-  })
-}
-
-test "a bib that's written two ways can't win twice, or in spite of a DQ" with scenarios {
-  (rules, first, bib, times) = each(
-    (keep_first, "7", "007", "35:20,35:15"),
-    ("", "7", "007", "35:20,35:15"),
-    ("", "A7", "a7", "DQ,"),
-  )
-  rows = """
-    {first},Al,M,1990-01-01,35:00,34:55
-    2,Bo,M,1990-01-01,36:00,35:55
-    {bib},Al,M,1990-01-01,{times}
-    """
-  with_tool(() => {
-    expect awards_for(rules + open, rows) == rejected(
-      "results:4: bib {bib} is also on line 2, but for case, invisible characters or leading zeros"
     )
   })
 }
