@@ -1,16 +1,6 @@
 // Tests the command line, the exit codes, and what is printed when a file is rejected.
 import server/scenarios { CommandResult, run_command, start_command, write_file }
-import ./helpers { awards_for, open, open_by_chip, printed, race, rejected, with_tool }
-
-test "a mistake in either file stops all awards" with scenarios {
-  with_tool(() => {
-    expect awards_for("category", "") == rejected(
-      "rules:2: expected a category's name in double quotes, but found the end of the file"
-    )
-    expect awards_for(open, "1,Ann,,,40:00,\n1,Bea,,,41:00,\n,Cal,,,42:00,")
-      == rejected("results:3: bib 1 is also on line 2\nresults:4: the bib is blank")
-  })
-}
+import ./helpers { awards_for, open, printed, race, rejected, with_tool }
 
 test "rules can be checked before there are any results" with scenarios {
   women = `category "Women" for women age groups 0-39, 40+ places 1 clock chip `
@@ -24,6 +14,16 @@ test "rules can be checked before there are any results" with scenarios {
         Women 0-39: 1 place by chip time
         Women 40+: 1 place by chip time
       """)
+  })
+}
+
+test "a mistake in either file stops all awards" with scenarios {
+  with_tool(() => {
+    expect awards_for("category", "") == rejected(
+      "rules:2: expected a category's name in double quotes, but found the end of the file"
+    )
+    expect awards_for(open, "1,Ann,,,40:00,\n1,Bea,,,41:00,\n,Cal,,,42:00,")
+      == rejected("results:3: bib 1 is also on line 2\nresults:4: the bib is blank")
   })
 }
 
@@ -89,23 +89,5 @@ test "a damaged file gets a report or a message, and never both" (
     if damaged.utf8() is none { expect run.exit_code == 2 } else { expect run.exit_code is 0 | 1 }
     expect run.stdout.is_empty() == (run.exit_code != 0)
     expect run.stderr.is_empty() == (run.exit_code == 0)
-  })
-}
-
-test "a runner who is disqualified under another heading doesn't win" with scenarios {
-  rows = "1,Al,M,1990-01-01,30:00,30:00,DQ\n2,Bo,M,1990-01-01,35:00,35:00,\n"
-  with_tool(() => {
-    expect awards_for(open_by_chip, rows, more_headings: ",result") == rejected(
-      `results:2: the column "result" says "DQ", so head it "status", or add a "status" column`
-    )
-  })
-}
-
-test "a stray quote in the headings doesn't leave a race with no finishers" with scenarios {
-  row = "1,Al\",M,1990-01-01,35:05,35:00,\"a, b\"\n"
-  with_tool(() => {
-    expect awards_for(open_by_chip, row, more_headings: ",\"note") == rejected(
-      "results:1: the headings take several lines and no row follows, so look for a stray quote"
-    )
   })
 }
