@@ -3,6 +3,24 @@ import unicode
 import server/scenarios { run_command, write_file }
 import ./helpers { keep_first_line, open, race, rejected, rules_complaint, with_tool }
 
+const women = "category \"Women\" for women age groups 0-39, 40+ places 3 clock chip\n"
+
+// The race, and categories.
+
+test "a file needs a race and a category" {
+  expect rules_complaint("") == "1: expected `race`, but found the end of the file"
+  expect rules_complaint(race) == "2: expected `category`, but found the end of the file"
+  expect rules_complaint("race \"10K\non") == "1: a quote isn't closed"
+  expect rules_complaint("race \" \"") == "1: the race's name can't be blank"
+  expect rules_complaint("race \"10K\" on 2027-02-30")
+    == "1: expected a date such as 2027-05-16, but found `2027-02-30`"
+}
+
+test "the race's own date has only one form" {
+  expect rules_complaint("race \"10K\" on 05-16-2027 dates month first {open}")
+    == "1: expected a date such as 2027-05-16, but found `05-16-2027`"
+}
+
 test "a category's clauses come in any order, with comments between" {
   rules = parse("""
     # Our awards
@@ -32,19 +50,6 @@ test "a category's clauses come in any order, with comments between" {
       clock: :gun,
     },
   ]
-}
-
-test "a byte-order mark and Windows line endings are accepted" {
-  expect rules_complaint("\u{feff}" + (race + open).replace("\n", "\r\n")) == "accepted"
-}
-
-test "a file needs a race and a category" {
-  expect rules_complaint("") == "1: expected `race`, but found the end of the file"
-  expect rules_complaint(race) == "2: expected `category`, but found the end of the file"
-  expect rules_complaint("race \"10K\non") == "1: a quote isn't closed"
-  expect rules_complaint("race \" \"") == "1: the race's name can't be blank"
-  expect rules_complaint("race \"10K\" on 2027-02-30")
-    == "1: expected a date such as 2027-05-16, but found `2027-02-30`"
 }
 
 test "a mistake in a category is named, with its line" {
@@ -81,6 +86,21 @@ test "two categories can't have the same name, in any case" {
     == "3: there's already a category named \"OPEN\""
 }
 
+test "age groups are the same as categories that are written out" {
+  expect parse(race + women) == parse(
+    race
+      + `category "Women 0-39" for women aged 0-39 places 3 clock chip `
+      + `category "Women 40+" for women aged 40+ places 3 clock chip`
+  )
+}
+
+test "an age group can't take another category's name" {
+  expect rules_complaint(race + open.replace("Open", "Women 40+") + women)
+    == `3: there's already a category named "Women 40+"`
+}
+
+// Precedences and one-award rules.
+
 test "a precedence may mention a later category, in any case" {
   rules =
     parse(race + "precedence \"masters\" over \"Open\"\n" + open + open.replace("Open", "Masters"))
@@ -104,16 +124,6 @@ test "a one-award rule needs two different categories" {
     == `4: "Open" is already in this rule`
 }
 
-const women = "category \"Women\" for women age groups 0-39, 40+ places 3 clock chip\n"
-
-test "age groups are the same as categories that are written out" {
-  expect parse(race + women) == parse(
-    race
-      + `category "Women 0-39" for women aged 0-39 places 3 clock chip `
-      + `category "Women 40+" for women aged 40+ places 3 clock chip`
-  )
-}
-
 test "a rule can mention all of the age groups, or just one" {
   rules = parse(
     race + open + women + `precedence "Open" over "Women" one award among "Open", "Women 40+"`
@@ -122,9 +132,146 @@ test "a rule can mention all of the age groups, or just one" {
   expect rules.one_awards[0].members == Set.of([0, 2])
 }
 
-test "an age group can't take another category's name" {
-  expect rules_complaint(race + open.replace("Open", "Women 40+") + women)
-    == `3: there's already a category named "Women 40+"`
+// Limits on times and ages.
+
+test "a fastest time and an oldest age may stand wherever a precedence may" {
+  var statements: List<Text> = [
+    open,
+    women,
+    `precedence "Open" over "Women"`,
+    `one award among "Open", "Women"`,
+  ]
+  expect parse(race + statements.join(" ")).bounds
+    == Bounds { fastest_time: none, oldest_age: none }
+  statements.insert(each(0..=4), "fastest time 1:02:03.4# A comment\n")
+  statements.insert(each(0..=5), "oldest age 100")
+  expect parse(race + statements.join(" ")).bounds
+    == Bounds { fastest_time: 3_723_400, oldest_age: 100 }
+}
+
+test "a slowest time may stand wherever a precedence may" {
+  var statements: List<Text> = [open, women, `precedence "Open" over "Women"`]
+  statements.insert(each(0..=3), "slowest time 30:00:00.5")
+  expect parse(race + statements.join(" ")).bounds == Bounds { slowest_time: 108_000_500 }
+}
+
+test "a slowest time may equal the fastest, but not be below it, whichever comes first" {
+  lines = each("fastest time 26:00\nslowest time ?\n", "slowest time ?\nfastest time 26:00\n")
+  expect parse(race + lines.replace("?", "0:26:00") + open) succeeds
+  expect rules_complaint(race + lines.replace("?", "25:59.999") + open)
+    == "3: the slowest time, 25:59.999, is below the fastest time, 26:00"
+}
+
+test "a limit on times or ages can't be given twice, even if it's the same" {
+  (keywords, value) =
+    each(("fastest time", "26:00"), ("slowest time", "26:00"), ("oldest age", "0"))
+  expect rules_complaint("{race}{keywords} {value}\n{open}{keywords} {value}")
+    == "4: the rules already have `{keywords}`"
+}
+
+test "a fastest or slowest time is written as in the results" {
+  time = each("26", "26:0", "26:60", "0:00", "-26:00", "26:00.1234", "26:00min", `"26:00"`)
+  expect rules_complaint("{race}{each("fastest", "slowest")} time {time}\n{open}")
+    == "2: expected a time such as 38:10 or 1:02:03.4, but found `{time}`"
+}
+
+test "an oldest age is a whole number" {
+  expect rules_complaint("{race}oldest age -1\n{open}")
+    == "2: expected an age such as 100, but found `-1`"
+  expect rules_complaint("{race}oldest age 99.5\n{open}")
+    .ends_with("or `oldest age`, but found `.5`")
+}
+
+// Lines about the results file.
+
+test "a mistake in a line about a column is named" {
+  (lines, expected) = each(
+    (
+      `column club is "Team"`,
+      "3: expected one of `bib`, `name`, `gender`, `born`, `age`, `gun`, `chip`, `status`, but found `club`",
+    ),
+    (`column bib "Nr"`, "3: expected `is`, but found `\"Nr\"`"),
+    (`column bib is " "`, "3: a column's heading can't be blank"),
+    (
+      "column bib is \"Nr\"\ncolumn bib is \"Nr\"",
+      "4: the rules already have a line about the column `bib`",
+    ),
+    (
+      "column chip is \"net time\"\ncolumn gun is \"Net  Time\"",
+      "4: the heading \"Net  Time\" is already used for `chip`",
+    ),
+    (`column gun is "A", "B"`, "3: only `name` may have several headings"),
+    (`column name is "A", "B", "A"`, "3: the heading \"A\" is already used for `name`"),
+    (
+      "column age is \"A\"\ncolumn born is \"B\"",
+      "4: the rules can't have both `column age` and `column born`",
+    ),
+    (
+      "column born is \"B\"\ncolumn age is \"A\"",
+      "4: the rules can't have both `column age` and `column born`",
+    ),
+    ("no column age", "3: expected one of `gender`, `born`, `gun`, `chip`, but found `age`"),
+    ("no column born\nno column born", "4: the rules already have a line about the column `born`"),
+    (
+      "no column chip\ncolumn chip is \"Net\"",
+      "4: the rules already have a line about the column `chip`",
+    ),
+    (
+      "no column chip\nno column gun",
+      "4: the rules can't have both `no column gun` and `no column chip`",
+    ),
+    (`column gun is "Chip"`, "3: the heading \"Chip\" is already used for `chip`"),
+    (`column gun is "status"`, "3: the heading \"status\" is already used for `status`"),
+  )
+  expect rules_complaint(race + open + lines) == expected
+}
+
+test "a standard heading is free once its column has left it, on any line" {
+  (a, b) = each(
+    (`column gun is "chip"`, `column chip is "gun"`),
+    (`column bib is "status"`, `column status is "Result"`),
+    (`column bib is "born"`, `column age is "Age"`),
+    (`column gun is "chip"`, "no column chip"),
+    (`column age is "born"`, "no column born"),
+    (`column bib is "Bib"`, ""),
+    (`column born is "age"`, ""),
+  )
+  expect rules_complaint(race + each("{a} {open} {b}", "{b} {open} {a}")) == "accepted"
+}
+
+test "dates have the month or the day first, and that's only said once" {
+  expect parse("{race}dates month first {open}").columns.date_order == :month_first
+  expect parse("{race}{open}dates day first").columns.date_order == :day_first
+  expect rules_complaint("{race}dates year first")
+    == "2: expected `month` or `day`, but found `year`"
+  expect rules_complaint("{race}dates day {open}") == "2: expected `first`, but found `category`"
+  expect rules_complaint("{race}dates day first\n{open}dates {each("day", "month")} first")
+    == "4: the rules already have `dates`"
+}
+
+test "`keep first finish` may stand wherever a precedence may" {
+  var statements: List<Text> = [open, women, `precedence "Open" over "Women"`, "dates day first"]
+  expect not parse(race + statements.join(" ")).keeps_first_finish
+  statements.insert(each(0..=4), "keep first finish")
+  expect parse(race + statements.join(" ")).keeps_first_finish
+}
+
+test "`keep first finish` needs all three words" {
+  expect rules_complaint("{race}keep last finish") == "2: expected `first`, but found `last`"
+  expect rules_complaint("{race}keep first {open}") == "2: expected `finish`, but found `category`"
+}
+
+test "`keep first finish` can't be given twice" with scenarios {
+  with_tool(() => {
+    write_file("rules", race + keep_first_line + open + keep_first_line)
+    expect run_command("rules") == rejected("rules:4: the rules already have `keep first finish`")
+  })
+}
+
+// Line breaks, spaces and invisible characters.
+
+test "a byte-order mark and Windows line endings are accepted" {
+  expect rules_complaint("\u{feff}" + (race + open).replace("\n", "\r\n")) == "accepted"
 }
 
 test "a comment ends with its line, even if that's a lone CR" {
@@ -200,141 +347,4 @@ test "names and values that look the same are the same" {
   disguised_rules = parse(disguised + "precedence \"Best{gap}Local\" over \"Op\u{ad}en\"")
   expect without_spellings(disguised_rules) == without_spellings(rules)
   expect rules_complaint(source.replace("St Ives", gap)) == "2: a value can't be blank"
-}
-
-test "a fastest time and an oldest age may stand wherever a precedence may" {
-  var statements: List<Text> = [
-    open,
-    women,
-    `precedence "Open" over "Women"`,
-    `one award among "Open", "Women"`,
-  ]
-  expect parse(race + statements.join(" ")).bounds
-    == Bounds { fastest_time: none, oldest_age: none }
-  statements.insert(each(0..=4), "fastest time 1:02:03.4# A comment\n")
-  statements.insert(each(0..=5), "oldest age 100")
-  expect parse(race + statements.join(" ")).bounds
-    == Bounds { fastest_time: 3_723_400, oldest_age: 100 }
-}
-
-test "a slowest time may stand wherever a precedence may" {
-  var statements: List<Text> = [open, women, `precedence "Open" over "Women"`]
-  statements.insert(each(0..=3), "slowest time 30:00:00.5")
-  expect parse(race + statements.join(" ")).bounds == Bounds { slowest_time: 108_000_500 }
-}
-
-test "a slowest time may equal the fastest, but not be below it, whichever comes first" {
-  lines = each("fastest time 26:00\nslowest time ?\n", "slowest time ?\nfastest time 26:00\n")
-  expect parse(race + lines.replace("?", "0:26:00") + open) succeeds
-  expect rules_complaint(race + lines.replace("?", "25:59.999") + open)
-    == "3: the slowest time, 25:59.999, is below the fastest time, 26:00"
-}
-
-test "a limit on times or ages can't be given twice, even if it's the same" {
-  (keywords, value) =
-    each(("fastest time", "26:00"), ("slowest time", "26:00"), ("oldest age", "0"))
-  expect rules_complaint("{race}{keywords} {value}\n{open}{keywords} {value}")
-    == "4: the rules already have `{keywords}`"
-}
-
-test "a fastest or slowest time is written as in the results" {
-  time = each("26", "26:0", "26:60", "0:00", "-26:00", "26:00.1234", "26:00min", `"26:00"`)
-  expect rules_complaint("{race}{each("fastest", "slowest")} time {time}\n{open}")
-    == "2: expected a time such as 38:10 or 1:02:03.4, but found `{time}`"
-}
-
-test "an oldest age is a whole number" {
-  expect rules_complaint("{race}oldest age -1\n{open}")
-    == "2: expected an age such as 100, but found `-1`"
-  expect rules_complaint("{race}oldest age 99.5\n{open}")
-    .ends_with("or `oldest age`, but found `.5`")
-}
-
-test "a mistake in a line about a column is named" {
-  (lines, expected) = each(
-    (
-      `column club is "Team"`,
-      "3: expected one of `bib`, `name`, `gender`, `born`, `age`, `gun`, `chip`, `status`, but found `club`",
-    ),
-    (`column bib "Nr"`, "3: expected `is`, but found `\"Nr\"`"),
-    (`column bib is " "`, "3: a column's heading can't be blank"),
-    (
-      "column bib is \"Nr\"\ncolumn bib is \"Nr\"",
-      "4: the rules already have a line about the column `bib`",
-    ),
-    (
-      "column chip is \"net time\"\ncolumn gun is \"Net  Time\"",
-      "4: the heading \"Net  Time\" is already used for `chip`",
-    ),
-    (`column gun is "A", "B"`, "3: only `name` may have several headings"),
-    (`column name is "A", "B", "A"`, "3: the heading \"A\" is already used for `name`"),
-    (
-      "column age is \"A\"\ncolumn born is \"B\"",
-      "4: the rules can't have both `column age` and `column born`",
-    ),
-    (
-      "column born is \"B\"\ncolumn age is \"A\"",
-      "4: the rules can't have both `column age` and `column born`",
-    ),
-    ("no column age", "3: expected one of `gender`, `born`, `gun`, `chip`, but found `age`"),
-    ("no column born\nno column born", "4: the rules already have a line about the column `born`"),
-    (
-      "no column chip\ncolumn chip is \"Net\"",
-      "4: the rules already have a line about the column `chip`",
-    ),
-    (
-      "no column chip\nno column gun",
-      "4: the rules can't have both `no column gun` and `no column chip`",
-    ),
-    (`column gun is "Chip"`, "3: the heading \"Chip\" is already used for `chip`"),
-    (`column gun is "status"`, "3: the heading \"status\" is already used for `status`"),
-  )
-  expect rules_complaint(race + open + lines) == expected
-}
-
-test "a standard heading is free once its column has left it, on any line" {
-  (a, b) = each(
-    (`column gun is "chip"`, `column chip is "gun"`),
-    (`column bib is "status"`, `column status is "Result"`),
-    (`column bib is "born"`, `column age is "Age"`),
-    (`column gun is "chip"`, "no column chip"),
-    (`column age is "born"`, "no column born"),
-    (`column bib is "Bib"`, ""),
-    (`column born is "age"`, ""),
-  )
-  expect rules_complaint(race + each("{a} {open} {b}", "{b} {open} {a}")) == "accepted"
-}
-
-test "dates have the month or the day first, and that's only said once" {
-  expect parse("{race}dates month first {open}").columns.date_order == :month_first
-  expect parse("{race}{open}dates day first").columns.date_order == :day_first
-  expect rules_complaint("{race}dates year first")
-    == "2: expected `month` or `day`, but found `year`"
-  expect rules_complaint("{race}dates day {open}") == "2: expected `first`, but found `category`"
-  expect rules_complaint("{race}dates day first\n{open}dates {each("day", "month")} first")
-    == "4: the rules already have `dates`"
-}
-
-test "the race's own date has only one form" {
-  expect rules_complaint("race \"10K\" on 05-16-2027 dates month first {open}")
-    == "1: expected a date such as 2027-05-16, but found `05-16-2027`"
-}
-
-test "`keep first finish` may stand wherever a precedence may" {
-  var statements: List<Text> = [open, women, `precedence "Open" over "Women"`, "dates day first"]
-  expect not parse(race + statements.join(" ")).keeps_first_finish
-  statements.insert(each(0..=4), "keep first finish")
-  expect parse(race + statements.join(" ")).keeps_first_finish
-}
-
-test "`keep first finish` needs all three words" {
-  expect rules_complaint("{race}keep last finish") == "2: expected `first`, but found `last`"
-  expect rules_complaint("{race}keep first {open}") == "2: expected `finish`, but found `category`"
-}
-
-test "`keep first finish` can't be given twice" with scenarios {
-  with_tool(() => {
-    write_file("rules", race + keep_first_line + open + keep_first_line)
-    expect run_command("rules") == rejected("rules:4: the rules already have `keep first finish`")
-  })
 }
