@@ -95,9 +95,9 @@ test "with no gun, the lowest chip time is kept, and names are compared whole" w
   })
 }
 
-test "of any two of a runner's rows, the first to finish is kept in either order, unless they disagree" {
-  by_time = [
-    "1,Al,,,34:59.999,,,",
+test "of any two of a runner's rows, the earlier is kept in either order, unless they disagree" {
+  // These have one gun time, and no two of them say the same.
+  tied = [
     "1,Al,,,35:00,34:00,,",
     "1,Al,F,,35:00,35:00,,",
     "1,Al,F,,35:00,,,",
@@ -109,21 +109,24 @@ test "of any two of a runner's rows, the first to finish is kept in either order
     "1,Al,,,35:00,,,easton",
     "1,Al,,,35:00,,AC,Massy",
     "1,Al,,,35:00,,AC,",
-    "1,Al,F,2027-01-01,35:00.001,30:00,AC,Easton",
   ]
-  for i, kept in by_time {
-    for dropped in by_time[i..] {
-      is_tied = kept != dropped and kept.contains(",35:00,") and dropped.contains(",35:00,")
-      for rows in [[kept, dropped], [dropped, kept]] {
-        if is_tied or differ_in(2, kept, dropped) or differ_in(3, kept, dropped) {
-          expect rejections(rows) is [only] and only.contains("disagree")
-        } else {
-          expect read(rows) == read([kept])
-        }
+  (before, after) = ("1,Al,,,34:59.999,,,", "1,Al,F,2027-01-01,35:00.001,30:00,AC,Easton")
+  row = each(tied)
+  for other in tied { expect disagree([row, other]) == (other != row) }
+  for (earlier, later) in [(before, row), (row, after), (before, after)] {
+    for rows in [[earlier, later], [later, earlier]] {
+      if differ_in(2, earlier, later) or differ_in(3, earlier, later) {
+        expect disagree(rows)
+      } else {
+        expect read(rows) == read([earlier])
       }
     }
   }
+
+  for same in [before, row, after] { expect read([same, same]) == read([same]) }
 }
+
+fn disagree(rows: [Str]) -> Bool { rejections(rows) is [only] and only.contains("disagree") }
 
 fn differ_in(column: Int, a: Str, b: Str) -> Bool {
   (one, other) = (a.split(',').list()[column], b.split(',').list()[column])
