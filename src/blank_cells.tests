@@ -142,6 +142,31 @@ test "a blank gender or age that fails a `where` is listed, and no other blank" 
   })
 }
 
+test "a `where` compares a zero age as text, and whoever it keeps out has no age" with scenarios {
+  rules = """
+    column age is "Age"
+    category "Open" for everyone where "Age" is not "0" places 2 clock gun
+    """
+  file = """
+    bib|name|gender|Age|gun|chip
+    1|Al|M|0|30:00|29:58
+    2|Bo|M||31:00|30:58
+    3|Cy|M|25|32:00|31:58
+    """
+  with_tool(() => {
+    expect awards_from(rules, file) == printed("""
+      10K, 2027-05-16: 3 finishers
+
+      Open: 2 places by gun time
+        1st  31:00  #2  Bo
+        2nd  32:00  #3  Cy
+
+      Left out of some categories by a blank cell, with gun times
+        30:00  #1  Al  no age
+      """)
+  })
+}
+
 // Each clause, the column that it tests, and the cells there that pass it.
 const clauses: List<(Text, Text, List<Text>)> = [
   ("for everyone", "Sex", ["F", "M", ""]),

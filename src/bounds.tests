@@ -105,6 +105,14 @@ test "a slowest time replaces the limit of 24 hours, and passes itself" with sce
   })
 }
 
+test "a slowest time below the fastest stops all awards, at the later line" with scenarios {
+  rules = "slowest time 20:00\n{open}fastest time 26:00"
+  with_tool(() => {
+    expect awards_for(rules, "1,Al,M,1980-01-01,35:00,34:58")
+      == rejected("rules:4: the slowest time, 20:00, is below the fastest time, 26:00")
+  })
+}
+
 // The oldest age.
 
 test "a runner who is older than the oldest age doesn't compete" with scenarios {

@@ -16,6 +16,27 @@ test "women in their forties on race day" {
   expect not admits(forties, each(:man, :nonbinary), "1980-01-01")
 }
 
+test "someone born on February 29 is still in the younger group on February 28" with scenarios {
+  rules = """
+    race "Test" on 2027-02-28
+    category "Women" for women age groups 30-34, 35-39 places 1 clock gun
+    """
+  rows = "1,Ada,F,1992-02-29,40:00,39:58\n2,Bea,F,1992-02-28,41:00,40:58"
+  with_tool(() => {
+    write_file("rules", rules)
+    write_file("results", "{header}\n{rows}".replace(",", "\t"))
+    expect run_command("rules results") == printed("""
+      Test, 2027-02-28: 2 finishers
+
+      Women 30-34: 1 place by gun time
+        1st  40:00  #1  Ada
+
+      Women 35-39: 1 place by gun time
+        1st  41:00  #2  Bea
+      """)
+  })
+}
+
 test "a blank gender or birth date only matters to a category that asks for it" {
   expect admits(Eligibility {}, none, "")
   expect not admits(Eligibility { gender: :man }, none, "1980-01-01")

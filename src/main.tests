@@ -17,6 +17,24 @@ test "rules can be checked before there are any results" with scenarios {
   })
 }
 
+test "checking the rules shows how a category breaks ties" with scenarios {
+  rules = """
+    category "Masters" for women aged 40+ places 2 clock chip break ties by gun
+    category "Overall" for everyone places 1 clock gun
+    precedence "Overall" over "Masters"
+    """
+  with_tool(() => {
+    write_file("rules", race + rules)
+    expect run_command("rules") == printed("""
+      10K, 2027-05-16: the rules are valid
+
+      Categories, in the order that they're decided
+        Overall: 1 place by gun time
+        Masters: 2 places by chip time, ties broken by gun time
+      """)
+  })
+}
+
 test "a mistake in either file stops all awards" with scenarios {
   with_tool(() => {
     expect awards_for("category", "") == rejected(
@@ -45,6 +63,14 @@ test "a missing file or argument exits with 2" with scenarios {
       == CommandResult { exit_code: 2, stderr: "awards: \"x\": no such file or folder\n" }
     expect run_command("").exit_code == 2
     expect run_command("--help").stdout.contains("usage")
+  })
+}
+
+test "valid rules with a missing results file exit with 2" with scenarios {
+  with_tool(() => {
+    write_file("rules", race + open)
+    expect run_command("rules results.csv")
+      == CommandResult { exit_code: 2, stderr: "awards: \"results.csv\": no such file or folder\n" }
   })
 }
 

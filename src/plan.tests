@@ -1,5 +1,5 @@
 import server/scenarios { run_command, write_file }
-import ./helpers { race, rejected, rules_complaint, with_tool }
+import ./helpers { awards_for, race, rejected, rules_complaint, with_tool }
 import ./language
 
 // The categories A to D are on line 1, so `statements` begins on line 2.
@@ -28,6 +28,22 @@ test "a circle is named without the categories that only lead to it" {
       + `"C" over "D" (line 3), "D" over "B" (line 3), "B" over "C" (line 4)`
 }
 
+test "a circle of three stops all awards" with scenarios {
+  rules = """
+    category "A" for everyone places 1 clock gun
+    category "B" for everyone places 1 clock gun
+    category "C" for everyone places 1 clock gun
+    precedence "A" over "B" over "C"
+    precedence "C" over "A"
+    """
+  with_tool(() => {
+    expect awards_for(rules, "1,Al,M,1980-01-01,35:00,34:58") == rejected(
+      "rules:5: precedence goes in a circle: "
+        + `"A" over "B" (line 5), "B" over "C" (line 5), "C" over "A" (line 6)`
+    )
+  })
+}
+
 test "a category over itself is a circle" {
   expect rules_complaint(four_categories(`precedence "A" over "A"`))
     == `2: precedence goes in a circle: "A" over "A" (line 2)`
@@ -54,6 +70,19 @@ test "rivals need a precedence between them, which may pass through other catego
     four_categories(rivals + `precedence "A" over "C" precedence "B" over "C"`)
   ) == `2: a runner could win both "A" and "B", so say which takes precedence`
   expect rules_complaint(four_categories(rivals + `precedence "B" over "C" over "A"`)) == "accepted"
+}
+
+test "rivals with no precedence stop all awards" with scenarios {
+  rules = """
+    category "Overall" for everyone places 1 clock gun
+    category "Masters" for everyone aged 40+ places 1 clock gun
+    one award among "Overall", "Masters"
+    """
+  with_tool(() => {
+    expect awards_for(rules, "1,Al,M,1980-01-01,35:00,34:58") == rejected(
+      `rules:4: a runner could win both "Overall" and "Masters", so say which takes precedence`
+    )
+  })
 }
 
 test "rivals that nobody could win both of need no precedence" {

@@ -70,6 +70,38 @@ test "a passed-down prize is explained on both runners' lines" with scenarios {
   })
 }
 
+test "a prize passes down from a runner who tied, to two who tie" with scenarios {
+  rules = """
+    category "Overall" for everyone places 1 clock gun
+    category "Masters" for everyone aged 40+ places 1 clock chip
+    precedence "Overall" over "Masters"
+    one award among "Overall", "Masters"
+    """
+  rows = """
+    10,Al,M,1980-01-01,35:00,34:58
+    9,Bo,M,1990-01-01,35:00,34:59
+    4,Di,F,1980-01-01,36:05,35:50
+    3,Cy,M,1980-01-01,36:00,35:50
+    5,Ed,M,1980-01-01,37:00,36:50
+    """
+  with_tool(() => {
+    expect awards_for(rules, rows) == printed("""
+      10K, 2027-05-16: 5 finishers
+
+      Overall: 1 place by gun time
+        1st  35:00  #9   Bo
+        1st  35:00  #10  Al
+        The tie takes 1 extra prize.
+
+      Masters: 1 place by chip time
+          -  34:58  #10  Al  gives up 1st to keep 1st in Overall (one award, line 5)
+        1st  35:50  #3   Cy  passed down: moves up from 2nd
+        1st  35:50  #4   Di  passed down: moves up from 2nd
+        The tie takes 1 extra prize.
+      """)
+  })
+}
+
 test "a broken tie and a missing chip time are pointed out" with scenarios {
   rules = `category "Open" for everyone places 2 clock chip break ties by gun`
   with_tool(() => {
