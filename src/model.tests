@@ -1,15 +1,12 @@
-// Compares the whole program with a plain reading of SPEC.md, on small races that are full of ties.
-// The model calls none of the program's code.
-import random
-import server/scenarios { CommandResult, run_command, write_file }
-import ./main
-import ./races { Band, Entrant, Person, Prize, Race, Statement, Time }
+// A slow, plain reading of SPEC.md and README.md, which says what the command should print for a
+// race. It calls none of the program's code. model_checks.tests compares the two.
+import ./races { Band, Entrant, Person, Prize, Race, Time }
 
 // A prize, or one of its age groups.
-data Contest { name: Text, prize: Prize, band: Band? }
+pub data Contest { name: Text, prize: Prize, band: Band? }
 
 // These are in the order that they're written.
-fn contests_of(race: Race) -> List<Contest> {
+pub fn contests_of(race: Race) -> List<Contest> {
   var contests = List<Contest>()
   for statement in race.statements {
     :category(prize) = statement else continue
@@ -43,16 +40,16 @@ fn has_value(person: Person, column: Str, value: Str) -> Bool {
 }
 
 // The line of the first one-award rule that names both.
-fn one_award_line(race: Race, a: Contest, b: Contest) -> Int? {
+pub fn one_award_line(race: Race, a: Contest, b: Contest) -> Int? {
   2 + try race.statements.find_where(statement => {
     statement is :one_award(names) and a.is_among(names) and b.is_among(names)
   })
 }
 
-data Step { higher: Text, lower: Text, line: Int }
+pub data Step { higher: Text, lower: Text, line: Int }
 
 // Each pair of contests that a precedence names directly.
-fn steps_of(race: Race) -> List<Step> {
+pub fn steps_of(race: Race) -> List<Step> {
   contests = contests_of(race)
   var steps = List<Step>()
   for i, statement in race.statements {
@@ -70,7 +67,7 @@ fn steps_of(race: Race) -> List<Step> {
 }
 
 // Each pair of names whose first takes precedence, directly or through others.
-fn ranked_pairs(race: Race) -> Set<(Text, Text)> {
+pub fn ranked_pairs(race: Race) -> Set<(Text, Text)> {
   var pairs = Set.of(steps_of(race).map(step => (step.higher, step.lower)))
   names = contests_of(race).map(contest => contest.name)
   for middle in names {
@@ -82,10 +79,12 @@ fn ranked_pairs(race: Race) -> Set<(Text, Text)> {
   pairs
 }
 
-fn has_circle(race: Race) -> Bool { ranked_pairs(race).any(((higher, lower)) => higher == lower) }
+pub fn has_circle(race: Race) -> Bool {
+  ranked_pairs(race).any(((higher, lower)) => higher == lower)
+}
 
 // The rivals that one person could win both of, with no precedence between them, each way around.
-fn unranked_rivals(race: Race) -> List<(Contest, Contest)> {
+pub fn unranked_rivals(race: Race) -> List<(Contest, Contest)> {
   (contests, ranked, people) = (contests_of(race), ranked_pairs(race), races.every_person())
   var pairs = List<(Contest, Contest)>()
   for a in contests {
@@ -312,7 +311,7 @@ fn unmatched_value_lines(race: Race) -> List<Text> {
 
 // `decided` is the order that the program lists. It only settles which of several kept awards is
 // shown.
-fn expected_report(race: Race, decided: [Text]) -> Text {
+pub fn expected_report(race: Race, decided: [Text]) -> Text {
   calls = announce(race, in_order_of_precedence(race))
     .sorted_by(call => decided.find(call.contest.name) else panic("every category is listed"))
   var lines: List<Text> = ["10K, 2027-05-16: {counted(finishers_of(race).size, "finisher")}"]
@@ -320,46 +319,6 @@ fn expected_report(race: Race, decided: [Text]) -> Text {
   (lines + left_out_lines(race) + no_chip_lines(race, calls) + unmatched_value_lines(race)).join(
     "\n"
   )
-}
-
-// The model doesn't line up columns, which main.tests checks.
-fn without_padding(report: Str) -> List<Text> {
-  report.lines().map(line => line.words().list().join(" "))
-}
-
-fn expect_report(race: Race, run: CommandResult, listing: Str) {
-  expect run.stderr == "" and run.exit_code == 0
-  decided = listing.lines()[3..].map(line => copy line.cut(':').0.trim())
-  expect decided.sorted() == contests_of(race).map(contest => contest.name).sorted()
-  for step in steps_of(race) {
-    expect decided[..decided.find(step.lower) else 0].has(step.higher)
-  }
-
-  expect without_padding(run.stdout) == without_padding(expected_report(race, decided))
-}
-
-// There may be several circles, and any will do if each step is true and no category comes twice.
-fn expect_circle(race: Race, run: CommandResult) {
-  (start, named) = run.stderr.trim().cut_text(": precedence goes in a circle: ")
-  expect run.exit_code == 1 and run.stdout == "" and named is not none
-  circle = (named else "").split(',').map(text => {
-    steps_of(race).first_where(step => {
-      text.trim() == "\"{step.higher}\" over \"{step.lower}\" (line {step.line})"
-    }) else panic("the circle has a step that isn't in the rules")
-  })
-
-  for i, step in circle { expect step.lower == circle[(i + 1) % circle.size].higher }
-  expect Set.of(circle.map(step => step.higher)).size == circle.size
-  expect start == "rules:{circle[0].line}" and circle.all(step => step.line >= circle[0].line)
-}
-
-fn expect_unranked(race: Race, run: CommandResult) {
-  messages = unranked_rivals(race).map(((a, b)) => {
-    line = one_award_line(race, a, b) else panic("rivals share a rule")
-    "rules:{line}: a runner could win both \"{a.name}\" and \"{b.name}\", so say which takes precedence\n"
-  })
-
-  expect run.exit_code == 1 and run.stdout == "" and messages.has(run.stderr)
 }
 
 fn slowest_time(race: Race) -> Time {
@@ -392,124 +351,14 @@ fn objection(race: Race, entrant: Entrant) -> Text? {
 }
 
 // The results aren't read unless the rules are valid.
-fn objections(race: Race) -> List<Text> {
+pub fn objections(race: Race) -> List<Text> {
   words = race.entrants.filter_map(entrant => objection(race, entrant))
   if words.is_empty() or has_circle(race) or not unranked_rivals(race).is_empty() { return [] }
   words
 }
 
-fn expect_bad_rows(words: [Text], run: CommandResult) {
-  expect run.exit_code == 1 and run.stdout == "" and run.stderr.lines().size == words.size
-  for word in words {
-    expect run.stderr.count(word) == words.count(each => each == word)
-  }
-}
-
-// Usually adds just the precedences that the rivals lack, as a director would after a rejection.
-fn draw_race(edit rng: random.Rng, description: [Statement] = []) -> Race {
-  var race = races.make_race(edit rng, description)
-  if rng.below(5) == 0 { return race }
-  loop {
-    pairs = unranked_rivals(race)
-    (a, b) = rng.choice(pairs) else return race
-    race.statements.push(:precedence([a.name, b.name]))
-  }
-}
-
-// `run` read the file "rules", and results with no bad row.
-fn expect_answer(race: Race, run: CommandResult) {
-  if has_circle(race) {
-    expect_circle(race, run)
-  } else if not unranked_rivals(race).is_empty() {
-    expect_unranked(race, run)
-  } else {
-    expect_report(race, run, run_command("rules").stdout)
-  }
-}
-
-test "the command agrees with the model, however the rows are laid out" (seed: u64) with scenarios {
-  var rng = random.new(seed)
-  race = draw_race(edit rng)
-  files = [
-    ("rules", races.rules_file(race)),
-    ("results", races.results_file(race, edit rng)),
-    ("shuffled", races.results_file(race, edit rng)),
-  ]
-  scenarios.run(main.main, autostart: false, () => {
-    for (name, text) in files { write_file(name, text) }
-    (run, shuffled_run) = (run_command("rules results"), run_command("rules shuffled"))
-    words = objections(race)
-    if not words.is_empty() {
-      // These messages have each file's own name and lines.
-      expect_bad_rows(words, run)
-      expect_bad_rows(words, shuffled_run)
-      return
-    }
-
-    expect shuffled_run == run
-    expect_answer(race, run)
-  })
-}
-
-// Without this, a change to the generator could leave the test above with nothing hard to try.
-test "the races that are drawn include each hard case" {
-  var rng = random.new(1), reports = "", has_circle_through_a_group = false, has_unranked = false
-  var objected = Set<Text>()
-  for _ in 0..60 {
-    race = draw_race(edit rng)
-    if has_circle(race) {
-      if ranked_pairs(race).any(((a, b)) => a == b and a.has(' ')) {
-        has_circle_through_a_group = true
-      }
-    } else if not unranked_rivals(race).is_empty() {
-      has_unranked = true
-    } else if not objections(race).is_empty() {
-      objected.extend(objections(race))
-    } else {
-      reports += expected_report(race, contests_of(race).map(contest => contest.name))
-    }
-  }
-
-  expect has_circle_through_a_group and has_unranked
-  expect objected.keys().sorted() == [`"result"`, "fastest", "oldest", "slowest"]
-  for words in [
-    "gives up", "passed down", "tie broken", "no chip time", "extra prize", "no gender",
-    "cost a prize", "their spelling",
-  ] {
-    expect reports.count(words) >= 10
-  }
-}
-
-// The list of blank cells is the only part that depends on what the file gives.
-fn without_blank_cells(report: Str) -> List<Text> {
-  report.trim()
-    .split_text("\n\n")
-    .map(each => copy each)
-    .filter(each => not each.starts_with("Left out"))
-}
-
-test "a timer's file agrees with the model, and with its standard form" (seed: u64) with scenarios {
-  var rng = random.new(seed)
-  description = races.make_description(edit rng)
-  race = draw_race(edit rng, description)
-  files = [
-    ("rules", races.rules_file(race)),
-    ("results", races.results_file(race, edit rng)),
-    ("standard_rules", races.rules_file(race.in_standard_form())),
-    ("standard", races.results_file(race.in_standard_form(), edit rng)),
-  ]
-  scenarios.run(main.main, autostart: false, () => {
-    for (name, text) in files { write_file(name, text) }
-    (run, standard) = (run_command("rules results"), run_command("standard_rules standard"))
-    expect run.exit_code == standard.exit_code
-    expect without_blank_cells(run.stdout) == without_blank_cells(standard.stdout)
-    words = objections(race)
-    if words.is_empty() { expect_answer(race, run) } else { expect_bad_rows(words, run) }
-  })
-}
-
 // Whether two rows share a bib that only the director can settle.
-fn has_disputed_bib(race: Race) -> Bool {
+pub fn has_disputed_bib(race: Race) -> Bool {
   race.entrants.group_by(entrant => entrant.bib).any((_, rows) => {
     rows.size > 1 and rows.any(row => {
       row.name != rows[0].name or (row.status != "" and race.status_heading == "status")
@@ -523,7 +372,7 @@ fn are_two_people(a: Person, b: Person) -> Bool {
 }
 
 // Those of a runner's rows that have their lowest time.
-fn first_rows(race: Race, rows: [Entrant]) -> List<Entrant> {
+pub fn first_rows(race: Race, rows: [Entrant]) -> List<Entrant> {
   rows.filter(row => rows.all(other => race.finish(row) <= race.finish(other)))
 }
 
@@ -541,7 +390,7 @@ fn deciding_cells(race: Race, row: Entrant) -> List<Text> {
 
 // A bad row has its own message, and isn't compared. The results aren't read unless the rules are
 // valid.
-fn disagreeing_bibs(race: Race) -> Set<Text> {
+pub fn disagreeing_bibs(race: Race) -> Set<Text> {
   if has_circle(race) or not unranked_rivals(race).is_empty() { return Set() }
   good_rows = finishers_of(race).filter(row => objection(race, row) is none)
   var bibs = Set<Text>()
@@ -555,64 +404,10 @@ fn disagreeing_bibs(race: Race) -> Set<Text> {
   bibs
 }
 
-fn expect_disagreements(bibs: Set<Text>, words: [Text], run: CommandResult) {
-  lines = run.stderr.lines()
-  named = lines.filter(line => line.contains("disagree")).map(line => copy line.words().list()[2])
-  expect Set.of(named) == bibs
-  others = lines.filter(line => not line.contains("disagree"))
-  expect_bad_rows(words, CommandResult { ..run, stderr: others.join("\n") })
-}
-
 // What the director would have left, deleting rows by hand.
-fn without_repeats(race: Race) -> Race {
+pub fn without_repeats(race: Race) -> Race {
   entrants =
     race.entrants.group_by(entrant => entrant.bib).map((_, rows) => { first_rows(race, rows)[0] })
 
   Race { ..race, entrants: entrants.sorted_by(entrant => entrant.bib) }
-}
-
-test "repeated rows agree with the model, in any order" (seed: u64) with scenarios {
-  var rng = random.new(seed)
-  description = races.make_description(edit rng) + [:keep_first]
-  var race = draw_race(edit rng, description)
-  race.add_repeats(edit rng)
-  files = [
-    ("rules", races.rules_file(race)),
-    ("results", races.results_file(race, edit rng)),
-    ("shuffled", races.results_file(race, edit rng)),
-  ]
-  scenarios.run(main.main, autostart: false, () => {
-    for (name, text) in files { write_file(name, text) }
-    (words, bibs) = (objections(race), disagreeing_bibs(race))
-    has_valid_rules = not has_circle(race) and unranked_rivals(race).is_empty()
-    for run in [run_command("rules results"), run_command("rules shuffled")] {
-      if has_valid_rules and has_disputed_bib(race) {
-        expect run.exit_code == 1 and run.stdout == "" and run.stderr.contains("is also on line")
-      } else if words.is_empty() and bibs.is_empty() {
-        expect_answer(without_repeats(race), run)
-      } else {
-        expect_disagreements(bibs, words, run)
-      }
-    }
-  })
-}
-
-// Without this, the test above could come to draw only races that are rejected, or have no ties.
-test "the repeats that are drawn include ties that are accepted, and rows that disagree" {
-  var rng = random.new(1), accepted_ties = 0, disagreeing = 0
-  for _ in 0..60 {
-    var race = draw_race(edit rng, [:keep_first])
-    race.add_repeats(edit rng)
-    if has_circle(race) or not unranked_rivals(race).is_empty() { continue }
-    if has_disputed_bib(race) or not objections(race).is_empty() { continue }
-    if not disagreeing_bibs(race).is_empty() {
-      disagreeing += 1
-    } else if race.entrants
-        .group_by(row => row.bib)
-        .any((_, rows) => first_rows(race, rows).size > 1) {
-      accepted_ties += 1
-    }
-  }
-
-  expect accepted_ties >= 5 and disagreeing >= 5
 }

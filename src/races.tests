@@ -1,5 +1,5 @@
-// Makes up small races for model.tests, and writes their two files. Everything is drawn from a few
-// values, so that ties and overlaps are common. This calls none of the program's code.
+// Makes up small races for model_checks.tests, and writes their two files. Everything is drawn from
+// a few values, so that ties and overlaps are common. This calls none of the program's code.
 import random { Rng }
 
 // These are the days on each side of a birthday that matters, for a race on 2027-05-16.
