@@ -79,9 +79,7 @@ pub fn ranked_pairs(race: Race) -> Set<(Text, Text)> {
   pairs
 }
 
-pub fn has_circle(race: Race) -> Bool {
-  ranked_pairs(race).any(((higher, lower)) => higher == lower)
-}
+fn has_circle(race: Race) -> Bool { ranked_pairs(race).any(((higher, lower)) => higher == lower) }
 
 // The rivals that one person could win both of, with no precedence between them, each way around.
 pub fn unranked_rivals(race: Race) -> List<(Contest, Contest)> {
@@ -96,6 +94,14 @@ pub fn unranked_rivals(race: Race) -> List<(Contest, Contest)> {
   }
 
   pairs
+}
+
+pub type Verdict = valid | circle | unranked_rivals
+
+// The results aren't read unless the rules are valid.
+pub fn judge_rules(race: Race) -> Verdict {
+  if has_circle(race) { return :circle }
+  if unranked_rivals(race).is_empty() { :valid } else { :unranked_rivals }
 }
 
 // Any order that respects precedence has to give the same winners. This takes the last one written
@@ -350,11 +356,8 @@ fn objection(race: Race, entrant: Entrant) -> Text? {
   if is_too_fast { "fastest" } else if is_too_old { "oldest" } else { none }
 }
 
-// The results aren't read unless the rules are valid.
 pub fn objections(race: Race) -> List<Text> {
-  words = race.entrants.filter_map(entrant => objection(race, entrant))
-  if words.is_empty() or has_circle(race) or not unranked_rivals(race).is_empty() { return [] }
-  words
+  race.entrants.filter_map(entrant => objection(race, entrant))
 }
 
 // Whether two rows share a bib that only the director can settle.
@@ -388,10 +391,8 @@ fn deciding_cells(race: Race, row: Entrant) -> List<Text> {
   cells.map(cell => cell.lower_ascii())
 }
 
-// A bad row has its own message, and isn't compared. The results aren't read unless the rules are
-// valid.
+// A bad row has its own message, and isn't compared.
 pub fn disagreeing_bibs(race: Race) -> Set<Text> {
-  if has_circle(race) or not unranked_rivals(race).is_empty() { return Set() }
   good_rows = finishers_of(race).filter(row => objection(race, row) is none)
   var bibs = Set<Text>()
   for bib, rows in good_rows.group_by(row => row.bib) {
