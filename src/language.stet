@@ -1,4 +1,5 @@
 // Parses a rules file. README.md describes the language.
+import time { Date }
 import ./bounds { Bounds }
 import ./categories { Ages, Category, Condition, Eligibility, Places, Quoted }
 import ./columns { Column, ColumnRule, Columns }
@@ -15,12 +16,32 @@ data Mention { name: Text, line: Int }
 
 data OneAwardDraft { mentions: List<Mention>, line: Int }
 
+// What may follow the `race` line. No two of these start with the same word.
+table Statement     | keywords: Str       | may_repeat: Bool {
+  category          | "category"          | true
+  precedence        | "precedence"        | true
+  one_award         | "one award among"   | true
+  column            | "column"            | true
+  no_column         | "no column"         | true
+  dates             | "dates"             | false
+  keep_first_finish | "keep first finish" | false
+  fastest_time      | "fastest time"      | false
+  slowest_time      | "slowest time"      | false
+  oldest_age        | "oldest age"        | false
+}
+
 // The rules so far. A rule may mention a category that comes later, so names are looked up last.
 type Draft {
+  race: Text,
+  race_day: Date,
+  given: Set<Statement> = Set(),
   categories: List<Category> = [],
   positions: Map<Text, List<Int>> = Map(),  // A name stands for all of its age groups.
   chains: List<List<Mention>> = [],
   one_awards: List<OneAwardDraft> = [],
+  column_rules: List<ColumnRule> = [],
+  date_order: DateOrder? = none,
+  bounds: Bounds = Bounds {},
 }
 
 // Fails with the first mistake.
@@ -29,78 +50,72 @@ pub fn parse(source: Str) -> Rules {
   tokens.expect_words("race")
   race = tokens.quoted("the race's name")
   tokens.expect_words("on")
-  race_day = tokens.date()
-
-  var draft = Draft {}, bounds = Bounds {}, column_rules = List<ColumnRule>()
-  var date_order: DateOrder? = none, keeps_first_finish = false
-  while not tokens.is_at_end() {
-    line = tokens.line
-    if tokens.eat("category") {
-      (category, age_groups) = parse_category(edit tokens, line)
-      if age_groups is some(groups) {
-        draft.add_age_groups(category, groups)
-      } else {
-        draft.add_category(category)
-      }
-    } else if tokens.eat("precedence") {
-      draft.chains.push(parse_chain(edit tokens))
-    } else if tokens.eat("one") {
-      draft.one_awards.push(parse_one_award(edit tokens, line))
-    } else if tokens.eat("column") {
-      column_rules.push(parse_column_rule(edit tokens, line))
-    } else if tokens.eat("no") {
-      tokens.expect_words("column")
-      column = parse_column(edit tokens, [:gender, :born, :gun, :chip])
-      column_rules.push(ColumnRule { column, headings: [], line })
-    } else if tokens.eat("dates") {
-      if date_order is not none { fail given_twice("dates", line) }
-      date_order = parse_date_order(edit tokens)
-    } else if tokens.eat("keep") {
-      tokens.expect_words("first finish")
-      if keeps_first_finish { fail given_twice("keep first finish", line) }
-      keeps_first_finish = true
-    } else if tokens.eat("fastest") {
-      tokens.expect_words("time")
-      if bounds.fastest_time is not none { fail given_twice("fastest time", line) }
-      bounds.fastest_time = tokens.race_time()
-      check_time_limits(bounds, line)
-    } else if tokens.eat("slowest") {
-      tokens.expect_words("time")
-      if bounds.slowest_time is not none { fail given_twice("slowest time", line) }
-      bounds.slowest_time = tokens.race_time()
-      check_time_limits(bounds, line)
-    } else if tokens.eat("oldest") {
-      tokens.expect_words("age")
-      if bounds.oldest_age is not none { fail given_twice("oldest age", line) }
-      bounds.oldest_age = tokens.number("an age such as 100")
-    } else {
-      fail tokens.expected(
-        "`category`, `precedence`, `one award among`, `column`, `no column`, `dates`, "
-          + "`keep first finish`, `fastest time`, `slowest time` or `oldest age`"
-      )
-    }
-  }
-
+  var draft = Draft { race, race_day: tokens.date() }
+  while not tokens.is_at_end() { draft.add_statement(edit tokens) }
   if draft.categories.is_empty() { fail tokens.expected("`category`") }
-  columns.check(column_rules)
-  described = Columns(column_rules, date_order)
-  draft.key_values(described)
-  precedences = draft.precedences()
-  one_awards = draft.one_awards.map(rule => draft.resolve_one_award(rule))
-  Rules {
-    race,
-    race_day,
-    categories: draft.categories,
-    precedences,
-    one_awards,
-    bounds,
-    columns: described,
-    keeps_first_finish,
-  }
+  draft.into_rules()
 }
 
-fn given_twice(keywords: Str, line: Int) -> mistakes.Mistakes {
-  mistakes.at(line, "the rules already have `{keywords}`")
+fn next_statement(tokens: Tokens) -> Statement? {
+  Statement.all.first_where(statement => tokens.is_at(statement.keywords.cut(' ').0))
+}
+
+fn list_statements() -> Text {
+  all = Statement.all.map(statement => "`{statement.keywords}`")
+  "{all[..all.size - 1].join(", ")} or {all[all.size - 1]}"
+}
+
+fn Draft.add_statement(edit self, edit tokens: Tokens) {
+  line = tokens.line
+  statement = next_statement(tokens) else fail tokens.expected(list_statements())
+  tokens.expect_words(statement.keywords)
+  is_new = @given.add(statement)
+  if not is_new and not statement.may_repeat {
+    fail mistakes.at(line, "the rules already have `{statement.keywords}`")
+  }
+
+  match statement {
+    :category => {
+      (category, age_groups) = parse_category(edit tokens, line)
+      if age_groups is some(groups) {
+        @add_age_groups(category, groups)
+      } else {
+        @add_category(category)
+      }
+    }
+    :precedence => @chains.push(parse_chain(edit tokens))
+    :one_award => @one_awards.push(parse_one_award(edit tokens, line))
+    :column => @column_rules.push(parse_column_rule(edit tokens, line))
+    :no_column => {
+      column = parse_column(edit tokens, [:gender, :born, :gun, :chip])
+      @column_rules.push(ColumnRule { column, headings: [], line })
+    }
+    :dates => @date_order = parse_date_order(edit tokens)
+    :keep_first_finish => {}  // It's enough that it was given.
+    :fastest_time => @bounds.fastest_time = tokens.race_time()
+    :slowest_time => @bounds.slowest_time = tokens.race_time()
+    :oldest_age => @bounds.oldest_age = tokens.number("an age such as 100")
+  }
+
+  check_time_limits(@bounds, line)
+}
+
+fn Draft.into_rules(take self) -> Rules {
+  columns.check(@column_rules)
+  described = Columns(@column_rules, @date_order)
+  @key_values(described)
+  precedences = @precedences()
+  one_awards = @one_awards.map(rule => @resolve_one_award(rule))
+  Rules {
+    race: @race,
+    race_day: @race_day,
+    categories: @categories,
+    precedences,
+    one_awards,
+    bounds: @bounds,
+    columns: described,
+    keeps_first_finish: @given.has(:keep_first_finish),
+  }
 }
 
 fn check_time_limits(bounds: Bounds, line: Int) {
@@ -108,14 +123,6 @@ fn check_time_limits(bounds: Bounds, line: Int) {
   if slowest >= fastest { return }
   (below, above) = (race_time.format(slowest), race_time.format(fastest))
   fail mistakes.at(line, "the slowest time, {below}, is below the fastest time, {above}")
-}
-
-const statement_words: List<Text> = [
-  "category", "precedence", "one", "column", "no", "dates", "keep", "fastest", "slowest", "oldest",
-]
-
-fn is_at_statement(tokens: Tokens) -> Bool {
-  tokens.is_at_end() or statement_words.any(word => tokens.is_at(word))
 }
 
 fn Draft.add_category(edit self, take category: Category) {
@@ -199,9 +206,8 @@ fn parse_chain(edit tokens: Tokens) -> List<Mention> {
   chain
 }
 
-// award among "A", "B", "C"
+// "A", "B", "C"
 fn parse_one_award(edit tokens: Tokens, line: Int) -> OneAwardDraft {
-  tokens.expect_words("award among")
   var mentions: List<Mention> = [parse_mention(edit tokens)]
   while tokens.eat_symbol(",") { mentions.push(parse_mention(edit tokens)) }
   if mentions.size < 2 { fail tokens.expected("a comma and another category") }
@@ -252,7 +258,7 @@ data Clauses {
 fn parse_category(edit tokens: Tokens, line: Int) -> (Category, List<Ages>?) {
   name = tokens.quoted("a category's name")
   clauses = parse_clauses(edit tokens)
-  if not is_at_statement(tokens) {
+  if not tokens.is_at_end() and next_statement(tokens) is none {
     fail tokens.expected(
       "`for`, `where`, `age groups`, `places`, `clock`, `break ties by` or the next rule"
     )

@@ -16,6 +16,27 @@ test "a file needs a race and a category" {
     == "1: expected a date such as 2027-05-16, but found `2027-02-30`"
 }
 
+test "a word that starts no statement is told which ones there are" {
+  expect rules_complaint("{race}prize")
+    == "2: expected `category`, `precedence`, `one award among`, `column`, `no column`, `dates`, "
+      + "`keep first finish`, `fastest time`, `slowest time` or `oldest age`, but found `prize`"
+}
+
+test "a statement that's given twice is reported after its keywords, and before its value" {
+  (keywords, value) = each(
+    ("dates", "day first"),
+    ("keep first finish", ""),
+    ("fastest time", "26:00"),
+    ("slowest time", "26:00"),
+    ("oldest age", "100"),
+  )
+  once = "{race}{keywords} {value}\n"
+  expect rules_complaint("{once}{keywords} oops") == "3: the rules already have `{keywords}`"
+  if keywords.cut_last(' ') is (start, some(last)) {
+    expect rules_complaint("{once}{start} oops") == "3: expected `{last}`, but found `oops`"
+  }
+}
+
 test "the race's own date has only one form" {
   expect rules_complaint("race \"10K\" on 05-16-2027 dates month first {open}")
     == "1: expected a date such as 2027-05-16, but found `05-16-2027`"
