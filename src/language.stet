@@ -11,10 +11,15 @@ import ./rules { OneAward, Precedence, Rules }
 import ./tokens { Tokens }
 import ./visible
 
-// A category's name, where a rule mentions it.
-data Mention { name: Text, line: Int }
+// A category's name, a heading or a value, as a rule writes it. What it stands for may depend on a
+// later line, so that's worked out last.
+data Mention { written: Text, line: Int }
 
 data OneAwardDraft { mentions: List<Mention>, line: Int }
+data ConditionDraft { column: Mention, values: List<Mention>, is_negated: Bool }
+
+// The category's own list of conditions is still empty.
+data CategoryDraft { category: Category, conditions: List<ConditionDraft> }
 
 // What may follow the `race` line. No two of these start with the same word.
 table Statement     | keywords: Str       | may_repeat: Bool {
@@ -30,12 +35,12 @@ table Statement     | keywords: Str       | may_repeat: Bool {
   oldest_age        | "oldest age"        | false
 }
 
-// The rules so far. A rule may mention a category that comes later, so names are looked up last.
+// The rules so far.
 type Draft {
   race: Text,
   race_day: Date,
   given: Set<Statement> = Set(),
-  categories: List<Category> = [],
+  categories: List<CategoryDraft> = [],
   positions: Map<Text, List<Int>> = Map(),  // A name stands for all of its age groups.
   chains: List<List<Mention>> = [],
   one_awards: List<OneAwardDraft> = [],
@@ -103,13 +108,14 @@ fn Draft.add_statement(edit self, edit tokens: Tokens) {
 fn Draft.into_rules(take self) -> Rules {
   columns.check(@column_rules)
   described = Columns(@column_rules, @date_order)
-  @key_values(described)
   precedences = @precedences()
   one_awards = @one_awards.map(rule => @resolve_one_award(rule))
+  var categories = List<Category>()
+  for draft in take @categories { categories.push(draft.into_category(described)) }
   Rules {
     race: @race,
     race_day: @race_day,
-    categories: @categories,
+    categories,
     precedences,
     one_awards,
     bounds: @bounds,
@@ -125,18 +131,19 @@ fn check_time_limits(bounds: Bounds, line: Int) {
   fail mistakes.at(line, "the slowest time, {below}, is below the fastest time, {above}")
 }
 
-fn Draft.add_category(edit self, take category: Category) {
-  @add_name(category.name, category.line, [@categories.size])
-  @categories.push(category)
+fn Draft.add_category(edit self, take draft: CategoryDraft) {
+  @add_name(draft.category.name, draft.category.line, [@categories.size])
+  @categories.push(draft)
 }
 
 // Each group becomes a category of its own, with a name such as "Women 40-49".
-fn Draft.add_age_groups(edit self, whole: Category, groups: [Ages]) {
-  first = @categories.size
+fn Draft.add_age_groups(edit self, draft: CategoryDraft, groups: [Ages]) {
+  (whole, first) = (draft.category, @categories.size)
   @add_name(whole.name, whole.line, List.filled_by(groups.size, i => first + i))
   for ages in groups {
     eligibility = Eligibility { ..whole.eligibility, ages }
-    @add_category(Category { ..whole, name: "{whole.name} {ages}", eligibility })
+    category = Category { ..whole, name: "{whole.name} {ages}", eligibility }
+    @add_category(CategoryDraft { category, conditions: draft.conditions })
   }
 }
 
@@ -150,19 +157,24 @@ fn Draft.add_name(edit self, name: Str, line: Int, take positions: List<Int>) {
 }
 
 fn Draft.look_up(self, mention: Mention) -> [Int] {
-  @positions.get(visible.key(mention.name))
-    else fail mistakes.at(mention.line, "there's no category named \"{mention.name}\"")
+  @positions.get(visible.key(mention.written))
+    else fail mistakes.at(mention.line, "there's no category named \"{mention.written}\"")
 }
 
-// A value's key depends on whether its column is the gender's, which a later line may say.
-fn Draft.key_values(edit self, described: Columns) {
-  for edit category in @categories {
-    for edit condition in category.eligibility.conditions {
-      for edit value in condition.values {
-        value.key = detail_key(described, condition.column.key, value.written)
-      }
-    }
-  }
+fn CategoryDraft.into_category(take self, described: Columns) -> Category {
+  @category.eligibility.conditions = @conditions.map(each => each.resolve(described))
+  @category
+}
+
+// A value's key depends on whether its column is the gender's.
+fn ConditionDraft.resolve(self, described: Columns) -> Condition {
+  column = @column.with_key(visible.key(@column.written))
+  values = @values.map(value => value.with_key(detail_key(described, column.key, value.written)))
+  Condition { column, values, is_negated: @is_negated }
+}
+
+fn Mention.with_key(self, take key: Text) -> Quoted {
+  Quoted { key, written: @written, line: @line }
 }
 
 fn Draft.precedences(self) -> List<Precedence> {
@@ -185,7 +197,8 @@ fn Draft.resolve_one_award(self, rule: OneAwardDraft) -> OneAward {
   for mention in rule.mentions {
     for category in @look_up(mention) {
       if not members.add(category) {
-        fail mistakes.at(mention.line, "\"{@categories[category].name}\" is already in this rule")
+        name = @categories[category].category.name
+        fail mistakes.at(mention.line, "\"{name}\" is already in this rule")
       }
     }
   }
@@ -193,9 +206,9 @@ fn Draft.resolve_one_award(self, rule: OneAwardDraft) -> OneAward {
   OneAward { members, line: rule.line }
 }
 
-fn parse_mention(edit tokens: Tokens) -> Mention {
+fn parse_mention(edit tokens: Tokens, what: Str = "a category's name") -> Mention {
   line = tokens.line
-  Mention { name: tokens.quoted("a category's name"), line }
+  Mention { written: tokens.quoted(what), line }
 }
 
 // "A" over "B" over "C"
@@ -248,14 +261,14 @@ fn parse_date_order(edit tokens: Tokens) -> DateOrder {
 // A category's clauses may come in any order.
 data Clauses {
   people: Eligibility? = none,
-  conditions: List<Condition> = [],
+  conditions: List<ConditionDraft> = [],
   age_groups: List<Ages>? = none,
   places: Places? = none,
   clock: RaceClock? = none,
   tie_clock: RaceClock? = none,
 }
 
-fn parse_category(edit tokens: Tokens, line: Int) -> (Category, List<Ages>?) {
+fn parse_category(edit tokens: Tokens, line: Int) -> (CategoryDraft, List<Ages>?) {
   name = tokens.quoted("a category's name")
   clauses = parse_clauses(edit tokens)
   if not tokens.is_at_end() and next_statement(tokens) is none {
@@ -264,8 +277,7 @@ fn parse_category(edit tokens: Tokens, line: Int) -> (Category, List<Ages>?) {
     )
   }
 
-  people = clauses.people else fail lacks(name, line, "for everyone")
-  eligibility = Eligibility { ..people, conditions: clauses.conditions }
+  eligibility = clauses.people else fail lacks(name, line, "for everyone")
   places = clauses.places else fail lacks(name, line, "places 3")
   clock = clauses.clock else fail lacks(name, line, "clock gun")
   if clauses.tie_clock == clock {
@@ -276,10 +288,8 @@ fn parse_category(edit tokens: Tokens, line: Int) -> (Category, List<Ages>?) {
     fail mistakes.at(line, "\"{name}\" can't have both `aged` and `age groups`")
   }
 
-  (
-    Category { name, line, eligibility, places, clock, tie_clock: clauses.tie_clock },
-    clauses.age_groups,
-  )
+  category = Category { name, line, eligibility, places, clock, tie_clock: clauses.tie_clock }
+  (CategoryDraft { category, conditions: clauses.conditions }, clauses.age_groups)
 }
 
 fn lacks(name: Str, line: Int, example: Str) -> mistakes.Mistakes {
@@ -346,21 +356,15 @@ fn parse_ages(edit tokens: Tokens) -> Ages {
 }
 
 // "club" is not "Harriers" or "Striders"
-fn parse_condition(edit tokens: Tokens) -> Condition {
-  column = parse_quoted(edit tokens, "a column's heading")
+fn parse_condition(edit tokens: Tokens) -> ConditionDraft {
+  column = parse_mention(edit tokens, "a column's heading")
   tokens.expect_words("is")
   is_negated = tokens.eat("not")
-  var values = List<Quoted>()
+  var values = List<Mention>()
   loop {
-    values.push(parse_quoted(edit tokens, "a value"))
-    if not tokens.eat("or") { return Condition { column, values, is_negated } }
+    values.push(parse_mention(edit tokens, "a value"))
+    if not tokens.eat("or") { return ConditionDraft { column, values, is_negated } }
   }
-}
-
-fn parse_quoted(edit tokens: Tokens, what: Str) -> Quoted {
-  line = tokens.line
-  written = tokens.quoted(what)
-  Quoted { key: visible.key(written), written, line }
 }
 
 // groups 0-19, 20-39, 40+
