@@ -18,7 +18,7 @@ fn winners(statements: Str) -> List<Text> {
   }
 
   plan = Plan(language.parse(source + statements))
-  decide(plan, results.read(rows, plan.rules.race_day))
+  decide(plan, results.read(rows, plan.rules))
     .sorted_by(outcome => outcome.category)
     .map(outcome => outcome.winners.keys().join(" "))
 }

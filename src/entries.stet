@@ -6,16 +6,12 @@ import ./columns { Column, Columns }
 import ./dates
 import ./finishers { Finisher, Gender, age_on, detail_key, parse_gender }
 import ./race_time { RaceTime }
+import ./rules { Rules }
 import ./visible
 
-// What it takes to read a row. The headings and detail columns are `visible.key`s.
-pub data Layout {
-  headings: List<Text>,
-  columns: Columns,
-  race_day: Date,
-  detail_columns: List<Text>,
-  bounds: Bounds,
-}
+// What it takes to read a row. `tested_columns` is the rules' own, worked out once for all rows.
+// Both lists are of `visible.key`s.
+pub data Layout { rules: read Rules, headings: List<Text>, tested_columns: List<Text> }
 
 pub type Entry =
   | finished(Finisher)
@@ -23,7 +19,7 @@ pub type Entry =
   // It has no bib or name if the bib is blank, or its cells are out of place.
   | bad(bib: Text?, name: Text?, message: Text)
 
-data Row { headings: [Text], columns: read Columns, cells: [Text] }
+data Row { layout: read Layout, cells: [Text] }
 type BadRow { message: Text }
 
 pub fn Entry.bib(self) -> Text? {
@@ -44,7 +40,7 @@ pub fn Entry.finisher_name(self) -> Text? {
 }
 
 pub fn Layout.entry(self, cells: [Text]) -> Entry {
-  spec written = Row { headings: @headings, columns: @columns, cells }
+  spec written = Row { layout: self, cells }
 
   // One of these words is enough to keep a runner from winning, whatever else the row says.
   claim if result is :finished(_) { not says_no_finish(written) }
@@ -62,29 +58,30 @@ pub fn Layout.entry(self, cells: [Text]) -> Entry {
     gives_time(written, :gun, runner.gun) and gives_time(written, :chip, runner.chip)
   }
 
-  claim if result is :finished(runner) { runner.fits(@columns) }
+  claim if result is :finished(runner) { runner.fits(@rules.columns) }
   claim if result is :finished(runner) { runner.gender == parse_gender(cell(written, :gender)) }
   claim if result is :finished(runner) { runner.time_on(:chip) <= runner.time_on(:gun) }
-  claim if result is :finished(runner) { gives_age(written, runner.age, @race_day) }
-  claim if result is :finished(runner) { @bounds.allow(runner) }
+  claim if result is :finished(runner) { gives_age(written, runner.age, @rules.race_day) }
+  claim if result is :finished(runner) { @rules.bounds.allow(runner) }
 
   if cells.size != @headings.size {
     return :bad(none, none, "a row has a different number of cells than the header")
   }
 
-  row = Row { headings: @headings, columns: @columns, cells }
+  row = Row { layout: self, cells }
   bib = cell(row, :bib)
   if bib.is_empty() { return :bad(none, none, "the bib is blank") }
-  read_runner(row, bib, self) catch BadRow { message } { :bad(bib, read_name(row), message) }
+  read_runner(row, bib) catch BadRow { message } { :bad(bib, read_name(row), message) }
 }
 
 // The only rows that the bounds turn bad are those of the finishers who are beyond them.
 pub proof fn bounds_reject_nobody_else(layout: Layout, cells: [Text]) {
-  spec lenient = Layout { ..layout, bounds: Bounds { slowest_time: Int.max_value() } }
+  spec no_limits = Rules { ..layout.rules, bounds: Bounds { slowest_time: Int.max_value() } }
+  spec lenient = Layout { ..layout, rules: no_limits }
 
   claim if layout.entry(cells) returns bounded and lenient.entry(cells) returns unbounded {
     match unbounded {
-      :finished(runner) => (bounded is :finished(_)) == layout.bounds.allow(runner)
+      :finished(runner) => (bounded is :finished(_)) == layout.rules.bounds.allow(runner)
       :did_not_finish(_) => bounded is :did_not_finish(_)
       :bad(_, _, _) => bounded is :bad(_, _, _)
     }
@@ -97,10 +94,10 @@ spec fn says_no_finish(row: Row) -> Bool {
 
 // If no column is headed as the status, it could be any but the bib and the name's parts.
 spec fn has_misplaced_status(row: Row) -> Bool {
-  not (any heading in row.headings { row.columns.keys(:status).has(heading) })
-    and any i, heading in row.headings {
-      not row.columns.keys(:bib).has(heading)
-        and not row.columns.keys(:name).has(heading)
+  not (any heading in row.layout.headings { row.columns().keys(:status).has(heading) })
+    and any i, heading in row.layout.headings {
+      not row.columns().keys(:bib).has(heading)
+        and not row.columns().keys(:name).has(heading)
         and row.cells.get(i) is some(text)
         and is_no_finish_word(visible.trim(text))
     }
@@ -117,14 +114,14 @@ spec fn gives_time(row: Row, column: Column, time: RaceTime?) -> Bool {
 }
 
 spec fn gives_age(row: Row, age: Int?, race_day: Date) -> Bool {
-  if row.columns.has(:age) {
+  if row.columns().has(:age) {
     text = cell(row, :age)
     stated = age else return text is "" | "0" | "00" | "000"
     return stated > 0 and text.size <= 3 and text.parse_digits(10) == stated
   }
 
   years = age else return cell(row, :born).is_empty()
-  born = dates.parse(cell(row, :born), row.columns.date_order) else return false
+  born = dates.parse(cell(row, :born), row.columns().date_order) else return false
   born <= race_day
     and has_turned(years, born, race_day)
     and not has_turned(years + 1, born, race_day)
@@ -135,19 +132,21 @@ spec fn has_turned(age: Int, born: Date, day: Date) -> Bool {
   (born.year + age, born.month, born.day) <= (day.year, day.month, day.day)
 }
 
+fn Row.columns(self) -> read Columns { @layout.rules.columns }
+
 // A column that the file doesn't give reads as blank.
 fn cell(row: Row, column: Column) -> Str {
-  key = row.columns.keys(column).first() else return ""
+  key = row.columns().keys(column).first() else return ""
   visible.trim(untrimmed_cell(row, key))
 }
 
 // A column that the file may leave out reads as blank.
 fn untrimmed_cell(row: Row, key: Str) -> Str {
-  position = row.headings.find_where(heading => heading == key) else return ""
+  position = row.layout.headings.find_where(heading => heading == key) else return ""
   row.cells[position]
 }
 
-fn read_runner(row: Row, bib: Str, layout: Layout) -> Entry {
+fn read_runner(row: Row, bib: Str) -> Entry {
   (gun_text, chip_text) = (cell(row, :gun), cell(row, :chip))
   status = cell(row, :status)
   if [status, gun_text, chip_text].any(text => means_no_finish(text)) {
@@ -163,21 +162,21 @@ fn read_runner(row: Row, bib: Str, layout: Layout) -> Entry {
   }
 
   check_for_misplaced_status(row)
-  (gun, chip) = read_times(gun_text, chip_text, layout)
+  (gun, chip) = read_times(gun_text, chip_text, row.layout.rules)
   :finished(Finisher {
     bib,
     name: read_name(row),
     gender: read_gender(cell(row, :gender)),
-    age: if row.columns.has(:age) {
-      read_age(cell(row, :age), layout.bounds)
+    age: if row.columns().has(:age) {
+      read_age(cell(row, :age), row.layout.rules.bounds)
     } else {
-      age_from_birth_date(cell(row, :born), layout)
+      age_from_birth_date(cell(row, :born), row.layout.rules)
     },
     gun,
     chip,
     details: Map.of(
-      layout.detail_columns,
-      key => (key, detail_key(row.columns, key, visible.trim(untrimmed_cell(row, key)))),
+      row.layout.tested_columns,
+      key => (key, detail_key(row.columns(), key, visible.trim(untrimmed_cell(row, key)))),
     ),
   })
 }
@@ -186,12 +185,15 @@ fn read_runner(row: Row, bib: Str, layout: Layout) -> Entry {
 fn check_for_misplaced_status(row: Row) {
   claim fails == has_misplaced_status(row)
 
-  if row.headings.any(heading => row.columns.is_headed(:status, heading)) { return }
-  for i, heading in row.headings {
-    if row.columns.is_headed(:bib, heading) or row.columns.is_headed(:name, heading) { continue }
+  if row.layout.headings.any(heading => row.columns().is_headed(:status, heading)) { return }
+  for i, heading in row.layout.headings {
+    if row.columns().is_headed(:bib, heading) or row.columns().is_headed(:name, heading) {
+      continue
+    }
+
     text = visible.trim(row.cells[i])
     if not means_no_finish(text) { continue }
-    kind = if row.columns.is_headed(:age, heading) { "age column" } else { "column" }
+    kind = if row.columns().is_headed(:age, heading) { "age column" } else { "column" }
     column = if heading.is_empty() { "column {i + 1}" } else { "the {kind} \"{heading}\"" }
     fail BadRow {
       message: "{column} says \"{text}\", so head it \"status\", or add a \"status\" column",
@@ -206,21 +208,21 @@ fn means_no_finish(text: Str) -> Bool {
 
 // Invisible characters are kept, since a joiner can change how the end of a name is drawn.
 fn read_name(row: Row) -> Text {
-  keys = row.columns.keys(:name)
+  keys = row.columns().keys(:name)
   if keys is [whole] { return unicode.trim(untrimmed_cell(row, whole)) }
   parts = keys.map(key => unicode.trim(untrimmed_cell(row, key)))
   parts.filter(each => not visible.trim(each).is_empty()).join(" ")
 }
 
 // A chip time may be blank only if there's a gun time to stand in for it.
-fn read_times(gun_text: Str, chip_text: Str, layout: Layout) -> (RaceTime?, RaceTime?) {
-  if not layout.columns.has(:gun) {
-    return (none, read_time("chip time", chip_text, layout.bounds))
+fn read_times(gun_text: Str, chip_text: Str, rules: Rules) -> (RaceTime?, RaceTime?) {
+  if not rules.columns.has(:gun) {
+    return (none, read_time("chip time", chip_text, rules.bounds))
   }
 
-  gun = read_time("gun time", gun_text, layout.bounds)
+  gun = read_time("gun time", gun_text, rules.bounds)
   if chip_text.is_empty() { return (gun, none) }
-  chip = read_time("chip time", chip_text, layout.bounds)
+  chip = read_time("chip time", chip_text, rules.bounds)
   if chip > gun {
     fail BadRow { message: "the chip time {chip_text} is longer than the gun time {gun_text}" }
   }
@@ -270,20 +272,20 @@ fn read_age(text: Str, bounds: Bounds) -> Int? {
   age
 }
 
-fn age_from_birth_date(text: Str, layout: Layout) -> Int? {
+fn age_from_birth_date(text: Str, rules: Rules) -> Int? {
   if text.is_empty() { return none }
-  date_order = layout.columns.date_order
+  date_order = rules.columns.date_order
   born = dates.parse(text, date_order) else {
     other = if date_order is some(order) { " or {order.example}" } else { "" }
     fail bad_cell("birth date", text, "a date such as 1985-03-27{other}")
   }
 
-  if born > layout.race_day {
+  if born > rules.race_day {
     fail BadRow { message: "the birth date {born} is after race day" }
   }
 
-  age = age_on(layout.race_day, born)
-  if layout.bounds.oldest_age is some(oldest) and age > oldest {
+  age = age_on(rules.race_day, born)
+  if rules.bounds.oldest_age is some(oldest) and age > oldest {
     fail BadRow {
       message: "the birth date {born} gives an age of {age}, above the rules' oldest age, {oldest}",
     }

@@ -29,14 +29,7 @@ pub fn rules_complaint(source: Str) -> Text {
 // Reads a results file. `lines` are added to rules that have a race and one category.
 pub fn read_finishers(file: Str, lines: Str = "") -> List<Finisher> {
   rules = language.parse(race + open + lines) catch _ { panic("a test's rules are valid") }
-  results.read(
-    file,
-    rules.race_day,
-    rules.tested_columns(),
-    rules.bounds,
-    rules.columns,
-    rules.keeps_first_finish,
-  ).finishers
+  results.read(file, rules).finishers
 }
 
 pub fn bibs(file: Str) -> List<Text> { read_finishers(file).map(runner => runner.bib) }

@@ -36,15 +36,7 @@ fn read_field(path: Path, rules: Rules) -> Field {
     every runner in result.finishers { rules.bounds.allow(runner) and runner.fits(rules.columns) }
   }
 
-  text = io.read_text(path)
-  results.read(
-    text,
-    rules.race_day,
-    rules.tested_columns(),
-    rules.bounds,
-    rules.columns,
-    rules.keeps_first_finish,
-  ) catch Mistakes(mistakes) {
+  results.read(io.read_text(path), rules) catch Mistakes(mistakes) {
     fail Rejected { file: "{path}", mistakes }
   }
 }

@@ -1,40 +1,31 @@
 // Reads a results file, which is CSV with a row for each runner.
 import csv
-import time { Date }
-import ./bounds { Bounds }
-import ./columns { Columns }
 import ./entries { Layout }
 import ./finishers { Field }
 import ./mistakes { Mistakes }
 import ./roster { Roster }
+import ./rules { Rules }
 import ./sheet
 import ./visible
 
 // Fails with every row that's wrong, since any of them might have been a winner's.
-pub fn read(
-  text: Str,
-  race_day: Date,
-  detail_columns: [Text] = [],
-  bounds: Bounds = Bounds {},
-  columns: Columns = Columns(),
-  keeps_first_finish: Bool = false,
-) -> Field {
+pub fn read(text: Str, rules: Rules) -> Field {
   claim if succeeds {
-    every runner in result.finishers { bounds.allow(runner) and runner.fits(columns) }
+    every runner in result.finishers { rules.bounds.allow(runner) and runner.fits(rules.columns) }
   }
 
-  wanted = columns.needed.map(heading => visible.key(heading))
+  wanted = rules.columns.needed.map(heading => visible.key(heading))
   (strict, separator) = sheet.tidy(text, wanted)
   var reader = csv.reader(strict, separator)
   headings = sheet.read_headings(edit reader, separator, wanted)
-  check_columns(headings, reader.line, columns, detail_columns)
+  layout = Layout { rules, headings, tested_columns: rules.tested_columns() }
+  check_columns(layout, reader.line)
 
-  layout = Layout { headings, columns, race_day, detail_columns, bounds }
-  var roster = Roster(keeps_first_finish)
+  var roster = Roster(rules.keeps_first_finish)
   {
     while sheet.next_row(edit reader, separator) {
       invariant every entry in roster.entries {
-        if entry is :finished(runner) { bounds.allow(runner) and runner.fits(columns) }
+        if entry is :finished(runner) { rules.bounds.allow(runner) and runner.fits(rules.columns) }
       }
 
       roster.add(layout.entry(reader.row), reader.line)
@@ -46,10 +37,10 @@ pub fn read(
   roster.field()
 }
 
-fn check_columns(headings: [Text], line: Int, columns: Columns, detail_columns: [Text]) {
-  var missing = Map.of(columns.needed, heading => (visible.key(heading), heading))
-  for key in detail_columns { _ = missing.get_or_insert(key, key) }
-  missing.retain((key, _) => not headings.has(key))
+fn check_columns(layout: Layout, line: Int) {
+  var missing = Map.of(layout.rules.columns.needed, heading => (visible.key(heading), heading))
+  for key in layout.tested_columns { _ = missing.get_or_insert(key, key) }
+  missing.retain((key, _) => not layout.headings.has(key))
   if missing.is_empty() { return }
   fail mistakes.at(
     line,

@@ -130,7 +130,7 @@ pub proof fn row_order_is_ignored(
 
   // `Layout.entry` claims this of every row, but the prover doesn't carry that through `map`.
   require every entry in roster.entries {
-    if entry is :finished(runner) { runner.fits(layout.columns) }
+    if entry is :finished(runner) { runner.fits(layout.rules.columns) }
   }
 
   claim identical(roster.field() catch _ { none }, shuffled.field() catch _ { none })
@@ -142,7 +142,7 @@ pub proof fn row_order_is_ignored(
   crossings.agree_alike(finishers_in(roster.entries), finishers_in(shuffled.entries))
   if roster.field() returns a and shuffled.field() returns b {
     each_bib_has_one_name(roster.entries, roster.keeps_first_finish)
-    prove every runner in roster.finishers { runner.fits(layout.columns) }
+    prove every runner in roster.finishers { runner.fits(layout.rules.columns) }
     crossings.same_rows_are_kept(roster.finishers, shuffled.finishers, a.finishers, b.finishers)
     a_field_has_one_order(a, b)
   }
