@@ -114,17 +114,17 @@ spec fn gives_time(row: Row, column: Column, time: RaceTime?) -> Bool {
 }
 
 spec fn gives_age(row: Row, age: Int?, race_day: Date) -> Bool {
-  if row.columns().has(:age) {
-    text = cell(row, :age)
-    stated = age else return text is "" | "0" | "00" | "000"
-    return stated > 0 and text.size <= 3 and text.parse_digits(10) == stated
-  }
-
+  if row.columns().has(:age) { return states_age(cell(row, :age), age) }
   years = age else return cell(row, :born).is_empty()
   born = dates.parse(cell(row, :born), row.columns().date_order) else return false
   born <= race_day
     and has_turned(years, born, race_day)
     and not has_turned(years + 1, born, race_day)
+}
+
+spec fn states_age(text: Str, age: Int?) -> Bool {
+  stated = age else return text is "" | "0" | "00" | "000"
+  stated > 0 and text.size <= 3 and text.parse_digits(10) == stated
 }
 
 // This is put in terms of birthdays, so that it shares no arithmetic with the code.
@@ -167,11 +167,7 @@ fn read_runner(row: Row, bib: Str) -> Entry {
     bib,
     name: read_name(row),
     gender: read_gender(cell(row, :gender)),
-    age: if row.columns().has(:age) {
-      read_age(cell(row, :age), row.layout.rules.bounds)
-    } else {
-      age_from_birth_date(cell(row, :born), row.layout.rules)
-    },
+    age: read_age(row),
     gun,
     chip,
     details: Map.of(
@@ -260,19 +256,38 @@ fn read_gender(text: Str) -> Gender? {
   gender
 }
 
-fn read_age(text: Str, bounds: Bounds) -> Int? {
-  if text.is_empty() { return none }
-  digits = if text.size <= 3 { text.parse_digits(10) } else { none }
-  age = digits else fail bad_cell("age", text, "one to three digits, or blank")
-  if age == 0 { return none }  // Timers write this for an age that they don't know.
-  if bounds.oldest_age is some(oldest) and age > oldest {
-    fail BadRow { message: "the age {age} is above the rules' oldest age, {oldest}" }
+fn read_age(row: Row) -> Int? {
+  rules = row.layout.rules
+  born = if rules.columns.has(:age) { none } else { read_birth_date(cell(row, :born), rules) }
+  age = if born is some(date) {
+    age_on(rules.race_day, date)
+  } else {
+    try read_stated_age(cell(row, :age))
+  }
+
+  if rules.bounds.oldest_age is some(oldest) and age > oldest {
+    start = if born is some(date) {
+      "the birth date {date} gives an age of {age},"
+    } else {
+      "the age {age} is"
+    }
+
+    fail BadRow { message: "{start} above the rules' oldest age, {oldest}" }
   }
 
   age
 }
 
-fn age_from_birth_date(text: Str, rules: Rules) -> Int? {
+fn read_stated_age(text: Str) -> Int? {
+  claim if succeeds { states_age(text, result) }
+
+  if text.is_empty() { return none }
+  digits = if text.size <= 3 { text.parse_digits(10) } else { none }
+  age = digits else fail bad_cell("age", text, "one to three digits, or blank")
+  if age == 0 { none } else { age }  // Timers write zero for an age that they don't know.
+}
+
+fn read_birth_date(text: Str, rules: Rules) -> Date? {
   if text.is_empty() { return none }
   date_order = rules.columns.date_order
   born = dates.parse(text, date_order) else {
@@ -284,14 +299,7 @@ fn age_from_birth_date(text: Str, rules: Rules) -> Int? {
     fail BadRow { message: "the birth date {born} is after race day" }
   }
 
-  age = age_on(rules.race_day, born)
-  if rules.bounds.oldest_age is some(oldest) and age > oldest {
-    fail BadRow {
-      message: "the birth date {born} gives an age of {age}, above the rules' oldest age, {oldest}",
-    }
-  }
-
-  age
+  born
 }
 
 fn bad_cell(what: Str, text: Str, expected: Str) -> BadRow {
