@@ -7,7 +7,9 @@ import ./finishers { Field, Finisher }
 import ./mistakes { Mistake, Mistakes }
 import ./visible { bib_key }
 
-data FirstRow { bib: Text, line: Int }
+// The top row that has a bib, in any spelling. A later row may repeat it only with
+// `repeatable_name`, which is none if no row may.
+data FirstRow { bib: Text, line: Int, repeatable_name: Text? }
 
 // `entries` has all that were added. It's only for proofs, and isn't stored.
 pub type Roster {
@@ -16,8 +18,6 @@ pub type Roster {
   finishers: List<Finisher> = [],
   finisher_lines: List<Int> = [],
   first_rows: Map<Text, FirstRow> = Map(),  // By `bib_key`.
-  // For each bib that may come again, the name it needs.
-  repeatable_names: Map<Text, Text> = Map(),
   bad_rows: List<Mistake> = [],
 }
   claim @bad_rows.is_empty() == are_acceptable(@entries, @keeps_first_finish)
@@ -27,17 +27,14 @@ pub type Roster {
     @first_rows.has(key)
       == any entry in @entries { entry.bib() is some(bib) and bib_key(bib) == key }
   }
-  claim every bib, _ in @repeatable_names {
-    @keeps_first_finish and @first_rows.get(bib_key(bib)) is some(first) and first.bib == bib
-  }
+  claim every _, first in @first_rows { @keeps_first_finish or first.repeatable_name is none }
   claim if @bad_rows.is_empty() {
     every entry in @entries {
-      if entry.bib() is some(bib) { @first_rows.get(bib_key(bib))?.bib == bib }
-    }
-  }
-  claim if @keeps_first_finish and @bad_rows.is_empty() {
-    every entry in @entries {
-      if entry.bib() is some(bib) { @repeatable_names.get(bib) == entry.finisher_name() }
+      if entry.bib() is some(bib) {
+        @first_rows.get(bib_key(bib)) is some(first)
+          and first.bib == bib
+          and (not @keeps_first_finish or first.repeatable_name == entry.finisher_name())
+      }
     }
   }
 
@@ -57,17 +54,15 @@ pub fn Roster.add(edit self, take entry: Entry, line: Int) {
   if entry.bib() is some(bib) {
     key = bib_key(bib)
     if @first_rows.get(key) is some(first) {
-      is_same_runner = @repeatable_names.get(bib) is some(name) and entry.finisher_name() == name
+      is_same_runner =
+        bib == first.bib and first.repeatable_name is some(name) and entry.finisher_name() == name
       if not is_same_runner {
         @bad_rows.push(Mistake { line, message: describe_repeat(bib, first) })
         return
       }
     } else {
-      if @keeps_first_finish and entry.finisher_name() is some(name) {
-        @repeatable_names[bib] = name
-      }
-
-      @first_rows[key] = FirstRow { bib, line }
+      repeatable_name = if @keeps_first_finish { entry.finisher_name() } else { none }
+      @first_rows[key] = FirstRow { bib, line, repeatable_name }
     }
   }
 
