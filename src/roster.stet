@@ -24,17 +24,15 @@ pub type Roster {
   claim if @bad_rows.is_empty() { identical(@finishers, finishers_in(@entries)) }
   claim @finisher_lines.size == @finishers.size
   claim every key: Text {
-    @first_rows.has(key)
-      == any entry in @entries { entry.bib() is some(bib) and bib_key(bib) == key }
+    @first_rows.has(key) == any entry in @entries { key_of(entry) == key }
   }
   claim every _, first in @first_rows { @keeps_first_finish or first.repeatable_name is none }
   claim if @bad_rows.is_empty() {
     every entry in @entries {
-      if entry.bib() is some(bib) {
-        @first_rows.get(bib_key(bib)) is some(first)
-          and first.bib == bib
-          and (not @keeps_first_finish or first.repeatable_name == entry.finisher_name())
-      }
+      key_of(entry) is some(key)
+        and @first_rows.get(key) is some(first)
+        and entry.bib() == first.bib
+        and (not @keeps_first_finish or first.repeatable_name == entry.finisher_name())
     }
   }
 
@@ -150,13 +148,19 @@ spec fn are_acceptable(entries: [Entry], keeps_first_finish: Bool) -> Bool {
 }
 
 spec fn may_share_a_file(a: Entry, b: Entry, keeps_first_finish: Bool) -> Bool {
-  (some(own_bib), some(other_bib)) = (a.bib(), b.bib()) else return false
-  bib_key(own_bib) != bib_key(other_bib)
+  key_of(a) != key_of(b)
     or (keeps_first_finish
-      and own_bib == other_bib
+      and a.bib() == b.bib()
       and a is :finished(one)
       and b is :finished(other)
       and one.name == other.name)
+}
+
+// `bib_key` builds a text, so the prover can't tell that it returns. If the claims called it
+// directly, they would assume that, and so would every proof that comes after them.
+spec fn key_of(entry: Entry) -> Text? {
+  bib = try entry.bib()
+  if bib_key(bib) returns _ { bib_key(bib) } else { none }
 }
 
 spec fn finishers_in(entries: [Entry]) -> [Finisher] {
