@@ -5,70 +5,76 @@ part proofs/crossings
 import ./finishers { Finisher }
 import ./mistakes { Mistake }
 
+// A finisher's row, and the line of the results file that it's on.
+data Crossing { runner: Finisher, line: Int }
+
 // The positions of the rows that all of a bib's are compared with: the top one that gives a gender,
 // that gives an age, and that has the lowest time. Comparing every pair would be too slow for a mat
 // that reads someone thousands of times.
-data References { gender: Size, age: Size, first: Size }
+data TopRows { with_gender: Size, with_age: Size, earliest: Size }
 
-// Reports each row that can't be one runner with the others of its bib. `lines` has each row's
-// line.
-pub fn disagreements(rows: [Finisher], lines: [Int]) -> List<Mistake> {
-  require lines.size == rows.size
-  claim result.is_empty() == agree(rows)
+// The finishers' rows of a file in which a bib may have several.
+pub type Crossings { rows: List<Crossing> = [], tops: Map<Text, TopRows> = Map() }
+  claim are_top_rows(@tops, @rows)
 
-  references = references_by_bib(rows)
+pub spec fn Crossings.runners(self) -> [Finisher] { runners_of(@rows) }
+
+pub fn Crossings.new() -> Crossings {
+  claim result.runners().is_empty()
+
+  Crossings {}
+}
+
+pub fn Crossings.add(edit self, take runner: Finisher, line: Int) {
+  claim identical(@runners(), (old self).runners() + [old runner])
+  claim never panics
+
+  i = @rows.size
+  @rows.push(Crossing { runner, line })
+  added = @rows[i].runner
+  edit top = @tops.get_or_insert(added.bib, TopRows { with_gender: i, with_age: i, earliest: i })
+  if @rows[top.with_gender].runner.gender is none { top.with_gender = i }
+  if @rows[top.with_age].runner.age is none { top.with_age = i }
+  if finish_time(added) < finish_time(@rows[top.earliest].runner) { top.earliest = i }
+}
+
+// Reports each row that can't be one runner with the others of its bib.
+pub fn Crossings.disagreements(self) -> List<Mistake> {
+  claim result.is_empty() == agree(@runners())
+
   var found = List<Mistake>()
-  for i, row in rows {
-    invariant found.is_empty() == every earlier in rows[..i] {
-      references.get(earlier.bib) is some(theirs) and matches(earlier, theirs, rows)
+  for i, row in @rows {
+    invariant found.is_empty() == every above in @rows[..i] {
+      @tops.get(above.runner.bib) is some(top) and agrees_with(above.runner, top, @rows)
     }
 
-    own = references.get(row.bib) else panic("every bib has references")
-    (other, subject) = disagreement(row, own, rows) else continue
-    both = "line {lines[other]} and line {lines[i]}"
-    message = "bib {row.bib} is on {both}, which disagree about {subject}"
-    found.push(Mistake { line: lines[i], message })
+    top = @tops.get(row.runner.bib) else panic("every bib has top rows")
+    (other, subject) = disagreement(row.runner, top, @rows) else continue
+    both = "line {@rows[other].line} and line {row.line}"
+    message = "bib {row.runner.bib} is on {both}, which disagree about {subject}"
+    found.push(Mistake { line: row.line, message })
   }
 
-  proof references_are_enough(rows, references)
+  proof top_rows_are_enough(@rows, @tops)
   found
 }
 
-fn references_by_bib(rows: [Finisher]) -> Map<Text, References> {
-  claim every row in rows {
-    result.get(row.bib) is some(own) and stand_for(own, row, rows)
+// The position of a row that this runner's disagrees with, and what about.
+fn disagreement(runner: Finisher, top: TopRows, rows: [Crossing]) -> (Size, Text)? {
+  proved require are_of_bib(top, runner.bib, rows)
+  claim (result is none) == agrees_with(runner, top, rows)
+
+  if runner.gender is not none and runner.gender != rows[top.with_gender].runner.gender {
+    return (top.with_gender, "the gender")
   }
 
-  claim never panics
-
-  var references = Map<Text, References>()
-  for i, row in rows {
-    invariant every bib, theirs in references { are_of_bib(theirs, bib, rows) }
-    invariant every earlier in rows[..i] {
-      references.get(earlier.bib) is some(theirs) and stand_for(theirs, earlier, rows)
-    }
-
-    edit own = references.get_or_insert(row.bib, References { gender: i, age: i, first: i })
-    if rows[own.gender].gender is none { own.gender = i }
-    if rows[own.age].age is none { own.age = i }
-    if finish_time(row) < finish_time(rows[own.first]) { own.first = i }
+  if runner.age is not none and runner.age != rows[top.with_age].runner.age {
+    return (top.with_age, "the age")
   }
 
-  references
-}
-
-// The position of a row that this one disagrees with, and what about.
-fn disagreement(row: Finisher, own: References, rows: [Finisher]) -> (Size, Text)? {
-  proved require are_of_bib(own, row.bib, rows)
-  claim (result is none) == matches(row, own, rows)
-
-  if row.gender is not none and row.gender != rows[own.gender].gender {
-    return (own.gender, "the gender")
-  }
-
-  if row.age is not none and row.age != rows[own.age].age { return (own.age, "the age") }
-  if finish_time(row) != finish_time(rows[own.first]) { return none }
-  (own.first, try difference(row, rows[own.first]))
+  earliest = rows[top.earliest].runner
+  if finish_time(runner) != finish_time(earliest) { return none }
+  (top.earliest, try difference(runner, earliest))
 }
 
 // Names something that could decide a prize, and that these rows differ in, if only by a blank.
@@ -86,21 +92,10 @@ fn difference(a: Finisher, b: Finisher) -> Text? {
 fn finish_time(row: Finisher) -> Int { row.time_on(:gun) }
 
 // Keeps one whole row for each bib. If the rows agree, any that has the lowest time will do.
-pub fn keep_first(take rows: List<Finisher>) -> List<Finisher> {
-  claim are_first_finishes(result, old rows)
+pub fn Crossings.keep_first(self) -> List<Finisher> {
+  claim are_first_finishes(result, @runners())
 
-  var kept = Map<Text, Finisher>()
-  for i, row in take rows {
-    invariant every bib, best in kept { best.bib == bib and is_among(best, (old rows)[..i]) }
-    invariant every earlier in (old rows)[..i] {
-      kept.get(earlier.bib) is some(best) and not is_later(best, earlier)
-    }
-
-    if kept.get(row.bib) is some(best) and finish_time(best) <= finish_time(row) { continue }
-    kept[row.bib] = row
-  }
-
-  kept.values()
+  @tops.values().map(top => @rows[top.earliest].runner)
 }
 
 // Whether each bib's rows can be made into one runner.

@@ -1,7 +1,7 @@
 // Gathers the rows of a results file into a field, in a way that owes nothing to their order.
 part proofs/roster
 
-import ./crossings
+import ./crossings { Crossings }
 import ./entries { Entry, Layout }
 import ./finishers { Field, Finisher }
 import ./mistakes { Mistake, Mistakes }
@@ -11,40 +11,42 @@ import ./visible { bib_key }
 // `repeatable_name`, which is none if no row may.
 data FirstRow { bib: Text, line: Int, repeatable_name: Text? }
 
+// The finishers' rows. They only need comparing under `keep first finish`.
+type Finished = one_row_each(List<Finisher>) | with_repeats(Crossings)
+
 // `entries` has all that were added. It's only for proofs, and isn't stored.
 pub type Roster {
-  pub readonly keeps_first_finish: Bool,
   pub readonly entries: ProofOnly<List<Entry>> = proof_only([]),
-  finishers: List<Finisher> = [],
-  finisher_lines: List<Int> = [],
+  finished: Finished,
   first_rows: Map<Text, FirstRow> = Map(),  // By `bib_key`.
   bad_rows: List<Mistake> = [],
 }
-  claim @bad_rows.is_empty() == are_acceptable(@entries, @keeps_first_finish)
-  claim if @bad_rows.is_empty() { identical(@finishers, finishers_in(@entries)) }
-  claim @finisher_lines.size == @finishers.size
+  claim @bad_rows.is_empty() == are_acceptable(@entries, @keeps_first_finish())
+  claim if @bad_rows.is_empty() { identical(@finished.runners(), finishers_in(@entries)) }
   claim every key: Text {
     @first_rows.has(key) == any entry in @entries { key_of(entry) == key }
   }
-  claim every _, first in @first_rows { @keeps_first_finish or first.repeatable_name is none }
+  claim every _, first in @first_rows { @keeps_first_finish() or first.repeatable_name is none }
   claim if @bad_rows.is_empty() {
     every entry in @entries {
       key_of(entry) is some(key)
         and @first_rows.get(key) is some(first)
         and entry.bib() == first.bib
-        and (not @keeps_first_finish or first.repeatable_name == entry.finisher_name())
+        and (not @keeps_first_finish() or first.repeatable_name == entry.finisher_name())
     }
   }
 
 pub fn Roster.new(keeps_first_finish: Bool) -> Roster {
-  claim result.entries.is_empty() and result.keeps_first_finish == keeps_first_finish
+  claim result.entries.is_empty() and result.keeps_first_finish() == keeps_first_finish
 
-  Roster { keeps_first_finish }
+  Roster {
+    finished: if keeps_first_finish { :with_repeats(Crossings()) } else { :one_row_each([]) },
+  }
 }
 
 pub fn Roster.add(edit self, take entry: Entry, line: Int) {
   claim identical(@entries, old @entries + [old entry])
-  claim @keeps_first_finish == old @keeps_first_finish
+  claim @keeps_first_finish() == (old self).keeps_first_finish()
 
   @entries = proof_only(@entries + [entry])
 
@@ -59,15 +61,15 @@ pub fn Roster.add(edit self, take entry: Entry, line: Int) {
         return
       }
     } else {
-      repeatable_name = if @keeps_first_finish { entry.finisher_name() } else { none }
+      repeatable_name = if @finished is :with_repeats(_) { entry.finisher_name() } else { none }
       @first_rows[key] = FirstRow { bib, line, repeatable_name }
     }
   }
 
   match take entry {
-    :finished(finisher) => {
-      @finishers.push(finisher)
-      @finisher_lines.push(line)
+    :finished(runner) => match edit @finished {
+      :one_row_each(runners) => runners.push(runner)
+      :with_repeats(rows) => rows.add(runner, line)
     }
     :did_not_finish(_) => {}
     :bad(_, _, message) => @bad_rows.push(Mistake { line, message })
@@ -86,26 +88,33 @@ fn describe_repeat(bib: Str, first: FirstRow) -> Text {
 // All that's wrong with the rows so far, in the order of their lines.
 pub fn Roster.mistakes(self) -> List<Mistake> {
   claim result.is_empty()
-    == (are_acceptable(@entries, @keeps_first_finish) and crossings.agree(finishers_in(@entries)))
+    == (are_acceptable(@entries, @keeps_first_finish()) and crossings.agree(finishers_in(@entries)))
 
-  if not @keeps_first_finish { return @bad_rows }
-  (@bad_rows + crossings.disagreements(@finishers, @finisher_lines)).sorted_by(each => each.line)
+  :with_repeats(rows) = @finished else return @bad_rows
+  (@bad_rows + rows.disagreements()).sorted_by(each => each.line)
 }
 
 pub fn Roster.field(take self) -> Field {
   spec rows = finishers_in(old @entries)
 
   claim succeeds
-    == (are_acceptable(old @entries, old @keeps_first_finish) and crossings.agree(rows))
+    == (are_acceptable(old @entries, (old self).keeps_first_finish()) and crossings.agree(rows))
   claim if succeeds { crossings.are_first_finishes(result.finishers, rows) }
-  claim if succeeds and not old @keeps_first_finish { is_permutation(result.finishers, rows) }
+  claim if succeeds and not (old self).keeps_first_finish() {
+    is_permutation(result.finishers, rows)
+  }
+
   claim never panics
 
   proof finishers_have_distinct_bibs(@entries)
   list = @mistakes()
   if not list.is_empty() { fail Mistakes { list } }
-  Field.of(if @keeps_first_finish { crossings.keep_first(@finishers) } else { @finishers })
-    else panic("each bib is left with one row")
+  finishers = match take @finished {
+    :one_row_each(runners) => runners
+    :with_repeats(repeats) => repeats.keep_first()
+  }
+
+  Field.of(finishers) else panic("each bib is left with one row")
 }
 
 // The same rows in another order are accepted or rejected alike, and make the same field.
@@ -117,7 +126,7 @@ pub proof fn row_order_is_ignored(
   shuffled: Roster,
 ) {
   require is_permutation(rows, shuffled_rows)
-  require roster.keeps_first_finish == shuffled.keeps_first_finish
+  require roster.keeps_first_finish() == shuffled.keeps_first_finish()
   require identical(roster.entries, rows.map(row => layout.entry(row)))
   require identical(shuffled.entries, shuffled_rows.map(row => layout.entry(row)))
 
@@ -130,16 +139,19 @@ pub proof fn row_order_is_ignored(
 
   // Each row is read by itself, so the entries are the same but for their order.
   permutation_map(rows, shuffled_rows, row => layout.entry(row))
-  accepted_alike(roster.entries, shuffled.entries, roster.keeps_first_finish)
+  accepted_alike(roster.entries, shuffled.entries, roster.keeps_first_finish())
   same_finishers(roster.entries, shuffled.entries)
   crossings.agree_alike(finishers_in(roster.entries), finishers_in(shuffled.entries))
   if roster.field() returns a and shuffled.field() returns b {
-    each_bib_has_one_name(roster.entries, roster.keeps_first_finish)
-    prove every runner in roster.finishers { runner.fits(layout.rules.columns) }
-    crossings.same_rows_are_kept(roster.finishers, shuffled.finishers, a.finishers, b.finishers)
+    each_bib_has_one_name(roster.entries, roster.keeps_first_finish())
+    spec own = roster.finished.runners()
+    prove every runner in own { runner.fits(layout.rules.columns) }
+    crossings.same_rows_are_kept(own, shuffled.finished.runners(), a.finishers, b.finishers)
     a_field_has_one_order(a, b)
   }
 }
+
+pub spec fn Roster.keeps_first_finish(self) -> Bool { @finished is :with_repeats(_) }
 
 spec fn are_acceptable(entries: [Entry], keeps_first_finish: Bool) -> Bool {
   (every entry in entries { entry is not :bad(_, _, _) }) and every i in 0..entries.size {
@@ -161,6 +173,13 @@ spec fn may_share_a_file(a: Entry, b: Entry, keeps_first_finish: Bool) -> Bool {
 spec fn key_of(entry: Entry) -> Text? {
   bib = try entry.bib()
   if bib_key(bib) returns _ { bib_key(bib) } else { none }
+}
+
+spec fn Finished.runners(self) -> [Finisher] {
+  match self {
+    :one_row_each(runners) => runners
+    :with_repeats(rows) => rows.runners()
+  }
 }
 
 spec fn finishers_in(entries: [Entry]) -> [Finisher] {

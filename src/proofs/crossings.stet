@@ -1,38 +1,45 @@
 // Lemmas for the claims in crossings.stet.
 part of crossings
 
-spec fn are_of_bib(own: References, bib: Text, rows: [Finisher]) -> Bool {
-  own.gender < rows.size
-    and own.age < rows.size
-    and own.first < rows.size
-    and rows[own.gender].bib == bib
-    and rows[own.age].bib == bib
-    and rows[own.first].bib == bib
-}
+spec fn runners_of(rows: [Crossing]) -> [Finisher] { rows.map(row => row.runner) }
 
-// The references give a gender and an age if this row does, and a time that's no later.
-spec fn stand_for(own: References, row: Finisher, rows: [Finisher]) -> Bool {
-  are_of_bib(own, row.bib, rows)
-    and (row.gender is none or rows[own.gender].gender is not none)
-    and (row.age is none or rows[own.age].age is not none)
-    and not is_later(rows[own.first], row)
-}
-
-spec fn matches(row: Finisher, own: References, rows: [Finisher]) -> Bool {
-  are_of_bib(own, row.bib, rows)
-    and (row.gender is none or row.gender == rows[own.gender].gender)
-    and (row.age is none or row.age == rows[own.age].age)
-    and (finish_time(row) != finish_time(rows[own.first]) or say_the_same(row, rows[own.first]))
-}
-
-// Comparing each row with its bib's references is as good as comparing every pair.
-proof fn references_are_enough(rows: [Finisher], references: Map<Text, References>) {
-  require every row in rows {
-    references.get(row.bib) is some(own) and stand_for(own, row, rows)
+spec fn are_top_rows(tops: Map<Text, TopRows>, rows: [Crossing]) -> Bool {
+  (every bib, top in tops { are_of_bib(top, bib, rows) }) and every row in rows {
+    tops.get(row.runner.bib) is some(top) and are_as_full_and_early(top, row.runner, rows)
   }
+}
 
-  claim agree(rows) == every row in rows {
-    references.get(row.bib) is some(own) and matches(row, own, rows)
+spec fn are_of_bib(top: TopRows, bib: Text, rows: [Crossing]) -> Bool {
+  top.with_gender < rows.size
+    and top.with_age < rows.size
+    and top.earliest < rows.size
+    and rows[top.with_gender].runner.bib == bib
+    and rows[top.with_age].runner.bib == bib
+    and rows[top.earliest].runner.bib == bib
+}
+
+// The top rows give a gender and an age if this runner's row does, and a time that's no later.
+spec fn are_as_full_and_early(top: TopRows, runner: Finisher, rows: [Crossing]) -> Bool {
+  are_of_bib(top, runner.bib, rows)
+    and (runner.gender is none or rows[top.with_gender].runner.gender is not none)
+    and (runner.age is none or rows[top.with_age].runner.age is not none)
+    and not is_later(rows[top.earliest].runner, runner)
+}
+
+spec fn agrees_with(runner: Finisher, top: TopRows, rows: [Crossing]) -> Bool {
+  if not are_of_bib(top, runner.bib, rows) { return false }
+  earliest = rows[top.earliest].runner
+  (runner.gender is none or runner.gender == rows[top.with_gender].runner.gender)
+    and (runner.age is none or runner.age == rows[top.with_age].runner.age)
+    and (finish_time(runner) != finish_time(earliest) or say_the_same(runner, earliest))
+}
+
+// Comparing each row with its bib's top rows is as good as comparing every pair.
+proof fn top_rows_are_enough(rows: [Crossing], tops: Map<Text, TopRows>) {
+  require are_top_rows(tops, rows)
+
+  claim agree(runners_of(rows)) == every row in rows {
+    tops.get(row.runner.bib) is some(top) and agrees_with(row.runner, top, rows)
   }
 }
 
