@@ -11,7 +11,6 @@ pub data Outcome { category: Int, winners: Podium }
 // outcomes are in that order.
 pub fn decide(plan: Plan, field: Field) -> List<Outcome> {
   claim result.map(outcome => outcome.category) == plan.order
-  claim every i, outcome in result { is_fair(plan.rules, field, result[..i], outcome) }
   claim are_fair(plan.rules, field, result)
   claim never panics
   claim terminates

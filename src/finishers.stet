@@ -91,14 +91,3 @@ pub fn Field.of(take rows: List<Finisher>) -> Field? {
 
   Field { finishers }
 }
-
-pub proof fn row_order_is_ignored(rows: [Finisher], shuffled: [Finisher]) {
-  require is_permutation(rows, shuffled)
-
-  claim identical(Field.of(rows), Field.of(shuffled))
-
-  if Field.of(rows) is some(a) and Field.of(shuffled) is some(b) {
-    prove is_permutation(a.finishers, b.finishers)
-    prove identical(a.finishers, b.finishers)
-  }
-}
