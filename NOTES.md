@@ -89,6 +89,6 @@ There are no open questions about the spec.
   the gender or the age, or that has the lowest time. A row that has another mistake isn't compared.
 - The report has the categories in the order that they're written, and tied runners by bib. It says how many
   extra prizes a tie takes.
-- A runner who gives up a prize and holds several rival awards is shown with the one decided first.
+- A runner who gives up a prize and holds several that rule it out is shown with the one decided first.
 - A runner who is listed for a blank cell is shown with each of their blanks, whichever kept them out.
 - Control characters in either file are printed as U+FFFD.

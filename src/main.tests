@@ -2,6 +2,26 @@
 import server/scenarios { CommandResult, run_command, start_command, write_file }
 import ./helpers { awards_for, open, printed, race, rejected, with_tool }
 
+const readme: [u8] = embed "../README.md"
+const park_rules: [u8] = embed "../example/park.rules"
+const park_results: [u8] = embed "../example/park.csv"
+
+// Whether README.md has this whole text as an indented block.
+fn is_in_readme(bytes: [u8]) -> Bool {
+  lines = bytes.utf8_lossy().lines().map(line => if line.is_empty() { "" } else { "    {line}" })
+  readme.contains(".\n\n{lines.join("\n")}\n\n")
+}
+
+test "the first example in README.md runs as it's shown" with scenarios {
+  with_tool(() => {
+    write_file("rules", park_rules)
+    write_file("results", park_results)
+    run = run_command("rules results")
+    expect run.exit_code == 0 and is_in_readme(run.stdout)
+    expect is_in_readme(park_rules) and is_in_readme(park_results)
+  })
+}
+
 test "rules can be checked before there are any results" with scenarios {
   women = `category "Women" for women age groups 0-39, 40+ places 1 clock chip `
   with_tool(() => {
